@@ -1,0 +1,33 @@
+# Notes
+
+## Open questions
+The brief leaves these open. Each says what the app does today.
+- **What does retiring a code do to remarks that are typed in later?** It goes by the date in the log, since old log books get typed in late. A retired code has a last day. It reads every remark dated up to that day, and none dated after it.
+- **When does a remark rely on a code?** When the code is in any of its splits, even if it's ambiguous. A remark that has no split yet relies on every code whose letters are in it, since any of them may be part of its reading once the gap is filled.
+- **Is a code's meaning fixed for good once it has been relied on?** No, only while a saved remark relies on it. If every such remark is deleted or corrected, the chief can reword or remove the code, and its history shows that.
+- **Who may join?** Anyone with an email address, as an observer. The chief can disable an account, and share/joining.stet can make the station invitation-only.
+
+## Rules that always hold
+Who may do what:
+- A visitor who hasn't signed in sees nothing of the station.
+- An observer sees the whole log, the code book and every proposal, but nobody's email address. They save remarks and propose codes, always in their own name.
+- Only its author or the chief corrects or deletes a remark.
+- Only the chief approves or declines a proposal, and only the chief changes the code book.
+- Only its author withdraws a proposal.
+
+Reading:
+- A remark is called clear only when exactly one split uses all its characters.
+- An ambiguous remark is shown with two different readings, each of which uses all its characters.
+- A remark is called unexplained only when no split uses all its characters.
+
+The code book:
+- A code only gets into the book by a proposal that the chief approves, with the meaning that was proposed.
+- Before approving, the chief sees which saved remarks the code would explain and which it would make ambiguous. If that has changed since they looked, the approval is refused.
+- A code that a saved remark relies on is never given a different meaning, and is never removed.
+- Retiring a code never cuts it off from a saved remark that relies on it.
+- Nobody changes what a proposal says, and a decision on one is final.
+- Every change to a code is in its history, which nobody can rewrite.
+
+## Other rules
+- Dates are in UTC, as launch logs are. No remark is dated after today.
+- Codes and remarks are made of A to Z, 0 to 9, `+`, `-` and `/`. Small letters become capitals, and spaces are dropped. A code has up to 8 characters, and a remark up to 60.
