@@ -1,0 +1,50 @@
+import test_tabs { css, open_tab }
+import server/scenarios { anonymous, kill, start }
+import ./account { join_by_form, joined }
+import ./main { play }
+
+pub fn day(text: Str) -> Date { Date.parse(text) else panic("not a date") }
+
+// A scene starts on March 1, 2027.
+pub fn entry(text: Str, logged_on: Str = "2027-02-10") -> Entry {
+  Entry { text, logged_on: day(logged_on) }
+}
+
+test "a remark is saved once, even if it's sent again after the server is killed" with scenarios {
+  play(() => {
+    ann = joined("ann")
+    same_call = ann.with_header("idempotency-key", "k1")
+    id = same_call.send(Server.remarks.save(entry("bln ok")))
+    kill()
+    start([])
+    expect same_call.send(Server.remarks.save(entry("bln ok"))) == id
+    expect ann.send(Server.remarks.latest()) == ["BLNOK"]
+    expect anonymous().send(Server.remarks.latest()) fails e and e.kind is :signed_out
+  })
+}
+
+test "a remark has to be shorthand, from a day that has come" with scenarios {
+  play(() => {
+    ann = joined("ann")
+    for text in ["", "  ", "BLN?", "BALLÖN", "A".repeat(61)] {
+      expect ann.send(Server.remarks.save(entry(text))) fails e and e.field == "text"
+    }
+
+    expect ann.send(Server.remarks.save(entry("OK", "2027-03-02"))) fails e
+      and e.field == "logged_on"
+    _ = ann.send(Server.remarks.save(entry("A".repeat(60), "2027-03-01")))
+  })
+}
+
+test "a saved remark is listed, and a sign-out clears every tab" with scenarios, test_tabs {
+  play(() => {
+    tab = open_tab("/")
+    join_by_form(tab, "ann")
+    tab.type("Remark", "bln ok")
+    tab.type("Log date (UTC)", "2027-03-01")
+    tab.click("Save to the log")
+    expect tab.texts(css("main li")) == ["BLNOK"] and tab.value("Remark") == ""
+    open_tab("/").click("Sign out")
+    expect tab.is_visible("Sign in") and not tab.is_visible("BLNOK")
+  })
+}
