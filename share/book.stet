@@ -1,0 +1,30 @@
+// The code book.
+import time { Date }
+import ./shorthand { Letters }
+
+pub table Topic | label: Str {
+  balloon       | "Balloon"
+  instruments   | "Instruments"
+  weather       | "Weather"
+  ground        | "Ground"
+  other         | "Other"
+}
+
+pub type Meaning = Text
+  where not it.is_blank() and it.char_count() <= 100, "Say what it means, in up to 100 characters."
+
+// A code that has been retired has a last day.
+pub data Code { meaning: Meaning, topic: Topic, last_day: Date? = none }
+
+pub fn Code.is_used_on(self, day: Date) -> Bool {
+  claim result == (@last_day is none or (@last_day is some(last) and not last < day))
+
+  day <= (@last_day else day)
+}
+
+pub data Book { codes: Map<Letters, Code> = Map() }
+
+// Whether these letters are a code in a remark from that day.
+pub fn Book.has(self, letters: Str, day: Date) -> Bool {
+  @codes.get(letters) is some(code) and code.is_used_on(day)
+}
