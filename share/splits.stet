@@ -43,6 +43,16 @@ pub fn Line.splits(self) -> Splits {
   :one(short)
 }
 
+// Where each code that starts at `at` ends, whether or not the rest can be split.
+pub fn Line.code_ends(self, at: Size) -> List<Size> {
+  var ends = List<Size>()
+  for end in at + 1..=min(at + max_code_size, @text.size) {
+    if @book.has(@text[at..end], @day) { ends.push(end) }
+  }
+
+  ends
+}
+
 type CodeSize = Int where 1 <= it <= max_code_size
 
 // The sizes of the shortest and the longest code that start at one place in the text, and leave a

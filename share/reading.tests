@@ -1,0 +1,59 @@
+import ./splits { Sentence, Word, all_splits, book_of, day, some_day, spelled }
+
+fn reading(codes: [Text], text: Str) -> Reading {
+  read(Line { book: book_of(codes), day: some_day, text })
+}
+
+test "a clear remark is spelled out" {
+  expect reading(["BLN", "OK"], "BLNOK") is :clear(pieces) and in_words(pieces) == "bln · ok"
+}
+
+test "an ambiguous remark has two readings, and says whether there are more" {
+  expect reading(["NO", "ICE", "NOICE"], "NOICE") is :ambiguous(first, second, false)
+    and (in_words(first), in_words(second)) == ("no · ice", "noice")
+  expect reading(["NO", "ICE", "NOICE", "N", "OICE"], "NOICE") is :ambiguous(_, _, true)
+  expect reading(["A", "AA"], "A".repeat(60)) is :ambiguous(_, _, true)
+}
+
+test "an unexplained remark shows what's known, and each gap in one piece" {
+  expect reading(["BLN", "OK"], "ZBLNXQOKY") is :unexplained(pieces)
+    and in_words(pieces) == "[Z?] · bln · [XQ?] · ok · [Y?]"
+    and gaps(pieces) == ["Z", "XQ", "Y"]
+  expect reading(["RA", "ADRY"], "RADRY") is :unexplained(pieces) and gaps(pieces) == ["R"]
+  expect reading([], "BLN") is :unexplained(pieces) and gaps(pieces) == ["BLN"]
+}
+
+test "a code that was retired before the remark's day is a gap" {
+  var book = book_of(["OK"])
+  book.codes["GAS"] = Code { meaning: "gas", topic: :other, last_day: day("1998-05-31") }
+  expect read(Line { book, day: some_day, text: "GASOK" }) is :unexplained(pieces)
+    and in_words(pieces) == "[GAS?] · ok"
+}
+
+// The slow model of how few characters can be left unexplained.
+fn fewest_unexplained(codes: [Text], text: Str) -> Int {
+  if text.is_empty() { return 0 }
+
+  var fewest = 1 + fewest_unexplained(codes, text[1..])
+  for code in Set.of(codes) {
+    if text.strip_prefix(code) is some(rest) {
+      fewest = min(fewest, fewest_unexplained(codes, rest))
+    }
+  }
+
+  fewest
+}
+
+test "it agrees with trying every split" (words: List<Word>, sentence: Sentence) {
+  (codes, text) = (words.map(word => spelled(word)), spelled(sentence))
+  count = all_splits(codes, text).size
+  match reading(codes, text) {
+    :clear(_) => expect count == 1
+    :ambiguous(_, _, has_more) => expect count >= 2 and has_more == (count > 2)
+    :unexplained(pieces) => {
+      expect count == 0 and pieces.map(piece => piece.letters).join("") == text
+      expect pieces.all(piece => piece.code is none or codes.has(piece.letters))
+      expect gaps(pieces).sum(gap => gap.size) == fewest_unexplained(codes, text)
+    }
+  }
+}
