@@ -28,3 +28,14 @@ pub data Book { codes: Map<Letters, Code> = Map() }
 pub fn Book.has(self, letters: Str, day: Date) -> Bool {
   @codes.get(letters) is some(code) and code.is_used_on(day)
 }
+
+// Returns why a code can't be proposed or approved, or none if it can.
+pub fn Book.obstacle(self, letters: Letters, meaning: Str) -> Text? {
+  code = try @codes.get(letters)
+  if code.last_day is none {
+    return "{letters} is already in the book, as “{code.meaning}”."
+  }
+
+  if code.meaning == meaning { return none }
+  "{letters} is retired. It can only be brought back with its old meaning, “{code.meaning}”."
+}

@@ -1,6 +1,33 @@
 // Who may do what. Everyone who has signed in may read everything, and the mutations ask these
 // functions before they change it.
+import calls
 import server/backend { User }
 import ./roles { Role }
+import ./state { Proposal, State }
 
 pub fn is_chief(user: User) -> Bool { user.role >= Role.chief.rank() }
+
+pub fn proposal(db: State, id: Str) -> Proposal {
+  db.proposals.get(id) else fail calls.not_found("There's no such proposal.")
+}
+
+pub fn may_withdraw(user_id: Str, saved: Proposal) -> Bool { saved.author_id == user_id }
+
+// Returns a proposal that can still be approved, declined or withdrawn.
+pub fn waiting_proposal(db: State, id: Str) -> Proposal {
+  saved = proposal(db, id)
+  if saved.outcome is some(outcome) {
+    fail calls.invalid("{saved.letters} has already been {outcome.ending.name}.")
+  }
+
+  saved
+}
+
+pub fn proposal_to_withdraw(db: State, user_id: Str, id: Str) -> Proposal {
+  saved = waiting_proposal(db, id)
+  if not may_withdraw(user_id, saved) {
+    fail calls.forbidden("Only whoever proposed a code can withdraw it.")
+  }
+
+  saved
+}

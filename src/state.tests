@@ -1,15 +1,36 @@
 // These tests break each rule in `State.rules` on purpose. The mutations never do, so nothing else
 // would notice if a rule were weakened or removed.
 
-fn day(text: Str) -> Date { Date.parse(text) else panic("not a date") }
+import ../share/splits { day }
 
 fn remark(text: RemarkText, author_id: Str, logged_on: Str = "2027-02-10") -> Remark {
   Remark { text, logged_on: day(logged_on), note: "", author_id, saved_at: Moment.epoch() }
 }
 
+fn code(meaning: Meaning) -> Code { Code { meaning, topic: :other } }
+
+fn proposal(author_id: Str) -> Proposal {
+  Proposal {
+    letters: "ICE",
+    meaning: "icing",
+    topic: :other,
+    reason: "",
+    author_id,
+    proposed_at: Moment.epoch(),
+  }
+}
+
+// Ann's proposal, once someone has ended it.
+fn ended(ending: Ending, by_id: Str) -> Proposal {
+  Proposal { ..proposal("ann"), outcome: Outcome { ending, reply: "", by_id, at: Moment.epoch() } }
+}
+
 fn sample_state() -> State {
   var sample = State {}
   sample.remarks.insert("1", remark("BLNOK", "ann"))
+  sample.codes.insert("BLN", code("balloon"))
+  sample.proposals.insert("1", proposal("ann"))
+  sample.proposals.insert("old", ended(:declined, "chief"))
   sample
 }
 
@@ -37,4 +58,43 @@ test "nobody saves a remark in someone else's name" {
 test "no remark is dated after today" {
   expect is_allowed("ann", db => db.remarks.put("2", remark("OK", "ann", "2027-03-01")))
   expect not is_allowed("ann", db => db.remarks.put("2", remark("OK", "ann", "2027-03-02")))
+}
+
+test "nobody proposes a code in someone else's name" {
+  expect is_allowed("bo", db => db.proposals.put("2", proposal("bo")))
+  expect not is_allowed(each("bo", "chief"), db => db.proposals.put("2", proposal("ann")))
+}
+
+test "only the chief decides on a proposal, and only its author withdraws it" {
+  decision = each(Ending.approved, Ending.declined)
+  expect is_allowed("chief", db => db.proposals.put("1", ended(decision, "chief")))
+  expect not is_allowed("ann", db => db.proposals.put(each("1", "2"), ended(decision, "ann")))
+  expect not is_allowed("chief", db => db.proposals.put("1", ended(decision, "bo")))
+  expect is_allowed("ann", db => db.proposals.put("1", ended(:withdrawn, "ann")))
+  expect not is_allowed("chief", db => db.proposals.put("1", ended(:withdrawn, "chief")))
+}
+
+test "nobody changes what a proposal says, and a decision is final" {
+  reworded = Proposal { ..proposal("ann"), meaning: "ice cream" }
+  expect not is_allowed(each("ann", "chief"), db => db.proposals.put("1", reworded))
+  expect not is_allowed("chief", db => db.proposals.remove("1"))
+  expect not is_allowed("chief", db => db.proposals.put("old", ended(:approved, "chief")))
+}
+
+test "only the chief changes the code book" {
+  moved = Code { meaning: "balloon", topic: :balloon }
+  expect is_allowed("chief", db => db.codes.put("BLN", moved))
+  expect not is_allowed("ann", db => db.codes.put("BLN", moved))
+}
+
+fn approve_as(edit db: State, letters: Letters, meaning: Meaning) {
+  db.proposals.put("1", ended(:approved, "chief"))
+  db.codes.put(letters, code(meaning))
+}
+
+test "a code only gets into the book as it was proposed and approved" {
+  expect is_allowed("chief", db => approve_as(edit db, "ICE", "icing"))
+  expect not is_allowed("chief", db => approve_as(edit db, "ICE", "ice cream"))
+  expect not is_allowed("chief", db => approve_as(edit db, "ICY", "icing"))
+  expect not is_allowed("chief", db => db.codes.put("ICE", code("icing")))
 }

@@ -1,0 +1,97 @@
+// Proposing a code, and the list of proposals. What the chief does with one is in decisions.stet.
+import calls
+import unicode
+import server/backend { Tx, User }
+import ../share/book { Meaning, Topic }
+import ../share/shorthand { Letters }
+import ./access
+import ./account
+import ./state { Ending, Note, Outcome, Proposal, State }
+
+// A code as someone typed it.
+pub data Idea { letters: Text, meaning: Meaning, topic: Topic = :other, reason: Note = "" }
+
+pub data ShownOutcome { ending: Ending, reply: Text, by: Text, at: Moment }
+
+pub data ShownProposal {
+  key id: Text,
+  letters: Text,
+  meaning: Text,
+  topic: Topic,
+  reason: Text,
+  author: Text,
+  proposed_at: Moment,
+  outcome: ShownOutcome?,
+}
+
+pub fn shown(db: State, id: Str, saved: Proposal) -> ShownProposal {
+  ShownProposal {
+    id,
+    letters: saved.letters,
+    meaning: saved.meaning,
+    topic: saved.topic,
+    reason: saved.reason,
+    author: account.name_of(db, saved.author_id),
+    proposed_at: saved.proposed_at,
+    outcome: saved.outcome.map(it => ShownOutcome {
+      ending: it.ending,
+      reply: it.reply,
+      by: account.name_of(db, it.by_id),
+      at: it.at,
+    }),
+  }
+}
+
+// The proposals that the chief has yet to decide on, oldest first.
+pub fn waiting(db: State) -> List<(Text, Proposal)> {
+  db.proposals.all().to_list().filter(((_, saved)) => saved.outcome is none)
+}
+
+// The ones that have been approved, declined or withdrawn, latest first.
+export query ended(_user: User, db: State) -> List<ShownProposal> {
+  all = db.proposals.all().map(row => shown(db, row.key(), row.value()))
+  all
+    .filter(it => it.outcome is not none)
+    .sorted_by(it => it.outcome?.at else it.proposed_at)
+    .reversed()
+}
+
+// Returns the new proposal's id.
+export mutation propose(edit db: State, edit tx: Tx, idea: Idea) -> Text {
+  letters = Letters.of(shorthand.tidy(idea.letters))
+    else fail calls.invalid(shorthand.code_hint, field: "letters")
+  meaning = trimmed(idea.meaning)
+  if db.book().obstacle(letters, meaning) is some(why) { fail calls.invalid(why, field: "letters") }
+  if waiting(db).any(((_, other)) => other.letters == letters and other.meaning == meaning) {
+    fail calls.invalid(
+      "That has been proposed already, and is waiting for the chief.",
+      field: "letters",
+    )
+  }
+
+  id = tx.new_id()
+  db.proposals.insert(id, Proposal {
+    letters,
+    meaning,
+    topic: idea.topic,
+    reason: idea.reason,
+    author_id: tx.user_id,
+    proposed_at: tx.now,
+  })
+
+  id
+}
+
+export mutation withdraw(edit db: State, edit tx: Tx, id: Text) {
+  saved = access.proposal_to_withdraw(db, tx.user_id, id)
+  db.proposals.put(id, ended_as(saved, :withdrawn, "", tx))
+}
+
+pub fn ended_as(saved: Proposal, ending: Ending, reply: Note, tx: Tx) -> Proposal {
+  Proposal { ..saved, outcome: Outcome { ending, reply, by_id: tx.user_id, at: tx.now } }
+}
+
+// Meanings are compared, so a stray space mustn't make a different one.
+pub fn trimmed(meaning: Meaning) -> Meaning {
+  Meaning.of(unicode.trim(meaning)) else fail calls.invalid("Say what it means.", field: "meaning")
+}

@@ -1,0 +1,74 @@
+import server/scenarios { TestClient }
+import ./account { joined, signed_in }
+import ./main { play }
+import ./decisions
+
+with scenarios
+
+pub fn propose_as(member: TestClient, letters: Str, meaning: Meaning) -> Text {
+  member.send(Server.proposals.propose(Idea { letters, meaning }))
+}
+
+pub fn approve(chief: TestClient, id: Str) { chief.send(Server.decisions.approve(id, "")) }
+
+fn endings(member: TestClient) -> List<Text> {
+  member.send(Server.proposals.ended()).map(it => {
+    outcome = it.outcome else panic("it's still waiting")
+    "{it.letters} ({it.meaning}) {outcome.ending.name} by {outcome.by}"
+  })
+}
+
+test "a proposal is approved, declined or withdrawn, and that's final" {
+  play(() => {
+    (ann, chief) = (joined("ann"), signed_in("chief"))
+    ids = ["bln", "ICE", "o k"].map(letters => propose_as(ann, letters, " something "))
+    expect endings(ann).is_empty()
+    ann.send(Server.proposals.withdraw(ids[2]))
+    approve(chief, ids[0])
+    chief.send(Server.decisions.decline(ids[1], ""))
+    expect endings(ann) == [
+      "ICE (something) declined by Station chief",
+      "BLN (something) approved by Station chief",
+      "OK (something) withdrawn by ann",
+    ]
+
+    expect approve(chief, ids[2]) fails e and e.message == "OK has already been withdrawn."
+    expect approve(chief, ids[1]) fails e and e.message == "ICE has already been declined."
+    expect ann.send(Server.proposals.withdraw(ids[0])) fails e
+      and e.message == "BLN has already been approved."
+  })
+}
+
+test "only the chief decides, and only the author withdraws" {
+  play(() => {
+    (ann, bo, chief) = (joined("ann"), joined("bo"), signed_in("chief"))
+    id = propose_as(ann, "BLN", "balloon")
+    expect approve(ann, id) fails e and e.kind is :forbidden
+    expect bo.send(Server.decisions.decline(id, "")) fails e and e.kind is :forbidden
+    for other in [bo, chief] {
+      expect other.send(Server.proposals.withdraw(id)) fails e and e.kind is :forbidden
+    }
+  })
+}
+
+test "of two meanings that are proposed for one code, only one gets into the book" {
+  play(() => {
+    (ann, chief) = (joined("ann"), signed_in("chief"))
+    (rain, radar) = (propose_as(ann, "RA", "rain"), propose_as(ann, "RA", "radar"))
+    expect propose_as(chief, "ra", "rain ") fails e and e.message.contains("proposed already")
+
+    approve(chief, rain)
+    taken = "RA is already in the book, as “rain”."
+    expect approve(chief, radar) fails e and e.message == taken
+    expect propose_as(ann, "RA", each("rain", "radio")) fails e and e.message == taken
+  })
+}
+
+test "a code has to be shorthand" {
+  play(() => {
+    ann = joined("ann")
+    for letters in ["", " ", "R.A", "ABCDEFGHI"] {
+      expect propose_as(ann, letters, "rain") fails e and e.field == "letters"
+    }
+  })
+}

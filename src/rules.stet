@@ -1,0 +1,64 @@
+// What each rule in `State.rules` tests. They compare the State before a change with the one after.
+import time
+import server/saved_state { Tx }
+import ./roles { Role }
+import ./state { Proposal, State }
+
+fn is_chief(tx: Tx) -> Bool { tx.role >= Role.chief.rank() }
+
+pub fn names_are_own(before: State, after: State, tx: Tx) -> Bool {
+  after.names.all_changes(before.names, (id, _, _) => id == tx.user_id or is_chief(tx))
+}
+
+pub fn authors_are_true(before: State, after: State, tx: Tx) -> Bool {
+  after.remarks.all_new_values(before.remarks, it => it.author_id, id => id == tx.user_id)
+    and after.proposals.all_new_values(before.proposals, it => it.author_id, id => id == tx.user_id)
+}
+
+// ## Remarks
+
+pub fn dates_have_come(before: State, after: State, tx: Tx) -> Bool {
+  after.remarks.all_new_values(before.remarks, it => it.logged_on, day => day <= time.date(tx.now))
+}
+
+// ## Proposals
+
+pub fn endings_are_allowed(before: State, after: State, tx: Tx) -> Bool {
+  after.proposals.all_changes(before.proposals, (_, _, changed) => {
+    proposal = changed else return true
+    outcome = proposal.outcome else return true
+    outcome.by_id == tx.user_id
+      and if outcome.ending is :withdrawn { proposal.author_id == tx.user_id } else { is_chief(tx) }
+  })
+}
+
+pub fn proposals_only_end(before: State, after: State) -> Bool {
+  after.proposals.all_changes(before.proposals, (_, old_proposal, new_proposal) => {
+    was = old_proposal else return true
+    was.outcome is none and new_proposal is some(now) and Proposal { ..now, outcome: none } == was
+  })
+}
+
+// ## The code book
+
+pub fn only_chief_changes_codes(before: State, after: State, tx: Tx) -> Bool {
+  after.codes.all_changes(before.codes, (_, _, _) => is_chief(tx))
+}
+
+// Bringing back a retired code counts as adding it.
+pub fn new_codes_are_approved(before: State, after: State) -> Bool {
+  after.codes.all_changes(before.codes, (letters, old_code, new_code) => {
+    code = new_code else return true
+    was_there = old_code is some(was) and (was.last_day is none or code.last_day == was.last_day)
+    was_there or approves(before, after, letters, code.meaning)
+  })
+}
+
+// Whether this change approves a proposal of these letters with this meaning.
+fn approves(before: State, after: State, letters: Str, meaning: Str) -> Bool {
+  not after.proposals.all_changes(before.proposals, (_, _, changed) => {
+    proposal = changed else return true
+    is_approved = proposal.outcome?.ending == :approved
+    not (is_approved and proposal.letters == letters and proposal.meaning == meaning)
+  })
+}
