@@ -8,6 +8,8 @@ import ./shorthand { max_code_size }
 // Some shorthand, with the book and the day that say which codes it may have.
 pub data Line { book: read Book, day: Date, text: Str } where text.is_ascii()
 
+pub fn Line.part(self, from: Size, to: Size) -> Line { Line { ..self, text: @text[from..to] } }
+
 // A split is a list of codes that, run together, are exactly the text.
 pub spec fn Line.is_split(self, codes: [Text]) -> Bool {
   codes.flat_map(code => code.bytes) == @text.bytes

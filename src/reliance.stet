@@ -1,0 +1,92 @@
+// Which codes a remark relies on. That's what stops the chief from giving one a different meaning.
+import ../share/shorthand { Letters }
+import ../share/splits { Line }
+
+pub spec fn has_no_split(line: Line) -> Bool {
+  every codes: List<Text> { not line.is_split(codes) }
+}
+
+// A remark that can't be split yet relies on every code whose letters it has, since any of them may
+// be part of its reading once the gap is filled.
+pub fn relies_on(line: Line, letters: Letters) -> Bool {
+  spec is_in_a_reading = any codes: List<Text> { line.is_split(codes) and codes.has(letters) }
+  spec is_there = line.book.has(letters, line.day) and line.text.contains(letters)
+  claim result == (is_in_a_reading or (has_no_split(line) and is_there))
+
+  split_with(line, letters) is not none
+    or (line.text.contains(letters)
+      and line.book.has(letters, line.day)
+      and some_split(line) is none)
+}
+
+// Finds a split that has this code. It looks at every split, and not just the two that are shown.
+pub fn split_with(line: Line, letters: Letters) -> List<Text>? {
+  claim if result is some(codes) {
+    line.is_split(codes) and codes.has(letters)
+  } else {
+    every codes: List<Text> { not (line.is_split(codes) and codes.has(letters)) }
+  }
+
+  for at in 0..line.text.size {
+    invariant every earlier in 0..at { is_ruled_out(line, letters, earlier) }
+
+    if split_around(line, letters, at) is some(codes) { return codes }
+  }
+
+  prove every codes: List<Text> { not (line.is_split(codes) and codes.has(letters)) } by {
+    if line.is_split(codes) and codes.find(letters) is some(i) {
+      fits_where_used(line, letters, codes, i)
+    }
+  }
+
+  none
+}
+
+// Finds a split that has this code at this place.
+fn split_around(line: Line, letters: Letters, at: Size) -> List<Text>? {
+  claim if result is some(codes) {
+    line.is_split(codes) and codes.has(letters)
+  } else {
+    is_ruled_out(line, letters, at)
+  }
+
+  end = at + letters.size
+  if end > line.text.size or line.text[at..end] != letters { return none }
+  if not line.book.has(letters, line.day) { return none }
+  left = try some_split(line.part(0, at))
+  right = try some_split(line.part(end, line.text.size))
+  left + [Text(letters)] + right
+}
+
+fn some_split(line: Line) -> List<Text>? {
+  claim if result is some(codes) { line.is_split(codes) } else { has_no_split(line) }
+
+  match line.splits() {
+    :no_split => none
+    :one(codes) | :several(codes, _) => codes
+  }
+}
+
+// ## The proof
+
+spec fn is_ruled_out(line: Line, letters: Letters, at: Size) -> Bool {
+  end = at + letters.size
+  end > line.text.size
+    or line.text[at..end] != letters
+    or not line.book.has(letters, line.day)
+    or has_no_split(line.part(0, at))
+    or has_no_split(line.part(end, line.text.size))
+}
+
+// The codes before and after one in a split are splits of the text on each side of it.
+proof fn fits_where_used(line: Line, letters: Letters, codes: [Text], i: Size) {
+  require line.is_split(codes), i < codes.size, codes[i] == letters
+
+  spec left = codes[..i].flat_map(code => code.bytes)
+  claim left.size < line.text.size and not is_ruled_out(line, letters, left.size)
+
+  prove codes == codes[..i] + [codes[i]] + codes[i + 1..]
+  prove line.text.bytes == left + letters.bytes + codes[i + 1..].flat_map(code => code.bytes)
+  prove line.part(0, left.size).is_split(codes[..i])
+  prove line.part(left.size + letters.size, line.text.size).is_split(codes[i + 1..])
+}
