@@ -1,4 +1,5 @@
 // The code book.
+import json { Json }
 import time { Date }
 import ./shorthand { Letters }
 
@@ -15,6 +16,9 @@ pub type Meaning = Text
 
 // A code that has been retired has a last day.
 pub data Code { meaning: Meaning, topic: Topic, last_day: Date? = none }
+
+// The saved row is sent to the page as it is, since all of it is for everyone to read.
+pub Code is Json
 
 pub fn Code.is_used_on(self, day: Date) -> Bool {
   claim result == (@last_day is none or (@last_day is some(last) and not last < day))

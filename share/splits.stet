@@ -108,5 +108,7 @@ fn Line.follow(self, choices: [Choice?], at: Size, preference: Preference) -> Li
   if at == @text.size { return [] }
   choice = choices[at] else panic("each choice leaves a rest that can be split")
   end = at + choice.size(preference)
+
+  // allow(deep-input): each call takes at least one character, and a remark has at most 60.
   [Text(@text[at..end])] + @follow(choices, end, preference)
 }

@@ -2,10 +2,16 @@
 // functions before they change it.
 import calls
 import server/backend { User }
+import ../share/book { Code }
+import ../share/shorthand { Letters }
 import ./roles { Role }
 import ./state { Proposal, State }
 
 pub fn is_chief(user: User) -> Bool { user.role >= Role.chief.rank() }
+
+pub fn code(db: State, letters: Letters) -> Code {
+  db.codes.get(letters) else fail calls.not_found("{letters} isn't in the code book.")
+}
 
 pub fn proposal(db: State, id: Str) -> Proposal {
   db.proposals.get(id) else fail calls.not_found("There's no such proposal.")

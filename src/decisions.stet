@@ -11,7 +11,7 @@ export mutation approve(_chief: Staff, edit db: State, edit tx: Tx, id: Text, re
   if db.book().obstacle(saved.letters, saved.meaning) is some(why) { fail calls.invalid(why) }
 
   db.proposals.put(id, ended_as(saved, :approved, reply, tx))
-  db.codes.put(saved.letters, Code { meaning: saved.meaning, topic: saved.topic })
+  db.set_code(tx, saved.letters, Code { meaning: saved.meaning, topic: saved.topic })
 }
 
 export mutation decline(_chief: Staff, edit db: State, edit tx: Tx, id: Text, reply: Note = "") {

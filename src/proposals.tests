@@ -11,6 +11,10 @@ pub fn propose_as(member: TestClient, letters: Str, meaning: Meaning) -> Text {
 
 pub fn approve(chief: TestClient, id: Str) { chief.send(Server.decisions.approve(id, "")) }
 
+pub fn add_code(chief: TestClient, letters: Str, meaning: Meaning) {
+  approve(chief, propose_as(chief, letters, meaning))
+}
+
 fn endings(member: TestClient) -> List<Text> {
   member.send(Server.proposals.ended()).map(it => {
     outcome = it.outcome else panic("it's still waiting")

@@ -22,7 +22,7 @@ export mutation save(edit db: State, edit tx: Tx, entry: Entry) -> Text {
     saved_at: tx.now,
   }
 
-  check_not_future(remark.logged_on, tx.now)
+  state.check_has_come(remark.logged_on, tx, field: "logged_on")
   id = tx.new_id()
   db.remarks.insert(id, remark)
   id
@@ -30,10 +30,4 @@ export mutation save(edit db: State, edit tx: Tx, entry: Entry) -> Text {
 
 fn checked_text(typed: Str) -> RemarkText {
   RemarkText.of(shorthand.tidy(typed)) else fail calls.invalid(shorthand.remark_hint, field: "text")
-}
-
-fn check_not_future(day: Date, now: Moment) {
-  if day > time.date(now) {
-    fail calls.invalid("That day hasn't come yet. The log's dates are in UTC.", field: "logged_on")
-  }
 }

@@ -1,13 +1,16 @@
 import test_tabs { css, open_tab }
-import server/scenarios { anonymous, kill, start }
+import server/scenarios { TestClient, anonymous, kill, start }
+import ../share/splits { day }
 import ./account { join_by_form, joined }
 import ./main { play }
-
-pub fn day(text: Str) -> Date { Date.parse(text) else panic("not a date") }
 
 // A scene starts on March 1, 2027.
 pub fn entry(text: Str, logged_on: Str = "2027-02-10") -> Entry {
   Entry { text, logged_on: day(logged_on) }
+}
+
+pub fn save_as(member: TestClient, text: Str, logged_on: Str = "2027-02-10") -> Text {
+  member.send(Server.remarks.save(entry(text, logged_on)))
 }
 
 test "a remark is saved once, even if it's sent again after the server is killed" with scenarios {

@@ -3,11 +3,13 @@ import server/backend
 import server/http
 import ./account
 import ./account_mail
+import ./codes
 import ./decisions
 import ./people
 import ./proposals
 import ./remarks
 import ./reset
+import ./revisions
 import ./state { database }
 
 // To keep one user from filling the server, add `calls_per_tenant` (`stet doc OVERLOAD`).
@@ -20,11 +22,13 @@ pub fn config() -> http.Config {
 // A file's add_routes serves its queries and mutations.
 pub fn add(edit router: backend.Router) {
   account.add_routes(edit router)
+  codes.add_routes(edit router)
   decisions.add_routes(edit router)
   people.add_routes(edit router)
   proposals.add_routes(edit router)
   remarks.add_routes(edit router)
   reset.add_routes(edit router)
+  revisions.add_routes(edit router)
   backend.add_sign_out(edit router, database)
   router.background(() => account_mail.send_codes(database))
   router.background(() => account_mail.send_links(database))

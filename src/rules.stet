@@ -2,7 +2,7 @@
 import time
 import server/saved_state { Tx }
 import ./roles { Role }
-import ./state { Proposal, State }
+import ./state { Proposal, Revision, State }
 
 fn is_chief(tx: Tx) -> Bool { tx.role >= Role.chief.rank() }
 
@@ -61,4 +61,21 @@ fn approves(before: State, after: State, letters: Str, meaning: Str) -> Bool {
     is_approved = proposal.outcome?.ending == :approved
     not (is_approved and proposal.letters == letters and proposal.meaning == meaning)
   })
+}
+
+// So such a code can't be reworded, removed, or retired from before that remark's day.
+pub fn meanings_are_kept(before: State, after: State) -> Bool {
+  after.codes.all_changes(before.codes, (letters, old_code, new_code) => {
+    was = old_code else return true
+    needed = before.last_reliance(letters) else return true
+    new_code is some(code) and code.meaning == was.meaning and code.is_used_on(needed)
+  })
+}
+
+pub fn history_is_true(before: State, after: State, tx: Tx) -> Bool {
+  after.history.all_old_rows(before.history, _ => false)
+    and after.codes.all_changes(before.codes, (letters, _, code) => {
+      next = (copy letters, before.history.count_under(letters))
+      after.history.get(next) == Revision { code, by_id: tx.user_id, at: tx.now }
+    })
 }

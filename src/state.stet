@@ -1,11 +1,14 @@
 // What the server saves, and the rules that it follows. Rows are held in memory, and each change is
 // synced to a log on disk before the reply is sent.
+import calls
 import time { Date }
 import server/members
 import server/saved_state
 import server/store
 import ../share/book { Book, Code, Meaning, Topic }
 import ../share/shorthand { Letters, RemarkText }
+import ../share/splits { Line }
+import ./reliance { relies_on }
 import ./roles { Role }
 import ./rules
 
@@ -17,6 +20,11 @@ pub type Note = Text where it.char_count() <= 200, "Keep this to 200 characters.
 
 // How a remark reads isn't saved. It's worked out from the code book, so it's never out of date.
 pub data Remark { text: RemarkText, logged_on: Date, note: Note, author_id: Text, saved_at: Moment }
+
+pub fn Remark.line(self, book: Book) -> Line { Line { book, day: @logged_on, text: @text } }
+
+// What a code became at one change. It's none once the code has been removed.
+pub data Revision { code: Code?, by_id: Text, at: Moment }
 
 pub data Proposal {
   letters: Letters,
@@ -37,12 +45,46 @@ pub type State {
   pub names: store.Table<Text, UserName> = store.Table(),
   pub remarks: store.Table<Text, Remark> = store.Table(),  // by id
   pub codes: store.Table<Letters, Code> = store.Table(),
-  pub proposals: store.Table<Text, Proposal> = store.Table(),  // by id
+  pub history: store.Table<(Letters, Int), Revision> = store.Table(),  // numbered from 0
+  pub proposals: store.Table<Text, Proposal> = store.Table(),          // by id
 }
 
 pub State is store.Tables
 
 pub fn State.book(self) -> Book { Book { codes: @codes.all().to_map() } }
+
+// The date of the latest saved remark that relies on this code, or none if there's no such remark.
+pub fn State.last_reliance(self, letters: Letters) -> Date? {
+  claim every remark in @remarks.all().values() {
+    if relies_on(remark.line(@book()), letters) { result is some(day) and remark.logged_on <= day }
+  }
+
+  claim if result is some(day) {
+    any remark in @remarks.all().values() {
+      remark.logged_on == day and relies_on(remark.line(@book()), letters)
+    }
+  }
+
+  book = @book()
+  relying = @remarks.all().values().filter(remark => relies_on(remark.line(book), letters))
+  relying.map(remark => remark.logged_on).max()
+}
+
+// Adds, changes or removes a code, and records that in its history.
+pub fn State.set_code(edit self, tx: saved_state.Tx, letters: Letters, code: Code?) {
+  if code is some(kept) { @codes.put(letters, kept) } else { @codes.remove(letters) }
+  @history.insert((letters, @history.count_under(letters)), Revision {
+    code,
+    by_id: tx.user_id,
+    at: tx.now,
+  })
+}
+
+pub fn check_has_come(day: Date, tx: saved_state.Tx, field: Str) {
+  if day > time.date(tx.now) {
+    fail calls.invalid("That day hasn't come yet. The log's dates are in UTC.", field: field)
+  }
+}
 
 pub const database = saved_state.Database<State>.new()
 
@@ -65,7 +107,7 @@ pub State is saved_state.Stored {
   // nothing is saved. `stet prove` shows that no mutation can break one with a `proved require`.
   fn rules(before: State, after: State, edit tx: saved_state.Tx) {
     // A new table won't compile until it's listed here.
-    State { names: _, remarks: _, codes: _, proposals: _ } = after
+    State { names: _, remarks: _, codes: _, history: _, proposals: _ } = after
 
     tx.guard_rule(
       "only the chief can set someone else's name",
@@ -105,5 +147,17 @@ pub State is saved_state.Stored {
       rules.new_codes_are_approved(before, after),
     )
     proved require kept_approvals
+
+    kept_meanings = tx.keeps_rule(
+      "a code goes on meaning the same to every saved remark that relies on it",
+      rules.meanings_are_kept(before, after),
+    )
+    proved require kept_meanings
+
+    kept_history = tx.keeps_rule(
+      "every change to a code is in its history, which nobody can rewrite",
+      rules.history_is_true(before, after, tx),
+    )
+    proved require kept_history
   }
 }

@@ -25,24 +25,40 @@ fn ended(ending: Ending, by_id: Str) -> Proposal {
   Proposal { ..proposal("ann"), outcome: Outcome { ending, reply: "", by_id, at: Moment.epoch() } }
 }
 
+// Ann's remark relies on BLN and OK, and nothing relies on RA.
 fn sample_state() -> State {
   var sample = State {}
   sample.remarks.insert("1", remark("BLNOK", "ann"))
-  sample.codes.insert("BLN", code("balloon"))
+  for letters in [Letters("BLN"), Letters("OK"), Letters("RA")] {
+    sample.codes.insert(letters, code("something"))
+    sample.history.insert((letters, 0), Revision {
+      code: code("something"),
+      by_id: "chief",
+      at: Moment.epoch(),
+    })
+  }
+
   sample.proposals.insert("1", proposal("ann"))
   sample.proposals.insert("old", ended(:declined, "chief"))
   sample
 }
 
-// Returns whether the rules let `user_id` make this edit on March 1, 2027.
-fn is_allowed(user_id: Str, make_edit: fn(edit State)) -> Bool {
+// A change by this user on March 1, 2027.
+fn tx_of(user_id: Str) -> saved_state.Tx {
   role: Role = if user_id == "chief" { :chief } else { :observer }
+  saved_state.fake_tx(user_id, day("2027-03-01").start_of_day(), role.rank())
+}
+
+fn is_allowed(user_id: Str, make_edit: fn(edit State)) -> Bool {
   before = sample_state()
-  var after = copy before
-  var tx = saved_state.fake_tx(user_id, day("2027-03-01").start_of_day(), role.rank())
+  var after = copy before, tx = tx_of(user_id)
   make_edit(edit after)
   saved_state.run_rules(before, after, edit tx)
   tx.broken_rule is none
+}
+
+fn may_set(user_id: Str, letters: Letters, changed: Code?) -> Bool {
+  is_allowed(user_id, db => db.set_code(tx_of(user_id), letters, changed))
 }
 
 test "only the chief can set someone else's name" {
@@ -82,19 +98,34 @@ test "nobody changes what a proposal says, and a decision is final" {
 }
 
 test "only the chief changes the code book" {
-  moved = Code { meaning: "balloon", topic: :balloon }
-  expect is_allowed("chief", db => db.codes.put("BLN", moved))
-  expect not is_allowed("ann", db => db.codes.put("BLN", moved))
+  expect may_set("chief", "RA", code("rain"))
+  expect not may_set("ann", "RA", code("rain"))
 }
 
 fn approve_as(edit db: State, letters: Letters, meaning: Meaning) {
   db.proposals.put("1", ended(:approved, "chief"))
-  db.codes.put(letters, code(meaning))
+  db.set_code(tx_of("chief"), letters, code(meaning))
 }
 
 test "a code only gets into the book as it was proposed and approved" {
   expect is_allowed("chief", db => approve_as(edit db, "ICE", "icing"))
   expect not is_allowed("chief", db => approve_as(edit db, "ICE", "ice cream"))
   expect not is_allowed("chief", db => approve_as(edit db, "ICY", "icing"))
-  expect not is_allowed("chief", db => db.codes.put("ICE", code("icing")))
+  expect not may_set("chief", "ICE", code("icing"))
+}
+
+fn retired(last_day: Str) -> Code { Code { ..code("something"), last_day: day(last_day) } }
+
+test "a code goes on meaning the same to every saved remark that relies on it" {
+  expect not may_set("chief", "BLN", code("something else"))
+  expect not may_set("chief", "BLN", none)
+  expect not may_set("chief", "BLN", retired("2027-02-09"))
+  expect may_set("chief", "BLN", retired("2027-02-10"))
+  expect may_set("chief", "RA", retired("2027-02-09")) and may_set("chief", "RA", none)
+}
+
+test "every change to a code is in its history, which nobody can rewrite" {
+  expect not is_allowed("chief", db => db.codes.put("RA", code("rain")))
+  expect not is_allowed("chief", db => db.set_code(tx_of("ann"), "RA", code("rain")))
+  expect not is_allowed("chief", db => db.history.remove(("RA", 0)))
 }

@@ -1,0 +1,57 @@
+// Looking things up in the code book.
+import calls
+import time { Date }
+import server/backend { User }
+import ../share/book { Book, Code }
+import ../share/shorthand { Letters }
+import ./access
+import ./account
+import ./state { State }
+
+// The page reads a remark with this while it's being typed.
+export query whole_book(_user: User, db: State) -> Book { db.book() }
+
+pub data HistoryLine { what: Text, by: Text, at: Moment }
+
+// `code` is none for one that has been removed. `history` has the latest change first.
+pub data CodePage {
+  letters: Letters,
+  code: Code?,
+  last_relied_on: Date?,
+  history: List<HistoryLine>,
+  may_change: Bool,
+}
+
+export query one(user: User, db: State, typed: Text) -> CodePage {
+  missing = calls.not_found("That isn't in the code book.")
+  letters = Letters.of(shorthand.tidy(typed)) else fail missing
+  history = history_of(db, letters)
+  if history.is_empty() { fail missing }
+
+  CodePage {
+    letters,
+    code: db.codes.get(letters),
+    last_relied_on: db.last_reliance(letters),
+    history,
+    may_change: access.is_chief(user),
+  }
+}
+
+fn history_of(db: State, letters: Letters) -> List<HistoryLine> {
+  var lines = List<HistoryLine>(), earlier: Code? = none
+  for revision in db.history.all().under(letters).values() {
+    by = account.name_of(db, revision.by_id)
+    lines.push(HistoryLine { what: describe(earlier, revision.code), by, at: revision.at })
+    earlier = revision.code
+  }
+
+  lines.reversed()
+}
+
+fn describe(before: Code?, after: Code?) -> Text {
+  code = after else return "Removed from the book"
+  was = before else return "Approved as “{code.meaning}”"
+  if code.meaning != was.meaning { return "Reworded as “{code.meaning}”" }
+  if code.last_day == was.last_day { return "Moved to {code.topic.label}" }
+  if code.last_day is some(day) { "Retired, with {day} as its last day" } else { "Brought back" }
+}

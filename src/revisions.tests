@@ -1,0 +1,124 @@
+import server/scenarios { TestClient }
+import ../share/splits { day }
+import ./account { joined, signed_in }
+import ./codes
+import ./main { play }
+import ./proposals { add_code, approve, propose_as }
+import ./remarks { save_as }
+
+with scenarios
+
+fn saved_code(member: TestClient, letters: Letters) -> Code {
+  member.send(Server.codes.one(letters)).code else panic("it was removed")
+}
+
+fn seen_code(member: TestClient, letters: Letters) -> Seen<SeenCode> {
+  Seen.of(SeenCode(letters, saved_code(member, letters)))
+}
+
+pub fn retire_as(member: TestClient, letters: Letters, last_day: Str) {
+  member.send(Server.revisions.retire(seen_code(member, letters), day(last_day)))
+}
+
+pub fn reword_as(member: TestClient, letters: Letters, meaning: Meaning, topic: Topic = :other) {
+  code = saved_code(member, letters)
+  was = Wording { meaning: code.meaning, topic: code.topic }
+  _ = member.send(Server.revisions.reword(letters, Edit.of(was, Wording { meaning, topic })))
+}
+
+fn remove_as(member: TestClient, letters: Letters) {
+  member.send(Server.revisions.remove(seen_code(member, letters)))
+}
+
+fn history(member: TestClient, letters: Str) -> List<Text> {
+  member.send(Server.codes.one(letters)).history.map(line => line.what).reversed()
+}
+
+test "a code that nothing relies on can be reworded or removed, and its letters used again" {
+  play(() => {
+    chief = signed_in("chief")
+    add_code(chief, "RA", "rian")
+    reword_as(chief, "RA", "rain")
+    reword_as(chief, "RA", "rain ")
+    remove_as(chief, "RA")
+    add_code(chief, "RA", "radar")
+    expect history(chief, "RA") == [
+      "Approved as “rian”",
+      "Reworded as “rain”",
+      "Removed from the book",
+      "Approved as “radar”",
+    ]
+    expect history(chief, each("R", "R?")) fails e and e.kind is :not_found
+  })
+}
+
+test "a code that a remark relies on keeps its meaning, even once it's retired" {
+  play(() => {
+    chief = signed_in("chief")
+    add_code(chief, "RA", "rain")
+    _ = save_as(chief, each("RA", "RAXQ"))
+    if each(false, true) { retire_as(chief, "RA", "2027-03-01") }
+
+    expect reword_as(chief, "RA", "radar") fails e
+      and e.message.ends_with("it can be retired but not given a different meaning.")
+    expect remove_as(chief, "RA") fails e and e.message.ends_with("retired but not removed.")
+    expect propose_as(chief, "RA", "radar") fails e and e.message.contains("“rain”")
+    reword_as(chief, "RA", "rain", :weather)
+    expect history(chief, "RA").last() == "Moved to Weather"
+  })
+}
+
+test "a rival proposal that was waiting can't give a retired code a new meaning" {
+  play(() => {
+    chief = signed_in("chief")
+    radar = propose_as(chief, "RA", "radar")
+    add_code(chief, "RA", "rain")
+    _ = save_as(chief, "RA")
+    retire_as(chief, "RA", "2027-02-20")
+    expect approve(chief, radar) fails e and e.message.contains("its old meaning, “rain”")
+
+    add_code(chief, "RA", "rain")
+    expect history(chief, "RA")
+      == ["Approved as “rain”", "Retired, with 2027-02-20 as its last day", "Brought back"]
+  })
+}
+
+test "a code's last day is from its latest remark's day to today" {
+  play(() => {
+    chief = signed_in("chief")
+    add_code(chief, "RA", "rain")
+    for logged_on in ["2020-01-01", "2027-02-10", "1999-12-31"] {
+      _ = save_as(chief, "RA", logged_on)
+    }
+
+    _ = save_as(chief, "OK", "2027-02-20")
+
+    expect retire_as(chief, "RA", "2027-02-09") fails e
+      and e.message.starts_with("A remark from 2027-02-10 relies on RA")
+    expect retire_as(chief, "RA", "2027-03-02") fails e and e.message.contains("hasn't come")
+    retire_as(chief, "RA", each("2027-02-10", "2027-03-01"))
+    expect retire_as(chief, "RA", "2027-02-15") fails e and e.message.contains("already")
+  })
+}
+
+test "a code isn't retired or removed if it has changed since the chief saw it" {
+  play(() => {
+    chief = signed_in("chief")
+    add_code(chief, "RA", "rain")
+    seen = seen_code(chief, "RA")
+    reword_as(chief, "RA", "radar")
+    expect chief.send(Server.revisions.remove(seen)) fails e and e.code == "changed_elsewhere"
+    expect chief.send(Server.revisions.retire(seen, day("2027-03-01"))) fails e
+      and e.code == "changed_elsewhere"
+  })
+}
+
+test "an observer can't reword, retire or remove a code" {
+  play(() => {
+    ann = joined("ann")
+    add_code(signed_in("chief"), "RA", "rain")
+    expect reword_as(ann, "RA", "radar") fails e and e.kind is :forbidden
+    expect retire_as(ann, "RA", "2027-03-01") fails e and e.kind is :forbidden
+    expect remove_as(ann, "RA") fails e and e.kind is :forbidden
+  })
+}
