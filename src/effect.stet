@@ -1,0 +1,86 @@
+// What approving a code would do to one remark.
+import time { Date }
+import ../share/book { Book, Code }
+import ../share/reading { Verdict, is_verdict, verdict_of }
+import ../share/shorthand { Letters, RemarkText }
+import ../share/splits { Line }
+import ./reliance { split_with }
+
+// The chief sees them in this order, with the harm first.
+pub table Effect | before: Verdict | after: Verdict {
+  confuses       | :clear          | :ambiguous
+  muddles        | :unexplained    | :ambiguous
+  adds_reading   | :ambiguous      | :ambiguous
+  explains       | :unexplained    | :clear
+  helps          | :unexplained    | :unexplained
+}
+
+// The book as it is, and as it would be with one more code.
+pub type Trial {
+  pub readonly letters: Letters,
+  pub readonly before: Book,
+  pub readonly after: Book,
+}
+  claim @after.codes.get(@letters) is some(code) and code.last_day is none
+  claim every other: Letters {
+    other == @letters or @after.codes.get(other) == @before.codes.get(other)
+  }
+
+pub fn Trial.new(book: Book, letters: Letters, code: Code) -> Trial {
+  require code.last_day is none
+  claim result.before == book and result.after.codes.get(letters) == code
+
+  var after = copy book
+  after.codes[letters] = code
+  Trial { letters, before: book, after }
+}
+
+// Returns none if the code would make no difference to this remark.
+pub fn Trial.effect(self, day: Date, text: RemarkText) -> Effect? {
+  spec was = Line { book: @before, day, text }
+  spec will_be = Line { book: @after, day, text }
+  claim if result is some(effect) {
+    is_verdict(was, effect.before) and is_verdict(will_be, effect.after)
+  }
+
+  // The chief is told of every remark whose readings would change at all.
+  claim if result is none {
+    every codes: List<Text> { was.is_split(codes) == will_be.is_split(codes) }
+  }
+
+  if @before.has(@letters, day) { return none }
+
+  (before, after) = (Line { book: @before, day, text }, Line { book: @after, day, text })
+  new_split = split_with(after, @letters) else {
+    return if text.contains(@letters) and gap_size(after) < gap_size(before) {
+      :helps
+    } else {
+      none
+    }
+  }
+
+  match before.splits() {
+    :no_split => if verdict_of(after) is :clear { :explains } else { :muddles }
+    :one(old_split) => {
+      proof is_ambiguous(after, old_split, new_split)
+      :confuses
+    }
+    :several(first, second) => {
+      proof is_ambiguous(after, first, second)
+      :adds_reading
+    }
+  }
+}
+
+// How many characters are left unexplained.
+fn gap_size(line: Line) -> Size {
+  claim if result > 0 { is_verdict(line, :unexplained) }
+
+  :unexplained(pieces) = reading.read(line) else return 0
+  reading.gaps(pieces).sum(gap => gap.size)
+}
+
+proof fn is_ambiguous(line: Line, first: List<Text>, second: List<Text>) {
+  require line.is_split(first), line.is_split(second), first != second
+  claim is_verdict(line, :ambiguous)
+}

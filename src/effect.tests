@@ -1,0 +1,42 @@
+import ../share/splits { Sentence, Word, all_splits, book_of, day, some_day, spelled }
+
+fn trial(book: Book, letters: Str) -> Trial {
+  Trial(book, Letters.of(letters) else never, Code { meaning: "new", topic: :other })
+}
+
+fn effect_of(codes: [Text], letters: Str, text: Str) -> Effect? {
+  trial(book_of(codes), letters).effect(some_day, RemarkText.of(text) else never)
+}
+
+test "each effect is told from the others" {
+  expect effect_of(["NO", "ICE"], "NOICE", "NOICE") == :confuses
+  expect effect_of(["NO", "ICE", "NOICE"], "OK", "NOICEOK") == :muddles
+  expect effect_of(["NO", "ICE", "NOICE", "N"], "OICE", "NOICE") == :adds_reading
+  expect effect_of(["NO"], "ICE", "NOICE") == :explains
+  expect effect_of(["NO"], "ICE", "NOICEOK") == :helps
+}
+
+test "a code makes no difference just because its letters are there" {
+  expect effect_of(["RA", "DRY"], "RAD", each("RADRY", "RADRYX", "OK")) is none
+}
+
+test "bringing back a code only affects remarks from after its last day" {
+  var book = book_of([])
+  book.codes["GAS"] = Code { meaning: "gas", topic: :other, last_day: day("1998-05-31") }
+  expect trial(book, "GAS").effect(day("1998-05-31"), "GAS") is none
+  expect trial(book, "GAS").effect(day("1998-06-01"), "GAS") == :explains
+}
+
+test "it agrees with counting every split" (words: List<Word>, word: Word, sentence: Sentence) {
+  (codes, letters, text) = (words.map(it => spelled(it)), spelled(word), spelled(sentence))
+  (before, after) = (all_splits(codes, text).size, all_splits(codes + [letters], text).size)
+  effect = effect_of(codes, letters, text)
+  match (before, after) {
+    (0, 0) => expect effect is none | some(:helps)
+    (0, 1) => expect effect == :explains
+    (0, _) => expect effect == :muddles
+    _ if before == after => expect effect is none
+    (1, _) => expect effect == :confuses
+    _ => expect effect == :adds_reading
+  }
+}
