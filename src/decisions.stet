@@ -1,17 +1,33 @@
 // The chief approves or declines a proposal.
-import calls
+import calls { Seen }
 import server/backend { Staff, Tx }
-import ../share/book { Code }
 import ./access
+import ./impact
 import ./proposals { ended_as }
+import ./reviews { Stakes }
 import ./state { Note, State }
 
-export mutation approve(_chief: Staff, edit db: State, edit tx: Tx, id: Text, reply: Note = "") {
+// A remark may have been saved since the chief looked, or another code approved. If that changes
+// what this one would do, they have to look again.
+export mutation approve(
+  _chief: Staff,
+  edit db: State,
+  edit tx: Tx,
+  seen: Seen<Stakes>,
+  reply: Note = "",
+) {
+  id = seen.value.proposal_id
   saved = access.waiting_proposal(db, id)
   if db.book().obstacle(saved.letters, saved.meaning) is some(why) { fail calls.invalid(why) }
 
+  fingerprint = impact.fingerprint(impact.affected(db, impact.trial_of(db, saved)))
+  seen.check_unchanged(
+    Stakes { proposal_id: id, fingerprint },
+    message: "What this code would do to the log has changed since you looked. Look again, and then decide.",
+  )
+
   db.proposals.put(id, ended_as(saved, :approved, reply, tx))
-  db.set_code(tx, saved.letters, Code { meaning: saved.meaning, topic: saved.topic })
+  db.set_code(tx, saved.letters, impact.code_of(saved))
 }
 
 export mutation decline(_chief: Staff, edit db: State, edit tx: Tx, id: Text, reply: Note = "") {

@@ -1,6 +1,8 @@
+import calls { Seen }
 import server/scenarios { TestClient }
 import ./account { joined, signed_in }
 import ./main { play }
+import ./reviews
 import ./decisions
 
 with scenarios
@@ -9,7 +11,10 @@ pub fn propose_as(member: TestClient, letters: Str, meaning: Meaning) -> Text {
   member.send(Server.proposals.propose(Idea { letters, meaning }))
 }
 
-pub fn approve(chief: TestClient, id: Str) { chief.send(Server.decisions.approve(id, "")) }
+pub fn approve(chief: TestClient, id: Str) {
+  stakes = chief.send(Server.reviews.one(id, 1)).stakes
+  chief.send(Server.decisions.approve(Seen.of(stakes), ""))
+}
 
 pub fn add_code(chief: TestClient, letters: Str, meaning: Meaning) {
   approve(chief, propose_as(chief, letters, meaning))

@@ -9,6 +9,7 @@ import ./people
 import ./proposals
 import ./remarks
 import ./reset
+import ./reviews
 import ./revisions
 import ./state { database }
 
@@ -28,6 +29,7 @@ pub fn add(edit router: backend.Router) {
   proposals.add_routes(edit router)
   remarks.add_routes(edit router)
   reset.add_routes(edit router)
+  reviews.add_routes(edit router)
   revisions.add_routes(edit router)
   backend.add_sign_out(edit router, database)
   router.background(() => account_mail.send_codes(database))

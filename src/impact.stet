@@ -1,0 +1,96 @@
+// What approving a code would do to the whole log.
+import codec
+import sha256
+import time { Date }
+import ../share/book { Code }
+import ../share/reading { Reading }
+import ./effect { Effect, Trial }
+import ./state { Proposal, Remark, State }
+
+pub fn code_of(proposal: Proposal) -> Code {
+  Code { meaning: proposal.meaning, topic: proposal.topic }
+}
+
+pub fn trial_of(db: State, proposal: Proposal) -> Trial {
+  Trial(db.book(), proposal.letters, code_of(proposal))
+}
+
+pub data Affected { id: Text, remark: Remark, effect: Effect }
+
+// The saved remarks that the code would make a difference to, by effect and then latest first.
+pub fn affected(db: State, trial: Trial) -> List<Affected> {
+  var found = List<Affected>()
+  for row in db.remarks.all().reversed() {
+    remark = row.value()
+    effect = trial.effect(remark.logged_on, remark.text) else continue
+    found.push(Affected { id: row.key(), remark, effect })
+  }
+
+  found.sort_by(it => (Int(it.effect), -it.remark.logged_on.day_number()))
+  found
+}
+
+pub data EffectCount { key effect: Effect, count: Int }
+
+// Leaves out the effects that no remark has.
+pub fn counts(all: [Affected]) -> List<EffectCount> {
+  Effect.all
+    .map(effect => EffectCount { effect, count: all.count(it => it.effect == effect) })
+    .filter(it => it.count > 0)
+}
+
+// Stands for the whole list, so that an approval can say what the chief was shown.
+pub fn fingerprint(all: [Affected]) -> Text {
+  lines = all.map(it => "{it.id} {it.remark.text} {it.effect.name}")
+  codec.hex(sha256.sha256(lines.join("\n")))
+}
+
+pub data Comparison {
+  key id: Text,
+  text: Text,
+  logged_on: Date,
+  note: Text,
+  effect: Effect,
+  before: Reading,
+  after: Reading,
+}
+
+// The counts are of the whole log, and `remarks` is one page of it.
+pub data Impact {
+  letters: Text,
+  log_size: Int,
+  counts: List<EffectCount>,
+  remarks: List<Comparison>,
+  page: Size,
+  page_count: Size,
+}
+
+const page_size = 15
+
+pub fn Impact.new(db: State, trial: Trial, all: [Affected], wanted_page: Int) -> Impact {
+  page_count = max(1, all.size.ceil_div(page_size))
+  page = wanted_page.clamp(1, page_count)
+  on_page = all[(page - 1) * page_size..min(page * page_size, all.size)]
+
+  Impact {
+    letters: trial.letters,
+    log_size: db.remarks.size(),
+    counts: counts(all),
+    remarks: on_page.map(it => compare(trial, it)),
+    page,
+    page_count,
+  }
+}
+
+fn compare(trial: Trial, affected: Affected) -> Comparison {
+  Affected { id, remark, effect } = affected
+  Comparison {
+    id,
+    text: remark.text,
+    logged_on: remark.logged_on,
+    note: remark.note,
+    effect,
+    before: reading.read(remark.line(trial.before)),
+    after: reading.read(remark.line(trial.after)),
+  }
+}

@@ -1,0 +1,67 @@
+// Proposals, each with what it would do to the log. Everyone can see that, and not just the chief.
+import server/backend { User }
+import ../share/book { Code, Meaning }
+import ../share/shorthand { Letters }
+import ./access
+import ./effect { Trial }
+import ./impact { EffectCount, Impact }
+import ./proposals { ShownProposal }
+import ./state { State }
+
+// `obstacle` says why it can't be approved, as when a rival has taken its letters.
+pub data Waiting { proposal: ShownProposal, counts: List<EffectCount>, obstacle: Text? }
+
+export query waiting(_user: User, db: State) -> List<Waiting> {
+  book = db.book()
+  proposals.waiting(db).map(((id, saved)) => Waiting {
+    proposal: proposals.shown(db, id, saved),
+    counts: impact.counts(impact.affected(db, impact.trial_of(db, saved))),
+    obstacle: book.obstacle(saved.letters, saved.meaning),
+  })
+}
+
+// What the chief was shown when they pressed Approve.
+pub data Stakes { proposal_id: Text, fingerprint: Text }
+
+// `impact` is none if the proposal has ended, or has an obstacle.
+pub data Review {
+  proposal: ShownProposal,
+  stakes: Stakes,
+  obstacle: Text? = none,
+  impact: Impact? = none,
+  may_decide: Bool = false,
+  may_withdraw: Bool = false,
+}
+
+export query one(user: User, db: State, id: Text, page: Int) -> Review {
+  saved = access.proposal(db, id)
+  var review = Review {
+    proposal: proposals.shown(db, id, saved),
+    stakes: Stakes { proposal_id: id, fingerprint: "" },
+  }
+
+  if saved.outcome is not none { return review }
+
+  review.may_decide = access.is_chief(user)
+  review.may_withdraw = access.may_withdraw(user.id, saved)
+  review.obstacle = db.book().obstacle(saved.letters, saved.meaning)
+  if review.obstacle is not none { return review }
+
+  trial = impact.trial_of(db, saved)
+  affected = impact.affected(db, trial)
+  review.stakes.fingerprint = impact.fingerprint(affected)
+  review.impact = Impact(db, trial, affected, page)
+  review
+}
+
+// What a code would do, for someone who is still writing their proposal.
+export query preview(
+  _user: User,
+  db: State,
+  letters: Letters,
+  meaning: Meaning,
+  page: Int,
+) -> Impact {
+  trial = Trial(db.book(), letters, Code { meaning, topic: :other })
+  Impact(db, trial, impact.affected(db, trial), page)
+}

@@ -1,0 +1,73 @@
+import calls { Seen }
+import server/scenarios { TestClient }
+import ./decisions
+import ./main { play }
+import ./proposals { add_code, approve, propose_as }
+import ./remarks { save_as }
+import ./sample_station { sample_station }
+
+with scenarios
+
+fn impact_of(member: TestClient, id: Str, page: Int = 1) -> Impact {
+  member.send(Server.reviews.one(id, page)).impact else panic("it can't be approved")
+}
+
+fn effects(shown: Impact) -> List<Text> { shown.remarks.map(it => "{it.effect.name} {it.text}") }
+
+test "a review lists the remarks that a code would make ambiguous, and those it would explain" {
+  play(() => {
+    station = sample_station()
+    gusts = propose_as(station.ann, "GW", "gusty wind")
+    expect effects(impact_of(station.chief, gusts))
+      == ["muddles RAGWNOSIG", "explains GWBLNBST", "helps GWXQSIGLOST"]
+
+    no_ice = propose_as(station.ann, "NOICE", "noisy signal")
+    expect effects(impact_of(station.ann, no_ice)) == ["confuses BLNOKNOICE"]
+    expect effects(station.ann.send(Server.reviews.preview("NOICE", "noisy", 1)))
+      == ["confuses BLNOKNOICE"]
+
+    hydrogen = propose_as(station.ann, "H2", "filled with hydrogen")
+    expect effects(impact_of(station.chief, hydrogen)) == ["explains H2OK"]
+  })
+}
+
+test "a long review is in pages, and counts the whole log on each" {
+  play(() => {
+    station = sample_station()
+    for number in 10..26 { _ = save_as(station.ann, "ZZ", "2027-01-{number}") }
+    id = propose_as(station.ann, "ZZ", "asleep")
+
+    first = impact_of(station.chief, id, page: each(-5, 1))
+    last = impact_of(station.chief, id, page: each(2, 99))
+    expect first.remarks.size == 15 and first.remarks[0].logged_on.day == 25
+    expect last.remarks.map(it => it.logged_on.day) == [10] and last.page_count == 2
+    expect last.counts == [EffectCount { effect: :explains, count: 16 }] and last.log_size == 24
+  })
+}
+
+test "an approval is refused if the code would now do something that the chief hasn't seen" {
+  play(() => {
+    station = sample_station()
+    id = propose_as(station.ann, "GW", "gusty wind")
+    seen = Seen.of(station.chief.send(Server.reviews.one(id, 1)).stakes)
+    if each(true, false) {
+      _ = save_as(station.ann, "GWNOSIG")
+    } else {
+      add_code(station.chief, "XQ", "odd")
+    }
+
+    expect station.chief.send(Server.decisions.approve(seen, "")) fails e
+      and e.message.contains("has changed since you looked")
+    approve(station.chief, id)
+  })
+}
+
+test "a remark that the code doesn't touch doesn't stop an approval" {
+  play(() => {
+    station = sample_station()
+    id = propose_as(station.ann, "GW", "gusty wind")
+    seen = Seen.of(station.chief.send(Server.reviews.one(id, 1)).stakes)
+    _ = save_as(station.ann, "BLNOK")
+    station.chief.send(Server.decisions.approve(seen, ""))
+  })
+}
