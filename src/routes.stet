@@ -5,6 +5,7 @@ import ./account
 import ./account_mail
 import ./codes
 import ./decisions
+import ./logbook
 import ./people
 import ./proposals
 import ./remarks
@@ -25,6 +26,7 @@ pub fn add(edit router: backend.Router) {
   account.add_routes(edit router)
   codes.add_routes(edit router)
   decisions.add_routes(edit router)
+  logbook.add_routes(edit router)
   people.add_routes(edit router)
   proposals.add_routes(edit router)
   remarks.add_routes(edit router)
