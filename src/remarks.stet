@@ -1,16 +1,12 @@
 // Saving remarks from the log.
 import calls
 import time { Date }
-import server/backend { Tx, User }
+import server/backend { Tx }
 import ../share/shorthand { RemarkText }
 import ./state { Note, Remark, State }
 
 // A remark as someone typed it.
 pub data Entry { text: Text, logged_on: Date, note: Note = "" }
-
-export query latest(_user: User, db: State) -> List<Text> {
-  db.remarks.all().reversed().limit(6).map(row => Text(row.value().text))
-}
 
 // Returns the new remark's id.
 export mutation save(edit db: State, edit tx: Tx, entry: Entry) -> Text {

@@ -1,7 +1,7 @@
-import test_tabs { css, open_tab }
 import server/scenarios { TestClient, anonymous, kill, start }
 import ../share/splits { day }
-import ./account { join_by_form, joined }
+import ./account { joined }
+import ./logbook { found }
 import ./main { play }
 
 // A scene starts on March 1, 2027.
@@ -21,8 +21,8 @@ test "a remark is saved once, even if it's sent again after the server is killed
     kill()
     start([])
     expect same_call.send(Server.remarks.save(entry("bln ok"))) == id
-    expect ann.send(Server.remarks.latest()) == ["BLNOK"]
-    expect anonymous().send(Server.remarks.latest()) fails e and e.kind is :signed_out
+    expect found(ann) == ["BLNOK"]
+    expect found(anonymous()) fails e and e.kind is :signed_out
   })
 }
 
@@ -36,18 +36,5 @@ test "a remark has to be shorthand, from a day that has come" with scenarios {
     expect ann.send(Server.remarks.save(entry("OK", "2027-03-02"))) fails e
       and e.field == "logged_on"
     _ = ann.send(Server.remarks.save(entry("A".repeat(60), "2027-03-01")))
-  })
-}
-
-test "a saved remark is listed, and a sign-out clears every tab" with scenarios, test_tabs {
-  play(() => {
-    tab = open_tab("/")
-    join_by_form(tab, "ann")
-    tab.type("Remark", "bln ok")
-    tab.type("Log date (UTC)", "2027-03-01")
-    tab.click("Save to the log")
-    expect tab.texts(css("main li")) == ["BLNOK"] and tab.value("Remark") == ""
-    open_tab("/").click("Sign out")
-    expect tab.is_visible("Sign in") and not tab.is_visible("BLNOK")
   })
 }

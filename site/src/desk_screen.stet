@@ -1,24 +1,94 @@
-// The first screen, where an observer types in remarks.
-import ../../src/remarks
-import ./layout { Field, Station }
+// The first screen, where an observer types in remarks and sees how the log stands.
+import icons { Icon }
+import locale
+import ../../src/codes
+import ../../src/logbook { Gap, ShownRemark, VerdictCount }
+import ./layout { Station }
+import ./reader { Reader }
+import ./readings { BriefReading, VerdictBadge, icon_of }
 
 view Desk() at "/" in Station {
-  live latest = await Server.remarks.latest()
+  live book = await Server.codes.whole_book()
+  live overview = await Server.logbook.overview()
 
   <title>"Desk"</title>
-  <h1>"Read a remark"</h1>
-  <form
-    class="card"
-    on.submit={
-      _ = await Server.remarks.save(form)
-      form.reset()
-    }
-  >
-    <Field label="Remark" name="text" required/>
-    <Field label="Log date (UTC)" name="logged_on" type="date" required/>
-    <button class="primary">"Save to the log"</button>
-  </form>
-  <ul class="list">
-    for i, text in @latest key i { <li>{text}</li> }
-  </ul>
+  if @book.codes.is_empty() {
+    <p class="alert primary">
+      <span>
+        "The code book is empty. " <a href="/propose">"Propose the first code"</a>
+        ", or save some remarks now. They'll be spelled out as the chief approves codes."
+      </span>
+    </p>
+  }
+  <Reader book={@book}/>
+  <div class="below">
+    <LatestRemarks remarks={@overview.latest}/>
+    <aside>
+      <Standing counts={@overview.counts}/>
+      if not @overview.gaps.is_empty() { <Gaps gaps={@overview.gaps}/> }
+    </aside>
+  </div>
+}
+
+view LatestRemarks(remarks: [ShownRemark]) {
+  <div class="stack">
+    <h2>"Last typed in"</h2>
+    if remarks.is_empty() { <p class="empty">"No remarks have been saved yet."</p> }
+    <ul class="list latest">
+      for remark in remarks {
+        <li>
+          <div>
+            <BriefReading reading={remark.reading}/>
+            <small>
+              <a href="/log/{remark.id}" aria-label="Open {remark.text}">
+                {locale.date(remark.logged_on)}
+              </a>
+              " · {remark.author}"
+              if not remark.note.is_blank() { " · {remark.note}" }
+            </small>
+          </div>
+          <VerdictBadge verdict={remark.reading.verdict()}/>
+        </li>
+      }
+    </ul>
+  </div>
+}
+
+view Standing(counts: [VerdictCount]) {
+  <div class="stack">
+    <h2>"The whole log"</h2>
+    <div class="share-bar" aria-hidden="true">
+      for it in counts if it.count > 0 {
+        <span class="is-{it.verdict.name}" style.flex-grow="{it.count}"></span>
+      }
+    </div>
+    <ul class="tally">
+      for it in counts {
+        <li class="is-{it.verdict.name}">
+          <a href="/log?filter=verdict:{it.verdict.name}">
+            <Icon name={icon_of(it.verdict)}/>
+            <span>{it.verdict.label}</span>
+            <strong>{it.count.with_commas()}</strong>
+          </a>
+        </li>
+      }
+    </ul>
+  </div>
+}
+
+view Gaps(gaps: [Gap]) {
+  <div class="stack">
+    <h2>"Know what these mean?"</h2>
+    <ul class="tally gaps">
+      for gap in gaps {
+        <li>
+          <a href="/propose?letters={gap.letters}">
+            <code class="letters gap">{gap.letters}</code>
+            <span class="muted">"in {gap.count.with_noun("remark", "remarks")}"</span>
+            <Icon name={icons.plus}/>
+          </a>
+        </li>
+      }
+    </ul>
+  </div>
 }

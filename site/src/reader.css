@@ -1,0 +1,16 @@
+.reader { display: grid; gap: 0; max-width: none; overflow: hidden; border: 1px solid var(--border); border-radius: calc(var(--radius) * 2); background: var(--card) }
+.sky { display: grid; gap: .9rem; padding: 1.6rem 1.5rem 1.5rem; background: var(--sky); color: white }
+.sky h1 { color: inherit }
+.sky input { width: 100%; height: auto; padding: .6rem .9rem; background: var(--card); color: var(--foreground); font-size: clamp(1.2rem, 4vw, 1.7rem) }
+.sky :global(.field-error) { color: white }
+.reader .live-reading { display: grid; align-content: center; min-height: 9.5rem; padding: 1.2rem 1.5rem }
+.reader > :global(.form-error) { margin: 0 1.5rem 1rem }
+
+.details { display: grid; grid-template-columns: 11rem 1fr auto; align-items: start; gap: .8rem; padding: 1rem 1.5rem 1.2rem; border-top: 1px solid var(--border) }
+.details button { margin-top: 1.65rem }
+
+@media (width < 40rem) {
+  .sky, .details, .reader .live-reading { padding-inline: 1rem }
+  .details { grid-template-columns: 1fr 1fr }
+  .details button { grid-column: 1 / -1; margin-top: 0 }
+}

@@ -1,0 +1,80 @@
+// The form that reads a remark as it's typed, and saves it.
+import time { Date }
+import widgets/toasts
+import ../../share/book { Book }
+import ../../share/reading
+import ../../share/shorthand { RemarkText }
+import ../../share/splits { Line }
+import ../../src/remarks
+import ./layout { Field }
+import ./readings { FullReading }
+import ./today
+
+pub view Reader(book: Book) {
+  var text = ""
+  var note = ""
+
+  // It stays after a save, since a page of the log has many remarks from one day.
+  var chosen_day: Date? = none
+  live day = @chosen_day else today.date
+
+  <form
+    class="reader"
+    on.submit={
+      _ = await Server.remarks.save(form)
+      toasts.show("{shorthand.tidy(@text)} is in the log.", kind: :success)
+      (@text, @note) = ("", "")
+      Window.focus("remark")
+    }
+  >
+    <div class="sky">
+      <h1>"What does the log say?"</h1>
+      <div>
+        <input
+          id="remark"
+          name="text"
+          class="shorthand"
+          aria-label="Remark"
+          placeholder="Type a remark"
+          value={edit @text}
+          required
+          autofocus
+          autocomplete="off"
+          autocapitalize="characters"
+          spellcheck="false"
+        />
+      </div>
+    </div>
+    <LiveReading book={book} day={@day} typed={@text}/>
+    <div class="details">
+      <Field
+        label="Log date (UTC)"
+        name="logged_on"
+        type="date"
+        required
+        value="{@day}"
+        on.input={@chosen_day = Date.parse(value) else @chosen_day}
+      />
+      <Field
+        label="Flight or note"
+        name="note"
+        placeholder="Optional"
+        value={edit @note}
+        autocomplete="off"
+      />
+      <button class="primary">"Save to the log"</button>
+    </div>
+  </form>
+}
+
+pub view LiveReading(book: Book, day: Date, typed: Str) {
+  <div class="live-reading" aria-live="polite">
+    if RemarkText.of(shorthand.tidy(typed)) is some(text) {
+      <FullReading reading={reading.read(Line { book, day, text })}/>
+    } else if typed.is_blank() {
+      <p class="muted">"It's split into codes and spelled out here as you type."</p>
+    } else {
+      <p class="danger">{shorthand.remark_hint}</p>
+    }
+  </div>
+}

@@ -1,0 +1,114 @@
+import test_tabs { BrowserTab, css, open_tab }
+import server/scenarios { becomes_true, wait }
+import ../account { join_by_form, signed_in }
+import ../logbook { found }
+import ../main { play }
+import ../proposals { add_code }
+import ../sample_station { sample_station }
+
+with scenarios, test_tabs
+
+// The letters of each tile in one reading, and then the meanings.
+pub fn tiles(tab: BrowserTab, label: Str = "Reading") -> (List<Text>, List<Text>) {
+  (tab.texts(css("[aria-label='{label}'] code")), tab.texts(css("[aria-label='{label}'] a")))
+}
+
+test "a remark is spelled out as it's typed" {
+  play(() => {
+    tab = sample_station().ann.open_tab("/")
+    tab.type("Remark", "bln ok")
+    expect tiles(tab) == (["BLN", "OK"], ["balloon", "normal release"])
+    expect tab.texts(css(".finding .badge")) == ["Clear"]
+
+    tab.type("Remark", "blnokx")
+    expect tiles(tab) == (["BLN", "OK", "X"], ["balloon", "normal release", "Propose a meaning"])
+    expect tab.texts(css(".finding .badge")) == ["Unexplained"]
+
+    tab.type("Remark", "bln?")
+    expect tab.count(css(".tiles")) == 0 and tab.has_text(css(".reader"), "1 to 60 characters")
+  })
+}
+
+test "an ambiguous remark shows two readings, and marks where they differ" {
+  play(() => {
+    tab = sample_station().ann.open_tab("/")
+    tab.type("Remark", "NONOSIGRA")
+    expect tab.is_visible("It can be read in two ways.")
+    expect tiles(tab, "One reading").0 == ["NO", "NO", "SIG", "RA"]
+    expect tiles(tab, "Another reading").1 == ["no", "no significant change", "rain at launch"]
+    expect tab.texts(css(".disputed code")) == ["NO", "SIG", "NOSIG"]
+
+    tab.type("Remark", "NOSIGNOSIG")
+    expect tab.has_text(css(".finding"), "more than two ways")
+  })
+}
+
+test "a retired code is read in a remark from its own time" {
+  play(() => {
+    tab = sample_station().ann.open_tab("/")
+    tab.type("Remark", "H2OK")
+    expect tab.texts(css(".finding .badge")) == ["Unexplained"]
+    tab.type("Log date (UTC)", "2003-06-30")
+    expect tiles(tab).1 == ["filled with hydrogen", "normal release"] and tab.is_visible("retired")
+  })
+}
+
+test "the desk shows the latest remarks, the count of each verdict and the commonest gaps" {
+  play(() => {
+    tab = sample_station().ann.open_tab("/")
+    tab.type("Remark", "gw ok")
+    tab.type("Log date (UTC)", "2027-01-05")
+    tab.type("Flight or note", "Flight 9")
+    tab.click("Save to the log")
+
+    expect (tab.value("Remark"), tab.value("Flight or note")) == ("", "")
+    expect tab.value("Log date (UTC)") == "2027-01-05" and tab.is_focused("Remark")
+    expect tab.texts(css(".latest .words"))[..2]
+      == ["[GW?] · normal release", "rain at launch · icing on the sonde · burst early"]
+    expect tab.texts(css(".latest small"))[0] == "Jan 5, 2027 · ann · Flight 9"
+    expect tab.texts(css(".latest .badge"))[..2] == ["Unexplained", "Clear"]
+    expect tab.texts(css(".tally strong")) == ["3", "1", "5"]
+    expect tab.texts(css(".gaps code")) == ["GW", "GWXQ", "H2"]
+    expect tab.texts(css(".gaps span")) == ["in 3 remarks", "in 1 remark", "in 1 remark"]
+  })
+}
+
+test "a reading on the screen follows the chief's approvals" {
+  play(() => {
+    tab = open_tab("/")
+    join_by_form(tab, "ann")
+    expect tab.has_text(css("main"), "The code book is empty.")
+    tab.type("Remark", "GW")
+    add_code(signed_in("chief"), "GW", "gusty wind")
+    expect becomes_true(15s, () => tiles(tab).1 == ["gusty wind"])
+
+    open_tab("/").click("Sign out")
+    expect tab.is_visible("Sign in") and not tab.is_visible("gusty wind")
+  })
+}
+
+test "the date moves on at midnight in UTC, and tomorrow's is refused" {
+  play(() => {
+    tab = signed_in("chief").open_tab("/")
+    expect tab.value("Log date (UTC)") == "2027-03-01"
+    wait(15h + 1m)
+    expect tab.value("Log date (UTC)") == "2027-03-02"
+
+    tab.type("Remark", "OK")
+    tab.type("Log date (UTC)", "2027-03-03")
+    tab.click("Save to the log")
+    expect tab.has_text(css(".reader"), "That day hasn't come yet.") and tab.value("Remark") == "OK"
+  })
+}
+
+test "a remark is saved once, whatever the network does" {
+  play(() => {
+    chief = signed_in("chief")
+    tab = chief.open_tab("/")
+    tab.type("Remark", "OK")
+    tab.set_network(each(:lost_request(1), :lost_reply(1), :repeat(5s)))
+    tab.click("Save to the log")
+    wait(45s)
+    expect found(chief) == ["OK"] and tab.value("Remark") == ""
+  })
+}
