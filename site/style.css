@@ -30,6 +30,20 @@ input.shorthand::placeholder { font-weight: 400; letter-spacing: 0; text-transfo
 .letters { padding: .1em .45em; border-radius: .3em; background: var(--wash); color: var(--ink); font-weight: 700; letter-spacing: .04em }
 .letters.gap { outline: 1px dashed var(--ink); outline-offset: -1px }
 
+.code-heading { display: flex; flex-wrap: wrap; align-items: center; gap: .8rem 1.2rem }
+.code-heading .letters { padding: .35em .5em; font-size: 2rem }
+.code-heading hgroup { flex: 1 1 14rem; overflow-wrap: anywhere }
+
+/* A wide column, and beside it a card for acting on what it shows. */
+.with-aside { display: grid; grid-template-columns: minmax(0, 1fr) 19rem; align-items: start; gap: 1.5rem 2rem }
+.with-aside > aside { position: sticky; top: 5rem }
+.with-aside > aside > .link { align-self: start; justify-self: start }
+
+@media (width < 56rem) {
+  .with-aside { grid-template-columns: minmax(0, 1fr) }
+  .with-aside > aside { position: static }
+}
+
 .me { display: flex; align-items: center; gap: .5rem; color: inherit; text-decoration: none }
 
 .sign-in { width: 100%; max-width: 24rem; margin-inline: auto }

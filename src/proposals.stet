@@ -47,6 +47,8 @@ pub fn waiting(db: State) -> List<(Text, Proposal)> {
   db.proposals.all().to_list().filter(((_, saved)) => saved.outcome is none)
 }
 
+export query waiting_count(_user: User, db: State) -> Int { waiting(db).size }
+
 // The ones that have been approved, declined or withdrawn, latest first.
 export query ended(_user: User, db: State) -> List<ShownProposal> {
   all = db.proposals.all().map(row => shown(db, row.key(), row.value()))

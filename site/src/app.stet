@@ -6,7 +6,9 @@ import ./layout { Porch }
 import ./account_screen
 import ./desk_screen
 import ./people_screen
+import ./proposals_screen
 import ./reset_screens
+import ./review_screen
 import ./sign_in { SignInForm }
 
 // The page's settings, which an ordinary app leaves as they are.

@@ -4,7 +4,9 @@ import icons { Icon }
 import router
 import widgets/dialog
 import widgets/toasts
+import ../../share/book { Topic }
 import ../../src/account
+import ../../src/proposals
 import ./sign_in { SignInAgain }
 
 // Goes around every screen, including those for a visitor.
@@ -22,6 +24,7 @@ pub view Layout(children: view()) {
 // Goes around the screens that need an account.
 pub view Station(children: view()) in Layout {
   live me = await Server.account.me()
+  live waiting = await Server.proposals.waiting_count()
 
   // Shows what the rest of the station has done meanwhile.
   task live { await Server.follow_changes() }
@@ -31,6 +34,11 @@ pub view Station(children: view()) in Layout {
       <a class="brand" href="/"><Icon name={icons.balloon}/>"Launch Log"</a>
       <nav>
         <a href="/" aria-current={current("")}><Icon name={icons.pen_line}/>"Desk"</a>
+        <a href="/proposals" aria-current={current("proposals")}>
+          <Icon name={icons.inbox}/>
+          "Proposals"
+          if @waiting > 0 { <span class="badge primary">"{@waiting}"</span> }
+        </a>
         if @me.is_chief {
           <a href="/people" aria-current={current("people")}><Icon name={icons.users}/>"People"</a>
         }
@@ -60,3 +68,15 @@ pub view Field(label: Str, ...input) {<div><label>{label} <input .../></label></
 
 // Goes around the screens that a visitor can see.
 pub view Porch(children: view()) in Layout { <main class="flow narrow">children()</main> }
+
+pub view CodeChip(letters: Str, topic: Topic) {
+  <code class="letters topic-{topic.name}">{letters}</code>
+}
+
+// The top of a screen that's about one code. Its children follow the topic, in small type.
+pub view CodeHeading(letters: Str, meaning: Str, topic: Topic, children: view()) {
+  <div class="code-heading">
+    <CodeChip letters={letters} topic={topic}/>
+    <hgroup><h1>{meaning}</h1><p>"{topic.label} · " children()</p></hgroup>
+  </div>
+}

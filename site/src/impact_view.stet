@@ -1,0 +1,98 @@
+// Draws what a code would do to the log.
+import icons { Icon }
+import locale
+import extra/data_table/pagination { Pagination }
+import ../../src/effect { Effect }
+import ../../src/impact { Comparison, EffectCount, Impact }
+import ./readings { BriefReading, VerdictBadge }
+
+table heading(effect: Effect) -> Str {
+  :confuses     => "Clear now, and would become ambiguous"
+  :muddles      => "Unexplained now, and would become ambiguous"
+  :adds_reading => "Ambiguous already, and would gain a reading"
+  :explains     => "Would be explained"
+  :helps        => "Would be partly explained"
+}
+
+pub fn count_of(counts: [EffectCount], effects: [Effect]) -> Int {
+  counts.filter(it => effects.has(it.effect)).sum(it => it.count)
+}
+
+pub fn made_ambiguous(counts: [EffectCount]) -> Int { count_of(counts, [:confuses, :muddles]) }
+
+// The counts on one line, for a list of proposals.
+pub view ImpactBadges(counts: [EffectCount]) {
+  <span class="row badges">
+    if count_of(counts, [:explains]) > 0 {
+      <span class="badge success">"Explains {count_of(counts, [:explains])}"</span>
+    }
+    if count_of(counts, [:helps]) > 0 {
+      <span class="badge">"Partly explains {count_of(counts, [:helps])}"</span>
+    }
+    if made_ambiguous(counts) > 0 {
+      <span class="badge warning">"Makes {made_ambiguous(counts)} ambiguous"</span>
+    }
+    if count_of(counts, [:adds_reading]) > 0 {
+      <span class="badge warning">"Adds a reading to {count_of(counts, [:adds_reading])}"</span>
+    }
+    if counts.is_empty() { <span class="badge">"Changes no remark"</span> }
+  </span>
+}
+
+pub view ImpactView(impact: Impact, on.page: Int) {
+  live unchanged = impact.log_size - impact.counts.sum(it => it.count)
+
+  <div class="impact">
+    <dl class="figures">
+      <Figure label="Would explain" count={count_of(impact.counts, [:explains])} tone="good"/>
+      <Figure label="Would make ambiguous" count={made_ambiguous(impact.counts)} tone="bad"/>
+      <Figure label="Would read the same" count={@unchanged} tone="neutral"/>
+    </dl>
+    if impact.counts.is_empty() {
+      <p class="empty">"No saved remark would read differently."</p>
+    }
+    for group in impact.counts {
+      remarks = impact.remarks.filter(it => it.effect == group.effect)
+      if remarks.is_empty() { continue }
+      <div class="group">
+        <h3>"{heading(group.effect)} ({group.count.with_commas()})"</h3>
+        for remark in remarks {
+          <BeforeAndAfter remark={remark} letters={impact.letters}/>
+        }
+      </div>
+    }
+    if impact.page_count > 1 {
+      <Pagination page={impact.page} page_count={impact.page_count} on.change={on.page(value)}/>
+    }
+  </div>
+}
+
+view Figure(label: Str, count: Int, tone: Literal) {
+  <div class={if count > 0 { tone } else { "neutral" }}>
+    <dt>{label}</dt>
+    <dd>
+      <strong>{count.with_commas()}</strong>if count == 1 { " remark" } else { " remarks" }
+    </dd>
+  </div>
+}
+
+view BeforeAndAfter(remark: Comparison, letters: Str) {
+  <article class="comparison">
+    <header>
+      <a class="shorthand" href="/log/{remark.id}">{remark.text}</a>
+      <small class="muted">
+        {locale.date(remark.logged_on)}
+        if not remark.note.is_blank() { " · {remark.note}" }
+      </small>
+      <span class="verdicts">
+        <VerdictBadge verdict={remark.before.verdict()}/>
+        <Icon name={icons.arrow_right}/>
+        <VerdictBadge verdict={remark.after.verdict()}/>
+      </span>
+    </header>
+    <small class="muted">"Now"</small>
+    <div class="before"><BriefReading reading={remark.before}/></div>
+    <small class="muted">"Then"</small>
+    <div class="after"><BriefReading reading={remark.after} marked={letters}/></div>
+  </article>
+}

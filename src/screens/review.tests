@@ -1,0 +1,119 @@
+import test_tabs { css }
+import server/scenarios { becomes_true, wait }
+import ../codes
+import ../main { play }
+import ../proposals { add_code, propose_as }
+import ../remarks { save_as }
+import ../sample_station { sample_station }
+
+with scenarios, test_tabs
+
+test "the list of proposals says what each would do" {
+  play(() => {
+    station = sample_station()
+    for (letters, meaning) in [
+      ("GW", "gusty"), ("NOICE", "noisy"), ("ZZ", "asleep"), ("QQ", "quiet"),
+    ] {
+      _ = propose_as(station.ann, letters, meaning)
+    }
+
+    add_code(station.chief, "QQ", "query")
+    tab = station.chief.open_tab("/proposals")
+    expect tab.texts(css("nav .badge")) == ["4"]
+    expect tab.texts(css(".waiting code")) == ["GW", "NOICE", "ZZ", "QQ"]
+    expect tab.texts(css(".waiting .badge")) == [
+      "Explains 1",
+      "Partly explains 1",
+      "Makes 1 ambiguous",
+      "Makes 1 ambiguous",
+      "Changes no remark",
+      "Its letters are taken",
+    ]
+    expect tab.texts(css("tbody code"))[..2] == ["QQ", "NOSIG"]
+      and tab.count(css("tbody code")) == 11
+
+    tab.click("Review QQ, quiet")
+    expect tab.is_visible("It can't be approved. QQ is already in the book, as “query”.")
+    expect not tab.is_visible("Approve") and tab.is_visible("Decline")
+  })
+}
+
+test "the chief sees each remark before and after, and has to confirm making one ambiguous" {
+  play(() => {
+    station = sample_station()
+    _ = save_as(station.ann, "GWOK", "2027-02-20")
+    tab = station.chief.open_tab("/proposals/{propose_as(station.ann, "GW", "gusty")}")
+    expect tab.texts(css(".figures dd")) == ["2 remarks", "1 remark", "5 remarks"]
+    expect tab.texts(css(".impact h3")) == [
+      "Unexplained now, and would become ambiguous (1)",
+      "Would be explained (2)",
+      "Would be partly explained (1)",
+    ]
+    expect tab.texts(css(".comparison header a"))
+      == ["RAGWNOSIG", "GWOK", "GWBLNBST", "GWXQSIGLOST"]
+    expect tab.texts(css(".before .words"))[1] == "[GW?] · normal release"
+    expect tab.texts(css(".after .words"))[..3] == [
+      "rain at launch · gusty · no · signal",
+      "rain at launch · gusty · no significant change",
+      "gusty · normal release",
+    ]
+    expect tab.texts(css(".verdicts .badge"))[..4]
+      == ["Unexplained", "Ambiguous", "Unexplained", "Clear"]
+
+    tab.click("Approve")
+    expect tab.is_visible("Approve GW, and make 1 remark ambiguous?")
+    tab.click("Cancel")
+    expect not station.ann.send(Server.codes.whole_book()).codes.has("GW")
+    tab.click("Approve")
+    tab.click("Approve anyway")
+    expect tab.is_visible("Approved by Station chief on Mar 1, 2027")
+    expect station.ann.send(Server.codes.whole_book()).codes.has("GW")
+  })
+}
+
+test "Approve is stopped once if a remark arrives while the chief is looking" {
+  play(() => {
+    station = sample_station()
+    tab = station.chief.open_tab("/proposals/{propose_as(station.ann, "ZZ", "asleep")}")
+    _ = save_as(station.ann, "ZZOK")
+    expect becomes_true(15s, () => tab.is_visible("ZZOK"))
+    tab.click("Approve")
+    expect tab.has_text(css("body"), "has changed since")
+    tab.click("Approve")
+    expect tab.is_visible("See it in the code book")
+  })
+}
+
+test "an approval that's overtaken by a remark it would spoil is refused" {
+  play(() => {
+    station = sample_station()
+    tab = station.chief.open_tab("/proposals/{propose_as(station.ann, "OKRA", "lunch")}")
+    tab.set_network(:late_request(2s))
+    tab.click("Approve")
+    _ = save_as(station.ann, "OKRA")
+    wait(20s)
+    expect tab.is_visible("Clear now, and would become ambiguous (1)")
+    expect not station.ann.send(Server.codes.whole_book()).codes.has("OKRA")
+  })
+}
+
+test "an observer can't decide, but can withdraw, and sees the chief's reply" {
+  play(() => {
+    station = sample_station()
+    (first, second) =
+      (propose_as(station.ann, "GW", "gusty"), propose_as(station.ann, "ZZ", "asleep"))
+    tab = station.ann.open_tab("/proposals/{first}")
+    expect not tab.is_visible("Approve") and not tab.is_visible("Decline")
+
+    office = station.chief.open_tab("/proposals/{first}", browser: "office")
+    expect not office.is_visible("Withdraw my proposal")
+    office.type("Reply", "Use GUST.")
+    office.click("Decline")
+    expect becomes_true(15s, () => tab.is_visible("“Use GUST.”"))
+
+    tab.visit("/proposals/{second}")
+    tab.click("Withdraw my proposal")
+    tab.click("Withdraw")
+    expect tab.is_visible("Withdrawn by ann on Mar 1, 2027")
+  })
+}
