@@ -7,6 +7,7 @@ import ./account_screen
 import ./desk_screen
 import ./people_screen
 import ./proposals_screen
+import ./propose_screen
 import ./reset_screens
 import ./review_screen
 import ./sign_in { SignInForm }

@@ -1,0 +1,57 @@
+import test_tabs { css }
+import server/scenarios
+import ../main { play }
+import ../sample_station { sample_station }
+
+with scenarios, test_tabs
+
+test "an observer goes from a gap to a proposal, and sees its effect as they type" {
+  play(() => {
+    tab = sample_station().ann.open_tab("/")
+    tab.type("Remark", "GWOK")
+    tab.click("Propose GW")
+    expect tab.value("Code") == "GW"
+    expect tab.texts(css(".figures strong")) == ["1", "1", "5"]
+
+    tab.type("Code", "no ice")
+    tab.type("Meaning", "noisy signal")
+    expect tab.texts(css(".figures strong")) == ["0", "1", "7"]
+    expect tab.texts(css(".after .words")) == [
+      "balloon · normal release · no · icing on the sonde",
+      "balloon · normal release · noisy signal",
+    ]
+
+    tab.type("Topic", "instruments")
+    tab.type("Why it's needed", "The new receiver hisses.")
+    tab.click("Send to the chief")
+    expect tab.texts(css(".code-heading code")) == ["NOICE"]
+    expect tab.is_visible("Instruments · Proposed by ann on Mar 1, 2027")
+    expect tab.is_visible("The new receiver hisses.") and tab.is_visible("Waiting for the chief")
+  })
+}
+
+test "letters that are taken or aren't shorthand are explained, and what was typed stays" {
+  play(() => {
+    tab = sample_station().ann.open_tab("/propose")
+    tab.type("Code", "r?")
+    expect tab.has_text(css(".alert"), "A code has 1 to 8 characters")
+    tab.type("Code", "ra")
+    tab.type("Meaning", "radar")
+    expect tab.texts(css(".alert")) == ["RA is already in the book, as “rain at launch”."]
+
+    tab.click("Send to the chief")
+    expect tab.has_text(css("form"), "RA is already in the book")
+      and tab.value("Meaning") == "radar"
+  })
+}
+
+test "a retired code is proposed again with its old meaning" {
+  play(() => {
+    tab = sample_station().ann.open_tab("/propose?letters=H2")
+    expect tab.value("Topic") == "ground"
+    tab.click("Use that meaning")
+    expect tab.texts(css(".comparison header a")) == ["H2OK"]
+    tab.click("Send to the chief")
+    expect tab.texts(css("h1")) == ["filled with hydrogen"]
+  })
+}
