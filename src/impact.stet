@@ -4,6 +4,8 @@ import sha256
 import time { Date }
 import ../share/book { Code }
 import ../share/reading { Reading }
+import ../share/splits { Line }
+import ./clash { shortest_clash }
 import ./effect { Effect, Trial }
 import ./state { Proposal, Remark, State }
 
@@ -55,7 +57,8 @@ pub data Comparison {
   after: Reading,
 }
 
-// The counts are of the whole log, and `remarks` is one page of it.
+// The counts are of the whole log, and `remarks` is one page of it. `clash` is how a remark that
+// could be written from now on would read, if the code would let any be read in two ways.
 pub data Impact {
   letters: Text,
   log_size: Int,
@@ -63,6 +66,7 @@ pub data Impact {
   remarks: List<Comparison>,
   page: Size,
   page_count: Size,
+  clash: Reading?,
 }
 
 const page_size = 15
@@ -79,6 +83,7 @@ pub fn Impact.new(db: State, trial: Trial, all: [Affected], wanted_page: Int) ->
     remarks: on_page.map(it => compare(trial, it)),
     page,
     page_count,
+    clash: future_clash(trial),
   }
 }
 
@@ -93,4 +98,13 @@ fn compare(trial: Trial, affected: Affected) -> Comparison {
     before: reading.read(remark.line(trial.before)),
     after: reading.read(remark.line(trial.after)),
   }
+}
+
+fn future_clash(trial: Trial) -> Reading? {
+  var book = copy trial.after
+  book.codes.retain((_, code) => code.last_day is none)
+  text = try shortest_clash(book.codes.keys().map(letters => Text(letters)), trial.letters)
+
+  // No code that's left is retired, so any day will do.
+  reading.read(Line { book, day: time.date(Moment.epoch()), text })
 }

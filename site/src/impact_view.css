@@ -10,6 +10,10 @@
 .bad { --tone: var(--ambiguous) }
 .neutral { --tone: var(--muted-foreground) }
 
+.outlook { display: grid; grid-template-columns: auto minmax(0, 1fr); gap: .4rem .6rem; padding-inline-start: .8rem; border-inline-start: 3px solid var(--tone) }
+.outlook > :global(svg) { margin-top: .15rem; color: var(--tone) }
+.outlook > div { grid-column: 2 }
+
 .group { display: grid; gap: .6rem }
 .comparison { display: grid; grid-template-columns: 2.4rem minmax(0, 1fr); align-items: baseline; gap: .5rem; padding: .8rem 1rem 1rem; border: 1px solid var(--border); border-radius: var(--radius); background: var(--card) }
 .comparison header { grid-column: 1 / -1; display: flex; flex-wrap: wrap; align-items: center; gap: .2rem .7rem; overflow-wrap: anywhere }

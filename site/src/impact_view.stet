@@ -2,6 +2,7 @@
 import icons { Icon }
 import locale
 import extra/data_table/pagination { Pagination }
+import ../../share/reading { Reading }
 import ../../src/effect { Effect }
 import ../../src/impact { Comparison, EffectCount, Impact }
 import ./readings { BriefReading, VerdictBadge }
@@ -48,6 +49,7 @@ pub view ImpactView(impact: Impact, on.page: Int) {
       <Figure label="Would make ambiguous" count={made_ambiguous(impact.counts)} tone="bad"/>
       <Figure label="Would read the same" count={@unchanged} tone="neutral"/>
     </dl>
+    <Outlook clash={impact.clash} letters={impact.letters}/>
     if impact.counts.is_empty() {
       <p class="empty">"No saved remark would read differently."</p>
     }
@@ -65,6 +67,23 @@ pub view ImpactView(impact: Impact, on.page: Int) {
       <Pagination page={impact.page} page_count={impact.page_count} on.change={on.page(value)}/>
     }
   </div>
+}
+
+view Outlook(clash: Reading?, letters: Str) {
+  if clash is some(reading) {
+    <div class="outlook bad">
+      <Icon name={icons.triangle_alert}/>
+      <p>"{letters} can run into other codes. A remark like this would be ambiguous:"</p>
+      <div><BriefReading reading={reading} marked={letters}/></div>
+    </div>
+  } else {
+    <div class="outlook good">
+      <Icon name={icons.shield_check}/>
+      <p>
+        "However it's run together with the codes in use, {letters} can't be mistaken for them."
+      </p>
+    </div>
+  }
 }
 
 view Figure(label: Str, count: Int, tone: Literal) {

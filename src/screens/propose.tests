@@ -55,3 +55,15 @@ test "a retired code is proposed again with its old meaning" {
     expect tab.texts(css("h1")) == ["filled with hydrogen"]
   })
 }
+
+test "a code that changes no saved remark is still shown to clash with the codes in use" {
+  play(() => {
+    tab = sample_station().ann.open_tab("/propose?letters=OKRA")
+    expect tab.is_visible("No saved remark would read differently.")
+    expect tab.texts(css(".outlook .words")) == ["normal release · rain at launch", "the new code"]
+
+    // H2 is retired, so it won't be in any remark from now on.
+    tab.type("Code", each("GW", "H2OK"))
+    expect tab.has_text(css(".outlook"), "can't be mistaken")
+  })
+}
