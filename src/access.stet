@@ -2,12 +2,31 @@
 // functions before they change it.
 import calls
 import server/backend { User }
+import server/saved_state { Tx }
 import ../share/book { Code }
 import ../share/shorthand { Letters }
 import ./roles { Role }
-import ./state { Proposal, State }
+import ./state { Proposal, Remark, State }
 
 pub fn is_chief(user: User) -> Bool { user.role >= Role.chief.rank() }
+
+pub fn remark(db: State, id: Str) -> Remark {
+  db.remarks.get(id)
+    else fail calls.not_found("That remark isn't in the log. It may have been deleted.")
+}
+
+pub fn may_correct(user_id: Str, rank: Int, saved: Remark) -> Bool {
+  saved.author_id == user_id or rank >= Role.chief.rank()
+}
+
+pub fn remark_to_change(db: State, tx: Tx, id: Str) -> Remark {
+  saved = remark(db, id)
+  if not may_correct(tx.user_id, tx.role, saved) {
+    fail calls.forbidden("Only whoever saved a remark, or the chief, can change it.")
+  }
+
+  saved
+}
 
 pub fn code(db: State, letters: Letters) -> Code {
   db.codes.get(letters) else fail calls.not_found("{letters} isn't in the code book.")

@@ -31,7 +31,8 @@ test "only the chief can tell what a member's email address is" with scenarios {
 // This lists what an observer may use, so that a route that's added later has to refuse them.
 const only_for_the_chief = """
   /_calls/* except /_calls/account/* /_calls/reset/* /_calls/session /_calls/sign_out
-  /_calls/remarks/* /_calls/proposals/* /_calls/logbook/* /_calls/codes/* /_calls/reviews/*
+  /_calls/remarks/* /_calls/proposals/* /_calls/logbook/*
+  /_calls/overview/* /_calls/codes/* /_calls/reviews/*
   """
 
 // This is called for each of two users, on one server.

@@ -5,10 +5,15 @@ import time { Date }
 import extra/data_table { Query, ServerPage }
 import server/backend { User }
 import ../share/book { Book }
-import ../share/reading { Reading, Verdict, verdict_of }
+import ../share/reading { Reading, verdict_of }
 import ../share/shorthand { Letters }
+import ./access
 import ./account
+import ./effect { Effect }
+import ./impact
+import ./proposals { ShownProposal }
 import ./reliance { relies_on }
+import ./remarks { Entry, SavedEntry }
 import ./state { Remark, State }
 
 pub data ShownRemark {
@@ -31,6 +36,41 @@ pub fn shown(db: State, book: Book, id: Str, saved: Remark) -> ShownRemark {
     author: account.name_of(db, saved.author_id),
     reading: reading.read(saved.line(book)),
   }
+}
+
+// A waiting proposal that would change how a remark reads.
+pub data Prospect { proposal: ShownProposal, effect: Effect }
+
+pub data RemarkPage {
+  saved: SavedEntry,
+  reading: Reading,
+  author: Text,
+  saved_at: Moment,
+  last_correction: (Text, Moment)?,  // who made it, and when
+  prospects: List<Prospect>,
+  may_correct: Bool,
+}
+
+export query one(user: User, db: State, id: Text) -> RemarkPage {
+  remark = access.remark(db, id)
+  RemarkPage {
+    saved: SavedEntry { id, entry: Entry(remark) },
+    reading: reading.read(remark.line(db.book())),
+    author: account.name_of(db, remark.author_id),
+    saved_at: remark.saved_at,
+    last_correction: remark.last_correction.map(it => (account.name_of(db, it.by_id), it.at)),
+    prospects: prospects(db, remark),
+    may_correct: access.may_correct(user.id, user.role, remark),
+  }
+}
+
+fn prospects(db: State, remark: Remark) -> List<Prospect> {
+  book = db.book()
+  proposals.waiting(db).filter_map(((id, proposal)) => {
+    if book.obstacle(proposal.letters, proposal.meaning) is not none { return none }
+    effect = try impact.trial_of(db, proposal).effect(remark.logged_on, remark.text)
+    Prospect { proposal: proposals.shown(db, id, proposal), effect }
+  })
 }
 
 // With `relying_on`, it has only the remarks that rely on that code.
@@ -75,44 +115,4 @@ fn has_words(remark: ShownRemark, words: [Text]) -> Bool {
     "{remark.text} {remark.logged_on} {remark.note} {remark.author} {meanings}"
   )
   words.all(word => all.contains(word))
-}
-
-pub data VerdictCount { key verdict: Verdict, count: Int }
-
-// Letters that no code explains, and how many remarks have them.
-pub data Gap { key letters: Text, count: Int }
-
-pub data Overview { counts: List<VerdictCount>, gaps: List<Gap>, latest: List<ShownRemark> }
-
-const overview_size = 6
-
-export query overview(_user: User, db: State) -> Overview {
-  book = db.book()
-  var by_verdict = Map.of(Verdict.all, verdict => (verdict, List<Remark>()))
-  for remark in db.remarks.all().values() { by_verdict[verdict_of(remark.line(book))].push(remark) }
-
-  Overview {
-    counts: by_verdict.map((verdict, remarks) => VerdictCount { verdict, count: remarks.size }),
-    gaps: commonest_gaps(book, by_verdict[:unexplained]),
-    latest: db.remarks.all()
-      .reversed()
-      .limit(overview_size)
-      .map(row => shown(db, book, row.key(), row.value())),
-  }
-}
-
-// Leaves out a gap that's too long to be one code.
-fn commonest_gaps(book: Book, remarks: [Remark]) -> List<Gap> {
-  var counts = Map<Text, Int>()
-  for remark in remarks {
-    :unexplained(pieces) = reading.read(remark.line(book)) else continue
-    for letters in Set.of(reading.gaps(pieces)) {
-      if Letters.of(letters) is not none { counts.get_or_insert(letters, 0) += 1 }
-    }
-  }
-
-  var gaps = counts.map((letters, count) => Gap { letters, count })
-  gaps.sort_by(gap => (-gap.count, gap.letters[..]))
-  gaps.truncate(overview_size)
-  gaps
 }

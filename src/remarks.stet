@@ -1,12 +1,20 @@
-// Saving remarks from the log.
-import calls
+// Saving, correcting and deleting remarks.
+import calls { Edit, Seen }
 import time { Date }
 import server/backend { Tx }
 import ../share/shorthand { RemarkText }
-import ./state { Note, Remark, State }
+import ./access
+import ./state { Correction, Note, Remark, State }
 
 // A remark as someone typed it.
 pub data Entry { text: Text, logged_on: Date, note: Note = "" }
+
+pub fn Entry.new(saved: Remark) -> Entry {
+  Entry { text: saved.text, logged_on: saved.logged_on, note: saved.note }
+}
+
+// A remark as someone saw it when they chose to delete it.
+pub data SavedEntry { id: Text, entry: Entry }
 
 // Returns the new remark's id.
 export mutation save(edit db: State, edit tx: Tx, entry: Entry) -> Text {
@@ -22,6 +30,29 @@ export mutation save(edit db: State, edit tx: Tx, entry: Entry) -> Text {
   id = tx.new_id()
   db.remarks.insert(id, remark)
   id
+}
+
+export mutation correct(edit db: State, edit tx: Tx, id: Text, change: Edit<Entry>) -> Entry {
+  saved = access.remark_to_change(db, tx, id)
+  typed = change.over(Entry(saved))
+  corrected = Remark {
+    ..saved,
+    text: checked_text(typed.text),
+    logged_on: typed.logged_on,
+    note: typed.note,
+    last_correction: Correction { by_id: tx.user_id, at: tx.now },
+  }
+
+  state.check_has_come(corrected.logged_on, tx, field: "logged_on")
+  if Entry(corrected) != Entry(saved) { db.remarks.put(id, corrected) }
+  Entry(corrected)
+}
+
+export mutation delete(edit db: State, edit tx: Tx, seen: Seen<SavedEntry>) {
+  id = seen.value.id
+  saved = access.remark_to_change(db, tx, id)
+  seen.check_unchanged(SavedEntry { id, entry: Entry(saved) })
+  db.remarks.remove(id)
 }
 
 fn checked_text(typed: Str) -> RemarkText {

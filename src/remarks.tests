@@ -1,8 +1,12 @@
 import server/scenarios { TestClient, anonymous, kill, start }
 import ../share/splits { day }
-import ./account { joined }
+import ./account { joined, signed_in }
 import ./logbook { found }
 import ./main { play }
+import ./proposals { add_code }
+import ./revisions { reword_as }
+
+with scenarios
 
 // A scene starts on March 1, 2027.
 pub fn entry(text: Str, logged_on: Str = "2027-02-10") -> Entry {
@@ -13,7 +17,7 @@ pub fn save_as(member: TestClient, text: Str, logged_on: Str = "2027-02-10") -> 
   member.send(Server.remarks.save(entry(text, logged_on)))
 }
 
-test "a remark is saved once, even if it's sent again after the server is killed" with scenarios {
+test "a remark is saved once, even if it's sent again after the server is killed" {
   play(() => {
     ann = joined("ann")
     same_call = ann.with_header("idempotency-key", "k1")
@@ -26,7 +30,7 @@ test "a remark is saved once, even if it's sent again after the server is killed
   })
 }
 
-test "a remark has to be shorthand, from a day that has come" with scenarios {
+test "a remark has to be shorthand, from a day that has come" {
   play(() => {
     ann = joined("ann")
     for text in ["", "  ", "BLN?", "BALLÖN", "A".repeat(61)] {
@@ -36,5 +40,60 @@ test "a remark has to be shorthand, from a day that has come" with scenarios {
     expect ann.send(Server.remarks.save(entry("OK", "2027-03-02"))) fails e
       and e.field == "logged_on"
     _ = ann.send(Server.remarks.save(entry("A".repeat(60), "2027-03-01")))
+  })
+}
+
+fn seen_remark(member: TestClient, id: Str) -> Seen<SavedEntry> {
+  Seen.of(member.send(Server.logbook.one(id)).saved)
+}
+
+pub fn correct_as(member: TestClient, id: Str, corrected: Entry) {
+  was = seen_remark(member, id).value.entry
+  _ = member.send(Server.remarks.correct(id, Edit.of(was, corrected)))
+}
+
+test "only its author or the chief corrects or deletes a remark, and only they are offered that" {
+  play(() => {
+    (ann, bo, chief) = (joined("ann"), joined("bo"), signed_in("chief"))
+    id = save_as(ann, "BLN")
+    expect not bo.send(Server.logbook.one(id)).may_correct
+    expect correct_as(bo, id, entry("OK")) fails e and e.kind is :forbidden
+    expect bo.send(Server.remarks.delete(seen_remark(bo, id))) fails e and e.kind is :forbidden
+
+    member = if each(true, false) { ann } else { chief }
+    expect member.send(Server.logbook.one(id)).may_correct
+    correct_as(member, id, entry("o k"))
+    expect found(bo) == ["OK"] and bo.send(Server.logbook.one(id)).author == "ann"
+    member.send(Server.remarks.delete(seen_remark(member, id)))
+    expect found(bo).is_empty()
+  })
+}
+
+test "a correction is checked as a new remark is, and an out-of-date change is refused" {
+  play(() => {
+    ann = joined("ann")
+    id = save_as(ann, "BLN")
+    expect correct_as(ann, id, entry("BLN?")) fails e and e.field == "text"
+    expect correct_as(ann, id, entry("BLN", "2027-03-02")) fails e and e.field == "logged_on"
+    correct_as(ann, id, entry("bln"))
+    expect ann.send(Server.logbook.one(id)).last_correction is none
+
+    stale = seen_remark(ann, id)
+    correct_as(ann, id, entry("OK"))
+    expect ann.send(Server.remarks.delete(stale)) fails e and e.code == "changed_elsewhere"
+    expect ann.send(Server.remarks.correct(id, Edit.of(stale.value.entry, entry("RA")))) fails _
+    expect found(ann) == ["OK"]
+  })
+}
+
+test "a code is only free to reword once the last remark that relies on it has gone" {
+  play(() => {
+    chief = signed_in("chief")
+    add_code(chief, "RA", "rain")
+    (first, second) = (save_as(chief, "RA"), save_as(chief, "RARA"))
+    chief.send(Server.remarks.delete(seen_remark(chief, first)))
+    expect reword_as(chief, "RA", "radar") fails _
+    correct_as(chief, second, entry("OK"))
+    reword_as(chief, "RA", "radar")
   })
 }

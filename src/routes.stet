@@ -6,6 +6,7 @@ import ./account_mail
 import ./codes
 import ./decisions
 import ./logbook
+import ./overview
 import ./people
 import ./proposals
 import ./remarks
@@ -27,6 +28,7 @@ pub fn add(edit router: backend.Router) {
   codes.add_routes(edit router)
   decisions.add_routes(edit router)
   logbook.add_routes(edit router)
+  overview.add_routes(edit router)
   people.add_routes(edit router)
   proposals.add_routes(edit router)
   remarks.add_routes(edit router)

@@ -17,6 +17,14 @@ pub fn authors_are_true(before: State, after: State, tx: Tx) -> Bool {
 
 // ## Remarks
 
+pub fn corrections_are_allowed(before: State, after: State, tx: Tx) -> Bool {
+  after.remarks.all_changes(before.remarks, (_, old_remark, new_remark) => {
+    was = old_remark else return true
+    keeps_author = new_remark is none or new_remark?.author_id == was.author_id
+    keeps_author and (was.author_id == tx.user_id or is_chief(tx))
+  })
+}
+
 pub fn dates_have_come(before: State, after: State, tx: Tx) -> Bool {
   after.remarks.all_new_values(before.remarks, it => it.logged_on, day => day <= time.date(tx.now))
 }

@@ -19,7 +19,16 @@ pub type UserName = Text
 pub type Note = Text where it.char_count() <= 200, "Keep this to 200 characters."
 
 // How a remark reads isn't saved. It's worked out from the code book, so it's never out of date.
-pub data Remark { text: RemarkText, logged_on: Date, note: Note, author_id: Text, saved_at: Moment }
+pub data Remark {
+  text: RemarkText,
+  logged_on: Date,
+  note: Note,
+  author_id: Text,
+  saved_at: Moment,
+  last_correction: Correction? = none,
+}
+
+pub data Correction { by_id: Text, at: Moment }
 
 pub fn Remark.line(self, book: Book) -> Line { Line { book, day: @logged_on, text: @text } }
 
@@ -119,6 +128,12 @@ pub State is saved_state.Stored {
       rules.authors_are_true(before, after, tx),
     )
     proved require kept_authors
+
+    kept_remarks = tx.keeps_rule(
+      "only its author or the chief corrects or deletes a remark",
+      rules.corrections_are_allowed(before, after, tx),
+    )
+    proved require kept_remarks
 
     kept_dates =
       tx.keeps_rule("no remark is dated after today", rules.dates_have_come(before, after, tx))

@@ -71,6 +71,14 @@ test "nobody saves a remark in someone else's name" {
   expect not is_allowed(each("bo", "chief"), db => db.remarks.put("2", remark("OK", "ann")))
 }
 
+test "only its author or the chief corrects or deletes a remark" {
+  expect is_allowed(each("ann", "chief"), db => db.remarks.put("1", remark("OK", "ann")))
+  expect is_allowed(each("ann", "chief"), db => db.remarks.remove("1"))
+  expect not is_allowed("bo", db => db.remarks.put("1", remark("OK", each("ann", "bo"))))
+  expect not is_allowed("bo", db => db.remarks.remove("1"))
+  expect not is_allowed("chief", db => db.remarks.put("1", remark("OK", "chief")))
+}
+
 test "no remark is dated after today" {
   expect is_allowed("ann", db => db.remarks.put("2", remark("OK", "ann", "2027-03-01")))
   expect not is_allowed("ann", db => db.remarks.put("2", remark("OK", "ann", "2027-03-02")))

@@ -2,14 +2,15 @@
 import icons { Icon }
 import locale
 import ../../src/codes
-import ../../src/logbook { Gap, ShownRemark, VerdictCount }
+import ../../src/logbook { ShownRemark }
+import ../../src/overview { Gap, VerdictCount }
 import ./layout { Station }
 import ./reader { Reader }
 import ./readings { BriefReading, VerdictBadge, icon_of }
 
 view Desk() at "/" in Station {
   live book = await Server.codes.whole_book()
-  live overview = await Server.logbook.overview()
+  live overview = await Server.overview.of_log()
 
   <title>"Desk"</title>
   if @book.codes.is_empty() {
