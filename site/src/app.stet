@@ -5,9 +5,11 @@ import site
 import ./layout { Porch }
 import ./account_screen
 import ./desk_screen
+import ./log_screen
 import ./people_screen
 import ./proposals_screen
 import ./propose_screen
+import ./remark_screen
 import ./reset_screens
 import ./review_screen
 import ./sign_in { SignInForm }

@@ -34,6 +34,7 @@ pub view Station(children: view()) in Layout {
       <a class="brand" href="/"><Icon name={icons.balloon}/>"Launch Log"</a>
       <nav>
         <a href="/" aria-current={current("")}><Icon name={icons.pen_line}/>"Desk"</a>
+        <a href="/log" aria-current={current("log")}><Icon name={icons.scroll_text}/>"Log"</a>
         <a href="/proposals" aria-current={current("proposals")}>
           <Icon name={icons.inbox}/>
           "Proposals"

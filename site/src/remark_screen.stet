@@ -1,0 +1,127 @@
+// One saved remark, which its author or the chief can correct or delete.
+import calls
+import editing { Draft }
+import icons { Icon }
+import locale
+import router
+import widgets/dialog
+import widgets/toasts
+import ../../src/codes
+import ../../src/effect { Effect }
+import ../../src/logbook { Prospect, RemarkPage }
+import ../../src/remarks { SavedEntry }
+import ./layout { CodeChip, Field, Station }
+import ./reader { LiveReading }
+import ./readings { FullReading }
+
+view RemarkScreen(id: Text) at "/log/{id}" in Station {
+  live remark = await Server.logbook.one(id)
+  live entry = @remark.saved.entry
+  var is_correcting = false
+
+  <title>{@entry.text}</title>
+  <header>
+    <hgroup>
+      <h1 class="shorthand">{@entry.text}</h1>
+      <p>
+        {locale.date(@entry.logged_on, :full)}
+        if not @entry.note.is_blank() { " · {@entry.note}" }
+      </p>
+    </hgroup>
+    if @remark.may_correct and not @is_correcting {
+      <button on.click={@is_correcting = true}><Icon name={icons.pencil}/>"Correct"</button>
+      <DeleteButton saved={@remark.saved}/>
+    }
+  </header>
+  if @is_correcting {
+    <CorrectionForm saved={@remark.saved} on.close={@is_correcting = false}/>
+  } else {
+    <div class="card"><FullReading reading={@remark.reading}/></div>
+  }
+  <p class="muted provenance">
+    "Saved by {@remark.author} on {locale.moment_date(@remark.saved_at)}."
+    if @remark.last_correction is some((by, at)) {
+      " Corrected by {by} on {locale.moment_date(at)}."
+    }
+  </p>
+  if not @remark.prospects.is_empty() { <Prospects prospects={@remark.prospects}/> }
+}
+
+view DeleteButton(saved: SavedEntry) {
+  live decision = calls.deciding_on(saved)
+
+  fn delete() {
+    text = saved.entry.text
+    if await dialog.confirm(
+      "Delete {text} from the log?",
+      accept: "Delete it",
+      is_destructive: true,
+    ) {
+      await Server.remarks.delete(@decision.seen)
+      toasts.show("{text} has been deleted.")
+      router.replace("/log")
+    }
+  }
+
+  <button class="ghost" on.click={await delete()}><Icon name={icons.trash}/>"Delete"</button>
+}
+
+view CorrectionForm(saved: SavedEntry, on.close) {
+  live book = Server.codes.whole_book()
+  var draft = Draft.of(saved.entry)
+
+  <form
+    class="card correction"
+    edits={edit @draft}
+    key={saved.id}
+    on.submit={
+      await Server.remarks.correct(saved.id, form)
+      on.close()
+    }
+  >
+    <div class="columns">
+      <Field
+        label="Remark"
+        class="shorthand"
+        value={edit @draft.text}
+        required
+        autofocus
+        spellcheck="false"
+      />
+      <Field label="Log date (UTC)" type="date" value={edit @draft.logged_on} required/>
+      <Field label="Flight or note" value={edit @draft.note}/>
+    </div>
+    if @book is some(book) {
+      day = @draft.logged_on.value() else saved.entry.logged_on
+      <LiveReading book={book} day={day} typed={@draft.text.text()}/>
+    }
+    <footer>
+      <button type="button" on.click={on.close()}>"Cancel"</button>
+      <button class="primary">"Save the correction"</button>
+    </footer>
+  </form>
+}
+
+table consequence(effect: Effect) -> Str {
+  :confuses or :muddles => "would make it ambiguous"
+  :adds_reading         => "would give it another reading"
+  :explains             => "would explain it"
+  :helps                => "would explain part of it"
+}
+
+view Prospects(prospects: [Prospect]) {
+  <h2>"Proposals that would change it"</h2>
+  <ul class="list prospects">
+    for it in prospects key it.proposal.id {
+      <li>
+        <CodeChip letters={it.proposal.letters} topic={it.proposal.topic}/>
+        <div>
+          <span>
+            <a href="/proposals/{it.proposal.id}">{it.proposal.meaning}</a>
+            " {consequence(it.effect)}"
+          </span>
+        </div>
+      </li>
+    }
+  </ul>
+}
