@@ -1,15 +1,47 @@
 // Looking things up in the code book.
 import calls
+import fields
 import time { Date }
 import server/backend { User }
-import ../share/book { Book, Code }
+import ../share/book { Book, Code, Topic }
 import ../share/shorthand { Letters }
 import ./access
 import ./account
+import ./reliance { codes_relied_on }
 import ./state { State }
 
 // The page reads a remark with this while it's being typed.
 export query whole_book(_user: User, db: State) -> Book { db.book() }
+
+pub type Status = in_use | retired
+
+// `remark_count` is how many saved remarks rely on it.
+pub data ListedCode {
+  letters: Text,
+  meaning: Text,
+  topic: Topic,
+  status: Status,
+  remark_count: Int,
+}
+
+pub ListedCode is fields.Fields
+
+export query list(_user: User, db: State) -> List<ListedCode> {
+  book = db.book()
+  var counts = Map<Text, Int>()
+  for row in db.remarks.all() {
+    remark = row.value()
+    for letters in codes_relied_on(remark.line(book)) { counts.get_or_insert(letters, 0) += 1 }
+  }
+
+  book.codes.map((letters, code) => ListedCode {
+    letters,
+    meaning: code.meaning,
+    topic: code.topic,
+    status: if code.last_day is none { :in_use } else { :retired },
+    remark_count: counts.get(letters) else 0,
+  })
+}
 
 pub data HistoryLine { what: Text, by: Text, at: Moment }
 

@@ -19,6 +19,22 @@ pub fn relies_on(line: Line, letters: Letters) -> Bool {
       and some_split(line) is none)
 }
 
+// All the codes for which `relies_on` is true, found without trying the whole book.
+pub fn codes_relied_on(line: Line) -> Set<Text> {
+  splits = line.splits()
+  if splits is :one(codes) { return Set.of(codes) }
+
+  var found = Set<Text>()
+  for at in 0..line.text.size {
+    for end in line.code_ends(at) {
+      letters = Letters.of(line.text[at..end]) else panic("it's in the book")
+      if splits is :no_split or split_around(line, letters, at) is not none { found.add(letters) }
+    }
+  }
+
+  found
+}
+
 // Finds a split that has this code. It looks at every split, and not just the two that are shown.
 pub fn split_with(line: Line, letters: Letters) -> List<Text>? {
   claim if result is some(codes) {

@@ -35,6 +35,12 @@ test "it agrees with trying every split" (words: List<Word>, sentence: Sentence)
   })
 }
 
+test "the quick list has the same codes" (words: List<Word>, sentence: Sentence) {
+  (codes, text) = (words.map(word => spelled(word)), spelled(sentence))
+  expect codes_relied_on(Line { book: book_of(codes), day: some_day, text })
+    == Set.of(relied_on(codes, text))
+}
+
 // This is the harm that the rule is there to prevent.
 test "a remark reads the same without the codes that it doesn't rely on" (
   words: List<Word>,

@@ -4,6 +4,8 @@ import calls { CallError }
 import site
 import ./layout { Porch }
 import ./account_screen
+import ./book_screen
+import ./code_screen
 import ./desk_screen
 import ./log_screen
 import ./people_screen

@@ -35,6 +35,9 @@ pub view Station(children: view()) in Layout {
       <nav>
         <a href="/" aria-current={current("")}><Icon name={icons.pen_line}/>"Desk"</a>
         <a href="/log" aria-current={current("log")}><Icon name={icons.scroll_text}/>"Log"</a>
+        <a href="/codes" aria-current={current("codes")}>
+          <Icon name={icons.book_open}/>"Code book"
+        </a>
         <a href="/proposals" aria-current={current("proposals")}>
           <Icon name={icons.inbox}/>
           "Proposals"

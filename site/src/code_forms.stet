@@ -1,0 +1,111 @@
+// The chief's buttons for one code, and the dialogs that they open.
+import calls { Seen }
+import editing { Draft }
+import icons { Icon }
+import locale
+import time { Date }
+import widgets/dialog { Dialog }
+import ../../share/book { Code, Topic }
+import ../../share/shorthand { Letters }
+import ../../src/revisions { SeenCode, Wording }
+import ./layout { Field }
+import ./today
+
+type Task = editing | retiring
+
+pub view ChiefsButtons(letters: Letters, code: Code, last_relied_on: Date?) {
+  live decision =
+    calls.deciding_on(SeenCode { letters, meaning: code.meaning, last_day: code.last_day })
+  var open: Task? = none
+
+  fn remove() {
+    if await dialog.confirm(
+      "Remove {letters} from the book?",
+      accept: "Remove it",
+      is_destructive: true,
+    ) {
+      await Server.revisions.remove(@decision.seen)
+    }
+  }
+
+  <div class="row">
+    <button on.click={@open = :editing}><Icon name={icons.pencil}/>"Edit"</button>
+    if code.last_day is none {
+      <button on.click={@open = :retiring}><Icon name={icons.archive}/>"Retire"</button>
+    }
+    if last_relied_on is none {
+      <button class="ghost" on.click={await remove()}><Icon name={icons.trash}/>"Remove"</button>
+    }
+  </div>
+  if @open is some(:editing) {
+    <Dialog aria-label="Edit {letters}" on.close={@open = none}>
+      <WordingForm
+        letters={letters}
+        code={code}
+        is_locked={last_relied_on is not none}
+        on.close={@open = none}
+      />
+    </Dialog>
+  } else if @open is some(:retiring) {
+    <Dialog aria-label="Retire {letters}" on.close={@open = none}>
+      <RetireForm seen={@decision.seen} last_relied_on={last_relied_on} on.close={@open = none}/>
+    </Dialog>
+  }
+}
+
+view WordingForm(letters: Letters, code: Code, is_locked: Bool, on.close) {
+  var draft = Draft.of(Wording { meaning: code.meaning, topic: code.topic })
+
+  // A remark may come to rely on the code while a new meaning is being typed.
+  task put_back_meaning {
+    run while is_locked
+    @draft.meaning.set(code.meaning)
+  }
+
+  <form
+    edits={edit @draft}
+    key={letters}
+    on.submit={
+      await Server.revisions.reword(letters, form)
+      on.close()
+    }
+  >
+    <h2>"Edit {letters}"</h2>
+    <Field label="Meaning" value={edit @draft.meaning} required readonly={is_locked}/>
+    if is_locked {
+      <p class="muted">"A saved remark relies on this meaning, so only the topic can change."</p>
+    }
+    <label>
+      "Topic"
+      <select value={edit @draft.topic}>
+        for topic in Topic.all { <option value={topic.name}>{topic.label}</option> }
+      </select>
+    </label>
+    <footer>
+      <button type="button" on.click={on.close()}>"Cancel"</button>
+      <button class="primary">"Save"</button>
+    </footer>
+  </form>
+}
+
+view RetireForm(seen: Seen<SeenCode>, last_relied_on: Date?, on.close) {
+  <form
+    on.submit={
+      await Server.revisions.retire(seen, form)
+      on.close()
+    }
+  >
+    <h2>"Retire {seen.value.letters}"</h2>
+    <p>
+      "It will go on reading remarks that are dated up to its last day, so no saved remark will change."
+    </p>
+    <Field label="Last day (UTC)" name="last_day" type="date" value="{today.date}" required/>
+    if last_relied_on is some(day) {
+      <p class="muted">"The latest remark that relies on it is from {locale.date(day)}."</p>
+    }
+    <footer>
+      <button type="button" on.click={on.close()}>"Cancel"</button>
+      <button class="primary">"Retire it"</button>
+    </footer>
+  </form>
+}
