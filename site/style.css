@@ -35,7 +35,7 @@ input.shorthand::placeholder { font-weight: 400; letter-spacing: 0; text-transfo
 .code-heading hgroup { flex: 1 1 14rem; overflow-wrap: anywhere }
 
 /* A wide column, and beside it a card for acting on what it shows. */
-.with-aside { display: grid; grid-template-columns: minmax(0, 1fr) 19rem; align-items: start; gap: 1.5rem 2rem }
+.with-aside { display: grid; grid-template-columns: minmax(0, 1fr) 19rem; align-items: start; gap: 1.5rem 2rem; margin-top: 1.75rem }
 .with-aside > aside { position: sticky; top: 5rem }
 .with-aside > aside > .link { align-self: start; justify-self: start }
 
@@ -43,6 +43,9 @@ input.shorthand::placeholder { font-weight: 400; letter-spacing: 0; text-transfo
   .with-aside { grid-template-columns: minmax(0, 1fr) }
   .with-aside > aside { position: static }
 }
+
+.log .row-link { display: block; padding-block: .3rem }
+.reason, .outcome p { font-style: italic; overflow-wrap: anywhere }
 
 .me { display: flex; align-items: center; gap: .5rem; color: inherit; text-decoration: none }
 

@@ -1,6 +1,6 @@
 // Joining, signing in, and a user's own account.
-import calls
-import server/backend { Password, Session, User }
+import calls { Edit }
+import server/backend { Password, Session, Tx, User }
 import ../share/joining { anyone_may_join }
 import ./access
 import ./account_mail
@@ -10,10 +10,20 @@ pub type UserName = state.UserName
 
 pub fn name_of(db: State, user_id: Str) -> Text { db.names.get(user_id) else "" }
 
-pub data Me { name: Text, is_chief: Bool }
+fn own_name(db: State, user_id: Str) -> UserName {
+  db.names.get(user_id) else panic("every account is made with a name")
+}
+
+pub data Me { name: UserName, is_chief: Bool }
 
 export query me(user: User, db: State) -> Me {
-  Me { name: name_of(db, user.id), is_chief: access.is_chief(user) }
+  Me { name: own_name(db, user.id), is_chief: access.is_chief(user) }
+}
+
+export mutation rename(edit db: State, edit tx: Tx, name: Edit<UserName>) -> UserName {
+  new_name = name.over(own_name(db, tx.user_id))
+  db.names.put(tx.user_id, new_name)
+  new_name
 }
 
 // The page calls this twice: the first call mails a code, and the second brings it. Without that, a

@@ -80,3 +80,13 @@ test "nobody joins without the code that was mailed to their address" with scena
     expect anonymous().send(Server.account.sign_in("bo@example.com", "a-password")) fails _
   })
 }
+
+test "the first chief gives their own name" with scenarios, test_tabs {
+  play(() => {
+    chief = signed_in("chief")
+    tab = chief.open_tab("/account")
+    tab.type("Name", "Ingrid Solberg")
+    tab.click("Change name")
+    expect chief.send(Server.account.me()).name == "Ingrid Solberg"
+  })
+}

@@ -1,4 +1,4 @@
-import test_tabs { open_tab }
+import test_tabs { css, open_tab }
 import server/scenarios { TestClient, anonymous, checkpoint }
 import ./account { mailed_code, signed_in }
 import ./main { play }
@@ -31,9 +31,12 @@ test "the chief invites a second chief, demotes them, and disables them" with sc
 
     ann = signed_in("ann")
     expect ann.send(Server.people.list()).size == 2
-    office.click("Make ann@example.com observer")
+    office.click("Change ann@example.com")
+    office.click("Make observer")
     expect ann.send(Server.people.list()) fails e and e.kind is :forbidden
-    office.click("Disable ann@example.com")
+    office.click("Change ann@example.com")
+    office.click("Disable")
+    expect office.texts(css("tbody .status")) == ["Disabled", "Active"]
     expect ann.send(Server.people.list()) fails e and e.kind is :signed_out
   })
 }

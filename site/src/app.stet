@@ -2,7 +2,7 @@
 // here.
 import calls { CallError }
 import site
-import ./layout { Porch }
+import ./layout { Layout }
 import ./account_screen
 import ./book_screen
 import ./code_screen
@@ -14,19 +14,21 @@ import ./propose_screen
 import ./remark_screen
 import ./reset_screens
 import ./review_screen
-import ./sign_in { SignInForm }
+import ./welcome { Welcome }
 
 // The page's settings, which an ordinary app leaves as they are.
 const config = site.Config {}
 
 // This takes a screen's place if there's no such address, or if a query that the screen awaits is
 // refused.
-view ErrorPage(error: CallError) at else in Porch {
+view ErrorPage(error: CallError) at else in Layout {
   // If a session has just ended, the layout is already offering a sign-in.
   if error.kind is :signed_out and not Server.session_ended {
-    <SignInForm/>
+    <main class="flow"><Welcome/></main>
   } else {
-    <h1>{error.message}</h1>
-    <a href="/">"Go to the desk"</a>
+    <main class="flow narrow">
+      <h1>{error.message}</h1>
+      <p><a class="button" href="/">"Go to the desk"</a></p>
+    </main>
   }
 }

@@ -21,7 +21,7 @@ view BookScreen() at "/codes" in Station {
       options: Status.all.map(it => FilterOption { value: it.name, label: label_of(it) }),
       cell_class: "card-top",
     ),
-    data_table.column("remark_count", "Remarks", searchable: false),
+    data_table.column("remark_count", "Remarks", cell_class: "wide-only", searchable: false),
   ]
   var query = Query { page_size: 100 }
   live table = data_table.table(

@@ -1,5 +1,5 @@
 header > :global(.code-heading) { flex: 1 1 20rem }
-h2 { margin-top: 1rem }
+h2 { margin-top: 2rem }
 
 .standing { display: grid; gap: .4rem; margin: 0; padding: .8rem 1rem; border-radius: var(--radius); background: var(--muted); list-style: none }
 .standing li { display: flex; gap: .6rem; margin: 0 }

@@ -1,4 +1,5 @@
-.below { display: grid; grid-template-columns: minmax(0, 1fr) 17rem; align-items: start; gap: 2rem 3rem; margin-top: 1rem }
+.below { display: grid; grid-template-columns: minmax(0, 1fr) 17rem; align-items: start; gap: 2rem 3rem; margin-top: 2rem }
+.alert { max-width: none }
 aside { display: grid; gap: 2rem }
 .stack { --gap: .7rem }
 

@@ -23,7 +23,7 @@ pub fn made_ambiguous(counts: [EffectCount]) -> Int { count_of(counts, [:confuse
 
 // The counts on one line, for a list of proposals.
 pub view ImpactBadges(counts: [EffectCount]) {
-  <span class="row badges">
+  <span class="badges">
     if count_of(counts, [:explains]) > 0 {
       <span class="badge success">"Explains {count_of(counts, [:explains])}"</span>
     }
@@ -41,17 +41,23 @@ pub view ImpactBadges(counts: [EffectCount]) {
 }
 
 pub view ImpactView(impact: Impact, on.page: Int) {
+  live helped = count_of(impact.counts, [:helps])
+  live worsened = count_of(impact.counts, [:adds_reading])
   live unchanged = impact.log_size - impact.counts.sum(it => it.count)
 
   <div class="impact">
     <dl class="figures">
-      <Figure label="Would explain" count={count_of(impact.counts, [:explains])} tone="good"/>
-      <Figure label="Would make ambiguous" count={made_ambiguous(impact.counts)} tone="bad"/>
-      <Figure label="Would read the same" count={@unchanged} tone="neutral"/>
+      <Figure label="Would explain" count={count_of(impact.counts, [:explains])} tone="good">
+        if @helped > 0 { "and part of {@helped.with_commas()}" }
+      </Figure>
+      <Figure label="Would make ambiguous" count={made_ambiguous(impact.counts)} tone="bad">
+        if @worsened > 0 { "and add a reading to {@worsened.with_commas()}" }
+      </Figure>
+      <Figure label="Would not affect" count={@unchanged} tone="neutral"/>
     </dl>
     <Outlook clash={impact.clash} letters={impact.letters}/>
     if impact.counts.is_empty() {
-      <p class="empty">"No saved remark would read differently."</p>
+      <p class="empty">"No saved remark would be affected."</p>
     }
     for group in impact.counts {
       remarks = impact.remarks.filter(it => it.effect == group.effect)
@@ -86,12 +92,13 @@ view Outlook(clash: Reading?, letters: Str) {
   }
 }
 
-view Figure(label: Str, count: Int, tone: Literal) {
+view Figure(label: Str, count: Int, tone: Literal, children: view()) {
   <div class={if count > 0 { tone } else { "neutral" }}>
     <dt>{label}</dt>
     <dd>
       <strong>{count.with_commas()}</strong>if count == 1 { " remark" } else { " remarks" }
     </dd>
+    <dd class="also">children()</dd>
   </div>
 }
 
@@ -111,7 +118,7 @@ view BeforeAndAfter(remark: Comparison, letters: Str) {
     </header>
     <small class="muted">"Now"</small>
     <div class="before"><BriefReading reading={remark.before}/></div>
-    <small class="muted">"Then"</small>
+    <small class="muted">"After"</small>
     <div class="after"><BriefReading reading={remark.after} marked={letters}/></div>
   </article>
 }

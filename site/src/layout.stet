@@ -70,7 +70,7 @@ fn current(section: Str) -> Literal? {
 // the div.
 pub view Field(label: Str, ...input) {<div><label>{label} <input .../></label></div>}
 
-// Goes around the screens that a visitor can see.
+// Goes around the screens for choosing a password.
 pub view Porch(children: view()) in Layout { <main class="flow narrow">children()</main> }
 
 pub view CodeChip(letters: Str, topic: Topic) {

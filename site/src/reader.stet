@@ -9,6 +9,7 @@ import ../../src/remarks
 import ./layout { Field }
 import ./readings { FullReading }
 import ./today
+import ./welcome { Sonde }
 
 pub view Reader(book: Book) {
   var text = ""
@@ -28,6 +29,7 @@ pub view Reader(book: Book) {
     }
   >
     <div class="sky">
+      <Sonde class="drifting"/>
       <h1>"What does the log say?"</h1>
       <div>
         <input

@@ -29,7 +29,7 @@
 
 .brief-reading { display: grid; gap: .3rem }
 .split-line { display: flex; flex-wrap: wrap; align-items: baseline; gap: .1rem .7rem; margin: 0 }
-.words { min-width: 0; overflow-wrap: anywhere }
+.words { min-width: 0; font-weight: 400; overflow-wrap: anywhere }
 .chips { display: inline-flex; flex-wrap: wrap; gap: 2px }
 .chips code { padding: .05rem .35rem; border-radius: .25rem; background: var(--wash); color: var(--ink); font-weight: 700; overflow-wrap: anywhere }
 .chips .gap { outline: 1px dashed var(--ink); outline-offset: -1px }

@@ -18,7 +18,7 @@ view ReviewScreen(id: Text, edit page: Int = 1) at "/proposals/{id}" in Station 
   <CodeHeading letters={@proposal.letters} meaning={@proposal.meaning} topic={@proposal.topic}>
     "Proposed by {@proposal.author} on {locale.moment_date(@proposal.proposed_at)}"
   </CodeHeading>
-  if not @proposal.reason.is_blank() { <blockquote>{@proposal.reason}</blockquote> }
+  if not @proposal.reason.is_blank() { <p class="reason">"“{@proposal.reason}”"</p> }
   if @proposal.outcome is some(outcome) {
     <Ended proposal={@proposal} outcome={outcome}/>
   } else {

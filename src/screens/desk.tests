@@ -79,11 +79,11 @@ test "a reading on the screen follows the chief's approvals" {
     join_by_form(tab, "ann")
     expect tab.has_text(css("main"), "The code book is empty.")
     tab.type("Remark", "GW")
-    add_code(signed_in("chief"), "GW", "gusty wind")
-    expect becomes_true(15s, () => tiles(tab).1 == ["gusty wind"])
+    add_code(signed_in("chief"), "GW", "squalls")
+    expect becomes_true(15s, () => tiles(tab).1 == ["squalls"])
 
     open_tab("/").click("Sign out")
-    expect tab.is_visible("Sign in") and not tab.is_visible("gusty wind")
+    expect tab.is_visible("Sign in") and not tab.is_visible("squalls")
   })
 }
 

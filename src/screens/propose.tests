@@ -26,7 +26,7 @@ test "an observer goes from a gap to a proposal, and sees its effect as they typ
     tab.click("Send to the chief")
     expect tab.texts(css(".code-heading code")) == ["NOICE"]
     expect tab.is_visible("Instruments · Proposed by ann on Mar 1, 2027")
-    expect tab.is_visible("The new receiver hisses.") and tab.is_visible("Waiting for the chief")
+    expect tab.is_visible("“The new receiver hisses.”") and tab.is_visible("Waiting for the chief")
   })
 }
 
@@ -59,7 +59,7 @@ test "a retired code is proposed again with its old meaning" {
 test "a code that changes no saved remark is still shown to clash with the codes in use" {
   play(() => {
     tab = sample_station().ann.open_tab("/propose?letters=OKRA")
-    expect tab.is_visible("No saved remark would read differently.")
+    expect tab.is_visible("No saved remark would be affected.")
     expect tab.texts(css(".outlook .words")) == ["normal release · rain at launch", "the new code"]
 
     // H2 is retired, so it won't be in any remark from now on.

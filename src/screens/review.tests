@@ -43,7 +43,8 @@ test "the chief sees each remark before and after, and has to confirm making one
     station = sample_station()
     _ = save_as(station.ann, "GWOK", "2027-02-20")
     tab = station.chief.open_tab("/proposals/{propose_as(station.ann, "GW", "gusty")}")
-    expect tab.texts(css(".figures dd")) == ["2 remarks", "1 remark", "5 remarks"]
+    expect tab.texts(css(".figures dd"))
+      == ["2 remarks", "and part of 1", "1 remark", "", "5 remarks", ""]
     expect tab.texts(css(".impact h3")) == [
       "Unexplained now, and would become ambiguous (1)",
       "Would be explained (2)",

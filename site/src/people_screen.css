@@ -1,0 +1,1 @@
+.person { gap: 0; padding-block: .3rem }
