@@ -1,9 +1,15 @@
 import server/access_test { Customer }
-import server/scenarios { anonymous }
+import server/request_search
+import server/scenarios { TestClient, anonymous }
 import server/two_worlds
+import ../share/book { Topic }
+import ../share/shorthand { Letters }
 import ./account { joined, signed_in }
 import ./main { play }
 import ./people { invited }
+import ./proposals { add_code, propose_as }
+import ./remarks { correct_as, delete_as, entry, save_as }
+import ./revisions { reword_as }
 
 // Everyone at the station shares its data, so this tests that a visitor or someone who has left
 // gets none of it, and that an observer can't use what's only for the chief. It finds each export
@@ -28,6 +34,11 @@ test "only the chief can tell what a member's email address is" with scenarios {
   })
 }
 
+test "no request breaks a rule, panics or gets a 500" (seed: request_search.Seed) with scenarios {
+  set_time_limit(5m)
+  request_search.run(play, seed, set_up_users, requests: 200)
+}
+
 // This lists what an observer may use, so that a route that's added later has to refuse them.
 const only_for_the_chief = """
   /_calls/* except /_calls/account/* /_calls/reset/* /_calls/session /_calls/sign_out
@@ -43,12 +54,24 @@ fn set_up_users(name: Str) -> Customer {
   signed_out = joined("old-{name}")
   expect signed_out.post("/_calls/sign_out", "").status() == 204
 
+  work_a_shift(observer, chief, name)
   Customer {
     people: [copy observer],
     staff: [chief],
     staff_only: ["/_calls/people/*", "/_calls/decisions/*", "/_calls/revisions/*"],
     refused: [(observer, only_for_the_chief), (signed_out, members_only), (leaver, members_only)],
   }
+}
+
+// Both tests start from the requests that this sends.
+fn work_a_shift(observer: TestClient, chief: TestClient, name: Str) {
+  correct_as(observer, save_as(observer, "RAWG"), entry("RAGW"))
+  delete_as(observer, save_as(observer, "OOPS"))
+  _ = propose_as(observer, "GW", "gusts, says {name}")
+
+  initials = Letters.of(name.first_bytes(4).upper_ascii()) else panic("not shorthand")
+  add_code(chief, initials, "{name}'s initials")
+  for topic in Topic.all { reword_as(chief, initials, "{name} was on duty", topic) }
 }
 
 const members_only = """

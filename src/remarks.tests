@@ -47,6 +47,10 @@ fn seen_remark(member: TestClient, id: Str) -> Seen<SavedEntry> {
   Seen.of(member.send(Server.logbook.one(id)).saved)
 }
 
+pub fn delete_as(member: TestClient, id: Str) {
+  member.send(Server.remarks.delete(seen_remark(member, id)))
+}
+
 pub fn correct_as(member: TestClient, id: Str, corrected: Entry) {
   was = seen_remark(member, id).value.entry
   _ = member.send(Server.remarks.correct(id, Edit.of(was, corrected)))
@@ -58,13 +62,13 @@ test "only its author or the chief corrects or deletes a remark, and only they a
     id = save_as(ann, "BLN")
     expect not bo.send(Server.logbook.one(id)).may_correct
     expect correct_as(bo, id, entry("OK")) fails e and e.kind is :forbidden
-    expect bo.send(Server.remarks.delete(seen_remark(bo, id))) fails e and e.kind is :forbidden
+    expect delete_as(bo, id) fails e and e.kind is :forbidden
 
     member = if each(true, false) { ann } else { chief }
     expect member.send(Server.logbook.one(id)).may_correct
     correct_as(member, id, entry("o k"))
     expect found(bo) == ["OK"] and bo.send(Server.logbook.one(id)).author == "ann"
-    member.send(Server.remarks.delete(seen_remark(member, id)))
+    delete_as(member, id)
     expect found(bo).is_empty()
   })
 }
@@ -91,7 +95,7 @@ test "a code is only free to reword once the last remark that relies on it has g
     chief = signed_in("chief")
     add_code(chief, "RA", "rain")
     (first, second) = (save_as(chief, "RA"), save_as(chief, "RARA"))
-    chief.send(Server.remarks.delete(seen_remark(chief, first)))
+    delete_as(chief, first)
     expect reword_as(chief, "RA", "radar") fails _
     correct_as(chief, second, entry("OK"))
     reword_as(chief, "RA", "radar")

@@ -9,7 +9,7 @@ import ./remarks { save_as }
 with scenarios
 
 fn saved_code(member: TestClient, letters: Letters) -> Code {
-  member.send(Server.codes.one(letters)).code else panic("it was removed")
+  member.send(Server.codes.one(letters)).code else fail calls.not_found()
 }
 
 fn seen_code(member: TestClient, letters: Letters) -> Seen<SeenCode> {
@@ -26,7 +26,7 @@ pub fn reword_as(member: TestClient, letters: Letters, meaning: Meaning, topic: 
   _ = member.send(Server.revisions.reword(letters, Edit.of(was, Wording { meaning, topic })))
 }
 
-fn remove_as(member: TestClient, letters: Letters) {
+pub fn remove_as(member: TestClient, letters: Letters) {
   member.send(Server.revisions.remove(seen_code(member, letters)))
 }
 

@@ -1,0 +1,187 @@
+// What happens between people: races, crashes, and long runs of anything that they might do.
+import calls { Edit, Seen }
+import tasks
+import extra/data_table { Query }
+import server/scenarios { TestClient, kill, start, wait }
+import ../share/reading { Reading }
+import ../share/shorthand { Letters }
+import ../share/splits { Sign, day, spelled }
+import ./account { joined, signed_in }
+import ./codes
+import ./decisions
+import ./logbook
+import ./main { play }
+import ./people { invited }
+import ./proposals { add_code, approve, propose_as }
+import ./remarks { entry, save_as }
+import ./reviews { Stakes }
+import ./revisions { Wording, remove_as, retire_as, reword_as }
+import ./sample_station { sample_station }
+
+with scenarios
+
+fn stakes(member: TestClient, id: Str) -> Seen<Stakes> {
+  Seen.of(member.send(Server.reviews.one(id, 1)).stakes)
+}
+
+test "two chiefs approve rival meanings at once, and exactly one gets in" {
+  play(() => {
+    chiefs = [signed_in("chief"), invited("bo", :chief).0]
+    seen = [
+      stakes(chiefs[0], propose_as(chiefs[0], "RA", "rain")),
+      stakes(chiefs[1], propose_as(chiefs[1], "RA", "radar")),
+    ]
+    simulate(only: [], () => {
+      replies = tasks.map_index(2, i => chiefs[i].post_call(Server.decisions.approve(seen[i], "")))
+      expect replies.count(reply => reply.status() == 200) == 1
+      winner = if replies[0].status() == 200 { "rain" } else { "radar" }
+      expect chiefs[0].send(Server.codes.one("RA")).history.map(it => it.what)
+        == ["Approved as “{winner}”"]
+    })
+  })
+}
+
+test "two codes that are only harmful together can't both be approved unseen" {
+  play(() => {
+    chiefs = [signed_in("chief"), invited("bo", :chief).0]
+    add_code(chiefs[0], "NO", "no")
+    remark = save_as(chiefs[0], "NOICE")
+    seen = ["ICE", "NOICE"].map(letters => stakes(chiefs[0], propose_as(chiefs[0], letters, "new")))
+    simulate(only: [], () => {
+      _ = tasks.map_index(2, i => chiefs[i].post_call(Server.decisions.approve(seen[i], "")))
+      expect chiefs[0].send(Server.logbook.one(remark)).reading is :clear(_)
+    })
+  })
+}
+
+test "a code is reworded while a remark is saved, and that remark's meaning never changes" {
+  play(() => {
+    (ann, chief) = (joined("ann"), signed_in("chief"))
+    add_code(chief, "RA", "rain")
+    change = Edit.of(
+      Wording { meaning: "rain", topic: :other },
+      Wording { meaning: "radar", topic: :other },
+    )
+    simulate(only: [], () => {
+      first_seen = tasks.map_index(2, i => {
+        if i == 0 {
+          _ = chief.post_call(Server.revisions.reword("RA", change))
+        } else {
+          _ = save_as(ann, "RA")
+        }
+
+        readings(ann)
+      })
+
+      expect first_seen[1] == readings(ann)
+    })
+  })
+}
+
+test "an approval is saved whole and once, even if the server crashes or its disk fails" {
+  play(() => {
+    chief = signed_in("chief")
+    id = propose_as(chief, "RA", "rain")
+    (same_call, seen) = (chief.with_header("idempotency-key", "approval"), stakes(chief, id))
+    _ = simulate(() => same_call.post_call(Server.decisions.approve(seen, "")))
+    is_approved = chief.send(Server.reviews.one(id, 1)).proposal.outcome is not none
+    expect chief.send(Server.codes.whole_book()).codes.has("RA") == is_approved
+
+    same_call.send(Server.decisions.approve(seen, ""))
+    expect chief.send(Server.codes.one("RA")).history.size == 1
+  })
+}
+
+test "the log reads the same after a restart, and after a retired code's last day has passed" {
+  play(() => {
+    station = sample_station()
+    _ = save_as(station.ann, "RAOK", "2027-03-01")
+    before = readings(station.ann)
+    retire_as(station.chief, "RA", "2027-03-01")
+    kill()
+    start([])
+    wait(24h)
+    expect readings(station.ann) == before
+
+    late_entry = save_as(station.ann, "RAOK", "2027-03-01")
+    expect station.ann.send(Server.logbook.one(late_entry)).reading is :clear(_)
+    next_day = save_as(station.ann, "RAOK", "2027-03-02")
+    expect station.ann.send(Server.logbook.one(next_day)).reading is :unexplained(_)
+  })
+}
+
+// Each saved remark's verdict and words, by id.
+fn readings(member: TestClient) -> Map<Text, (Text, Text)> {
+  rows = member.send(Server.logbook.search(Query { page_size: 100 }, none)).rows
+  Map.of(rows, row => (row.id, in_short(row.reading)))
+}
+
+fn in_short(read: Reading) -> (Text, Text) {
+  words = match read {
+    :clear(pieces) | :unexplained(pieces) => reading.in_words(pieces)
+    :ambiguous(first, second, _) => "{reading.in_words(first)} or {reading.in_words(second)}"
+  }
+
+  (read.verdict().name, words)
+}
+
+// So few codes and days that the steps keep running into each other.
+type Short = List<Sign> where 1 <= it.size <= 2
+type Long = List<Sign> where 1 <= it.size <= 4
+type Day = Int where 1 <= it <= 3
+type Step = save(Long, Day) | add(Short) | reword(Short) | retire(Short, Day) | remove(Short)
+type Steps = List<Step> where it.size <= 20
+
+test "a saved remark only reads differently after an approval, and as the chief was told" (
+  steps: Steps,
+) {
+  set_time_limit(2m)
+  play(() => {
+    chief = signed_in("chief")
+    for step in steps {
+      expected = readings(chief)
+      match step {
+        :save(signs, number) => _ = save_as(chief, spelled(signs), "2027-02-0{number}")
+        :add(signs) => {
+          check_approval(chief, spelled(signs))
+          continue
+        }
+        else => revise(chief, step) catch e { expect e.kind is :invalid | :not_found }
+      }
+
+      now = readings(chief)
+      for id, reading in expected { expect now[id] == reading }
+    }
+  })
+}
+
+fn revise(chief: TestClient, step: Step) {
+  match step {
+    :reword(signs) => reword_as(chief, letters_of(signs), "something else")
+    :retire(signs, number) => retire_as(chief, letters_of(signs), "2027-02-0{number}")
+    :remove(signs) => remove_as(chief, letters_of(signs))
+    else => panic("that isn't a revision")
+  }
+}
+
+fn letters_of(signs: Short) -> Letters { Letters.of(spelled(signs)) else never }
+
+fn check_approval(chief: TestClient, letters: Str) {
+  id = propose_as(chief, letters, "about {letters}") catch e {
+    expect e.field == "letters"
+    return
+  }
+
+  var expected = readings(chief)
+  for page in 1..=2 {
+    impact = chief.send(Server.reviews.one(id, page)).impact else panic("it was just accepted")
+    for remark in impact.remarks { expected[remark.id] = in_short(remark.after) }
+  }
+
+  approve(chief, id)
+  for remark_id, (verdict, words) in readings(chief) {
+    // An unexplained remark's nearest reading may be cut differently, and explain no more.
+    expect verdict == expected[remark_id].0
+    expect verdict == "unexplained" or words == expected[remark_id].1
+  }
+}
