@@ -21,15 +21,32 @@ pub data Affected { id: Text, remark: Remark, effect: Effect }
 
 // The saved remarks that the code would make a difference to, by effect and then latest first.
 pub fn affected(db: State, trial: Trial) -> List<Affected> {
+  affected_among(db.remarks.all().reversed().to_list(), trial)
+}
+
+pub fn affected_among(log: [(Text, Remark)], trial: Trial) -> List<Affected> {
+  claim every (id, remark) in log { is_listed(result, trial, id, remark) }
+  claim every it in result {
+    trial.effect(it.remark.logged_on, it.remark.text) == it.effect
+  }
+
   var found = List<Affected>()
-  for row in db.remarks.all().reversed() {
-    remark = row.value()
+  for done, (id, remark) in log {
+    invariant every (earlier_id, earlier) in log[..done] {
+      is_listed(found, trial, earlier_id, earlier)
+    }
+
     effect = trial.effect(remark.logged_on, remark.text) else continue
-    found.push(Affected { id: row.key(), remark, effect })
+    found.push(Affected { id, remark, effect })
   }
 
   found.sort_by(it => (Int(it.effect), -it.remark.logged_on.day_number()))
   found
+}
+
+spec fn is_listed(all: [Affected], trial: Trial, id: Text, remark: Remark) -> Bool {
+  effect = trial.effect(remark.logged_on, remark.text) else return true
+  all.has(Affected { id, remark, effect })
 }
 
 pub data EffectCount { key effect: Effect, count: Int }

@@ -12,10 +12,10 @@ import ./state { State }
 pub data Waiting { proposal: ShownProposal, counts: List<EffectCount>, obstacle: Text? }
 
 export query waiting(_user: User, db: State) -> List<Waiting> {
-  book = db.book()
+  (book, log) = (db.book(), db.remarks.all().to_list())
   proposals.waiting(db).map(((id, saved)) => Waiting {
     proposal: proposals.shown(db, id, saved),
-    counts: impact.counts(impact.affected(db, impact.trial_of(db, saved))),
+    counts: impact.counts(impact.affected_among(log, impact.trial_of(db, saved))),
     obstacle: book.obstacle(saved.letters, saved.meaning),
   })
 }

@@ -23,6 +23,7 @@ view ProposeScreen(letters: Text = "") at "/propose" in Station {
   </hgroup>
   <div class="with-aside form-first">
     <aside class="card">
+      // allow(unchecked-edit): it adds a proposal, and only suggests a retired code's topic.
       <form
         on.submit={
           id = await Server.proposals.propose(form)

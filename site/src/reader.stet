@@ -19,6 +19,7 @@ pub view Reader(book: Book) {
   var chosen_day: Date? = none
   live day = @chosen_day else today.date
 
+  // allow(unchecked-edit): it adds a remark, and only suggests today's date.
   <form
     class="reader"
     on.submit={
