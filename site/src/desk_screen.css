@@ -13,8 +13,8 @@ aside { display: grid; gap: 2rem }
 .is-ambiguous { color: var(--ambiguous) }
 .is-unexplained { color: var(--unexplained) }
 
-.share-bar { display: flex; gap: 2px; height: .6rem; overflow: hidden; border-radius: 1rem; background: var(--muted) }
-.share-bar span { min-width: 3px; background: currentColor }
+.share-bar { width: 100%; height: .6rem; overflow: hidden; border-radius: 1rem; background: var(--muted) }
+.share-bar rect { fill: currentColor }
 
 .tally { margin: 0; padding: 0; list-style: none }
 .tally li { margin: 0 }

@@ -58,11 +58,7 @@ view LatestRemarks(remarks: [ShownRemark]) {
 view Standing(counts: [VerdictCount]) {
   <div class="stack">
     <h2>"The whole log"</h2>
-    <div class="share-bar" aria-hidden="true">
-      for it in counts if it.count > 0 {
-        <span class="is-{it.verdict.name}" style.flex-grow="{it.count}"></span>
-      }
-    </div>
+    <ShareBar counts={counts}/>
     <ul class="tally">
       for it in counts {
         <li class="is-{it.verdict.name}">
@@ -75,6 +71,18 @@ view Standing(counts: [VerdictCount]) {
       }
     </ul>
   </div>
+}
+
+// Each verdict's part of the bar is one unit wide for each remark.
+view ShareBar(counts: [VerdictCount]) {
+  live total = max(1, counts.sum(it => it.count))
+
+  <svg class="share-bar" viewBox="0 0 {@total} 1" preserveAspectRatio="none" aria-hidden="true">
+    for i, it in counts {
+      start = counts[..i].sum(earlier => earlier.count)
+      <rect class="is-{it.verdict.name}" x={start} width={it.count} height="1"/>
+    }
+  </svg>
 }
 
 view Gaps(gaps: [Gap]) {

@@ -25,6 +25,7 @@ view ProposeScreen(letters: Text = "") at "/propose" in Station {
     <aside class="card">
       // allow(unchecked-edit): it adds a proposal, and only suggests a retired code's topic.
       <form
+        key={letters}
         on.submit={
           id = await Server.proposals.propose(form)
           router.push("/proposals/{id}")

@@ -12,7 +12,7 @@
 
 @media (width < 40rem) {
   .sky, .details, .reader .live-reading { padding-inline: 1rem }
-  .drifting { top: .6rem; right: 1.2rem; height: 3.8rem }
+  .drifting { top: .6rem; right: 1.2rem; height: 3.3rem }
   .details { grid-template-columns: 1fr 1fr }
   .details button { grid-column: 1 / -1; margin-top: 0 }
 }

@@ -11,17 +11,20 @@ import ./readings { FullReading }
 import ./today
 import ./welcome { Sonde }
 
-pub view Reader(book: Book) {
-  var text = ""
-  var note = ""
+// These outlive the form, so that someone can look up or propose a code and then come back.
+var text = ""
+var note = ""
 
-  // It stays after a save, since a page of the log has many remarks from one day.
-  var chosen_day: Date? = none
+// This also stays after a save, since a page of the log has many remarks from one day.
+var chosen_day: Date? = none
+
+pub view Reader(book: Book) {
   live day = @chosen_day else today.date
 
   // allow(unchecked-edit): it adds a remark, and only suggests today's date.
   <form
     class="reader"
+    data-never-store=""
     on.submit={
       _ = await Server.remarks.save(form)
       toasts.show("{shorthand.tidy(@text)} is in the log.", kind: :success)
@@ -72,8 +75,8 @@ pub view Reader(book: Book) {
 
 pub view LiveReading(book: Book, day: Date, typed: Str) {
   <div class="live-reading" aria-live="polite">
-    if RemarkText.of(shorthand.tidy(typed)) is some(text) {
-      <FullReading reading={reading.read(Line { book, day, text })}/>
+    if RemarkText.of(shorthand.tidy(typed)) is some(remark) {
+      <FullReading reading={reading.read(Line { book, day, text: remark })}/>
     } else if typed.is_blank() {
       <p class="muted">"It's split into codes and spelled out here as you type."</p>
     } else {

@@ -68,8 +68,29 @@ test "the desk shows the latest remarks, the count of each verdict and the commo
     expect tab.texts(css(".latest small"))[0] == "Jan 5, 2027 · ann · Flight 9"
     expect tab.texts(css(".latest .badge"))[..2] == ["Unexplained", "Clear"]
     expect tab.texts(css(".tally strong")) == ["3", "1", "5"]
+    expect tab.attribute(css(".share-bar"), "viewBox") == "0 0 9 1"
+    for (verdict, start, width) in [("clear", 0, 3), ("ambiguous", 3, 1), ("unexplained", 4, 5)] {
+      part = css(".share-bar .is-{verdict}")
+      expect tab.attribute(part, "x") == "{start}" and tab.attribute(part, "width") == "{width}"
+    }
+
     expect tab.texts(css(".gaps code")) == ["GW", "GWXQ", "H2"]
     expect tab.texts(css(".gaps span")) == ["in 3 remarks", "in 1 remark", "in 1 remark"]
+  })
+}
+
+test "a remark is still there after a look at one of its codes" {
+  play(() => {
+    tab = sample_station().ann.open_tab("/")
+    tab.type("Remark", "H2OK")
+    tab.type("Log date (UTC)", "2003-06-30")
+    tab.click("filled with hydrogen")
+    expect tab.address() == "/codes/H2"
+    if each(true, false) { tab.back() } else { tab.click("Desk") }
+    expect tab.value("Log date (UTC)") == "2003-06-30"
+      and not tab.has_text(css("body"), "You had typed")
+    expect tab.value("Remark") == "H2OK"
+      and tiles(tab).1 == ["filled with hydrogen", "normal release"]
   })
 }
 

@@ -67,3 +67,13 @@ test "a code that changes no saved remark is still shown to clash with the codes
     expect tab.has_text(css(".outlook"), "can't be mistaken")
   })
 }
+
+test "a half-written proposal is still there after a look at one of its remarks" {
+  play(() => {
+    tab = sample_station().ann.open_tab("/propose?letters=GW")
+    tab.type("Meaning", "gusty wind")
+    tab.click("GWBLNBST")
+    tab.back()
+    expect (tab.value("Code"), tab.value("Meaning")) == ("GW", "gusty wind")
+  })
+}

@@ -118,3 +118,29 @@ test "an observer can't decide, but can withdraw, and sees the chief's reply" {
     expect tab.is_visible("Withdrawn by ann on Mar 1, 2027")
   })
 }
+
+test "a remark that's ambiguous already is counted apart, and says that it has more readings" {
+  play(() => {
+    station = sample_station()
+    tab = station.chief.open_tab("/proposals/{propose_as(station.ann, "RANO", "rain stopped")}")
+    expect tab.texts(css(".figures dd"))
+      == ["0 remarks", "", "0 remarks", "and add a reading to 1", "7 remarks", ""]
+    expect tab.texts(css(".comparison .marked")) == ["RANO"]
+    expect tab.texts(css(".after small")) == ["It has other readings too."]
+    expect tab.count(css(".before small")) == 0
+  })
+}
+
+test "the chief pages through a long review, and then approves it" {
+  play(() => {
+    station = sample_station()
+    for number in 10..26 { _ = save_as(station.ann, "ZZ", "2027-01-{number}") }
+    tab = station.chief.open_tab("/proposals/{propose_as(station.ann, "ZZ", "asleep")}")
+    expect tab.count(css(".comparison")) == 15
+    tab.click(css(".impact nav button", text: "2"))
+    expect tab.texts(css(".comparison header small")) == ["Jan 10, 2027"]
+    expect tab.texts(css(".impact h3")) == ["Would be explained (16)"]
+    tab.click("Approve")
+    expect tab.is_visible("See it in the code book")
+  })
+}
