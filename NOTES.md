@@ -5,6 +5,7 @@ The brief leaves these open. Each says what the app does today.
 - **What does retiring a code do to remarks that are typed in later?** It goes by the date in the log, since old log books get typed in late. A retired code has a last day. It reads every remark dated up to that day, and none dated after it.
 - **When does a remark rely on a code?** When the code is in any of its splits, even if it's ambiguous. A remark that has no split yet relies on every code whose letters are in it, since any of them may be part of its reading once the gap is filled.
 - **Is a code's meaning fixed for good once it has been relied on?** No, only while a saved remark relies on it. If every such remark is deleted or corrected, the chief can reword or remove the code, and its history shows that.
+- **Can an ambiguous remark be settled?** Only by correcting it. Retiring a code never changes a saved remark, so the chief has to confirm an approval that would make any ambiguous.
 - **Who may join?** Anyone with an email address, as an observer. The chief can disable an account, and share/joining.stet can make the station invitation-only.
 
 ## Rules that always hold
@@ -31,3 +32,9 @@ The code book:
 ## Other rules
 - Dates are in UTC, as launch logs are. No remark is dated after today.
 - Codes and remarks are made of A to Z, 0 to 9, `+`, `-` and `/`. Small letters become capitals, and spaces are dropped. A code has up to 8 characters, and a remark up to 60.
+- A code's last day is today, or any earlier day back to the latest remark that relies on it.
+- A retired code comes back by a new proposal with the same meaning, and then reads remarks of any date.
+- A code's topic isn't part of its meaning, so the chief can always change it.
+- Several meanings can be proposed for the same letters. Once one is approved, the others can't be.
+- A chief adds a code by proposing it and then approving it, and so sees its effect too.
+- The warning of a future clash leaves out retired codes.
