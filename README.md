@@ -23,6 +23,7 @@ And these for every mutation. They're also checked on every write, and the proof
 
 ## What's only tested
 - All that the page draws, and the counts, pages and searches that the server sends it.
+- What feeds the proved functions: tidying what's typed, and handing them the saved book, the whole log and each remark's day.
 - That an approval is refused if its effect has changed since the chief looked, and that a change which the rules allow is accepted.
 - The nearest reading of an unexplained remark, whether there's a third reading, the code book's counts and the warning of a future clash. Each is compared with a slow model on generated books.
 - That a visitor sees nothing, and that only a chief sees email addresses. Everything else is for all who have signed in, so no table is private.
