@@ -12,7 +12,7 @@ The brief leaves these open. Each says what the app does today.
 Who may do what:
 - A visitor who hasn't signed in sees nothing of the station.
 - An observer sees the whole log, the code book and every proposal, but nobody's email address. They save remarks and propose codes, always in their own name.
-- Only its author or the chief corrects or deletes a remark.
+- Only its author or the chief corrects or deletes a remark. A corrected remark says who last corrected it, and when.
 - Only the chief approves or declines a proposal, and only the chief changes the code book.
 - Only its author withdraws a proposal.
 

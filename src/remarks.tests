@@ -73,6 +73,19 @@ test "only its author or the chief corrects or deletes a remark, and only they a
   })
 }
 
+test "a remark is shown with whoever last changed it" {
+  play(() => {
+    (ann, chief) = (joined("ann"), signed_in("chief"))
+    id = save_as(ann, "BLN")
+    correct_as(chief, id, entry("OK"))
+    correct_as(ann, id, entry("ok"))  // This changes nothing.
+    expect ann.send(Server.logbook.one(id)).last_correction is some(("Station chief", _))
+
+    correct_as(ann, id, Entry { ..entry("OK"), note: "Flight 81" })
+    expect chief.send(Server.logbook.one(id)).last_correction is some(("ann", _))
+  })
+}
+
 test "a correction is checked as a new remark is, and an out-of-date change is refused" {
   play(() => {
     ann = joined("ann")

@@ -2,7 +2,7 @@
 import time
 import server/saved_state { Tx }
 import ./roles { Role }
-import ./state { Proposal, Revision, State }
+import ./state { Correction, Proposal, Remark, Revision, State }
 
 fn is_chief(tx: Tx) -> Bool { tx.role >= Role.chief.rank() }
 
@@ -22,6 +22,16 @@ pub fn corrections_are_allowed(before: State, after: State, tx: Tx) -> Bool {
     was = old_remark else return true
     keeps_author = new_remark is none or new_remark?.author_id == was.author_id
     keeps_author and (was.author_id == tx.user_id or is_chief(tx))
+  })
+}
+
+// So a new remark names no corrector, and nobody can put their name to one without changing it.
+pub fn corrections_are_signed(before: State, after: State, tx: Tx) -> Bool {
+  after.remarks.all_changes(before.remarks, (_, old_remark, new_remark) => {
+    now = new_remark else return true
+    was = old_remark else return now.last_correction is none
+    now.last_correction == Correction { by_id: tx.user_id, at: tx.now }
+      and Remark { ..now, last_correction: was.last_correction } != was
   })
 }
 

@@ -135,6 +135,12 @@ pub State is saved_state.Stored {
     )
     proved require kept_remarks
 
+    kept_corrections = tx.keeps_rule(
+      "a corrected remark says who last corrected it, and when",
+      rules.corrections_are_signed(before, after, tx),
+    )
+    proved require kept_corrections
+
     kept_dates =
       tx.keeps_rule("no remark is dated after today", rules.dates_have_come(before, after, tx))
     proved require kept_dates

@@ -43,10 +43,12 @@ fn sample_state() -> State {
   sample
 }
 
-// A change by this user on March 1, 2027.
+const now = day("2027-03-01").start_of_day()
+
+// A change that this user makes now.
 fn tx_of(user_id: Str) -> saved_state.Tx {
   role: Role = if user_id == "chief" { :chief } else { :observer }
-  saved_state.fake_tx(user_id, day("2027-03-01").start_of_day(), role.rank())
+  saved_state.fake_tx(user_id, now, role.rank())
 }
 
 fn is_allowed(user_id: Str, make_edit: fn(edit State)) -> Bool {
@@ -71,12 +73,33 @@ test "nobody saves a remark in someone else's name" {
   expect not is_allowed(each("bo", "chief"), db => db.remarks.put("2", remark("OK", "ann")))
 }
 
+// Ann's remark, once someone has corrected it.
+fn corrected(by_id: Str) -> Remark {
+  Remark { ..remark("OK", "ann"), last_correction: Correction { by_id, at: now } }
+}
+
+fn may_correct(user_id: Str, changed: Remark) -> Bool {
+  is_allowed(user_id, db => db.remarks.put("1", changed))
+}
+
 test "only its author or the chief corrects or deletes a remark" {
-  expect is_allowed(each("ann", "chief"), db => db.remarks.put("1", remark("OK", "ann")))
+  expect may_correct("ann", corrected("ann")) and may_correct("chief", corrected("chief"))
   expect is_allowed(each("ann", "chief"), db => db.remarks.remove("1"))
-  expect not is_allowed("bo", db => db.remarks.put("1", remark("OK", each("ann", "bo"))))
+  expect not may_correct("bo", Remark { ..corrected("bo"), author_id: each("ann", "bo") })
   expect not is_allowed("bo", db => db.remarks.remove("1"))
-  expect not is_allowed("chief", db => db.remarks.put("1", remark("OK", "chief")))
+  expect not may_correct("chief", Remark { ..corrected("chief"), author_id: "chief" })
+}
+
+test "a corrected remark says who last corrected it, and when" {
+  backdated = Correction { by_id: "chief", at: Moment.epoch() }
+  expect not may_correct("chief", corrected("ann"))
+  expect not may_correct("chief", Remark { ..corrected("chief"), last_correction: none })
+  expect not may_correct("chief", Remark { ..corrected("chief"), last_correction: backdated })
+}
+
+test "a remark names no correction that wasn't made" {
+  expect not may_correct("chief", Remark { ..corrected("chief"), text: "BLNOK" })
+  expect not is_allowed("ann", db => db.remarks.put("2", corrected(each("ann", "chief"))))
 }
 
 test "no remark is dated after today" {
