@@ -27,7 +27,7 @@ The code book:
 - A code that a saved remark relies on is never given a different meaning, and is never removed.
 - Retiring a code never cuts it off from a saved remark that relies on it.
 - Nobody changes what a proposal says, and a decision on one is final.
-- Every change to a code is in its history, which nobody can rewrite.
+- A code's history has one line for each change to it, and no others. Nobody can rewrite it.
 
 ## Other rules
 - Dates are in UTC, as launch logs are. No remark is dated after today.

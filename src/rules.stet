@@ -96,4 +96,9 @@ pub fn history_is_true(before: State, after: State, tx: Tx) -> Bool {
       next = (copy letters, before.history.count_under(letters))
       after.history.get(next) == Revision { code, by_id: tx.user_id, at: tx.now }
     })
+    // Those are the only new lines.
+    and after.history.all_changes(before.history, ((letters, number), _, _) => {
+      after.codes.get(letters) != before.codes.get(letters)
+        and number == before.history.count_under(letters)
+    })
 }

@@ -176,7 +176,7 @@ pub State is saved_state.Stored {
     proved require kept_meanings
 
     kept_history = tx.keeps_rule(
-      "every change to a code is in its history, which nobody can rewrite",
+      "a code's history has each change to it and nothing else, and nobody can rewrite it",
       rules.history_is_true(before, after, tx),
     )
     proved require kept_history

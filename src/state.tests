@@ -160,3 +160,17 @@ test "every change to a code is in its history, which nobody can rewrite" {
   expect not is_allowed("chief", db => db.set_code(tx_of("ann"), "RA", code("rain")))
   expect not is_allowed("chief", db => db.history.remove(("RA", 0)))
 }
+
+fn add_history(edit db: State, letters: Letters, number: Int, became: Code?) {
+  db.history.put((letters, number), Revision { code: became, by_id: "chief", at: now })
+}
+
+test "a code's history has no change that never happened" {
+  became: Code? = each(code("something"), code("rain"), none)
+  expect not is_allowed("chief", db => add_history(edit db, "RA", each(0, 1), became))
+  expect not is_allowed("chief", db => add_history(edit db, "ICE", 0, became))
+  expect not is_allowed("chief", db => {
+    db.set_code(tx_of("chief"), "RA", code("rain"))
+    add_history(edit db, each("RA", "OK"), each(-1, 2), became)
+  })
+}
