@@ -23,6 +23,7 @@ Reading:
 
 The code book:
 - A code only gets into the book by a proposal that the chief approves, with the meaning that was proposed.
+- Every approval puts its code in the book. It never replaces a code that's in use, or changes what a retired one means.
 - Before approving, the chief sees which saved remarks the code would explain and which it would make ambiguous. If that has changed since they looked, the approval is refused.
 - A code that a saved remark relies on is never given a different meaning, and is never removed.
 - Retiring a code never cuts it off from a saved remark that relies on it.

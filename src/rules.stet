@@ -1,6 +1,7 @@
 // What each rule in `State.rules` tests. They compare the State before a change with the one after.
 import time
 import server/saved_state { Tx }
+import ../share/book { Code }
 import ./roles { Role }
 import ./state { Correction, Proposal, Remark, Revision, State }
 
@@ -74,10 +75,27 @@ pub fn new_codes_are_approved(before: State, after: State) -> Bool {
 
 // Whether this change approves a proposal of these letters with this meaning.
 fn approves(before: State, after: State, letters: Str, meaning: Str) -> Bool {
-  not after.proposals.all_changes(before.proposals, (_, _, changed) => {
+  not all_approvals(before, after, it => it.letters != letters or it.meaning != meaning)
+}
+
+pub fn approvals_add_codes(before: State, after: State) -> Bool {
+  all_approvals(before, after, it => {
+    after.codes.get(it.letters) == Code { meaning: it.meaning, topic: it.topic, last_day: none }
+  })
+}
+
+pub fn approvals_replace_nothing(before: State, after: State) -> Bool {
+  all_approvals(before, after, it => {
+    was = before.codes.get(it.letters) else return true
+    was.last_day is not none and was.meaning == it.meaning
+  })
+}
+
+// Whether `rule` is true of each proposal that this change approves.
+fn all_approvals(before: State, after: State, rule: fn(Proposal) -> Bool) -> Bool {
+  after.proposals.all_changes(before.proposals, (_, _, changed) => {
     proposal = changed else return true
-    is_approved = proposal.outcome?.ending == :approved
-    not (is_approved and proposal.letters == letters and proposal.meaning == meaning)
+    proposal.outcome?.ending != :approved or rule(proposal)
   })
 }
 

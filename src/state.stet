@@ -169,6 +169,18 @@ pub State is saved_state.Stored {
     )
     proved require kept_approvals
 
+    kept_additions = tx.keeps_rule(
+      "an approval puts its code in the book",
+      rules.approvals_add_codes(before, after),
+    )
+    proved require kept_additions
+
+    kept_rivals = tx.keeps_rule(
+      "an approval never replaces a code that's in use, or changes what a retired one means",
+      rules.approvals_replace_nothing(before, after),
+    )
+    proved require kept_rivals
+
     kept_meanings = tx.keeps_rule(
       "a code goes on meaning the same to every saved remark that relies on it",
       rules.meanings_are_kept(before, after),

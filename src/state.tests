@@ -52,7 +52,10 @@ fn tx_of(user_id: Str) -> saved_state.Tx {
 }
 
 fn is_allowed(user_id: Str, make_edit: fn(edit State)) -> Bool {
-  before = sample_state()
+  is_allowed_from(sample_state(), user_id, make_edit)
+}
+
+fn is_allowed_from(before: State, user_id: Str, make_edit: fn(edit State)) -> Bool {
   var after = copy before, tx = tx_of(user_id)
   make_edit(edit after)
   saved_state.run_rules(before, after, edit tx)
@@ -112,11 +115,18 @@ test "nobody proposes a code in someone else's name" {
   expect not is_allowed(each("bo", "chief"), db => db.proposals.put("2", proposal("ann")))
 }
 
+fn may_decide(user_id: Str, id: Str, decided: Proposal) -> Bool {
+  is_allowed(user_id, db => {
+    db.proposals.put(id, decided)
+    if decided.outcome?.ending == :approved { db.set_code(tx_of(user_id), "ICE", code("icing")) }
+  })
+}
+
 test "only the chief decides on a proposal, and only its author withdraws it" {
   decision = each(Ending.approved, Ending.declined)
-  expect is_allowed("chief", db => db.proposals.put("1", ended(decision, "chief")))
-  expect not is_allowed("ann", db => db.proposals.put(each("1", "2"), ended(decision, "ann")))
-  expect not is_allowed("chief", db => db.proposals.put("1", ended(decision, "bo")))
+  expect may_decide("chief", "1", ended(decision, "chief"))
+  expect not may_decide("ann", each("1", "2"), ended(decision, "ann"))
+  expect not may_decide("chief", "1", ended(decision, "bo"))
   expect is_allowed("ann", db => db.proposals.put("1", ended(:withdrawn, "ann")))
   expect not is_allowed("chief", db => db.proposals.put("1", ended(:withdrawn, "chief")))
 }
@@ -133,19 +143,53 @@ test "only the chief changes the code book" {
   expect not may_set("ann", "RA", code("rain"))
 }
 
-fn approve_as(edit db: State, letters: Letters, meaning: Meaning) {
+fn approve_as(edit db: State, letters: Letters, added: Code) {
   db.proposals.put("1", ended(:approved, "chief"))
-  db.set_code(tx_of("chief"), letters, code(meaning))
+  db.set_code(tx_of("chief"), letters, added)
 }
 
 test "a code only gets into the book as it was proposed and approved" {
-  expect is_allowed("chief", db => approve_as(edit db, "ICE", "icing"))
-  expect not is_allowed("chief", db => approve_as(edit db, "ICE", "ice cream"))
-  expect not is_allowed("chief", db => approve_as(edit db, "ICY", "icing"))
+  expect is_allowed("chief", db => approve_as(edit db, "ICE", code("icing")))
+  expect not is_allowed("chief", db => approve_as(edit db, "ICE", code("ice cream")))
+  expect not is_allowed("chief", db => approve_as(edit db, "ICY", code("icing")))
   expect not may_set("chief", "ICE", code("icing"))
 }
 
-fn retired(last_day: Str) -> Code { Code { ..code("something"), last_day: day(last_day) } }
+fn retired(last_day: Str, meaning: Meaning = "something") -> Code {
+  Code { ..code(meaning), last_day: day(last_day) }
+}
+
+test "an approval puts its code in the book" {
+  expect not is_allowed("chief", db => db.proposals.put("1", ended(:approved, "chief")))
+  altered = each(retired("2027-02-10", "icing"), Code { meaning: "icing", topic: :weather })
+  expect not is_allowed("chief", db => approve_as(edit db, "ICE", altered))
+}
+
+// The letters of Ann's proposal are in the book already.
+fn with_rival(rival: Code) -> State {
+  var sample = sample_state()
+  sample.set_code(tx_of("chief"), "ICE", rival)
+  sample
+}
+
+fn may_approve_over(rival: Code) -> Bool {
+  is_allowed_from(with_rival(rival), "chief", db => approve_as(edit db, "ICE", code("icing")))
+}
+
+test "an approval never replaces a code that's in use, or changes what a retired one means" {
+  expect may_approve_over(retired("2027-02-10", "icing"))
+  expect not may_approve_over(retired("2027-02-10", "ice cream"))
+  expect not may_approve_over(Code { meaning: each("icing", "ice cream"), topic: :weather })
+}
+
+test "a retired code only comes back by an approval" {
+  before = with_rival(retired("2027-02-10", "icing"))
+  expect not is_allowed_from(
+    before,
+    "chief",
+    db => db.set_code(tx_of("chief"), "ICE", code("icing")),
+  )
+}
 
 test "a code goes on meaning the same to every saved remark that relies on it" {
   expect not may_set("chief", "BLN", code("something else"))
