@@ -37,7 +37,9 @@ pub fn corrections_are_signed(before: State, after: State, tx: Tx) -> Bool {
 }
 
 pub fn dates_have_come(before: State, after: State, tx: Tx) -> Bool {
-  after.remarks.all_new_values(before.remarks, it => it.logged_on, day => day <= time.date(tx.now))
+  today = time.date(tx.now)
+  after.remarks.all_new_values(before.remarks, it => it.logged_on, day => day <= today)
+    and after.codes.all_new_values(before.codes, it => it.last_day, day => (day else today) <= today)
 }
 
 // ## Proposals

@@ -118,10 +118,11 @@ pub State is saved_state.Stored {
     // A new table won't compile until it's listed here.
     State { names: _, remarks: _, codes: _, history: _, proposals: _ } = after
 
-    tx.guard_rule(
+    kept_names = tx.keeps_rule(
       "only the chief can set someone else's name",
       rules.names_are_own(before, after, tx),
     )
+    proved require kept_names
 
     kept_authors = tx.keeps_rule(
       "nobody saves a remark or proposes a code in someone else's name",
@@ -141,8 +142,10 @@ pub State is saved_state.Stored {
     )
     proved require kept_corrections
 
-    kept_dates =
-      tx.keeps_rule("no remark is dated after today", rules.dates_have_come(before, after, tx))
+    kept_dates = tx.keeps_rule(
+      "no remark's date or code's last day is after today",
+      rules.dates_have_come(before, after, tx),
+    )
     proved require kept_dates
 
     kept_endings = tx.keeps_rule(

@@ -105,9 +105,11 @@ test "a remark names no correction that wasn't made" {
   expect not is_allowed("ann", db => db.remarks.put("2", corrected(each("ann", "chief"))))
 }
 
-test "no remark is dated after today" {
+test "no remark's date or code's last day is after today" {
   expect is_allowed("ann", db => db.remarks.put("2", remark("OK", "ann", "2027-03-01")))
   expect not is_allowed("ann", db => db.remarks.put("2", remark("OK", "ann", "2027-03-02")))
+  expect may_set("chief", "RA", retired("2027-03-01"))
+  expect not may_set("chief", "RA", retired("2027-03-02"))
 }
 
 test "nobody proposes a code in someone else's name" {
