@@ -21,14 +21,28 @@ pub data Affected { id: Text, remark: Remark, effect: Effect }
 
 // The saved remarks that the code would make a difference to, by effect and then latest first.
 pub fn affected(db: State, trial: Trial) -> List<Affected> {
-  affected_among(db.remarks.all().reversed().to_list(), trial)
+  claim every (id, remark) in db.remarks.entries() { is_listed(result, trial, id, remark) }
+  claim every it in result { db.remarks.row(it.id) == it.remark and it.is_true_of(trial) }
+  claim result.all_distinct(it => it.id)
+  claim every effect: Effect {
+    result.count(it => it.effect == effect) == count_with(db.remarks.entries(), trial, effect)
+  }
+
+  var log = db.remarks.all().to_list()
+  log.reverse()
+  affected_among(log, trial)
 }
 
 pub fn affected_among(log: [(Text, Remark)], trial: Trial) -> List<Affected> {
   claim every (id, remark) in log { is_listed(result, trial, id, remark) }
-  claim every it in result {
-    trial.effect(it.remark.logged_on, it.remark.text) == it.effect
+  claim every it in result { log.has((it.id, it.remark)) and it.is_true_of(trial) }
+  claim if log.all_distinct(row => row.0) { result.all_distinct(it => it.id) }
+  claim every effect: Effect {
+    result.count(it => it.effect == effect) == count_with(log, trial, effect)
   }
+
+  // The harm comes first.
+  claim every i in 1..result.size { Int(result[i - 1].effect) <= Int(result[i].effect) }
 
   var found = List<Affected>()
   for done, (id, remark) in log {
@@ -47,6 +61,14 @@ pub fn affected_among(log: [(Text, Remark)], trial: Trial) -> List<Affected> {
 spec fn is_listed(all: [Affected], trial: Trial, id: Text, remark: Remark) -> Bool {
   effect = trial.effect(remark.logged_on, remark.text) else return true
   all.has(Affected { id, remark, effect })
+}
+
+spec fn Affected.is_true_of(self, trial: Trial) -> Bool {
+  trial.effect(@remark.logged_on, @remark.text) == @effect
+}
+
+spec fn count_with(log: [(Text, Remark)], trial: Trial, effect: Effect) -> Int {
+  log.count(((_, remark)) => trial.effect(remark.logged_on, remark.text) == effect)
 }
 
 pub data EffectCount { key effect: Effect, count: Int }
