@@ -7,6 +7,7 @@ import ../share/reading { Reading }
 import ../share/splits { Line }
 import ./clash { shortest_clash }
 import ./effect { Effect, Trial }
+import ./impact_spec { are_affected, are_counts, is_listed, is_trial }
 import ./state { Proposal, Remark, State }
 
 pub fn code_of(proposal: Proposal) -> Code {
@@ -14,6 +15,9 @@ pub fn code_of(proposal: Proposal) -> Code {
 }
 
 pub fn trial_of(db: State, proposal: Proposal) -> Trial {
+  spec code = Code { meaning: proposal.meaning, topic: proposal.topic, last_day: none }
+  claim is_trial(result, db, proposal.letters, code)
+
   Trial(db.book(), proposal.letters, code_of(proposal))
 }
 
@@ -21,12 +25,7 @@ pub data Affected { id: Text, remark: Remark, effect: Effect }
 
 // The saved remarks that the code would make a difference to, by effect and then latest first.
 pub fn affected(db: State, trial: Trial) -> List<Affected> {
-  claim every (id, remark) in db.remarks.entries() { is_listed(result, trial, id, remark) }
-  claim every it in result { db.remarks.row(it.id) == it.remark and it.is_true_of(trial) }
-  claim result.all_distinct(it => it.id)
-  claim every effect: Effect {
-    result.count(it => it.effect == effect) == count_with(db.remarks.entries(), trial, effect)
-  }
+  claim are_affected(result, db.remarks.entries(), trial)
 
   var log = db.remarks.all().to_list()
   log.reverse()
@@ -34,12 +33,8 @@ pub fn affected(db: State, trial: Trial) -> List<Affected> {
 }
 
 pub fn affected_among(log: [(Text, Remark)], trial: Trial) -> List<Affected> {
-  claim every (id, remark) in log { is_listed(result, trial, id, remark) }
-  claim every it in result { log.has((it.id, it.remark)) and it.is_true_of(trial) }
-  claim if log.all_distinct(row => row.0) { result.all_distinct(it => it.id) }
-  claim every effect: Effect {
-    result.count(it => it.effect == effect) == count_with(log, trial, effect)
-  }
+  proved require log.all_distinct(((id, _)) => id)
+  claim are_affected(result, log, trial)
 
   // The harm comes first.
   claim every i in 1..result.size { Int(result[i - 1].effect) <= Int(result[i].effect) }
@@ -58,23 +53,20 @@ pub fn affected_among(log: [(Text, Remark)], trial: Trial) -> List<Affected> {
   found
 }
 
-spec fn is_listed(all: [Affected], trial: Trial, id: Text, remark: Remark) -> Bool {
-  effect = trial.effect(remark.logged_on, remark.text) else return true
-  all.has(Affected { id, remark, effect })
-}
-
-spec fn Affected.is_true_of(self, trial: Trial) -> Bool {
-  trial.effect(@remark.logged_on, @remark.text) == @effect
-}
-
-spec fn count_with(log: [(Text, Remark)], trial: Trial, effect: Effect) -> Int {
-  log.count(((_, remark)) => trial.effect(remark.logged_on, remark.text) == effect)
-}
-
 pub data EffectCount { key effect: Effect, count: Int }
 
 // Leaves out the effects that no remark has.
 pub fn counts(all: [Affected]) -> List<EffectCount> {
+  claim every it in result {
+    it.count > 0 and it.count == all.count(one => one.effect == it.effect)
+  }
+
+  claim every effect: Effect {
+    all.count(it => it.effect == effect) == 0 or any it in result { it.effect == effect }
+  }
+
+  claim result.all_distinct(it => it.effect)
+
   Effect.all
     .map(effect => EffectCount { effect, count: all.count(it => it.effect == effect) })
     .filter(it => it.count > 0)
@@ -111,6 +103,9 @@ pub data Impact {
 const page_size = 15
 
 pub fn Impact.new(db: State, trial: Trial, all: [Affected], wanted_page: Int) -> Impact {
+  proved require are_affected(all, db.remarks.entries(), trial)
+  claim result.log_size == db.remarks.entries().size and are_counts(result.counts, db, trial)
+
   page_count = max(1, all.size.ceil_div(page_size))
   page = wanted_page.clamp(1, page_count)
   on_page = all[(page - 1) * page_size..min(page * page_size, all.size)]

@@ -44,6 +44,9 @@ pub fn shown(db: State, id: Str, saved: Proposal) -> ShownProposal {
 
 // The proposals that the chief has yet to decide on, oldest first.
 pub fn waiting(db: State) -> List<(Text, Proposal)> {
+  claim every (id, saved) in result { db.proposals.row(id) == saved and saved.outcome is none }
+  claim every row in db.proposals.entries() { row.1.outcome is not none or result.has(row) }
+
   db.proposals.all().to_list().filter(((_, saved)) => saved.outcome is none)
 }
 

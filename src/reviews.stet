@@ -5,6 +5,7 @@ import ../share/shorthand { Letters }
 import ./access
 import ./effect { Trial }
 import ./impact { EffectCount, Impact }
+import ./impact_spec { are_counts }
 import ./proposals { ShownProposal }
 import ./state { State }
 
@@ -12,6 +13,18 @@ import ./state { State }
 pub data Waiting { proposal: ShownProposal, counts: List<EffectCount>, obstacle: Text? }
 
 export query waiting(_user: User, db: State) -> List<Waiting> {
+  claim succeeds and every (id, saved) in db.proposals.entries() {
+    if saved.outcome is none {
+      any it in result { it.proposal.id == id }
+    }
+  }
+
+  claim succeeds and every it in result {
+    db.proposals.row(it.proposal.id) is some(saved)
+      and saved.outcome is none
+      and are_counts(it.counts, db, impact.trial_of(db, saved))
+  }
+
   (book, log) = (db.book(), db.remarks.all().to_list())
   proposals.waiting(db).map(((id, saved)) => Waiting {
     proposal: proposals.shown(db, id, saved),

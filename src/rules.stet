@@ -39,7 +39,11 @@ pub fn corrections_are_signed(before: State, after: State, tx: Tx) -> Bool {
 pub fn dates_have_come(before: State, after: State, tx: Tx) -> Bool {
   today = time.date(tx.now)
   after.remarks.all_new_values(before.remarks, it => it.logged_on, day => day <= today)
-    and after.codes.all_new_values(before.codes, it => it.last_day, day => (day else today) <= today)
+    and after.codes.all_new_values(
+      before.codes,
+      it => it.last_day,
+      day => (day else today) <= today,
+    )
 }
 
 // ## Proposals

@@ -30,7 +30,11 @@ pub data Remark {
 
 pub data Correction { by_id: Text, at: Moment }
 
-pub fn Remark.line(self, book: Book) -> Line { Line { book, day: @logged_on, text: @text } }
+pub fn Remark.line(self, book: Book) -> Line {
+  claim result.book == book and result.day == @logged_on and result.text == @text
+
+  Line { book, day: @logged_on, text: @text }
+}
 
 // What a code became at one change. It's none once the code has been removed.
 pub data Revision { code: Code?, by_id: Text, at: Moment }
@@ -60,7 +64,11 @@ pub type State {
 
 pub State is store.Tables
 
-pub fn State.book(self) -> Book { Book { codes: @codes.all().to_map() } }
+pub fn State.book(self) -> Book {
+  claim every letters: Letters { result.codes.get(letters) == @codes.row(letters) }
+
+  Book { codes: @codes.all().to_map() }
+}
 
 // The date of the latest saved remark that relies on this code, or none if there's no such remark.
 pub fn State.last_reliance(self, letters: Letters) -> Date? {
