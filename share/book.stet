@@ -35,6 +35,9 @@ pub fn Book.has(self, letters: Str, day: Date) -> Bool {
 
 // Returns why a code can't be proposed or approved, or none if it can.
 pub fn Book.obstacle(self, letters: Letters, meaning: Str) -> Text? {
+  claim (result is not none)
+    == (@codes.get(letters) is some(taken) and (taken.last_day is none or taken.meaning != meaning))
+
   code = try @codes.get(letters)
   if code.last_day is none {
     return "{letters} is already in the book, as “{code.meaning}”."

@@ -43,6 +43,16 @@ pub spec fn is_spelled_out(line: Line, pieces: [Piece]) -> Bool {
     and every piece in pieces { piece.code == line.book.codes.get(piece.letters) }
 }
 
+// This says nothing of an unexplained remark's nearest reading, or of `has_more`.
+pub spec fn is_reading(line: Line, shown: Reading) -> Bool {
+  is_verdict(line, shown.verdict()) and match shown {
+    :clear(pieces) => is_spelled_out(line, pieces)
+    :ambiguous(first, second, _) =>
+      is_spelled_out(line, first) and is_spelled_out(line, second) and first != second
+    :unexplained(_) => true
+  }
+}
+
 // This is quicker than `read`, for going through the whole log.
 pub fn verdict_of(line: Line) -> Verdict {
   claim is_verdict(line, result)
@@ -56,10 +66,7 @@ pub fn verdict_of(line: Line) -> Verdict {
 
 pub fn read(line: Line) -> Reading {
   claim result.verdict() == verdict_of(line)
-  claim if result is :clear(pieces) { is_spelled_out(line, pieces) }
-  claim if result is :ambiguous(first, second, _) {
-    is_spelled_out(line, first) and is_spelled_out(line, second) and first != second
-  }
+  claim is_reading(line, result)
 
   match line.splits() {
     :no_split => :unexplained(nearest_split(line))

@@ -7,7 +7,7 @@ import ../share/reading { Reading }
 import ../share/splits { Line }
 import ./clash { shortest_clash }
 import ./effect { Effect, Trial }
-import ./impact_spec { are_affected, are_counts, is_listed, is_trial }
+import ./impact_spec { are_affected, are_counts, is_comparison, is_listed, is_page, is_trial }
 import ./state { Proposal, Remark, State }
 
 pub fn code_of(proposal: Proposal) -> Code {
@@ -100,11 +100,12 @@ pub data Impact {
   clash: Reading?,
 }
 
-const page_size = 15
+pub const page_size = 15
 
 pub fn Impact.new(db: State, trial: Trial, all: [Affected], wanted_page: Int) -> Impact {
   proved require are_affected(all, db.remarks.entries(), trial)
   claim result.log_size == db.remarks.entries().size and are_counts(result.counts, db, trial)
+  claim result.letters == trial.letters and is_page(result, all, trial, wanted_page)
 
   page_count = max(1, all.size.ceil_div(page_size))
   page = wanted_page.clamp(1, page_count)
@@ -122,6 +123,8 @@ pub fn Impact.new(db: State, trial: Trial, all: [Affected], wanted_page: Int) ->
 }
 
 fn compare(trial: Trial, affected: Affected) -> Comparison {
+  claim is_comparison(result, affected, trial)
+
   Affected { id, remark, effect } = affected
   Comparison {
     id,

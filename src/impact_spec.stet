@@ -1,9 +1,10 @@
 // What it means for a review to be right. The claims in impact.stet and reviews.stet use these
 // terms, and none of this runs.
 import ../share/book { Code }
+import ../share/reading { is_reading }
 import ../share/shorthand { Letters }
 import ./effect { Effect, Trial }
-import ./impact { Affected, EffectCount }
+import ./impact { Affected, Comparison, EffectCount, Impact, page_size }
 import ./state { Remark, State }
 
 // Whether it compares the saved book with one that differs only in having this code.
@@ -44,4 +45,31 @@ pub spec fn are_counts(counts: [EffectCount], db: State, trial: Trial) -> Bool {
 
 spec fn count_with(log: [(Text, Remark)], trial: Trial, effect: Effect) -> Int {
   log.count(((_, remark)) => trial.effect(remark.logged_on, remark.text) == effect)
+}
+
+// Whether it has this remark, and how it reads with each of the two books.
+pub spec fn is_comparison(shown: Comparison, it: Affected, trial: Trial) -> Bool {
+  remark = it.remark
+  (shown.id, shown.effect) == (it.id, it.effect)
+    and shown.text == remark.text
+    and shown.logged_on == remark.logged_on
+    and shown.note == remark.note
+    and is_reading(remark.line(trial.before), shown.before)
+    and is_reading(remark.line(trial.after), shown.after)
+}
+
+// Whether it's the page of `all` that was asked for, or the nearest if there's no such page.
+pub spec fn is_page(shown: Impact, all: [Affected], trial: Trial, wanted_page: Int) -> Bool {
+  first = (shown.page - 1) * page_size
+  shown.page_count == max(1, (all.size + page_size - 1) / page_size)
+    and shown.page == max(1, min(wanted_page, shown.page_count))
+    and shown.remarks.size == min(page_size, all.size - first)
+    and every i, it in shown.remarks { is_comparison(it, all[first + i], trial) }
+}
+
+pub spec fn is_impact(shown: Impact, db: State, trial: Trial, wanted_page: Int) -> Bool {
+  shown.letters == trial.letters
+    and shown.log_size == db.remarks.entries().size
+    and are_counts(shown.counts, db, trial)
+    and is_page(shown, impact.affected(db, trial), trial, wanted_page)
 }

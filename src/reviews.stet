@@ -5,7 +5,7 @@ import ../share/shorthand { Letters }
 import ./access
 import ./effect { Trial }
 import ./impact { EffectCount, Impact }
-import ./impact_spec { are_counts }
+import ./impact_spec { are_counts, is_impact }
 import ./proposals { ShownProposal }
 import ./state { State }
 
@@ -47,6 +47,15 @@ pub data Review {
 }
 
 export query one(user: User, db: State, id: Text, page: Int) -> Review {
+  claim succeeds == (db.proposals.row(id) is not none)
+  claim if succeeds and db.proposals.row(id) is some(proposal) {
+    if proposal.outcome is none and db.book().obstacle(proposal.letters, proposal.meaning) is none {
+      result.impact is some(shown) and is_impact(shown, db, impact.trial_of(db, proposal), page)
+    } else {
+      result.impact is none
+    }
+  }
+
   saved = access.proposal(db, id)
   var review = Review {
     proposal: proposals.shown(db, id, saved),
@@ -75,6 +84,9 @@ export query preview(
   meaning: Meaning,
   page: Int,
 ) -> Impact {
+  claim succeeds
+    and is_impact(result, db, Trial(db.book(), letters, Code { meaning, topic: :other }), page)
+
   trial = Trial(db.book(), letters, Code { meaning, topic: :other })
   Impact(db, trial, impact.affected(db, trial), page)
 }
