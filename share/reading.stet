@@ -37,6 +37,11 @@ pub spec fn is_verdict(line: Line, verdict: Verdict) -> Bool {
   }
 }
 
+pub proof fn has_one_verdict(line: Line, one: Verdict, other: Verdict) {
+  require is_verdict(line, one), is_verdict(line, other)
+  claim one == other
+}
+
 // Whether these pieces are a split, and each has what the book says of its letters.
 pub spec fn is_spelled_out(line: Line, pieces: [Piece]) -> Bool {
   line.is_split(pieces.map(piece => piece.letters))

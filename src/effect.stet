@@ -28,6 +28,7 @@ pub type Trial {
 
 pub fn Trial.new(book: Book, letters: Letters, code: Code) -> Trial {
   require code.last_day is none
+  claim result.letters == letters
   claim result.before == book and result.after.codes.get(letters) == code
 
   var after = copy book
@@ -46,6 +47,11 @@ pub fn Trial.effect(self, day: Date, text: RemarkText) -> Effect? {
   // The chief is told of every remark whose readings would change at all.
   claim if result is none {
     every codes: List<Text> { was.is_split(codes) == will_be.is_split(codes) }
+  }
+
+  // Nor are they warned of a reading that it wouldn't gain.
+  claim if result is some(effect) and effect is not :helps {
+    any codes: List<Text> { will_be.is_split(codes) and not was.is_split(codes) }
   }
 
   if @before.has(@letters, day) { return none }

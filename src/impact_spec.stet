@@ -1,7 +1,7 @@
 // What it means for a review to be right. The claims in impact.stet and reviews.stet use these
 // terms, and none of this runs.
-import ../share/book { Code }
-import ../share/reading { is_reading }
+import ../share/book { Book, Code }
+import ../share/reading { is_reading, is_verdict }
 import ../share/shorthand { Letters }
 import ./effect { Effect, Trial }
 import ./impact { Affected, Comparison, EffectCount, Impact, page_size }
@@ -19,7 +19,9 @@ pub spec fn are_affected(all: [Affected], log: [(Text, Remark)], trial: Trial) -
   all.all_distinct(it => it.id)
     and every (id, remark) in log { is_listed(all, trial, id, remark) }
     and every it in all {
-      log.has((it.id, it.remark)) and trial.effect(it.remark.logged_on, it.remark.text) == it.effect
+      log.has((it.id, it.remark))
+        and trial.effect(it.remark.logged_on, it.remark.text) == it.effect
+        and has_effect(it.remark, trial.before, trial.after, it.effect)
     }
     and every effect: Effect {
       all.count(it => it.effect == effect) == count_with(log, trial, effect)
@@ -27,7 +29,8 @@ pub spec fn are_affected(all: [Affected], log: [(Text, Remark)], trial: Trial) -
 }
 
 pub spec fn is_listed(all: [Affected], trial: Trial, id: Text, remark: Remark) -> Bool {
-  effect = trial.effect(remark.logged_on, remark.text) else return true
+  effect = trial.effect(remark.logged_on, remark.text)
+    else return has_same_splits(remark, trial.before, trial.after)
   all.has(Affected { id, remark, effect })
 }
 
@@ -68,8 +71,20 @@ pub spec fn is_page(shown: Impact, all: [Affected], trial: Trial, wanted_page: I
 }
 
 pub spec fn is_impact(shown: Impact, db: State, trial: Trial, wanted_page: Int) -> Bool {
+  all = impact.affected(db, trial)
   shown.letters == trial.letters
     and shown.log_size == db.remarks.entries().size
     and are_counts(shown.counts, db, trial)
-    and is_page(shown, impact.affected(db, trial), trial, wanted_page)
+    and are_affected(all, db.remarks.entries(), trial)
+    and is_page(shown, all, trial, wanted_page)
+}
+
+pub spec fn has_same_splits(remark: Remark, before: Book, after: Book) -> Bool {
+  every codes: List<Text> {
+    remark.line(before).is_split(codes) == remark.line(after).is_split(codes)
+  }
+}
+
+pub spec fn has_effect(remark: Remark, before: Book, after: Book, effect: Effect) -> Bool {
+  is_verdict(remark.line(before), effect.before) and is_verdict(remark.line(after), effect.after)
 }

@@ -1,13 +1,16 @@
 // Proposals, each with what it would do to the log. Everyone can see that, and not just the chief.
+part review_proofs
+
 import server/backend { User }
 import ../share/book { Code, Meaning }
+import ../share/reading { is_reading }
 import ../share/shorthand { Letters }
 import ./access
 import ./effect { Trial }
 import ./impact { EffectCount, Impact }
-import ./impact_spec { are_counts, is_impact }
+import ./impact_spec { are_counts, has_same_splits, is_impact }
 import ./proposals { ShownProposal }
-import ./state { State }
+import ./state { Remark, State }
 
 // `obstacle` says why it can't be approved, as when a rival has taken its letters.
 pub data Waiting { proposal: ShownProposal, counts: List<EffectCount>, obstacle: Text? }

@@ -1,0 +1,62 @@
+// What the pages of a review add up to. None of this runs.
+part of reviews
+
+pub spec fn are_all_pages(pages: [Impact], db: State, trial: Trial) -> Bool {
+  pages.size > 0 and every i, page in pages {
+    page.page_count == pages.size and is_impact(page, db, trial, i + 1)
+  }
+}
+
+pub spec fn is_on_a_page(pages: [Impact], id: Text) -> Bool {
+  any page in pages {
+    any it in page.remarks { it.id == id }
+  }
+}
+
+// A chief who turns every page meets every saved remark whose splits would change.
+pub proof fn pages_miss_nothing(
+  pages: [Impact],
+  db: State,
+  trial: Trial,
+  id: Text,
+  remark: Remark,
+) {
+  require are_all_pages(pages, db, trial), db.remarks.row(id) == remark
+  claim is_on_a_page(pages, id) or has_same_splits(remark, trial.before, trial.after)
+
+  all = impact.affected(db, trial)
+  if all.find_where(it => it.id == id) is some(at) {
+    prove is_impact(pages[0], db, trial, 1) and pages[0].page_count == pages.size
+    prove pages[at / impact.page_size].remarks[at % impact.page_size].id == id
+  }
+}
+
+// They meet none twice.
+pub proof fn pages_repeat_nothing(pages: [Impact], db: State, trial: Trial, p: Size, q: Size) {
+  require are_all_pages(pages, db, trial), p < pages.size, q < pages.size
+  claim every i, one in pages[p].remarks {
+    every j, other in pages[q].remarks { one.id != other.id or (p == q and i == j) }
+  }
+}
+
+// And each one that they meet is in the log, under a heading that fits its readings.
+pub proof fn pages_invent_nothing(page: Impact, db: State, trial: Trial, number: Int) {
+  require is_impact(page, db, trial, number)
+  claim every it in page.remarks {
+    db.remarks.row(it.id) is some(remark)
+      and remark.text == it.text
+      and is_reading(remark.line(trial.before), it.before)
+      and is_reading(remark.line(trial.after), it.after)
+      and it.before.verdict() == it.effect.before
+      and it.after.verdict() == it.effect.after
+  }
+
+  all = impact.affected(db, trial)
+  prove every i, it in page.remarks {
+    it.before.verdict() == it.effect.before and it.after.verdict() == it.effect.after
+  } by {
+    remark = all[(page.page - 1) * impact.page_size + i].remark
+    reading.has_one_verdict(remark.line(trial.before), it.before.verdict(), it.effect.before)
+    reading.has_one_verdict(remark.line(trial.after), it.after.verdict(), it.effect.after)
+  }
+}
