@@ -1,4 +1,6 @@
 // The chief approves or declines a proposal.
+part approval_proofs
+
 import calls { Seen }
 import server/backend { Staff, Tx }
 import ./access

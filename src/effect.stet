@@ -1,4 +1,5 @@
 // What approving a code would do to one remark.
+import json { Json }
 import time { Date }
 import ../share/book { Book, Code }
 import ../share/reading { Verdict, is_verdict, verdict_of }
@@ -14,6 +15,8 @@ pub table Effect | before: Verdict | after: Verdict {
   explains       | :unexplained    | :clear
   helps          | :unexplained    | :unexplained
 }
+
+pub Effect is Json
 
 // The book as it is, and as it would be with one more code.
 pub type Trial {

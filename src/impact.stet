@@ -1,5 +1,6 @@
 // What approving a code would do to the whole log.
 import codec
+import json { Json }
 import sha256
 import time { Date }
 import ../share/book { Code }
@@ -72,11 +73,15 @@ pub fn counts(all: [Affected]) -> List<EffectCount> {
     .filter(it => it.count > 0)
 }
 
-// Stands for the whole list, so that an approval can say what the chief was shown.
-pub fn fingerprint(all: [Affected]) -> Text {
-  lines = all.map(it => "{it.id} {it.remark.text} {it.effect.name}")
-  codec.hex(sha256.sha256(lines.join("\n")))
+// What the chief's decision depends on, for one remark.
+pub data Stake is Json { id: Text, text: Text, effect: Effect }
+
+pub fn at_stake(all: [Affected]) -> List<Stake> {
+  all.map(it => Stake { id: it.id, text: it.remark.text, effect: it.effect })
 }
+
+// Stands for the whole list, so that an approval can say what the chief was shown.
+pub fn fingerprint(all: [Affected]) -> Text { codec.hex(sha256.sha256(json.encode(at_stake(all)))) }
 
 pub data Comparison {
   key id: Text,

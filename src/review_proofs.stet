@@ -1,6 +1,10 @@
 // What the pages of a review add up to. None of this runs.
 part of reviews
 
+import ../share/reading { is_reading }
+import ./impact_spec { has_same_splits }
+import ./state { Remark }
+
 pub spec fn are_all_pages(pages: [Impact], db: State, trial: Trial) -> Bool {
   pages.size > 0 and every i, page in pages {
     page.page_count == pages.size and is_impact(page, db, trial, i + 1)

@@ -3,14 +3,13 @@ part review_proofs
 
 import server/backend { User }
 import ../share/book { Code, Meaning }
-import ../share/reading { is_reading }
 import ../share/shorthand { Letters }
 import ./access
 import ./effect { Trial }
 import ./impact { EffectCount, Impact }
-import ./impact_spec { are_counts, has_same_splits, is_impact }
+import ./impact_spec { are_counts, is_impact }
 import ./proposals { ShownProposal }
-import ./state { Remark, State }
+import ./state { State }
 
 // `obstacle` says why it can't be approved, as when a rival has taken its letters.
 pub data Waiting { proposal: ShownProposal, counts: List<EffectCount>, obstacle: Text? }
@@ -51,11 +50,15 @@ pub data Review {
 
 export query one(user: User, db: State, id: Text, page: Int) -> Review {
   claim succeeds == (db.proposals.row(id) is not none)
+  claim if succeeds { result.stakes.proposal_id == id }
   claim if succeeds and db.proposals.row(id) is some(proposal) {
     if proposal.outcome is none and db.book().obstacle(proposal.letters, proposal.meaning) is none {
-      result.impact is some(shown) and is_impact(shown, db, impact.trial_of(db, proposal), page)
+      tried = impact.trial_of(db, proposal)
+      result.impact is some(shown)
+        and is_impact(shown, db, tried, page)
+        and result.stakes.fingerprint == impact.fingerprint(impact.affected(db, tried))
     } else {
-      result.impact is none
+      result.impact is none and result.stakes.fingerprint == ""
     }
   }
 

@@ -3,7 +3,7 @@ import server/scenarios { TestClient }
 import ./decisions
 import ./main { play }
 import ./proposals { add_code, approve, propose_as }
-import ./remarks { save_as }
+import ./remarks { correct_as, delete_as, entry, save_as }
 import ./sample_station { sample_station }
 
 with scenarios
@@ -59,6 +59,25 @@ test "an approval is refused if the code would now do something that the chief h
     expect station.chief.send(Server.decisions.approve(seen, "")) fails e
       and e.message.contains("has changed since you looked")
     approve(station.chief, id)
+  })
+}
+
+test "an approval is refused if a listed remark has been corrected or deleted, even on another page" {
+  play(() => {
+    station = sample_station()
+    last = save_as(station.ann, "ZZ", "2027-01-10")
+    for number in 11..26 { _ = save_as(station.ann, "ZZ", "2027-01-{number}") }
+    id = propose_as(station.ann, "ZZ", "asleep")
+    seen = Seen.of(station.chief.send(Server.reviews.one(id, 1)).stakes)
+    expect impact_of(station.chief, id, page: 2).remarks.map(it => it.id) == [last]
+    if each(true, false) {
+      correct_as(station.ann, last, entry("ZZOK", "2027-01-10"))
+    } else {
+      delete_as(station.ann, last)
+    }
+
+    expect station.chief.send(Server.decisions.approve(seen, "")) fails e
+      and e.message.contains("has changed since you looked")
   })
 }
 
