@@ -1,4 +1,6 @@
 // What the chief can do to a code that's in the book.
+part revision_proofs
+
 import calls { Edit, Seen }
 import time { Date }
 import server/backend { Staff, Tx }
