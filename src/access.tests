@@ -6,7 +6,7 @@ import ../share/book { Topic }
 import ../share/shorthand { Letters }
 import ./account { joined, signed_in }
 import ./main { play }
-import ./people { invited }
+import ./people { invitation, invited }
 import ./proposals { add_code, propose_as }
 import ./remarks { correct_as, delete_as, entry, save_as }
 import ./revisions { reword_as }
@@ -51,6 +51,8 @@ fn set_up_users(name: Str) -> Customer {
   (observer, chief) = (joined(name), signed_in("chief"))
   (leaver, leaver_id) = invited("left-{name}", :chief)
   chief.send(Server.people.set_disabled(leaver_id, true))
+  chief.send(Server.people.withdraw(invitation(chief, "unwanted-{name}").1))
+  _ = invitation(chief, "awaited-{name}")
   signed_out = joined("old-{name}")
   expect signed_out.post("/_calls/sign_out", "").status() == 204
 

@@ -1,5 +1,5 @@
 import test_tabs { css, open_tab }
-import server/scenarios { TestClient, anonymous, checkpoint }
+import server/scenarios { TestClient, anonymous, checkpoint, stored_rows }
 import ./account { mailed_code, signed_in }
 import ./main { play }
 import ./people
@@ -8,10 +8,16 @@ import ./roles { Role }
 
 // Returns someone whom the chief has invited, and their account's id.
 pub fn invited(name: Str, role: Role = :observer) -> (TestClient, Text) {
-  (chief, since) = (signed_in("chief"), checkpoint())
+  (code, id) = invitation(signed_in("chief"), name, role)
+  anonymous().send(Server.reset.set_password(code, "a-password"))
+  (signed_in(name), id)
+}
+
+// Returns the code in the link that they're mailed, and their account's id.
+pub fn invitation(chief: TestClient, name: Str, role: Role = :observer) -> (Text, Text) {
+  since = checkpoint()
   chief.send(Server.people.invite(name, "{name}@example.com", role))
-  anonymous().send(Server.reset.set_password(mailed_code(name, since), "a-password"))
-  (signed_in(name), id_of(chief, name))
+  (mailed_code(name, since), id_of(chief, name))
 }
 
 fn id_of(chief: TestClient, name: Str) -> Text {
@@ -58,5 +64,36 @@ test "a chief can disable another, even the first, but not themselves" with scen
     ann.send(Server.people.set_disabled(id_of(ann, "chief"), true))
     expect first.send(Server.people.list()) fails e and e.kind is :signed_out
     expect ann.send(Server.people.set_disabled(ann_id, true)) fails e and e.kind is :forbidden
+  })
+}
+
+test "withdrawing an invitation ends its link, and frees its address" with scenarios, test_tabs {
+  play(() => {
+    (chief, _) = (signed_in("chief"), invited("bo"))
+    (code, _) = invitation(chief, "ann", :chief)
+    office = chief.open_tab("/people")
+    office.click("Change bo@example.com")
+    expect office.is_visible("Disable") and not office.is_visible("Withdraw the invitation")
+    office.press("escape")
+    office.click("Change ann@example.com")
+    office.click("Withdraw the invitation")
+    expect office.texts(css(".person small")) == ["bo@example.com", "chief@example.com"]
+    expect stored_rows("names").size == 2
+
+    accepting = Server.reset.set_password(code, "a-password")
+    expect anonymous().send(accepting) fails e and e.kind is :invalid
+    expect not invited("ann").0.send(Server.account.me()).is_chief
+  })
+}
+
+test "only a chief withdraws an invitation, and only until it's accepted" with scenarios {
+  play(() => {
+    (chief, (bo, _)) = (signed_in("chief"), invited("bo"))
+    (code, id) = invitation(chief, "ann")
+    expect bo.send(Server.people.withdraw(id)) fails e and e.kind is :forbidden
+
+    anonymous().send(Server.reset.set_password(code, "a-password"))
+    expect chief.send(Server.people.withdraw(id)) fails e and e.code == "in_use"
+    expect signed_in("ann").send(Server.account.me()).name == "ann"
   })
 }
