@@ -8,6 +8,10 @@ import ./sample_station { sample_station }
 
 with scenarios
 
+pub fn stakes(member: TestClient, id: Str) -> Seen<Stakes> {
+  Seen.of(member.send(Server.reviews.one(id, 1)).stakes)
+}
+
 fn impact_of(member: TestClient, id: Str, page: Int = 1) -> Impact {
   member.send(Server.reviews.one(id, page)).impact else panic("it can't be approved")
 }

@@ -1,4 +1,4 @@
-// What happens between people: races, crashes, and long runs of anything that they might do.
+// What happens over time: crashes, restarts, and long runs of anything that people might do.
 import calls { Edit, Seen }
 import tasks
 import extra/data_table { Query }
@@ -14,69 +14,11 @@ import ./main { play }
 import ./people { invited }
 import ./proposals { add_code, approve, propose_as }
 import ./remarks { entry, save_as }
-import ./reviews { Stakes }
+import ./reviews { stakes }
 import ./revisions { Wording, remove_as, retire_as, reword_as }
 import ./sample_station { sample_station }
 
 with scenarios
-
-fn stakes(member: TestClient, id: Str) -> Seen<Stakes> {
-  Seen.of(member.send(Server.reviews.one(id, 1)).stakes)
-}
-
-test "two chiefs approve rival meanings at once, and exactly one gets in" {
-  play(() => {
-    chiefs = [signed_in("chief"), invited("bo", :chief).0]
-    seen = [
-      stakes(chiefs[0], propose_as(chiefs[0], "RA", "rain")),
-      stakes(chiefs[1], propose_as(chiefs[1], "RA", "radar")),
-    ]
-    simulate(only: [], () => {
-      replies = tasks.map_index(2, i => chiefs[i].post_call(Server.decisions.approve(seen[i], "")))
-      expect replies.count(reply => reply.status() == 200) == 1
-      winner = if replies[0].status() == 200 { "rain" } else { "radar" }
-      expect chiefs[0].send(Server.codes.one("RA")).history.map(it => it.what)
-        == ["Approved as “{winner}”"]
-    })
-  })
-}
-
-test "two codes that are only harmful together can't both be approved unseen" {
-  play(() => {
-    chiefs = [signed_in("chief"), invited("bo", :chief).0]
-    add_code(chiefs[0], "NO", "no")
-    remark = save_as(chiefs[0], "NOICE")
-    seen = ["ICE", "NOICE"].map(letters => stakes(chiefs[0], propose_as(chiefs[0], letters, "new")))
-    simulate(only: [], () => {
-      _ = tasks.map_index(2, i => chiefs[i].post_call(Server.decisions.approve(seen[i], "")))
-      expect chiefs[0].send(Server.logbook.one(remark)).reading is :clear(_)
-    })
-  })
-}
-
-test "a code is reworded while a remark is saved, and that remark's meaning never changes" {
-  play(() => {
-    (ann, chief) = (joined("ann"), signed_in("chief"))
-    add_code(chief, "RA", "rain")
-    change = Edit.of(
-      Wording { meaning: "rain", topic: :other },
-      Wording { meaning: "radar", topic: :other },
-    )
-    simulate(only: [], () => {
-      first_seen = tasks.map_index(2, i => {
-        if i == 0 {
-          _ = chief.post_call(Server.revisions.reword("RA", change))
-        } else {
-          _ = save_as(ann, "RA")
-        }
-
-        readings(ann)
-      })
-
-      expect first_seen[1] == readings(ann)
-    })
-  })
-}
 
 test "an approval is saved whole and once, even if the server crashes or its disk fails" {
   play(() => {

@@ -1,0 +1,123 @@
+// Two people act at the same moment. A simulation of a whole server only gets a dozen orders, so
+// each test takes a Seed, and is run in another order for each one.
+import calls { Edit }
+import sim { Seed }
+import tasks
+import server/scenarios { anonymous }
+import ./account { joined, signed_in }
+import ./codes
+import ./decisions
+import ./logbook
+import ./main { play }
+import ./people { invitation, invited }
+import ./proposals { add_code, propose_as }
+import ./remarks { save_as }
+import ./reset
+import ./reviews { stakes }
+import ./revisions { Wording }
+
+with scenarios
+
+// Runs `act(0)` and `act(1)` together. The seed gives one of them a head start of up to 3 ms.
+fn race<T: Owned>(seed: Seed, act: concurrent fn(Int) -> T) -> List<T> {
+  simulate(only: [], () => {
+    tasks.map_index(2, i => {
+      if i == Int(seed) % 2 { sim.sleep(1ms * (Int(seed) / 2 % 4)) }
+      act(i)
+    })
+  })
+}
+
+test "two chiefs approve rival meanings at once, and exactly one gets in" (seed: Seed) {
+  play(() => {
+    chiefs = [signed_in("chief"), invited("bo", :chief).0]
+    seen = [
+      stakes(chiefs[0], propose_as(chiefs[0], "RA", "rain")),
+      stakes(chiefs[1], propose_as(chiefs[1], "RA", "radar")),
+    ]
+    statuses = race(seed, i => chiefs[i].post_call(Server.decisions.approve(seen[i], "")).status())
+    expect statuses.sorted() == [200, 400]
+    winner = if statuses[0] == 200 { "rain" } else { "radar" }
+    expect chiefs[0].send(Server.codes.one("RA")).history.map(it => it.what)
+      == ["Approved as “{winner}”"]
+  })
+}
+
+test "two codes that are only harmful together can't both be approved unseen" (seed: Seed) {
+  play(() => {
+    chiefs = [signed_in("chief"), invited("bo", :chief).0]
+    add_code(chiefs[0], "NO", "no")
+    remark = save_as(chiefs[0], "NOICE")
+    seen = ["ICE", "NOICE"].map(letters => stakes(chiefs[0], propose_as(chiefs[0], letters, "new")))
+    statuses = race(seed, i => chiefs[i].post_call(Server.decisions.approve(seen[i], "")).status())
+    expect statuses.sorted() == [200, 400]
+    expect chiefs[0].send(Server.logbook.one(remark)).reading is :clear(_)
+  })
+}
+
+test "a code is reworded while a remark is saved, and that remark's meaning never changes" (
+  seed: Seed,
+) {
+  play(() => {
+    (ann, chief) = (joined("ann"), signed_in("chief"))
+    add_code(chief, "RA", "rain")
+    change = Edit.of(
+      Wording { meaning: "rain", topic: :other },
+      Wording { meaning: "radar", topic: :other },
+    )
+    saved = race(seed, i => {
+      if i == 0 {
+        status = chief.post_call(Server.revisions.reword("RA", change)).status()
+        meaning = chief.send(Server.codes.one("RA")).code?.meaning
+        expect (status == 200 and meaning == "radar") or (status == 400 and meaning == "rain")
+        return none
+      }
+
+      id = save_as(ann, "RA")
+      some((copy id, ann.send(Server.logbook.one(id)).reading))
+    })
+
+    (remark, first_seen) = saved[1] else panic("Ann saved one")
+    expect ann.send(Server.logbook.one(remark)).reading == first_seen
+  })
+}
+
+test "a proposal is approved as it's withdrawn, and only one of those happens" (seed: Seed) {
+  play(() => {
+    (ann, chief) = (joined("ann"), signed_in("chief"))
+    id = propose_as(ann, "RA", "rain")
+    seen = stakes(chief, id)
+    statuses = race(seed, i => {
+      if i == 0 {
+        return chief.post_call(Server.decisions.approve(seen, "")).status()
+      }
+
+      ann.post_call(Server.proposals.withdraw(id)).status()
+    })
+
+    ending = ann.send(Server.reviews.one(id, 1)).proposal.outcome?.ending
+    is_in_book = ann.send(Server.codes.whole_book()).codes.has("RA")
+    if is_in_book {
+      expect statuses == [200, 400] and ending == :approved
+    } else {
+      expect statuses == [400, 200] and ending == :withdrawn
+    }
+  })
+}
+
+test "an invitation is accepted as it's withdrawn, and only one of those happens" (seed: Seed) {
+  play(() => {
+    chief = signed_in("chief")
+    (code, id) = invitation(chief, "ann")
+    statuses = race(seed, i => {
+      if i == 0 { return chief.post_call(Server.people.withdraw(id)).status() }
+      anonymous().post_call(Server.reset.set_password(code, "a-password")).status()
+    })
+
+    if chief.send(Server.people.list()).any(person => person.id == id) {
+      expect statuses == [409, 200] and signed_in("ann").send(Server.account.me()).name == "ann"
+    } else {
+      expect statuses == [200, 400]
+    }
+  })
+}
