@@ -9,31 +9,46 @@ Then open http://127.0.0.1:8081, and sign in as the chief with those. Others joi
 NOTES.md has the rules, and what was decided where the brief is silent.
 
 ## What's proved
-`stet prove` shows these for every code book and remark, whenever the function returns:
-- A remark is called clear just when exactly one split uses all its characters, and unexplained just when none does. An ambiguous one gets two different splits. The codes in those splits have the book's meanings.
-- Trying a code against a list of remarks finds every one whose splits would change, and is right about each one's verdict before and after.
-- A remark is found to rely on a code just when the code is in one of its splits, or when it has no split and contains a code that was in use on its day.
+`stet prove` shows these for every code book and log, whenever the call returns. The proofs take the store's word for how its tables work, and the sign-in's for who is calling.
 
-And these for every mutation. They're also checked on every write, and the proofs take the store's word for how its tables work.
-- A code that a saved remark relies on keeps its meaning, stays in the book, and isn't retired from before that remark's day.
+Reading a remark (share/):
+- A remark is called clear just when exactly one split uses all its characters, and unexplained just when none does. An ambiguous one gets two different splits. The codes in those splits have the book's meanings.
+
+Reviewing a proposal (src/reviews.stet). These go from the saved book and log to what the query returns, and stop before the page:
+- A proposal that can be approved gets a review, whose pages have every saved remark whose splits would change. They have none twice, and none that isn't in the log.
+- Each remark there has the right verdict before and after, and the right readings where it's clear or ambiguous.
+- The counts are of all the review's remarks, on each page and in the list of waiting proposals. That list has every proposal that's waiting, and none that has ended.
+- A preview's pages and counts are right in the same ways.
+
+Changing the book (src/approval_proofs.stet and src/revision_proofs.stet). These are about today's mutations, so a new one needs its own:
+- An approval has the effect that the chief was sent, whatever happened in between. Each remark in the review goes from one verdict to the other as listed, and every other remark keeps its splits. This assumes no collision in SHA-256. It covers verdicts, and not which readings or gaps were shown.
+- An approval of a review that's up to date isn't refused.
+- Rewording, retiring or removing a code changes no saved remark's splits, or what their codes mean.
+
+The store's rules (src/state.stet) are proved for every mutation, and are also checked on every write. They're about changes, so they don't look at rows that were saved before a rule was added.
+- A code that a saved remark relies on keeps its meaning, stays in the book, and isn't retired from before that remark's day. A remark relies on a code just when the code is in one of its splits, or when it has no split and contains a code that was in use on its day.
 - Only a chief changes the code book, or approves or declines a proposal. A code only gets in by an approval, with the letters and the meaning that were proposed.
+- An approval puts its code in the book. It never replaces a code that's in use, or changes what a retired one means.
 - A proposal's words never change, its outcome is final, and only its author withdraws it.
-- Nobody saves a remark or a proposal in another's name. Only its author or a chief changes a remark, and none is dated after today.
-- Each change to a code is added to its history, which is never rewritten.
+- Nobody saves a remark or a proposal in another's name, and only a chief sets someone else's name.
+- Only its author or a chief changes a remark. A corrected one says who last corrected it and when, and no other names a corrector.
+- No remark's date or code's last day is after today.
+- A code's history gets one line for each change to it, and no others. It's never rewritten.
 
 ## What's only tested
-- All that the page draws, and the counts, pages and searches that the server sends it.
-- What feeds the proved functions: tidying what's typed, and handing them the saved book, the whole log and each remark's day.
-- That an approval is refused if its effect has changed since the chief looked, and that a change which the rules allow is accepted.
+- All that the page draws, including the totals that it adds up, and that Approve sends back the review that it showed.
+- Every other query: the log and its searches, one remark's screen, the desk's counts and the code book's screens.
+- Tidying what's typed, that a mutation saves what was typed, and that any allowed change other than an approval is accepted.
+- Which remarks a code would partly explain. It's only proved that those are unexplained before and after.
 - The nearest reading of an unexplained remark, whether there's a third reading, the code book's counts and the warning of a future clash. Each is compared with a slow model on generated books.
-- That a visitor sees nothing, and that only a chief sees email addresses. Everything else is for all who have signed in, so no table is private.
-- Races, crashes, restarts and lost replies.
+- Accounts and invitations, that a visitor sees nothing, and that only a chief sees email addresses. Everything else is for all who have signed in, so no table is private.
+- Crashes, restarts, lost replies, and five races between two people, which `--thorough` runs about 1,000 times in all.
 
 No reading is stored, so most screens go through the whole log. With 20,000 remarks and 400 codes (test/large_log.py), the slowest query took about 50 ms. The list of proposals goes through the log once for each that's waiting.
 
 ## Finding your way
 - share/ reads a remark, for both the server and the page. Start at splits.stet.
-- src/ is the server. state.stet has the data and its rules, effect.stet and impact.stet try a new code, and reliance.stet says what locks a meaning.
+- src/ is the server. state.stet has the data and its rules, effect.stet and impact.stet try a new code, and reliance.stet says what locks a meaning. impact_spec.stet and the files named `_proofs` never run.
 - site/src/ is the page, and src/screens/ has its tests.
 
 The page uses Stet's look, data table, dialogs, toasts, menus and icons. It leaves three parts that might have fitted: extra/diff_view compares lines or prose, and not two ways to cut the same letters; tabs would hide a proposal's harm behind its benefit; and a combobox's list would cover the reading as it's typed.
