@@ -51,7 +51,6 @@ proof fn first_code(line: Line, at: Int, codes: [Text]) {
   claim codes[0].size > 0 and codes[0] == line.text[at..at + codes[0].size]
 
   prove line.text.bytes[at..] == codes[0].bytes + codes[1..].flat_map(code => code.bytes)
-  prove at + codes[0].size <= line.text.size
 }
 
 proof fn split_finishes(line: Line, at: Int, codes: [Text]) {
@@ -76,6 +75,8 @@ proof fn no_other_split(line: Line, choices: [Choice?], at: Int, found: [Text], 
     first_code(line, at, other)
     end = at + other[0].size
     split_finishes(line, end, other[1..])
+
+    // The other split's first code is a step too, and there's only one.
     prove line.is_step(at, other[0].size)
     prove found.size > 0 and other[0] == found[0]
     no_other_split(line, choices, end, found[1..], other[1..])

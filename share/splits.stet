@@ -67,6 +67,7 @@ fn Line.find_choices(self) -> List<Choice?> {
 
   var choices: List<Choice?> = List.filled(@text.size, none)
   for at in reverse 0..@text.size {
+    // The later places are done.
     invariant @are_choices(choices, from: at + 1)
 
     choices[at] = @find_choice(choices, at)

@@ -111,19 +111,18 @@ proof fn comes_true(
   require has_same_codes(trial.before, old_book), has_same_codes(trial.after, new_book)
   claim has_come_true(shown, db, old_book, new_book)
 
-  prove shown.size == actual.size
   prove every i, it in shown {
     it.id == actual[i].id
       and it.remark.text == actual[i].remark.text
       and it.effect == actual[i].effect
-  } by {
-    prove at_stake(shown)[i] == at_stake(actual)[i]
   }
 
   prove every it in actual {
     db.remarks.row(it.id) == it.remark and has_effect(it.remark, old_book, new_book, it.effect)
   } by {
     same_verdict(it.remark, trial.before, old_book, it.effect.before)
+
+    // The book that was tried is the one that the approval saved.
     same_verdict(it.remark, trial.after, new_book, it.effect.after)
   }
 

@@ -44,6 +44,7 @@ pub fn split_with(line: Line, letters: Letters) -> List<Text>? {
   }
 
   for at in 0..line.text.size {
+    // No split has the code at an earlier place.
     invariant every earlier in 0..at { is_ruled_out(line, letters, earlier) }
 
     if split_around(line, letters, at) is some(codes) { return codes }
@@ -101,6 +102,7 @@ proof fn fits_where_used(line: Line, letters: Letters, codes: [Text], i: Size) {
   spec left = codes[..i].flat_map(code => code.bytes)
   claim left.size < line.text.size and not is_ruled_out(line, letters, left.size)
 
+  // Cut the split around that code, and then the text in the same places.
   prove codes == codes[..i] + [codes[i]] + codes[i + 1..]
   prove line.text.bytes == left + letters.bytes + codes[i + 1..].flat_map(code => code.bytes)
   prove line.part(0, left.size).is_split(codes[..i])

@@ -11,7 +11,6 @@ import ./codes
 import ./decisions
 import ./logbook
 import ./main { play }
-import ./people { invited }
 import ./proposals { add_code, approve, propose_as }
 import ./remarks { entry, save_as }
 import ./reviews { stakes }
