@@ -4,6 +4,7 @@ import ./decisions
 import ./main { play }
 import ./proposals { add_code, approve, propose_as }
 import ./remarks { correct_as, delete_as, entry, save_as }
+import ./revisions { reword_as }
 import ./sample_station { sample_station }
 
 with scenarios
@@ -82,6 +83,36 @@ test "an approval is refused if a listed remark has been corrected or deleted, e
 
     expect station.chief.send(Server.decisions.approve(seen, "")) fails e
       and e.message.contains("has changed since you looked")
+  })
+}
+
+test "an approval is refused if the code has come to clash since the chief was told that it can't" {
+  play(() => {
+    station = sample_station()
+    id = propose_as(station.ann, "ZZ", "asleep")
+    seen = stakes(station.chief, id)
+    expect impact_of(station.chief, id).clash is none
+    add_code(station.chief, "ZZOK", "awake")
+
+    expect station.chief.send(Server.decisions.approve(seen, "")) fails e
+      and e.message.contains("has changed since you looked")
+    approve(station.chief, id)
+  })
+}
+
+test "an approval is refused if a reading that the chief was shown now means something else" {
+  play(() => {
+    station = sample_station()
+    add_code(station.chief, "CE", "clear evening")
+    id = propose_as(station.ann, "NOI", "noise")
+    seen = stakes(station.chief, id)
+    expect effects(impact_of(station.chief, id)) == ["confuses BLNOKNOICE"]
+
+    // No remark relies on CE until NOI is approved.
+    reword_as(station.chief, "CE", "cable error")
+    expect station.chief.send(Server.decisions.approve(seen, "")) fails e
+      and e.message.contains("has changed since you looked")
+    approve(station.chief, id)
   })
 }
 
