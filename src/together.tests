@@ -9,6 +9,7 @@ import ../share/splits { Sign, day, spelled }
 import ./account { joined, signed_in }
 import ./codes
 import ./decisions
+import ./impact { Impact }
 import ./logbook
 import ./main { play }
 import ./proposals { add_code, approve, propose_as }
@@ -125,4 +126,41 @@ fn check_approval(chief: TestClient, letters: Str) {
     expect verdict == expected[remark_id].0
     expect verdict == "unexplained" or words == expected[remark_id].1
   }
+}
+
+type FewSteps = List<Step> where it.size <= 3
+
+test "an approval is accepted just when its review still shows what it did" (
+  earlier: Steps,
+  signs: Long,
+  meanwhile: FewSteps,
+) {
+  set_time_limit(2m)
+  play(() => {
+    chief = signed_in("chief")
+    id = propose_as(chief, spelled(signs), "new")
+    for step in earlier { attempt(chief, step) }
+    (shown, seen) = (review_pages(chief, id), stakes(chief, id))
+    for step in meanwhile { attempt(chief, step) }
+
+    is_up_to_date = not shown.is_empty() and review_pages(chief, id) == shown
+    status = chief.post_call(Server.decisions.approve(seen, "")).status()
+    expect status == if is_up_to_date { 200 } else { 400 }
+  })
+}
+
+// Takes a step, unless the station's rules refuse it.
+fn attempt(chief: TestClient, step: Step) {
+  match step {
+    :save(signs, number) => _ = save_as(chief, spelled(signs), "2027-02-0{number}")
+    :add(signs) => add_code(chief, spelled(signs), "first") catch e { expect e.field == "letters" }
+    else => revise(chief, step) catch e { expect e.kind is :invalid | :not_found }
+  }
+}
+
+// All that a review shows, but for the size of the log. It's empty if the code can't be approved.
+fn review_pages(chief: TestClient, id: Str) -> List<Impact> {
+  [1, 2].filter_map(page => {
+    Impact { ..try chief.send(Server.reviews.one(id, page)).impact, log_size: 0 }
+  })
 }
