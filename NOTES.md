@@ -6,7 +6,6 @@ The brief leaves these open. Each says what the app does today.
 - **When does a remark rely on a code?** When the code is in any of its splits, even if it's ambiguous. A remark that has no split yet relies on every code whose letters are in it, since any of them may be part of its reading once the gap is filled.
 - **Is a code's meaning fixed for good once it has been relied on?** No, only while a saved remark relies on it. If every such remark is deleted or corrected, the chief can reword or remove the code, and its history shows that.
 - **Can an ambiguous remark be settled?** Only by correcting it. Retiring a code never changes a saved remark, so the chief has to confirm an approval that would make any ambiguous.
-- **What makes an approval out of date?** Any change to which remarks its review lists, or to their text, their verdicts before and after, or their order. A remark that keeps those doesn't stop it, even if another approval has since changed its gaps or which two readings it would show.
 - **Who may join?** Anyone with an email address, as an observer. The chief can disable an account, and share/joining.stet can make the station invitation-only.
 
 ## Rules that always hold
@@ -25,7 +24,7 @@ Reading:
 The code book:
 - A code only gets into the book by a proposal that the chief approves, with the meaning that was proposed.
 - Every approval puts its code in the book. It never replaces a code that's in use, or changes what a retired one means.
-- Before approving, the chief sees which saved remarks the code would explain and which it would make ambiguous. If that has changed since they looked, the approval is refused.
+- Before approving, the chief sees which saved remarks the code would explain and which it would make ambiguous. If anything that the review shows has changed since they looked, on any of its pages, the approval is refused. That includes the readings and the warning of a clash, but not how many remarks are unaffected.
 - A code that a saved remark relies on is never given a different meaning, and is never removed.
 - Retiring a code never cuts it off from a saved remark that relies on it.
 - Rewording, retiring or removing a code never changes a saved remark's splits, or what their codes mean.

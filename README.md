@@ -21,7 +21,7 @@ Reviewing a proposal (src/reviews.stet). These go from the saved book and log to
 - A preview's pages and counts are right in the same ways.
 
 Changing the book (src/approval_proofs.stet and src/revision_proofs.stet). These are about today's mutations, so a new one needs its own:
-- An approval has the effect that the chief was sent, whatever happened in between. Each remark in the review goes from one verdict to the other as listed, and every other remark keeps its splits. This assumes no collision in SHA-256. It covers verdicts, and not which readings or gaps were shown.
+- An approval has the effect that the chief was sent, whatever happened in between. Each remark in the review goes from one verdict to the other as listed, and every other remark keeps its splits. This assumes no collision in SHA-256. That the readings, the gaps and the warning of a clash are still those that were shown is only tested.
 - An approval of a review that's up to date isn't refused.
 - Rewording, retiring or removing a code changes no saved remark's splits, or what their codes mean.
 

@@ -1,4 +1,5 @@
 // How a remark reads: its splits, spelled out with what each code means.
+import json { Json }
 import ./book { Code }
 import ./splits { Line }
 
@@ -9,12 +10,14 @@ pub table Verdict | label: Str {
 }
 
 // A piece that has no code is a gap, which nothing in the book explains.
-pub data Piece { letters: Text, code: Code? }
+pub data Piece is Json { letters: Text, code: Code? }
 
 pub type Reading =
   | clear(pieces: List<Piece>)
   | ambiguous(first: List<Piece>, second: List<Piece>, has_more: Bool)
   | unexplained(nearest: List<Piece>)
+
+pub Reading is Json
 
 pub table Reading.verdict(self) -> Verdict {
   :clear(_)           => :clear

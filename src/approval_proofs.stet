@@ -37,10 +37,10 @@ pub fn does_as_shown(
   shown = impact.affected(earlier, earlier_trial)
   trial = impact.trial_of(before, now)
   actual = impact.affected(before, trial)
-  if is_collision(shown, actual) { return proof_only(true) }
+  if is_collision(earlier_trial, shown, trial, actual) { return proof_only(true) }
 
   (old_book, new_book) = (before.book(), db.book())
-  proof comes_true(shown, actual, db, trial, old_book, new_book)
+  proof comes_true(earlier_trial, shown, actual, db, trial, old_book, new_book)
   proof_only(
     review.impact is some(sent)
       and is_page(sent, shown, earlier_trial, page)
@@ -62,13 +62,13 @@ spec fn has_come_true(shown: [Affected], db: State, old_book: Book, new_book: Bo
 }
 
 // Nobody knows of two inputs with the same SHA-256, but no proof can rule them out.
-fn is_collision(shown: [Affected], actual: [Affected]) -> Bool {
-  claim if not result and impact.fingerprint(shown) == impact.fingerprint(actual) {
-    at_stake(shown) == at_stake(actual)
+fn is_collision(earlier: Trial, shown: [Affected], trial: Trial, actual: [Affected]) -> Bool {
+  claim if not result and impact.fingerprint(earlier, shown) == impact.fingerprint(trial, actual) {
+    at_stake(earlier, shown) == at_stake(trial, actual)
   }
 
   // Reading them back shows the prover that different lists are never written alike.
-  (one, other) = (json.encode(at_stake(shown)), json.encode(at_stake(actual)))
+  (one, other) = (json.encode(at_stake(earlier, shown)), json.encode(at_stake(trial, actual)))
   json.try_decode<List<Stake>>(one) != json.try_decode<List<Stake>>(other)
     and sha256.sha256(one) == sha256.sha256(other)
 }
@@ -100,6 +100,7 @@ spec fn has_same_codes(one: Book, other: Book) -> Bool {
 }
 
 proof fn comes_true(
+  earlier: Trial,
   shown: [Affected],
   actual: [Affected],
   db: State,
@@ -107,7 +108,8 @@ proof fn comes_true(
   old_book: Book,
   new_book: Book,
 ) {
-  require at_stake(shown) == at_stake(actual), are_affected(actual, db.remarks.entries(), trial)
+  require at_stake(earlier, shown) == at_stake(trial, actual)
+  require are_affected(actual, db.remarks.entries(), trial)
   require has_same_codes(trial.before, old_book), has_same_codes(trial.after, new_book)
   claim has_come_true(shown, db, old_book, new_book)
 

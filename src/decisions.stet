@@ -9,8 +9,8 @@ import ./proposals { ended_as }
 import ./reviews { Stakes }
 import ./state { Note, State }
 
-// A remark may have been saved since the chief looked, or another code approved. If that changes
-// what this one would do, they have to look again.
+// A remark may have been saved since the chief looked, or another code changed. If that changes
+// what the review shows, they have to look again.
 export mutation approve(
   _chief: Staff,
   edit db: State,
@@ -22,10 +22,11 @@ export mutation approve(
   saved = access.waiting_proposal(db, id)
   if db.book().obstacle(saved.letters, saved.meaning) is some(why) { fail calls.invalid(why) }
 
-  fingerprint = impact.fingerprint(impact.affected(db, impact.trial_of(db, saved)))
+  trial = impact.trial_of(db, saved)
+  fingerprint = impact.fingerprint(trial, impact.affected(db, trial))
   seen.check_unchanged(
-    Stakes { proposal_id: id, fingerprint },
-    message: "What this code would do to the log has changed since you looked. Look again, and then decide.",
+    Stakes { proposal_id: id, fingerprint, clash_fingerprint: impact.clash_fingerprint(trial) },
+    message: "What this code would do has changed since you looked. Look again, and then decide.",
   )
 
   db.proposals.put(id, ended_as(saved, :approved, reply, tx))

@@ -73,17 +73,28 @@ pub fn counts(all: [Affected]) -> List<EffectCount> {
     .filter(it => it.count > 0)
 }
 
-// What the chief's decision depends on, for one remark.
-pub data Stake is Json { id: Text, text: Text, effect: Effect }
+// What the chief's decision depends on, for one remark. Its comparison is hashed, since a whole
+// log's readings would take a lot of memory.
+pub data Stake is Json { id: Text, text: Text, effect: Effect, comparison_hash: Text }
 
-pub fn at_stake(all: [Affected]) -> List<Stake> {
-  all.map(it => Stake { id: it.id, text: it.remark.text, effect: it.effect })
+pub fn at_stake(trial: Trial, all: [Affected]) -> List<Stake> {
+  all.map(it => Stake {
+    id: it.id,
+    text: it.remark.text,
+    effect: it.effect,
+    comparison_hash: hash(json.encode(compare(trial, it))),
+  })
 }
 
 // Stands for the whole list, so that an approval can say what the chief was shown.
-pub fn fingerprint(all: [Affected]) -> Text { codec.hex(sha256.sha256(json.encode(at_stake(all)))) }
+pub fn fingerprint(trial: Trial, all: [Affected]) -> Text { hash(json.encode(at_stake(trial, all))) }
 
-pub data Comparison {
+// The same for the warning of a clash, or the lack of one.
+pub fn clash_fingerprint(trial: Trial) -> Text { hash(json.encode(future_clash(trial))) }
+
+fn hash(text: Str) -> Text { codec.hex(sha256.sha256(text)) }
+
+pub data Comparison is Json {
   key id: Text,
   text: Text,
   logged_on: Date,

@@ -36,7 +36,7 @@ export query waiting(_user: User, db: State) -> List<Waiting> {
 }
 
 // What the chief was shown when they pressed Approve.
-pub data Stakes { proposal_id: Text, fingerprint: Text }
+pub data Stakes { proposal_id: Text, fingerprint: Text, clash_fingerprint: Text }
 
 // `impact` is none if the proposal has ended, or has an obstacle.
 pub data Review {
@@ -56,7 +56,8 @@ export query one(user: User, db: State, id: Text, page: Int) -> Review {
       tried = impact.trial_of(db, proposal)
       result.impact is some(shown)
         and is_impact(shown, db, tried, page)
-        and result.stakes.fingerprint == impact.fingerprint(impact.affected(db, tried))
+        and result.stakes.fingerprint == impact.fingerprint(tried, impact.affected(db, tried))
+        and result.stakes.clash_fingerprint == impact.clash_fingerprint(tried)
     } else {
       result.impact is none and result.stakes.fingerprint == ""
     }
@@ -65,7 +66,7 @@ export query one(user: User, db: State, id: Text, page: Int) -> Review {
   saved = access.proposal(db, id)
   var review = Review {
     proposal: proposals.shown(db, id, saved),
-    stakes: Stakes { proposal_id: id, fingerprint: "" },
+    stakes: Stakes { proposal_id: id, fingerprint: "", clash_fingerprint: "" },
   }
 
   if saved.outcome is not none { return review }
@@ -77,7 +78,8 @@ export query one(user: User, db: State, id: Text, page: Int) -> Review {
 
   trial = impact.trial_of(db, saved)
   affected = impact.affected(db, trial)
-  review.stakes.fingerprint = impact.fingerprint(affected)
+  review.stakes.fingerprint = impact.fingerprint(trial, affected)
+  review.stakes.clash_fingerprint = impact.clash_fingerprint(trial)
   review.impact = Impact(db, trial, affected, page)
   review
 }
