@@ -97,3 +97,14 @@ test "only a chief withdraws an invitation, and only until it's accepted" with s
     expect signed_in("ann").send(Server.account.me()).name == "ann"
   })
 }
+
+test "a chief who has been disabled can't come back by a link that they sent themselves"
+    with scenarios {
+  play(() => {
+    (chief, (bo, bo_id)) = (signed_in("chief"), invited("bo", :chief))
+    (code, _) = invitation(bo, "bo-at-home", :chief)
+    chief.send(Server.people.set_disabled(bo_id, true))
+    expect anonymous().send(Server.reset.set_password(code, "a-password")) fails e
+      and e.kind is :invalid
+  })
+}
