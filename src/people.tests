@@ -108,3 +108,41 @@ test "a chief who has been disabled can't come back by a link that they sent the
       and e.kind is :invalid
   })
 }
+
+type Deed = invite | demote | promote | disable | enable
+type Deeds = List<Deed> where it.size <= 6
+
+// Bo sends invitations whenever he can, and the first chief does the rest.
+test "an invitation works just if its sender has been a chief ever since" (deeds: Deeds)
+    with scenarios {
+  play(() => {
+    (chief, (_, bo_id)) = (signed_in("chief"), invited("bo", :chief))
+    var is_chief = true, is_enabled = true
+    var working: List<Text> = [invitation(chief, "ann", :chief).0], ended = List<Text>()
+    var from_bo = List<Text>()
+    for i, deed in [Deed.invite] + deeds {
+      match deed {
+        :invite => if is_chief and is_enabled {
+          from_bo.push(invitation(signed_in("bo"), "guest{i}", Role.all[i % 2]).0)
+        }
+        :demote | :promote => {
+          is_chief = deed is :promote
+          chief.send(Server.people.set_role(bo_id, if is_chief { :chief } else { :observer }))
+        }
+        :disable | :enable => {
+          is_enabled = deed is :enable
+          chief.send(Server.people.set_disabled(bo_id, not is_enabled))
+        }
+      }
+
+      if not (is_chief and is_enabled) { ended.append(replace(edit from_bo, [])) }
+    }
+
+    for code in working + from_bo { expect accepts(code) }
+    for code in ended { expect not accepts(code) }
+  })
+}
+
+fn accepts(code: Str) -> Bool {
+  anonymous().post_call(Server.reset.set_password(code, "a-password")).status() == 200
+}
