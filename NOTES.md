@@ -15,6 +15,7 @@ Who may do what:
 - Only its author or the chief corrects or deletes a remark. A corrected remark says who last corrected it, and when.
 - Only the chief approves or declines a proposal, and only the chief changes the code book.
 - Only its author withdraws a proposal.
+- When a chief is demoted or disabled, the invitations that they sent are withdrawn, unless they've been accepted.
 
 Reading:
 - A remark is called clear only when exactly one split uses all its characters.

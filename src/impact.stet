@@ -87,7 +87,9 @@ pub fn at_stake(trial: Trial, all: [Affected]) -> List<Stake> {
 }
 
 // Stands for the whole list, so that an approval can say what the chief was shown.
-pub fn fingerprint(trial: Trial, all: [Affected]) -> Text { hash(json.encode(at_stake(trial, all))) }
+pub fn fingerprint(trial: Trial, all: [Affected]) -> Text {
+  hash(json.encode(at_stake(trial, all)))
+}
 
 // The same for the warning of a clash, or the lack of one.
 pub fn clash_fingerprint(trial: Trial) -> Text { hash(json.encode(future_clash(trial))) }

@@ -146,3 +146,15 @@ test "an invitation works just if its sender has been a chief ever since" (deeds
 fn accepts(code: Str) -> Bool {
   anonymous().post_call(Server.reset.set_password(code, "a-password")).status() == 200
 }
+
+test "removing a chief leaves those who have accepted, and ends even a disabled invitation"
+    with scenarios {
+  play(() => {
+    (chief, (bo, bo_id)) = (signed_in("chief"), invited("bo", :chief))
+    expect accepts(invitation(bo, "ann", :chief).0)
+    bo.send(Server.people.set_disabled(invitation(bo, "cy", :chief).1, true))
+    chief.send(Server.people.set_disabled(bo_id, true))
+    expect chief.send(Server.people.list()).map(it => it.name) == ["Station chief", "bo", "ann"]
+    expect signed_in("ann").send(Server.account.me()).is_chief
+  })
+}

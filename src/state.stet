@@ -56,6 +56,8 @@ pub data Outcome { ending: Ending, reply: Note, by_id: Text, at: Moment }
 pub type State {
   // By user id. Show these to others, and not email addresses.
   pub names: store.Table<Text, UserName> = store.Table(),
+  // The id of the chief who last invited each member, by that member's id.
+  pub inviters: store.Table<Text, Text> = store.Table(),
   pub remarks: store.Table<Text, Remark> = store.Table(),  // by id
   pub codes: store.Table<Letters, Code> = store.Table(),
   pub history: store.Table<(Letters, Int), Revision> = store.Table(),  // numbered from 0
@@ -124,7 +126,7 @@ pub State is saved_state.Stored {
   // nothing is saved. `stet prove` shows that no mutation can break one with a `proved require`.
   fn rules(before: State, after: State, edit tx: saved_state.Tx) {
     // A new table won't compile until it's listed here.
-    State { names: _, remarks: _, codes: _, history: _, proposals: _ } = after
+    State { names: _, inviters: _, remarks: _, codes: _, history: _, proposals: _ } = after
 
     kept_names = tx.keeps_rule(
       "only the chief can set someone else's name",
