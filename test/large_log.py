@@ -48,8 +48,9 @@ class Client:
         print(f"{path}: {(time.monotonic() - started) * 1000:.0f} ms")
         return result
 
-    def propose(self, letters):
-        idea = {"letters": letters, "meaning": letters.lower(), "topic": "other", "reason": ""}
+    def propose(self, letters, meaning=None):
+        meaning = meaning or letters.lower()
+        idea = {"letters": letters, "meaning": meaning, "topic": "other", "reason": ""}
         return self.call("proposals/propose", idea=idea)
 
 
@@ -117,6 +118,11 @@ def check_approval(chief, codes, remarks, letters):
     codes.add(letters)
 
 
+def check_long_queue(chief):
+    ids = [chief.propose("T", f"meaning {number}") for number in range(1000)]
+    assert chief.timed("reviews/waiting")[0]["proposal"]["id"] == ids[0]
+
+
 def sign_in():
     for _ in range(300):
         try:
@@ -142,6 +148,7 @@ def main(data):
         for letters in ["Q1", "E"]:
             check_approval(sign_in(), codes, remarks, letters)
         check_log(sign_in(), codes, remarks)
+        check_long_queue(sign_in())
     finally:
         server.terminate()
         server.wait()
