@@ -4,54 +4,14 @@
 The answers come from counting splits here, in another language and by another method.
 """
 import collections
-import concurrent.futures
-import datetime
-import http.client
-import json
 import os
 import random
 import string
-import subprocess
-import tempfile
-import time
-import uuid
+
+from station import fill, running_server, sign_in
 
 REMARKS = int(os.environ.get("REMARKS", 20_000))
 CODES = 400
-PORT = int(os.environ["PORT"])
-CHIEF = {"email": "chief@example.com", "password": "a-long-test-password"}
-
-
-class Client:
-    def __init__(self, cookie=""):
-        self.connection = http.client.HTTPConnection("127.0.0.1", PORT, timeout=60)
-        self.cookie = cookie
-
-    def call(self, path, **arguments):
-        headers = {
-            "Content-Type": "application/json",
-            "Cookie": self.cookie,
-            "Idempotency-Key": str(uuid.uuid4()),
-            "Origin": f"http://127.0.0.1:{PORT}",
-        }
-        self.connection.request("POST", f"/_calls/{path}", json.dumps(arguments), headers)
-        reply = self.connection.getresponse()
-        body = reply.read()
-        assert reply.status < 300, f"{path}: {reply.status} {body[:300]}"
-        if cookie := reply.getheader("Set-Cookie"):
-            self.cookie = cookie.split(";")[0]
-        return json.loads(body) if body else None
-
-    def timed(self, path, **arguments):
-        started = time.monotonic()
-        result = self.call(path, **arguments)
-        print(f"{path}: {(time.monotonic() - started) * 1000:.0f} ms")
-        return result
-
-    def propose(self, letters, meaning=None):
-        meaning = meaning or letters.lower()
-        idea = {"letters": letters, "meaning": meaning, "topic": "other", "reason": ""}
-        return self.call("proposals/propose", idea=idea)
 
 
 def count_splits(codes, text):
@@ -73,21 +33,6 @@ def invent_station():
     written = sorted(codes) + ["Q1", "Q2"] * 10
     remarks = ["".join(dice.choices(written, k=dice.randint(1, 7))) for _ in range(REMARKS - 1)]
     return codes, remarks + ["A" * 60]  # The last has over a trillion splits.
-
-
-def save_remarks(cookie, remarks):
-    client = Client(cookie)
-    for number, text in enumerate(remarks):
-        day = datetime.date(1990, 1, 1) + datetime.timedelta(days=number)
-        client.call("remarks/save", entry={"text": text, "logged_on": str(day), "note": ""})
-
-
-def fill(chief, codes, remarks):
-    for letters in sorted(codes):
-        review = chief.call("reviews/one", id=chief.propose(letters), page=1)
-        chief.call("decisions/approve", seen=review["stakes"], reply="")
-    with concurrent.futures.ThreadPoolExecutor(8) as pool:
-        list(pool.map(lambda part: save_remarks(chief.cookie, remarks[part::8]), range(8)))
 
 
 def check_log(chief, codes, remarks):
@@ -123,36 +68,10 @@ def check_long_queue(chief):
     assert chief.timed("reviews/waiting")[0]["proposal"]["id"] == ids[0]
 
 
-def sign_in():
-    for _ in range(300):
-        try:
-            chief = Client()
-            chief.call("account/sign_in", **CHIEF)
-            return chief
-        except ConnectionRefusedError:
-            time.sleep(0.1)
-    raise SystemExit("the server didn't start")
-
-
-def main(data):
-    settings = {"DATA": data, "ADMIN_EMAIL": CHIEF["email"], "ADMIN_PASSWORD": CHIEF["password"]}
-    server = subprocess.Popen(
-        [os.environ["PROGRAM"]],
-        env=os.environ | settings,
-        stdout=subprocess.DEVNULL,
-        stderr=subprocess.DEVNULL,
-    )
-    try:
-        codes, remarks = invent_station()
-        fill(sign_in(), codes, remarks)
-        for letters in ["Q1", "E"]:
-            check_approval(sign_in(), codes, remarks, letters)
-        check_log(sign_in(), codes, remarks)
-        check_long_queue(sign_in())
-    finally:
-        server.terminate()
-        server.wait()
-
-
-with tempfile.TemporaryDirectory() as folder:
-    main(os.path.join(folder, "data"))
+with running_server():
+    codes, remarks = invent_station()
+    fill(sign_in(), codes, remarks)
+    for letters in ["Q1", "E"]:
+        check_approval(sign_in(), codes, remarks, letters)
+    check_log(sign_in(), codes, remarks)
+    check_long_queue(sign_in())
