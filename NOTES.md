@@ -39,5 +39,6 @@ The code book:
 - A retired code comes back by a new proposal with the same meaning, and then reads remarks of any date.
 - A code's topic isn't part of its meaning, so the chief can always change it.
 - Several meanings can be proposed for the same letters. Once one is approved, the others can't be.
+- Waiting proposals are listed oldest first, 12 to a page. A remark's screen lists the oldest 12 that would change it, and counts the rest.
 - A chief adds a code by proposing it and then approving it, and so sees its effect too.
 - The warning of a future clash leaves out retired codes.

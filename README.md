@@ -17,7 +17,7 @@ Reading a remark (share/):
 Reviewing a proposal (src/reviews.stet). These go from the saved book and log to what the query returns, and stop before the page:
 - A proposal that can be approved gets a review, whose pages have every saved remark whose splits would change. They have none twice, and none that isn't in the log.
 - Each remark there has the right verdict before and after, and the right readings where it's clear or ambiguous.
-- The counts are of all the review's remarks, on each page and in the list of waiting proposals. That list has every proposal that's waiting, and none that has ended.
+- The counts are of all the review's remarks, on each page and in the list of waiting proposals. That list's pages have every proposal that's waiting, and none that has ended.
 - A preview's pages and counts are right in the same ways.
 
 Changing the book (src/approval_proofs.stet and src/revision_proofs.stet). These are about today's mutations, so a new one needs its own:
@@ -37,14 +37,14 @@ The store's rules (src/state.stet) are proved for every mutation, and are also c
 
 ## What's only tested
 - All that the page draws, including the totals that it adds up, and that Approve sends back the review that it showed.
-- Every other query: the log and its searches, one remark's screen, the desk's counts and the code book's screens.
+- Every other query: the log and its searches, the proposals that have ended, one remark's screen, the desk's counts and the code book's screens.
 - Tidying what's typed, that a mutation saves what was typed, and that any allowed change other than an approval is accepted.
 - Which remarks a code would partly explain. It's only proved that those are unexplained before and after.
 - The nearest reading of an unexplained remark, whether there's a third reading, the code book's counts and the warning of a future clash. Each is compared with a slow model on generated books.
 - Accounts and invitations, that a visitor sees nothing, and that only a chief sees email addresses. Everything else is for all who have signed in, so no table is private.
 - Crashes, restarts, lost replies, and five races between two people, which `--thorough` runs about 1,000 times in all.
 
-No reading is stored, so most screens go through the whole log. With 20,000 remarks and 400 codes (test/large_log.py), the slowest query took about 50 ms. The list of proposals goes through the log once for each that's waiting.
+No reading is stored, so most screens go through the whole log. With 20,000 remarks and 400 codes (test/large_log.py), they take under 100 ms. The list of proposals goes through the log once for each of the 12 on a page, which took 0.6 s. test/floods.py checks that no reply grows with the number of proposals.
 
 ## Finding your way
 - share/ reads a remark, for both the server and the page. Start at splits.stet.

@@ -47,19 +47,24 @@ pub data RemarkPage {
   author: Text,
   saved_at: Moment,
   last_correction: (Text, Moment)?,  // who made it, and when
-  prospects: List<Prospect>,
+  prospects: List<Prospect>,         // the oldest few
+  prospect_count: Int,
   may_correct: Bool,
 }
 
+const max_prospects = 12
+
 export query one(user: User, db: State, id: Text) -> RemarkPage {
   remark = access.remark(db, id)
+  all = prospects(db, remark)
   RemarkPage {
     saved: SavedEntry { id, entry: Entry(remark) },
     reading: reading.read(remark.line(db.book())),
     author: account.name_of(db, remark.author_id),
     saved_at: remark.saved_at,
     last_correction: remark.last_correction.map(it => (account.name_of(db, it.by_id), it.at)),
-    prospects: prospects(db, remark),
+    prospects: all[..min(all.size, max_prospects)],
+    prospect_count: all.size,
     may_correct: access.may_correct(user.id, user.role, remark),
   }
 }

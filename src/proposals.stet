@@ -1,6 +1,11 @@
 // Proposing a code, and the list of proposals. What the chief does with one is in decisions.stet.
 import calls
+import fields
+import text_search
+import time
 import unicode
+import extra/data_table { Query, ServerPage }
+import extra/text_order
 import server/backend { Tx, User }
 import ../share/book { Meaning, Topic }
 import ../share/shorthand { Letters }
@@ -52,13 +57,50 @@ pub fn waiting(db: State) -> List<(Text, Proposal)> {
 
 export query waiting_count(_user: User, db: State) -> Int { waiting(db).size }
 
-// The ones that have been approved, declined or withdrawn, latest first.
-export query ended(_user: User, db: State) -> List<ShownProposal> {
-  all = db.proposals.all().map(row => shown(db, row.key(), row.value()))
-  all
-    .filter(it => it.outcome is not none)
-    .sorted_by(it => it.outcome?.at else it.proposed_at)
-    .reversed()
+// The ones that have been approved, declined or withdrawn. Nothing removes them, so they're in
+// pages.
+export query ended(_user: User, db: State, query: Query) -> ServerPage<EndedProposal> {
+  (words, endings) = (query.search_words(), query.filter_values("ending"))
+  var found = db.proposals.all().to_list().filter_map(((id, saved)) => as_ended(db, id, saved))
+  if not endings.is_empty() { found.retain(it => endings.has(it.ending.name)) }
+  if not words.is_empty() { found.retain(it => has_words(it, words)) }
+
+  order = query.order("-at")
+  match order.field {
+    "letters" => found.sort_by(it => it.letters[..])
+    "meaning" => text_order.sort_by(edit found, it => it.meaning)
+    "author" => text_order.sort_by(edit found, it => it.author)
+    "ending" => found.sort_by(it => Int(it.ending))
+    else => found.sort_by(it => it.at)
+  }
+
+  if order.is_descending { found.reverse() }
+  query.page_of(found)
+}
+
+pub data EndedProposal {
+  id: Text,
+  letters: Text,
+  topic: Topic,
+  meaning: Text,
+  author: Text,
+  ending: Ending,
+  at: Moment,
+}
+
+pub EndedProposal is fields.Fields
+
+fn as_ended(db: State, id: Str, saved: Proposal) -> EndedProposal? {
+  Outcome { ending, at, .. } = try saved.outcome
+  Proposal { letters, topic, meaning, author_id, .. } = saved
+  EndedProposal { id, letters, topic, meaning, author: account.name_of(db, author_id), ending, at }
+}
+
+fn has_words(it: EndedProposal, words: [Text]) -> Bool {
+  all = text_search.fold(
+    "{it.letters} {it.meaning} {it.author} {it.ending.name} {time.date(it.at)}"
+  )
+  words.all(word => all.contains(word))
 }
 
 // Returns the new proposal's id.

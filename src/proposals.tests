@@ -21,9 +21,10 @@ pub fn add_code(chief: TestClient, letters: Str, meaning: Meaning) {
 }
 
 fn endings(member: TestClient) -> List<Text> {
-  member.send(Server.proposals.ended()).map(it => {
-    outcome = it.outcome else panic("it's still waiting")
-    "{it.letters} ({it.meaning}) {outcome.ending.name} by {outcome.by}"
+  member.send(Server.proposals.ended(Query {})).rows.map(it => {
+    outcome =
+      member.send(Server.reviews.one(it.id, 1)).proposal.outcome else panic("it's still waiting")
+    "{it.letters} ({it.meaning}) {it.ending.name} by {outcome.by}"
   })
 }
 
@@ -79,5 +80,28 @@ test "a code has to be shorthand" {
     for letters in ["", " ", "R.A", "ABCDEFGHI"] {
       expect propose_as(ann, letters, "rain") fails e and e.field == "letters"
     }
+  })
+}
+
+fn ended_letters(member: TestClient, query: Query) -> List<Text> {
+  member.send(Server.proposals.ended(query)).rows.map(it => it.letters)
+}
+
+test "the proposals that have ended can be paged, sorted, searched and filtered" {
+  play(() => {
+    (ann, bo, chief) = (joined("ann"), joined("Bo"), signed_in("chief"))
+    approve(chief, propose_as(chief, "RA", "rain"))
+    bo.send(Server.proposals.withdraw(propose_as(bo, "ZZ", "asleep")))
+    chief.send(Server.decisions.decline(propose_as(ann, "CB", "Thunder"), ""))
+    _ = propose_as(ann, "GW", "gusty rain")
+
+    expect ended_letters(ann, Query { page_size: 2 }) == ["CB", "ZZ"]
+    expect ended_letters(ann, Query { page_size: 2, page: 2 }) == ["RA"]
+    expect ended_letters(ann, Query { sort: "letters" }) == ["CB", "RA", "ZZ"]
+    expect ended_letters(ann, Query { sort: "meaning" }) == ["ZZ", "RA", "CB"]
+    expect ended_letters(ann, Query { sort: "author" }) == ["CB", "ZZ", "RA"]
+    expect ended_letters(ann, Query { sort: "-ending" }) == ["ZZ", "CB", "RA"]
+    expect ended_letters(ann, Query { search: each("Rain", "station approved") }) == ["RA"]
+    expect ended_letters(ann, Query { filter: "ending:withdrawn" }) == ["ZZ"]
   })
 }

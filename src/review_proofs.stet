@@ -3,7 +3,7 @@ part of reviews
 
 import ../share/reading { is_reading }
 import ./impact_spec { has_same_splits }
-import ./state { Remark }
+import ./state { Proposal, Remark }
 
 pub spec fn are_all_pages(pages: [Impact], db: State, trial: Trial) -> Bool {
   pages.size > 0 and every i, page in pages {
@@ -62,5 +62,44 @@ pub proof fn pages_invent_nothing(page: Impact, db: State, trial: Trial, number:
     remark = all[(page.page - 1) * impact.page_size + i].remark
     reading.has_one_verdict(remark.line(trial.before), it.before.verdict(), it.effect.before)
     reading.has_one_verdict(remark.line(trial.after), it.after.verdict(), it.effect.after)
+  }
+}
+
+// ## The list of waiting proposals
+
+spec fn all_waiting(db: State) -> [(Text, Proposal)] {
+  db.proposals.entries().filter(((_, saved)) => saved.outcome is none)
+}
+
+// Whether it's the page that was asked for, or the nearest, with the right counts for each.
+pub spec fn is_waiting_page(shown: WaitingPage, db: State, wanted_page: Int) -> Bool {
+  all = all_waiting(db)
+  first = (shown.page - 1) * waiting_page_size
+  shown.page_count == max(1, (all.size + waiting_page_size - 1) / waiting_page_size)
+    and shown.page == max(1, min(wanted_page, shown.page_count))
+    and shown.items.size == min(waiting_page_size, all.size - first)
+    and every i, it in shown.items { it.proposal.id == all[first + i].0 }
+    and every it in shown.items {
+      db.proposals.row(it.proposal.id) is some(saved)
+        and saved.outcome is none
+        and are_counts(it.counts, db, impact.trial_of(db, saved))
+    }
+}
+
+// A chief who turns every page meets every proposal that's waiting.
+pub proof fn no_proposal_is_missed(pages: [WaitingPage], db: State, id: Text, saved: Proposal) {
+  require pages.size > 0, db.proposals.row(id) == saved, saved.outcome is none
+  require every i, page in pages {
+    page.page_count == pages.size and is_waiting_page(page, db, i + 1)
+  }
+
+  claim any page in pages {
+    any it in page.items { it.proposal.id == id }
+  }
+
+  all = all_waiting(db)
+  if all.find_where(it => it.0 == id) is some(at) {
+    prove is_waiting_page(pages[0], db, 1) and pages[0].page_count == pages.size
+    prove pages[at / waiting_page_size].items[at % waiting_page_size].proposal.id == id
   }
 }

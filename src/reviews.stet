@@ -14,25 +14,27 @@ import ./state { State }
 // `obstacle` says why it can't be approved, as when a rival has taken its letters.
 pub data Waiting { proposal: ShownProposal, counts: List<EffectCount>, obstacle: Text? }
 
-export query waiting(_user: User, db: State) -> List<Waiting> {
-  claim succeeds and every (id, saved) in db.proposals.entries() {
-    if saved.outcome is none {
-      any it in result { it.proposal.id == id }
-    }
-  }
+pub data WaitingPage { items: List<Waiting>, page: Size, page_count: Size }
 
-  claim succeeds and every it in result {
-    db.proposals.row(it.proposal.id) is some(saved)
-      and saved.outcome is none
-      and are_counts(it.counts, db, impact.trial_of(db, saved))
-  }
+// Each proposal on a page is tried on the whole log, so this limits the work as well as the reply.
+pub const waiting_page_size = 12
+
+export query waiting(_user: User, db: State, page: Int) -> WaitingPage {
+  claim succeeds and is_waiting_page(result, db, page)
+
+  all = proposals.waiting(db)
+  page_count = max(1, all.size.ceil_div(waiting_page_size))
+  number = page.clamp(1, page_count)
+  on_page = all[(number - 1) * waiting_page_size..min(number * waiting_page_size, all.size)]
 
   (book, log) = (db.book(), db.remarks.all().to_list())
-  proposals.waiting(db).map(((id, saved)) => Waiting {
+  items = on_page.map(((id, saved)) => Waiting {
     proposal: proposals.shown(db, id, saved),
     counts: impact.counts(impact.affected_among(log, impact.trial_of(db, saved))),
     obstacle: book.obstacle(saved.letters, saved.meaning),
   })
+
+  WaitingPage { items, page: number, page_count }
 }
 
 // What the chief was shown when they pressed Approve.

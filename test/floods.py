@@ -25,11 +25,11 @@ def every_query(chief, proposal_id):
         "logbook/search": {"query": FIRST_PAGE, "relying_on": "A"},
         "overview/of_log": {},
         "people/list": {},
-        "proposals/ended": {},
+        "proposals/ended": {"query": FIRST_PAGE},
         "proposals/waiting_count": {},
         "reviews/one": {"id": proposal_id, "page": 1},
         "reviews/preview": {"letters": "AAA", "meaning": "new", "page": 1},
-        "reviews/waiting": {},
+        "reviews/waiting": {"page": 1},
     }
     exported = {
         f"{file.stem}/{name}"

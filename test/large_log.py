@@ -57,7 +57,7 @@ def check_approval(chief, codes, remarks, letters):
     assert counts["explains"] == changes["unexplained", "clear"], counts
     assert counts["confuses"] == changes["clear", "ambiguous"], counts
     assert counts["muddles"] == changes["unexplained", "ambiguous"], counts
-    chief.timed("reviews/waiting")
+    chief.timed("reviews/waiting", page=1)
     chief.timed("decisions/approve", seen=review["stakes"], reply="")
     chief.timed("codes/one", typed=letters)
     codes.add(letters)
@@ -65,7 +65,8 @@ def check_approval(chief, codes, remarks, letters):
 
 def check_long_queue(chief):
     ids = [chief.propose("T", f"meaning {number}") for number in range(1000)]
-    assert chief.timed("reviews/waiting")[0]["proposal"]["id"] == ids[0]
+    assert chief.timed("reviews/waiting", page=1)["items"][0]["proposal"]["id"] == ids[0]
+    assert chief.timed("reviews/waiting", page=84)["items"][-1]["proposal"]["id"] == ids[-1]
 
 
 with running_server():

@@ -1,18 +1,18 @@
 // The proposals that are waiting for the chief, and those that have ended.
-import fields
+import calls
 import icons { Icon }
-import extra/data_table { DataTable }
+import extra/data_table { DataTable, FilterOption, Query }
+import extra/data_table/pagination { Pagination }
 import widgets/relative_time { RelativeTime }
-import ../../src/proposals { ShownProposal }
+import ../../src/proposals
 import ../../src/reviews { Waiting }
+import ../../src/state { Ending }
 import ./impact_view { ImpactBadges }
 import ./layout { CodeChip, Station }
 import ./review_screen { ending_label }
-import ../../share/book { Topic }
 
-view ProposalsScreen() at "/proposals" in Station {
-  live waiting = await Server.reviews.waiting()
-  live ended = await Server.proposals.ended()
+view ProposalsScreen(edit page: Int = 1) at "/proposals" in Station {
+  live waiting = await Server.reviews.waiting(@page)
 
   <title>"Proposals"</title>
   <header>
@@ -23,14 +23,20 @@ view ProposalsScreen() at "/proposals" in Station {
     <a class="button primary" href="/propose"><Icon name={icons.plus}/>"Propose a code"</a>
   </header>
   <h2>"Waiting for the chief"</h2>
-  if @waiting.is_empty() { <p class="empty">"Nothing is waiting."</p> }
+  if @waiting.items.is_empty() { <p class="empty">"Nothing is waiting."</p> }
   <ul class="waiting">
-    for it in @waiting key it.proposal.id { <WaitingCard waiting={it}/> }
+    for it in @waiting.items key it.proposal.id { <WaitingCard waiting={it}/> }
   </ul>
-  if not @ended.is_empty() {
-    <h2>"Earlier"</h2>
-    <EndedTable ended={@ended}/>
+  if @waiting.page_count > 1 {
+    <Pagination
+      page={@waiting.page}
+      page_count={@waiting.page_count}
+      label="Pages of waiting proposals"
+      on.change={@page = value}
+    />
   }
+  <h2>"Earlier"</h2>
+  <EndedTable/>
 }
 
 view WaitingCard(waiting: Waiting) {
@@ -55,49 +61,39 @@ view WaitingCard(waiting: Waiting) {
   </li>
 }
 
-data EndedRow {
-  id: Text,
-  letters: Text,
-  topic: Topic,
-  meaning: Text,
-  author: Text,
-  ending: Text,
-  at: Moment,
-}
-
-EndedRow is fields.Fields
-
-fn row_of(proposal: ShownProposal) -> EndedRow? {
-  ShownProposal { id, letters, topic, meaning, author, .. } = proposal
-  outcome = try proposal.outcome
-  EndedRow {
-    id,
-    letters,
-    topic,
-    meaning,
-    author,
-    ending: ending_label(outcome.ending),
-    at: outcome.at,
-  }
-}
-
-view EndedTable(ended: [ShownProposal]) {
+view EndedTable() {
+  var query = Query {}
+  live latest = Server.proposals.ended(@query)
+  live found = calls.keep_previous(@latest)
   live columns = [
     data_table.column("letters", "Code"),
     data_table.column("meaning", "Meaning", cell_class: "wrap"),
     data_table.column("author", "Proposed by"),
-    data_table.column("ending", "Outcome", filter: true),
+    data_table.column("ending", "Outcome", options: Ending.all.map(it => FilterOption {
+      value: it.name,
+      label: ending_label(it),
+    })),
     data_table.column("at", "When"),
   ]
-  live table =
-    data_table.table(ended.filter_map(row_of), row => row.id, @columns, default_sort: "-at")
+  live table = data_table.table(
+    @found.value?.rows,
+    row => row.id,
+    @columns,
+    @query,
+    default_sort: "-at",
+    server_total: @found.value?.total else 0,
+    is_loading: @found.value?.query != @query,
+    on.query: @query = value,
+  )
 
-  <DataTable table={@table} label="Earlier proposals">
+  if @latest.failure is some(error) { <p class="alert danger">{error.message}</p> }
+  <DataTable table={@table} label="Earlier proposals" empty="None has ended yet.">
     view cell(row, field) {
       match field {
         "letters" => <a class="row-link" href="/proposals/{row.id}">
           <CodeChip letters={row.letters} topic={row.topic}/>
         </a>
+        "ending" => "{ending_label(row.ending)}"
         "at" => <RelativeTime at={row.at} is_past={true}/>
         else => "{@table.cell_text(row, field)}"
       }

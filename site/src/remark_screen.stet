@@ -44,7 +44,9 @@ view RemarkScreen(id: Text) at "/log/{id}" in Station {
       " Corrected by {by} on {locale.moment_date(at)}."
     }
   </p>
-  if not @remark.prospects.is_empty() { <Prospects prospects={@remark.prospects}/> }
+  if not @remark.prospects.is_empty() {
+    <Prospects prospects={@remark.prospects} count={@remark.prospect_count}/>
+  }
 }
 
 view DeleteButton(saved: SavedEntry) {
@@ -109,7 +111,7 @@ table consequence(effect: Effect) -> Str {
   :helps                => "would explain part of it"
 }
 
-view Prospects(prospects: [Prospect]) {
+view Prospects(prospects: [Prospect], count: Int) {
   <h2>"Proposals that would change it"</h2>
   <ul class="list prospects">
     for it in prospects key it.proposal.id {
@@ -124,4 +126,7 @@ view Prospects(prospects: [Prospect]) {
       </li>
     }
   </ul>
+  if count > prospects.size {
+    <p><a href="/proposals">"And {(count - prospects.size).with_commas()} more"</a></p>
+  }
 }

@@ -1,5 +1,6 @@
 import test_tabs { css }
 import server/scenarios { becomes_true, wait }
+import ../account { joined }
 import ../codes
 import ../main { play }
 import ../proposals { add_code, propose_as }
@@ -35,6 +36,33 @@ test "the list of proposals says what each would do" {
     tab.click("Review QQ, quiet")
     expect tab.is_visible("It can't be approved. QQ is already in the book, as “query”.")
     expect not tab.is_visible("Approve") and tab.is_visible("Decline")
+  })
+}
+
+test "a long list of proposals is in pages, and those that have ended can be searched" {
+  play(() => {
+    station = sample_station()
+    for number in 1..=13 { _ = propose_as(station.ann, "GW", "gust {number}") }
+    tab = station.chief.open_tab("/proposals")
+    expect tab.texts(css(".waiting strong")) == List.filled_by(12, i => "gust {i + 1}")
+    tab.click(css("[aria-label='Pages of waiting proposals'] button", text: "2"))
+    expect tab.texts(css(".waiting strong")) == ["gust 13"]
+    expect tab.texts(css(".waiting .badge"))[0] == "Explains 1"
+
+    tab.type(css("input[type=search]"), "hydrogen")
+    wait(2s)
+    expect tab.texts(css("tbody td"))[..4] == ["H2", "filled with hydrogen", "ann", "Approved"]
+    expect tab.count(css("tbody code")) == 1
+
+    tab.visit("/log/{station.ids[3]}")
+    expect tab.count(css(".prospects li")) == 12 and tab.is_visible("And 1 more")
+  })
+}
+
+test "an empty list of proposals says so" {
+  play(() => {
+    tab = joined("ann").open_tab("/proposals")
+    expect tab.is_visible("Nothing is waiting.") and tab.is_visible("None has ended yet.")
   })
 }
 
