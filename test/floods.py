@@ -72,6 +72,18 @@ def many_proposals():
             yield f"{path}: it slowed from {old_time:.3f} to {seconds:.3f} s"
 
 
-with running_server():
-    problems = list(many_proposals())
+def long_remarks():
+    """The code book's screen takes no more than a few times as long as reading each remark."""
+    chief = sign_in()
+    fill(chief, {"A", "AA"}, ["A" * 60] * 1000)
+    _, one_pass = measure(chief, "logbook/search", {"query": FIRST_PAGE | {"search": "x"}})
+    _, seconds = measure(chief, "codes/list", {})
+    if seconds > 10 * one_pass:
+        yield f"codes/list: {seconds:.3f} s, and reading the log takes {one_pass:.3f} s"
+
+
+problems = []
+for flood in [many_proposals, long_remarks]:
+    with running_server():
+        problems += flood()
 assert not problems, "\n".join(problems)
