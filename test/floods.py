@@ -72,18 +72,28 @@ def many_proposals():
             yield f"{path}: it slowed from {old_time:.3f} to {seconds:.3f} s"
 
 
-def long_remarks():
-    """The code book's screen takes no more than a few times as long as reading each remark."""
+def long_remarks(codes, text):
+    """No query takes more than a few times as long as reading each remark once."""
     chief = sign_in()
-    fill(chief, {"A", "AA"}, ["A" * 60] * 1000)
+    fill(chief, codes, [text] * 1000)
     _, one_pass = measure(chief, "logbook/search", {"query": FIRST_PAGE | {"search": "x"}})
-    _, seconds = measure(chief, "codes/list", {})
-    if seconds > 10 * one_pass:
-        yield f"codes/list: {seconds:.3f} s, and reading the log takes {one_pass:.3f} s"
+    for path, arguments in every_query(chief, chief.propose("AAA")).items():
+        _, seconds = measure(chief, path, arguments)
+        if seconds > 10 * one_pass + 0.02:
+            yield f"{path}: {seconds:.3f} s on {text}, and one pass takes {one_pass:.3f} s"
 
 
 problems = []
-for flood in [many_proposals, long_remarks]:
+with running_server():
+    problems += many_proposals()
+
+# A is all over each of these, and is in many of the splits, in none, or there is no split.
+for codes, text in [
+    ({"A", "AA"}, "A" * 60),
+    ({"A", "AB", "BA", "ABAB"}, "AB" * 30),
+    ({"A", "AA"}, "A" * 59 + "Z"),
+]:
     with running_server():
-        problems += flood()
+        problems += long_remarks(codes, text)
+
 assert not problems, "\n".join(problems)
