@@ -44,7 +44,7 @@ The store's rules (src/state.stet) are proved for every mutation, and are also c
 - Accounts and invitations, that a visitor sees nothing, and that only a chief sees email addresses. Everything else is for all who have signed in, so no table is private.
 - Crashes, restarts, lost replies, and five races between two people, which `--thorough` runs about 1,000 times in all.
 
-No reading is stored, so most screens go through the whole log. With 20,000 remarks and 400 codes (test/large_log.py), they take under 100 ms. The list of proposals goes through the log once for each of the 12 on a page, which took 0.6 s. test/floods.py checks that no reply grows with the number of proposals.
+No reading is stored, so most screens go through the whole log. With 20,000 remarks and 400 codes (test/large_log.py), they take under 100 ms. The list of proposals goes through the log once for each of the 12 on a page, which took 0.6 s. test/floods.py checks that no reply grows with the number of proposals, and that the longest remarks cost no query more than a few passes through the log.
 
 ## Finding your way
 - share/ reads a remark, for both the server and the page. Start at splits.stet.

@@ -82,3 +82,41 @@ proof fn no_other_split(line: Line, choices: [Choice?], at: Int, found: [Text], 
     no_other_split(line, choices, end, found[1..], other[1..])
   }
 }
+
+// Whether the start is marked, and so is the end of each step from a marked place.
+pub spec fn Line.has_every_cut(self, is_cut: [Bool]) -> Bool {
+  is_cut.size > 0 and is_cut[0] and every end in 1..is_cut.size {
+    every at in 0..end {
+      if is_cut[at] and @is_step(at, end - at) { is_cut[end] }
+    }
+  }
+}
+
+// A split that starts at a marked place is at another after any number of its codes.
+proof fn stays_on_cuts(line: Line, is_cut: [Bool], at: Int, codes: [Text], count: Size) {
+  require is_cut.size == line.text.size + 1, line.has_every_cut(is_cut)
+  require line.is_split_from(at, codes), is_cut[at], count <= codes.size
+  claim is_cut.get(at + codes[..count].flat_map(code => code.bytes).size) == true
+
+  if count > 0 {
+    first_code(line, at, codes)
+    end = at + codes[0].size
+    split_finishes(line, end, codes[1..])
+    prove line.is_step(at, end - at) and is_cut[end]
+    stays_on_cuts(line, is_cut, end, codes[1..], count - 1)
+    prove codes[..count] == [codes[0]] + codes[1..][..count - 1]
+  }
+}
+
+// Each code of a split is between two marked places.
+pub proof fn is_between_cuts(line: Line, is_cut: [Bool], codes: [Text], i: Size) {
+  require is_cut.size == line.text.size + 1, line.has_every_cut(is_cut)
+  require line.is_split(codes), i < codes.size
+
+  spec at = codes[..i].flat_map(code => code.bytes).size
+  claim is_cut.get(at) == true and is_cut.get(at + codes[i].size) == true
+
+  stays_on_cuts(line, is_cut, 0, codes, i)
+  stays_on_cuts(line, is_cut, 0, codes, i + 1)
+  prove codes[..i + 1] == codes[..i] + [codes[i]]
+}

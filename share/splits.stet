@@ -55,6 +55,35 @@ pub fn Line.code_ends(self, at: Size) -> List<Size> {
   ends
 }
 
+// Has an item for each place from the text's start to its end. It's true at the start, and wherever
+// a code ends in any split. So a code that's between two such places is in a split.
+pub fn Line.cuts(self) -> List<Bool> {
+  claim result.size == @text.size + 1 and @has_every_cut(result)
+
+  choices = @find_choices()
+  var is_cut: List<Bool> = [true]
+  for end in 1..=@text.size {
+    invariant is_cut.size == end and @has_every_cut(is_cut)
+
+    can_go_on = end == @text.size or choices[end] is not none
+    is_cut.push(can_go_on and @is_reached(is_cut, end))
+  }
+
+  is_cut
+}
+
+// Whether a code leads to `end` from an earlier cut.
+fn Line.is_reached(self, is_cut: [Bool], end: Size) -> Bool {
+  proved require is_cut.size == end <= @text.size
+  claim result == any at in 0..end { is_cut[at] and @book.has(@text[at..end], @day) }
+
+  for at in max(0, end - max_code_size)..end {
+    if is_cut[at] and @book.has(@text[at..end], @day) { return true }
+  }
+
+  false
+}
+
 type CodeSize = Int where 1 <= it <= max_code_size
 
 // The sizes of the shortest and the longest code that start at one place in the text, and leave a

@@ -24,11 +24,11 @@ pub fn codes_relied_on(line: Line) -> Set<Text> {
   splits = line.splits()
   if splits is :one(codes) { return Set.of(codes) }
 
+  is_cut = line.cuts()
   var found = Set<Text>()
   for at in 0..line.text.size {
     for end in line.code_ends(at) {
-      letters = Letters.of(line.text[at..end]) else panic("it's in the book")
-      if splits is :no_split or split_around(line, letters, at) is not none { found.add(letters) }
+      if splits is :no_split or (is_cut[at] and is_cut[end]) { found.add(line.text[at..end]) }
     }
   }
 
@@ -43,20 +43,40 @@ pub fn split_with(line: Line, letters: Letters) -> List<Text>? {
     every codes: List<Text> { not (line.is_split(codes) and codes.has(letters)) }
   }
 
+  if not line.text.contains(letters) {
+    prove every codes: List<Text> { not (line.is_split(codes) and codes.has(letters)) } by {
+      if line.is_split(codes) and codes.find(letters) is some(i) {
+        fits_where_used(line, letters, codes, i)
+      }
+    }
+
+    return none
+  }
+
+  // Splitting both sides is slow, so that's left for a place where it will work.
+  is_cut = line.cuts()
   for at in 0..line.text.size {
     // No split has the code at an earlier place.
-    invariant every earlier in 0..at { is_ruled_out(line, letters, earlier) }
+    invariant every earlier in 0..at {
+      not fits_cuts(is_cut, letters, earlier) or is_ruled_out(line, letters, earlier)
+    }
 
+    if not fits_cuts(is_cut, letters, at) { continue }
     if split_around(line, letters, at) is some(codes) { return codes }
   }
 
   prove every codes: List<Text> { not (line.is_split(codes) and codes.has(letters)) } by {
     if line.is_split(codes) and codes.find(letters) is some(i) {
       fits_where_used(line, letters, codes, i)
+      splits.is_between_cuts(line, is_cut, codes, i)
     }
   }
 
   none
+}
+
+fn fits_cuts(is_cut: [Bool], letters: Letters, at: Size) -> Bool {
+  is_cut.get(at) == true and is_cut.get(at + letters.size) == true
 }
 
 // Finds a split that has this code at this place.
@@ -101,10 +121,12 @@ proof fn fits_where_used(line: Line, letters: Letters, codes: [Text], i: Size) {
 
   spec left = codes[..i].flat_map(code => code.bytes)
   claim left.size < line.text.size and not is_ruled_out(line, letters, left.size)
+  claim line.text.contains(letters)
 
   // Cut the split around that code, and then the text in the same places.
   prove codes == codes[..i] + [codes[i]] + codes[i + 1..]
   prove line.text.bytes == left + letters.bytes + codes[i + 1..].flat_map(code => code.bytes)
+  prove line.text.bytes[left.size..left.size + letters.size] == letters.bytes
   prove line.part(0, left.size).is_split(codes[..i])
   prove line.part(left.size + letters.size, line.text.size).is_split(codes[i + 1..])
 }

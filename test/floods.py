@@ -43,7 +43,7 @@ def every_query(chief, proposal_id):
 def measure(chief, path, arguments):
     """Returns the size of the reply, and the seconds that the quickest of a few calls took."""
     times = []
-    for _ in range(3):
+    for _ in range(5):
         started = time.monotonic()
         reply = chief.call(path, **arguments)
         times.append(time.monotonic() - started)
