@@ -94,6 +94,32 @@ test "a remark is still there after a look at one of its codes" {
   })
 }
 
+test "a remark is still there after a reload" {
+  play(() => {
+    tab = signed_in("chief").open_tab("/")
+    tab.type("Remark", "H2OK")
+    tab.type("Log date (UTC)", "2003-06-30")
+    tab.type("Flight or note", "Flight 9")
+    tab.reload()
+    expect ["Remark", "Log date (UTC)", "Flight or note"].map(label => tab.value(label))
+      == ["H2OK", "2003-06-30", "Flight 9"]
+  })
+}
+
+test "the date moves on at midnight once it has been set back to today" {
+  play(() => {
+    tab = signed_in("chief").open_tab("/")
+    for logged_on in ["2003-06-30", "2027-03-01"] {
+      tab.type("Remark", "OK")
+      tab.type("Log date (UTC)", logged_on)
+      tab.click("Save to the log")
+    }
+
+    wait(15h + 1m)
+    expect tab.value("Log date (UTC)") == "2027-03-02"
+  })
+}
+
 test "a reading on the screen follows the chief's approvals" {
   play(() => {
     tab = open_tab("/")
