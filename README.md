@@ -41,6 +41,7 @@ The store's rules (src/state.stet) are proved for every mutation, and are also c
 - Tidying what's typed, that a mutation saves what was typed, and that any allowed change other than an approval is accepted.
 - Which remarks a code would partly explain. It's only proved that those are unexplained before and after.
 - The nearest reading of an unexplained remark, whether there's a third reading, the code book's counts and the warning of a future clash. Each is compared with a slow model on generated books.
+- That a form doesn't lose what's typed in it without a word.
 - Accounts and invitations, that a visitor sees nothing, and that only a chief sees email addresses. Everything else is for all who have signed in, so no table is private.
 - Crashes, restarts, lost replies, and five races between two people, which `--thorough` runs about 1,000 times in all.
 

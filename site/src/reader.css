@@ -9,9 +9,11 @@
 
 .details { display: grid; grid-template-columns: 11rem 1fr auto; align-items: start; gap: .8rem; padding: 1rem 1.5rem 1.2rem; border-top: 1px solid var(--border) }
 .details button { margin-top: 1.65rem }
+.kept { padding-inline: 1.5rem }
+.kept :global(button) { margin: 0 .5rem 1rem 0 }
 
 @media (width < 40rem) {
-  .sky, .details, .reader .live-reading { padding-inline: 1rem }
+  .sky, .details, .kept, .reader .live-reading { padding-inline: 1rem }
   .drifting { top: .6rem; right: 1.2rem; height: 3.3rem }
   .details { grid-template-columns: 1fr 1fr }
   .details button { grid-column: 1 / -1; margin-top: 0 }

@@ -1,34 +1,51 @@
 // The form that reads a remark as it's typed, and saves it.
+import drafts
+import editing { Draft }
 import time { Date }
 import widgets/toasts
 import ../../share/book { Book }
 import ../../share/reading
 import ../../share/shorthand { RemarkText }
 import ../../share/splits { Line }
-import ../../src/remarks
+import ../../src/remarks { Entry }
 import ./layout { Field }
 import ./readings { FullReading }
 import ./today
 import ./welcome { Sonde }
 
-// These outlive the form, so that someone can look up or propose a code and then come back.
-var text = ""
-var note = ""
-
-// This also stays after a save, since a page of the log has many remarks from one day.
-var chosen_day: Date? = none
+// The date of the last remark that was saved, unless that was today's. It stays for the next one,
+// since a page of an old log has many remarks from one day.
+var old_day: Date? = none
 
 pub view Reader(book: Book) {
-  live day = @chosen_day else today.date
+  live usual_day = @old_day else today.date
+  var draft = Draft<Entry>.blank().preset((edit entry) => entry.logged_on.set(@usual_day))
+  live day = @draft.logged_on.value() else @usual_day
+  var last_seen_today = today.date
+  var is_day_typed = false
 
-  // allow(unchecked-edit): it adds a remark, and only suggests today's date.
+  // A draft that has been begun keeps its preset, and text is often left here overnight.
+  task move_on_at_midnight {
+    restart on today.date
+    await sleep(1s)  // An untouched draft takes the new preset meanwhile, which isn't an edit.
+    if not @is_day_typed and @day == @last_seen_today and @day < today.date {
+      @draft.logged_on.set(today.date)
+    }
+
+    @last_seen_today = today.date
+  }
+
   <form
     class="reader"
-    data-never-store=""
+    edits={edit @draft}
+    key={1}
     on.submit={
+      (text, logged_on) = (shorthand.tidy(@draft.text.text()), @day)
       _ = await Server.remarks.save(form)
-      toasts.show("{shorthand.tidy(@text)} is in the log.", kind: :success)
-      (@text, @note) = ("", "")
+      toasts.show("{text} is in the log.", kind: :success)
+      @old_day = if logged_on < today.date { logged_on } else { none }
+      @is_day_typed = false
+      form.reset()
       Window.focus("remark")
     }
   >
@@ -38,11 +55,10 @@ pub view Reader(book: Book) {
       <div>
         <input
           id="remark"
-          name="text"
           class="shorthand"
           aria-label="Remark"
           placeholder="Type a remark"
-          value={edit @text}
+          value={edit @draft.text}
           required
           autofocus
           autocomplete="off"
@@ -51,25 +67,23 @@ pub view Reader(book: Book) {
         />
       </div>
     </div>
-    <LiveReading book={book} day={@day} typed={@text}/>
+    <LiveReading book={book} day={@day} typed={@draft.text.text()}/>
     <div class="details">
       <Field
         label="Log date (UTC)"
-        name="logged_on"
         type="date"
         required
-        value="{@day}"
-        on.input={@chosen_day = Date.parse(value) else @chosen_day}
+        value={edit @draft.logged_on} on.input={@is_day_typed = true}
       />
       <Field
         label="Flight or note"
-        name="note"
         placeholder="Optional"
-        value={edit @note}
+        value={edit @draft.note}
         autocomplete="off"
       />
       <button class="primary">"Save to the log"</button>
     </div>
+    <div class="kept"><drafts.Autosave name="remark"/></div>
   </form>
 }
 

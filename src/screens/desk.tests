@@ -3,6 +3,7 @@ import server/scenarios { becomes_true, wait }
 import ../account { join_by_form, signed_in }
 import ../logbook { found }
 import ../main { play }
+import ../overview
 import ../proposals { add_code }
 import ../sample_station { sample_station }
 
@@ -106,17 +107,53 @@ test "a remark is still there after a reload" {
   })
 }
 
+fn desk_before_midnight() -> BrowserTab {
+  wait(14h + 55m)
+  signed_in("chief").open_tab("/")
+}
+
 test "the date moves on at midnight once it has been set back to today" {
   play(() => {
-    tab = signed_in("chief").open_tab("/")
+    tab = desk_before_midnight()
     for logged_on in ["2003-06-30", "2027-03-01"] {
       tab.type("Remark", "OK")
       tab.type("Log date (UTC)", logged_on)
       tab.click("Save to the log")
     }
 
-    wait(15h + 1m)
+    wait(10m)
     expect tab.value("Log date (UTC)") == "2027-03-02"
+  })
+}
+
+test "the date moves on at midnight under text that was left on the desk, unless it was typed" {
+  play(() => {
+    tab = desk_before_midnight()
+    typed: Text? = each(none, "2027-03-01", "2027-02-28")
+    expected = typed else "2027-03-02"
+    tab.type("Remark", "OK")
+    if typed is some(day) { tab.type("Log date (UTC)", day) }
+    wait(10m)
+    expect tab.value("Log date (UTC)") == expected
+    tab.click("Save to the log")
+    expect tab.value("Log date (UTC)") == expected
+    expect signed_in("chief").send(Server.overview.of_log()).latest.map(it => "{it.logged_on}")
+      == [expected]
+  })
+}
+
+test "an empty desk's date moves on at midnight, and an untouched one has no draft to come back" {
+  play(() => {
+    tab = desk_before_midnight()
+    was_used = each(false, true)
+    if was_used {
+      for text in ["OK", ""] { tab.type("Remark", text) }
+    }
+
+    wait(10m)
+    expect tab.value("Log date (UTC)") == "2027-03-02"
+    tab.reload()
+    expect was_used or not tab.is_visible("Discard")
   })
 }
 
