@@ -29,6 +29,7 @@ test "the log can be narrowed by verdict, by words, or to what relies on a code"
     expect found(ann, Query { search: "Icing" }) == ["BLNOKNOICE", "RAICEBST"]
     expect found(ann, Query { search: "rain flight", filter: "verdict:clear" }) == ["RAICEBST"]
     expect found(ann, Query { search: each("1998", "book 14", "h2bln") }) == ["H2BLNOK"]
+    expect found(ann, Query { search: "Feb 15" }) == ["H2OK"]
     expect found(ann, relying_on: "H2") == ["H2BLNOK"]
     expect found(ann, relying_on: "SIG") == ["GWXQSIGLOST", "RAGWNOSIG", "RANOSIG"]
   })
