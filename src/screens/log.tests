@@ -1,4 +1,5 @@
 import test_tabs { BrowserTab, css }
+import extra/data_table { Query }
 import server/scenarios { wait }
 import ../account { joined }
 import ../logbook { found }
@@ -26,6 +27,26 @@ test "the log lists each remark with its reading, and can be searched" {
     tab.type(css("input[type=search]"), "hydrogen")
     wait(2s)
     expect tab.texts(css("tbody .words")) == ["filled with hydrogen · balloon · normal release"]
+  })
+}
+
+test "a remark is found by whatever its row says" {
+  play(() => {
+    station = sample_station()
+    tab = station.ann.open_tab("/log")
+    texts = found(station.ann)
+
+    // The verdict has a filter instead.
+    for cells in [
+      tab.texts(css("tbody .split-line:first-child .words")),
+      column(tab, 3),
+      column(tab, 4),
+      column(tab, 5),
+    ] {
+      for row, text in texts {
+        expect found(station.ann, Query { search: cells[row] }).has(text)
+      }
+    }
   })
 }
 
