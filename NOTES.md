@@ -35,6 +35,7 @@ The code book:
 ## Other rules
 - Dates are in UTC, as launch logs are. No remark is dated after today.
 - The desk suggests today's date, or the last saved remark's if that was an earlier one. A remark that hasn't been saved stays on that device for its author, even after they sign out.
+- A search finds a day as 2027-02-15, or by its month's English name, as in Feb 15.
 - Codes and remarks are made of A to Z, 0 to 9, `+`, `-` and `/`. Small letters become capitals, and spaces are dropped. A code has up to 8 characters, and a remark up to 60.
 - A code's last day is today, or any earlier day back to the latest remark that relies on it.
 - A retired code comes back by a new proposal with the same meaning, and then reads remarks of any date.

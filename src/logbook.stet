@@ -1,6 +1,5 @@
 // Reading the log. Each remark is read with the code book as it is now.
 import fields
-import text_search
 import time { Date }
 import extra/data_table { Query, ServerPage }
 import server/backend { User }
@@ -14,6 +13,7 @@ import ./impact
 import ./proposals { ShownProposal }
 import ./reliance { relies_on }
 import ./remarks { Entry, SavedEntry }
+import ./search { has_words }
 import ./state { Remark, State }
 
 pub data ShownRemark {
@@ -93,7 +93,7 @@ export query search(
   }
 
   if not words.is_empty() {
-    found.retain(((id, it)) => has_words(shown(db, book, id, it), words))
+    found.retain(((id, it)) => is_match(shown(db, book, id, it), words))
   }
 
   order = query.order("-logged_on")
@@ -110,14 +110,11 @@ export query search(
 }
 
 // A search also finds what a remark means, so "icing" finds NOICE.
-fn has_words(remark: ShownRemark, words: [Text]) -> Bool {
+fn is_match(remark: ShownRemark, words: [Text]) -> Bool {
   meanings = match remark.reading {
     :clear(pieces) | :unexplained(pieces) => reading.in_words(pieces)
     :ambiguous(first, second, _) => reading.in_words(first + second)
   }
 
-  all = text_search.fold(
-    "{remark.text} {remark.logged_on} {remark.note} {remark.author} {meanings}"
-  )
-  words.all(word => all.contains(word))
+  has_words("{remark.text} {remark.note} {remark.author} {meanings}", remark.logged_on, words)
 }

@@ -1,7 +1,6 @@
 // Proposing a code, and the list of proposals. What the chief does with one is in decisions.stet.
 import calls
 import fields
-import text_search
 import time
 import unicode
 import extra/data_table { Query, ServerPage }
@@ -11,6 +10,7 @@ import ../share/book { Meaning, Topic }
 import ../share/shorthand { Letters }
 import ./access
 import ./account
+import ./search { has_words }
 import ./state { Ending, Note, Outcome, Proposal, State }
 
 // A code as someone typed it.
@@ -63,7 +63,7 @@ export query ended(_user: User, db: State, query: Query) -> ServerPage<EndedProp
   (words, endings) = (query.search_words(), query.filter_values("ending"))
   var found = db.proposals.all().to_list().filter_map(((id, saved)) => as_ended(db, id, saved))
   if not endings.is_empty() { found.retain(it => endings.has(it.ending.name)) }
-  if not words.is_empty() { found.retain(it => has_words(it, words)) }
+  if not words.is_empty() { found.retain(it => is_match(it, words)) }
 
   order = query.order("-at")
   match order.field {
@@ -96,11 +96,8 @@ fn as_ended(db: State, id: Str, saved: Proposal) -> EndedProposal? {
   EndedProposal { id, letters, topic, meaning, author: account.name_of(db, author_id), ending, at }
 }
 
-fn has_words(it: EndedProposal, words: [Text]) -> Bool {
-  all = text_search.fold(
-    "{it.letters} {it.meaning} {it.author} {it.ending.name} {time.date(it.at)}"
-  )
-  words.all(word => all.contains(word))
+fn is_match(it: EndedProposal, words: [Text]) -> Bool {
+  has_words("{it.letters} {it.meaning} {it.author} {it.ending.name}", time.date(it.at), words)
 }
 
 // Returns the new proposal's id.
