@@ -2,11 +2,14 @@
 
 ## Open questions
 The brief leaves these open. Each says what the app does today.
+- **Is a code's meaning fixed for good once it has been relied on?** No, only while a saved remark relies on it. If every such remark is deleted or corrected, the chief can reword or remove the code, and its history shows that. So a chief can correct someone's remark RA to X, reword RA from "rain" to "radar", and correct the remark back. It then reads "radar", and says only that the chief corrected it. The alternative is to lock a code once any remark has relied on it, after which a misspelled meaning could never be mended.
 - **What does retiring a code do to remarks that are typed in later?** It goes by the date in the log, since old log books get typed in late. A retired code has a last day. It reads every remark dated up to that day, and none dated after it.
 - **When does a remark rely on a code?** When the code is in any of its splits, even if it's ambiguous. A remark that has no split yet relies on every code whose letters are in it, since any of them may be part of its reading once the gap is filled.
-- **Is a code's meaning fixed for good once it has been relied on?** No, only while a saved remark relies on it. If every such remark is deleted or corrected, the chief can reword or remove the code, and its history shows that.
 - **Can an ambiguous remark be settled?** Only by correcting it. Retiring a code never changes a saved remark, so the chief has to confirm an approval that would make any ambiguous.
 - **Who may join?** Anyone with an email address, as an observer. The chief can disable an account, and share/joining.stet can make the station invitation-only.
+- **How much may one observer save?** There's no limit. A script can save thousands of remarks or proposals a second, the screens slow down as the log grows, and the chief can only delete or decline them one at a time. A daily quota would stop that, and might also stop someone who is typing in an old log book.
+- **May two people have the same name?** Yes, so an observer can call themselves "Station chief". That gives them no rights, but their remarks and proposals look like the chief's. The alternative is to refuse a name that's taken.
+- **Should the warning of a clash count retired codes?** It doesn't. So with OK retired and RA in use, the chief is told that OKRA can't be mistaken for the codes in use. But OKRA is ambiguous in a remark that's typed in later and dated up to OK's last day, which may be today. Counting them would bring warnings about codes that nobody writes any more.
 
 ## Rules that always hold
 Who may do what:
@@ -43,4 +46,4 @@ The code book:
 - Several meanings can be proposed for the same letters. Once one is approved, the others can't be.
 - Waiting proposals are listed oldest first, 12 to a page. A remark's screen lists the oldest 12 that would change it, and counts the rest.
 - A chief adds a code by proposing it and then approving it, and so sees its effect too.
-- The warning of a future clash leaves out retired codes.
+- A remark with three or more readings is shown with two, even in a review. So those may leave out the one that the proposed code would add.

@@ -39,6 +39,7 @@ The store's rules (src/state.stet) are proved for every mutation, and are also c
 - All that the page draws, including the totals that it adds up, and that Approve sends back the review that it showed.
 - Every other query: the log and its searches, the proposals that have ended, one remark's screen, the desk's counts and the code book's screens.
 - Tidying what's typed, that a mutation saves what was typed, and that any allowed change other than an approval is accepted.
+- A proposal's words, author and obstacle, as they're sent with its review or in a list.
 - Which remarks a code would partly explain. It's only proved that those are unexplained before and after.
 - The nearest reading of an unexplained remark, whether there's a third reading, the code book's counts and the warning of a future clash. Each is compared with a slow model on generated books.
 - That a form doesn't lose what's typed in it without a word.
