@@ -73,7 +73,8 @@ pub view Reader(book: Book) {
         label="Log date (UTC)"
         type="date"
         required
-        value={edit @draft.logged_on} on.input={@is_day_typed = true}
+        value={edit @draft.logged_on}
+        on.input={@is_day_typed = true}
       />
       <Field
         label="Flight or note"
