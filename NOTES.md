@@ -3,12 +3,7 @@
 ## Open questions
 The brief leaves these open. Each says what the app does today.
 - **Is a code's meaning fixed for good once it has been relied on?** No, only while a saved remark relies on it. If every such remark is deleted or corrected, the chief can reword or remove the code, and its history shows that. So a chief can correct someone's remark RA to X, reword RA from "rain" to "radar", and correct the remark back. It then reads "radar", and says only that the chief corrected it. The alternative is to lock a code once any remark has relied on it, after which a misspelled meaning could never be mended.
-- **What does retiring a code do to remarks that are typed in later?** It goes by the date in the log, since old log books get typed in late. A retired code has a last day. It reads every remark dated up to that day, and none dated after it.
-- **When does a remark rely on a code?** When the code is in any of its splits, even if it's ambiguous. A remark that has no split yet relies on every code whose letters are in it, since any of them may be part of its reading once the gap is filled.
 - **Can an ambiguous remark be settled?** Only by correcting it. Retiring a code never changes a saved remark, so the chief has to confirm an approval that would make any ambiguous.
-- **Who may join?** Anyone with an email address, as an observer. The chief can disable an account, and share/joining.stet can make the station invitation-only.
-- **How much may one observer save?** There's no limit. A script can save thousands of remarks or proposals a second, the screens slow down as the log grows, and the chief can only delete or decline them one at a time. A daily quota would stop that, and might also stop someone who is typing in an old log book.
-- **May two people have the same name?** Yes, so an observer can call themselves "Station chief". That gives them no rights, but their remarks and proposals look like the chief's. The alternative is to refuse a name that's taken.
 - **Should the warning of a clash count retired codes?** It doesn't. So with OK retired and RA in use, the chief is told that OKRA can't be mistaken for the codes in use. But OKRA is ambiguous in a remark that's typed in later and dated up to OK's last day, which may be today. Counting them would bring warnings about codes that nobody writes any more.
 
 ## Rules that always hold
@@ -24,6 +19,8 @@ Reading:
 - A remark is called clear only when exactly one split uses all its characters.
 - An ambiguous remark is shown with two different readings, each of which uses all its characters.
 - A remark is called unexplained only when no split uses all its characters.
+- Retirement goes by the log date, in UTC, since old log books get typed in late. A retired code reads every remark dated up to its last day, and none dated after it.
+- A remark relies on each code that's in any of its splits, even if it's ambiguous. An unexplained remark relies on every code whose letters it has, unless that code's last day was before the remark's date.
 
 The code book:
 - A code only gets into the book by a proposal that the chief approves, with the meaning that was proposed.
@@ -36,6 +33,9 @@ The code book:
 - A code's history has one line for each change to it, and no others. Nobody can rewrite it.
 
 ## Other rules
+- Anyone with an email address may join, as an observer. The chief can disable an account.
+- There's no quota on the remarks or proposals that one person saves.
+- Two people may have the same name. A name gives no rights, even if it's "Station chief".
 - Dates are in UTC, as launch logs are. No remark is dated after today.
 - The desk suggests today's date, or the last saved remark's if that was an earlier one. A remark that hasn't been saved stays on that device for its author, even after they sign out.
 - A search finds a day as 2027-02-15, or by its month's English name, as in Feb 15.
