@@ -1,10 +1,12 @@
-import server/scenarios { TestClient }
+import server/scenarios { TestClient, kill, start }
+import ../share/reading
 import ../share/splits { day }
 import ./account { joined, signed_in }
 import ./codes
+import ./logbook
 import ./main { play }
 import ./proposals { add_code, approve, propose_as }
-import ./remarks { save_as }
+import ./remarks { correct_as, delete_as, entry, save_as }
 
 with scenarios
 
@@ -65,6 +67,63 @@ test "a code that a remark relies on keeps its meaning, even once it's retired" 
     expect propose_as(chief, "RA", "radar") fails e and e.message.contains("“rain”")
     reword_as(chief, "RA", "rain", :weather)
     expect history(chief, "RA").last() == "Moved to Weather"
+  })
+}
+
+fn expect_once_relied_on(chief: TestClient, letters: Letters) {
+  why = "A remark once relied on {letters}, so it can be retired but not"
+  expect reword_as(chief, letters, "radar") fails e
+    and e.message == "{why} given a different meaning."
+  expect remove_as(chief, letters) fails e and e.message == "{why} removed."
+}
+
+test "a remark that's corrected away from a code and back again reads as it did" {
+  play(() => {
+    (ann, chief) = (joined("ann"), signed_in("chief"))
+    add_code(chief, "RA", "rain")
+    id = save_as(ann, "RA", "2020-01-01")
+    correct_as(chief, id, entry("X", "2020-01-01"))
+    expect_once_relied_on(chief, "RA")
+    kill()
+    start([])
+    expect_once_relied_on(chief, "RA")
+    expect ann.send(Server.codes.list()).map(it => it.remark_count) == [0]
+
+    correct_as(chief, id, entry("RA", "2020-01-01"))
+    expect ann.send(Server.logbook.one(id)).reading is :clear(pieces)
+      and reading.in_words(pieces) == "rain"
+  })
+}
+
+test "a code whose remark was deleted keeps its meaning, but can be moved, retired and brought back" {
+  play(() => {
+    (ann, chief) = (joined("ann"), signed_in("chief"))
+    id = save_as(ann, "RA", "2020-01-01")
+    add_code(chief, "RA", "rain")
+    delete_as(ann, id)
+    expect_once_relied_on(chief, "RA")
+
+    reword_as(chief, "RA", "rain", :weather)
+    retire_as(chief, "RA", "2019-01-01")
+    expect propose_as(ann, "RA", "radar") fails e and e.message.contains("its old meaning, “rain”")
+    add_code(chief, "RA", "rain")
+    expect history(chief, "RA")[1..]
+      == ["Moved to Weather", "Retired, with 2019-01-01 as its last day", "Brought back"]
+    expect_once_relied_on(chief, "RA")
+  })
+}
+
+test "a code keeps its meaning once an approval has explained its remark without it" {
+  play(() => {
+    (ann, chief) = (joined("ann"), signed_in("chief"))
+    add_code(chief, "RA", "rain")
+    add_code(chief, "OK", "launch normal")
+    _ = save_as(ann, "RAD", "2020-01-01")
+    add_code(chief, "RAD", "radar")
+    expect_once_relied_on(chief, "RA")
+
+    reword_as(chief, "OK", "all well")
+    remove_as(chief, "OK")
   })
 }
 
