@@ -1,0 +1,120 @@
+// Whatever people do, in any number of steps, a meaning that a remark has relied on stays.
+import extra/data_table { Query }
+import server/scenarios { TestClient, kill, start }
+import ../share/book { Book }
+import ../share/shorthand { Letters }
+import ../share/splits { Sign, all_splits, spelled }
+import ./account { signed_in }
+import ./codes
+import ./logbook { ShownRemark }
+import ./main { play }
+import ./proposals { add_code }
+import ./remarks { correct_as, delete_as, entry, save_as }
+import ./revisions { remove_as, retire_as, reword_as }
+
+with scenarios
+
+// So few codes and days that the steps keep running into each other.
+type Short = List<Sign> where 1 <= it.size <= 2
+type Long = List<Sign> where 1 <= it.size <= 4
+type Day = Int where 1 <= it <= 3
+
+// A u8 picks one of the remarks or codes that there are by then.
+type Step =
+  | save(Long, Day)
+  | correct(u8, Long, Day)
+  | delete(u8)
+  | add(Short)
+  | retire(u8, Day)
+  | bring_back(u8)
+  | remove(u8)
+  | restart
+
+type Steps = List<Step> where it.size <= 12
+
+test "a meaning is locked just when a saved remark has ever relied on it" (
+  first_code: Short,
+  first_remark: Long,
+  steps: Steps,
+) {
+  set_time_limit(2m)
+  play(() => {
+    chief = signed_in("chief")
+    var promised = Map<Letters, Text>()
+    for number, step in [Step.add(first_code), :save(first_remark, 2)] + steps {
+      attempt(chief, step, promised)
+
+      book = chief.send(Server.codes.whole_book())
+      for remark in whole_log(chief) {
+        for letters in relied_on(book, remark) {
+          _ = promised.get_or_insert(letters, book.codes[letters].meaning)
+        }
+      }
+
+      for letters, meaning in promised { expect book.codes.get(letters)?.meaning == meaning }
+      for letters, _ in book.codes {
+        if promised.has(letters) {
+          expect reword_as(chief, letters, "meaning {number}") fails e and e.kind is :invalid
+        } else {
+          reword_as(chief, letters, "meaning {number}")
+        }
+      }
+    }
+  })
+}
+
+// The slow model, from the words of NOTES.md.
+fn relied_on(book: Book, remark: ShownRemark) -> List<Letters> {
+  in_use = book.codes.keys()
+    .filter(it => not (book.codes[it].last_day is some(last) and last < remark.logged_on))
+  all = all_splits(in_use.map(it => Text(it)), remark.text)
+  in_use.filter(it => if all.is_empty() {
+    remark.text.contains(it)
+  } else {
+    all.any(split => split.has(it))
+  })
+}
+
+fn whole_log(member: TestClient) -> List<ShownRemark> {
+  member.send(Server.logbook.search(Query { page_size: 100 }, none)).rows
+}
+
+fn pick<T: Copy>(all: [T], number: u8) -> T? {
+  if all.is_empty() { return none }
+  all[number % all.size]
+}
+
+// Takes a step, unless the station's rules refuse it.
+fn attempt(chief: TestClient, step: Step, promised: Map<Letters, Text>) {
+  (book, log) = (chief.send(Server.codes.whole_book()), whole_log(chief))
+  match step {
+    :save(signs, day) => _ = save_as(chief, spelled(signs), "2027-02-0{day}")
+    :correct(which, signs, day) => {
+      remark = pick(log, which) else return
+      correct_as(chief, remark.id, entry(spelled(signs), "2027-02-0{day}"))
+    }
+    :delete(which) => if pick(log, which) is some(remark) { delete_as(chief, remark.id) }
+    :add(signs) => add_code(chief, spelled(signs), "first") catch e { expect e.field == "letters" }
+    :retire(which, day) => {
+      letters = pick(book.codes.keys(), which) else return
+      retire_as(chief, letters, "2027-02-0{day}") catch e { expect e.kind is :invalid }
+    }
+    :bring_back(which) => {
+      letters = pick(book.codes.keys(), which) else return
+      code = book.codes[letters]
+      if code.last_day is not none { add_code(chief, letters, code.meaning) }
+    }
+    :remove(which) => {
+      letters = pick(book.codes.keys(), which) else return
+      if promised.has(letters) {
+        expect remove_as(chief, letters) fails e and e.kind is :invalid
+      } else {
+        remove_as(chief, letters)
+      }
+    }
+    :restart => {
+      kill()
+      start([])
+    }
+  }
+}
