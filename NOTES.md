@@ -2,7 +2,6 @@
 
 ## Open questions
 The brief leaves these open. Each says what the app does today.
-- **Is a code's meaning fixed for good once it has been relied on?** No, only while a saved remark relies on it. If every such remark is deleted or corrected, the chief can reword or remove the code, and its history shows that. So a chief can correct someone's remark RA to X, reword RA from "rain" to "radar", and correct the remark back. It then reads "radar", and says only that the chief corrected it. The alternative is to lock a code once any remark has relied on it, after which a misspelled meaning could never be mended.
 - **Can an ambiguous remark be settled?** Only by correcting it. Retiring a code never changes a saved remark, so the chief has to confirm an approval that would make any ambiguous.
 - **Should the warning of a clash count retired codes?** It doesn't. So with OK retired and RA in use, the chief is told that OKRA can't be mistaken for the codes in use. But OKRA is ambiguous in a remark that's typed in later and dated up to OK's last day, which may be today. Counting them would bring warnings about codes that nobody writes any more.
 
@@ -26,7 +25,7 @@ The code book:
 - A code only gets into the book by a proposal that the chief approves, with the meaning that was proposed.
 - Every approval puts its code in the book. It never replaces a code that's in use, or changes what a retired one means.
 - Before approving, the chief sees which saved remarks the code would explain and which it would make ambiguous. If anything that the review shows has changed since they looked, on any of its pages, the approval is refused. That includes the readings and the warning of a clash, but not how many remarks are unaffected.
-- A code that a saved remark relies on is never given a different meaning, and is never removed.
+- Once a saved remark has relied on a code, that code is never reworded or removed, however the reliance began or ended. So nothing that anyone does, in any number of steps, gives those letters a different meaning.
 - Retiring a code never cuts it off from a saved remark that relies on it.
 - Rewording, retiring or removing a code never changes a saved remark's splits, or what their codes mean.
 - Nobody changes what a proposal says, and a decision on one is final.
@@ -40,7 +39,8 @@ The code book:
 - The desk suggests today's date, or the last saved remark's if that was an earlier one. A remark that hasn't been saved stays on that device for its author, even after they sign out.
 - A search finds a day as 2027-02-15, or by its month's English name, as in Feb 15.
 - Codes and remarks are made of A to Z, 0 to 9, `+`, `-` and `/`. Small letters become capitals, and spaces are dropped. A code has up to 8 characters, and a remark up to 60.
-- A code's last day is today, or any earlier day back to the latest remark that relies on it.
+- A code that no remark has ever relied on can be reworded or removed. If one once did and none does now, the code's screen and the refusal say so.
+- A code's count of remarks goes by the log as it is now. Its last day is today, or any earlier day back to the latest remark that relies on it now.
 - A retired code comes back by a new proposal with the same meaning, and then reads remarks of any date.
 - A code's topic isn't part of its meaning, so the chief can always change it.
 - Several meanings can be proposed for the same letters. Once one is approved, the others can't be.

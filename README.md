@@ -8,6 +8,8 @@ Then open http://127.0.0.1:8081, and sign in as the chief with those. Others joi
 
 NOTES.md has the rules, and what was decided where the brief is silent.
 
+Once a saved remark has relied on a code, its meaning is locked for good. That goes for the remarks in data from a release that had no such lock too. But a reliance that had already ended there can't be known, so it locks nothing.
+
 ## What's proved
 `stet prove` shows these for every code book and log, whenever the call returns. The proofs take the store's word for how its tables work, and the sign-in's for who is calling.
 

@@ -1,14 +1,13 @@
 // Looking things up in the code book.
 import calls
 import fields
-import time { Date }
 import server/backend { User }
 import ../share/book { Book, Code, Topic }
 import ../share/shorthand { Letters }
 import ./access
 import ./account
 import ./reliance { codes_relied_on }
-import ./state { State }
+import ./state { Reliance, State }
 
 // The page reads a remark with this while it's being typed.
 export query whole_book(_user: User, db: State) -> Book { db.book() }
@@ -49,7 +48,7 @@ pub data HistoryLine { what: Text, by: Text, at: Moment }
 pub data CodePage {
   letters: Letters,
   code: Code?,
-  last_relied_on: Date?,
+  reliance: Reliance,
   history: List<HistoryLine>,
   may_change: Bool,
 }
@@ -63,7 +62,7 @@ export query one(user: User, db: State, typed: Text) -> CodePage {
   CodePage {
     letters,
     code: db.codes.get(letters),
-    last_relied_on: db.last_reliance(letters),
+    reliance: db.reliance_on(letters),
     history,
     may_change: access.is_chief(user),
   }

@@ -44,7 +44,7 @@ export mutation correct(edit db: State, edit tx: Tx, id: Text, change: Edit<Entr
   }
 
   state.check_has_come(corrected.logged_on, tx, field: "logged_on")
-  if Entry(corrected) != Entry(saved) { db.remarks.put(id, corrected) }
+  if Entry(corrected) != Entry(saved) { db.set_remark(id, corrected) }
   Entry(corrected)
 }
 
@@ -52,7 +52,7 @@ export mutation delete(edit db: State, edit tx: Tx, seen: Seen<SavedEntry>) {
   id = seen.value.id
   saved = access.remark_to_change(db, tx, id)
   seen.check_unchanged(SavedEntry { id, entry: Entry(saved) })
-  db.remarks.remove(id)
+  db.set_remark(id, none)
 }
 
 fn checked_text(typed: Str) -> RemarkText {

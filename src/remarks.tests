@@ -103,14 +103,15 @@ test "a correction is checked as a new remark is, and an out-of-date change is r
   })
 }
 
-test "a code is only free to reword once the last remark that relies on it has gone" {
+test "a code can't be reworded even once the last remark that relies on it has gone" {
   play(() => {
     chief = signed_in("chief")
     add_code(chief, "RA", "rain")
     (first, second) = (save_as(chief, "RA"), save_as(chief, "RARA"))
     delete_as(chief, first)
-    expect reword_as(chief, "RA", "radar") fails _
+    expect reword_as(chief, "RA", "radar") fails e
+      and e.message.starts_with("A saved remark relies")
     correct_as(chief, second, entry("OK"))
-    reword_as(chief, "RA", "radar")
+    expect reword_as(chief, "RA", "radar") fails e and e.message.starts_with("A remark once relied")
   })
 }

@@ -30,7 +30,7 @@ export mutation reword(
   saved = access.code(db, letters)
   typed = wording.over(Wording { meaning: saved.meaning, topic: saved.topic })
   code = Code { ..saved, meaning: trimmed(typed.meaning), topic: typed.topic }
-  if code.meaning != saved.meaning { check_unused(db, letters, "given a different meaning") }
+  if code.meaning != saved.meaning { check_unlocked(db, letters, "given a different meaning") }
   if code != saved { db.set_code(tx, letters, code) }
   Wording { meaning: code.meaning, topic: code.topic }
 }
@@ -38,7 +38,7 @@ export mutation reword(
 export mutation remove(_chief: Staff, edit db: State, edit tx: Tx, seen: Seen<SeenCode>) {
   letters = seen.value.letters
   seen.check_unchanged(SeenCode(letters, access.code(db, letters)))
-  check_unused(db, letters, "removed")
+  check_unlocked(db, letters, "removed")
   db.set_code(tx, letters, none)
 }
 
@@ -63,8 +63,12 @@ export mutation retire(
   db.set_code(tx, letters, Code { ..saved, last_day })
 }
 
-fn check_unused(db: State, letters: Letters, change: Str) {
-  if db.last_reliance(letters) is not none {
-    fail calls.invalid("A saved remark relies on {letters}, so it can be retired but not {change}.")
+fn check_unlocked(db: State, letters: Letters, change: Str) {
+  why = match db.reliance_on(letters) {
+    :unused => return
+    :ended => "A remark once relied on {letters}"
+    :current(_) => "A saved remark relies on {letters}"
   }
+
+  fail calls.invalid("{why}, so it can be retired but not {change}.")
 }

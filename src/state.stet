@@ -8,7 +8,7 @@ import server/store
 import ../share/book { Book, Code, Meaning, Topic }
 import ../share/shorthand { Letters, RemarkText }
 import ../share/splits { Line }
-import ./reliance { relies_on }
+import ./reliance { codes_relied_on, relies_on }
 import ./roles { Role }
 import ./rules
 
@@ -62,6 +62,9 @@ pub type State {
   pub codes: store.Table<Letters, Code> = store.Table(),
   pub history: store.Table<(Letters, Int), Revision> = store.Table(),  // numbered from 0
   pub proposals: store.Table<Text, Proposal> = store.Table(),          // by id
+  // A code is put here by any change that could end a remark's reliance on it. Until then the log
+  // itself shows that, so ask `reliance_on`.
+  pub once_relied_on: store.Table<Letters, ()> = store.Table(),
 }
 
 pub State is store.Tables
@@ -89,8 +92,44 @@ pub fn State.last_reliance(self, letters: Letters) -> Date? {
   relying.map(remark => remark.logged_on).max()
 }
 
+// A code's meaning is locked for good unless it's `unused`. `latest` is the latest log date of a
+// remark that relies on it.
+pub type Reliance = unused | ended | current(latest: Date)
+
+pub fn State.reliance_on(self, letters: Letters) -> Reliance {
+  if @last_reliance(letters) is some(day) { return :current(day) }
+  if @once_relied_on.has(letters) { :ended } else { :unused }
+}
+
+// The saved remarks that have these letters, and would gain or lose them as a code by this change.
+pub fn State.remarks_touched(self, letters: Letters, code: Code?) -> List<Remark> {
+  was = @codes.get(letters)
+  @remarks.all().values().filter(it => {
+    (was?.is_used_on(it.logged_on) else false) != (code?.is_used_on(it.logged_on) else false)
+      and it.text.contains(letters)
+  })
+}
+
+// Call this before a change to these remarks, or to how they're split.
+fn State.keep_locks(edit self, remarks: [Remark]) {
+  book = @book()
+  for remark in remarks {
+    for letters in codes_relied_on(remark.line(book)) {
+      if not @once_relied_on.has(letters) { @once_relied_on.insert(letters, ()) }
+    }
+  }
+}
+
+// Corrects or deletes a remark.
+pub fn State.set_remark(edit self, id: Str, remark: Remark?) {
+  if @remarks.get(id) is some(was) { @keep_locks([was]) }
+  if remark is some(kept) { @remarks.put(id, kept) } else { @remarks.remove(id) }
+}
+
 // Adds, changes or removes a code, and records that in its history.
 pub fn State.set_code(edit self, tx: saved_state.Tx, letters: Letters, code: Code?) {
+  // A new code may explain a remark, which then only relies on the codes in its splits.
+  @keep_locks(@remarks_touched(letters, code))
   if code is some(kept) { @codes.put(letters, kept) } else { @codes.remove(letters) }
   @history.insert((letters, @history.count_under(letters)), Revision {
     code,
@@ -126,7 +165,15 @@ pub State is saved_state.Stored {
   // nothing is saved. `stet prove` shows that no mutation can break one with a `proved require`.
   fn rules(before: State, after: State, edit tx: saved_state.Tx) {
     // A new table won't compile until it's listed here.
-    State { names: _, inviters: _, remarks: _, codes: _, history: _, proposals: _ } = after
+    State {
+      names: _,
+      inviters: _,
+      remarks: _,
+      codes: _,
+      history: _,
+      proposals: _,
+      once_relied_on: _,
+    } = after
 
     kept_names = tx.keeps_rule(
       "only the chief can set someone else's name",

@@ -3,17 +3,17 @@ import calls { Seen }
 import editing { Draft }
 import icons { Icon }
 import locale
-import time { Date }
 import widgets/dialog { Dialog }
 import ../../share/book { Code, Topic }
 import ../../share/shorthand { Letters }
 import ../../src/revisions { SeenCode, Wording }
+import ../../src/state { Reliance }
 import ./layout { Field }
 import ./today
 
 type Task = editing | retiring
 
-pub view ChiefsButtons(letters: Letters, code: Code, last_relied_on: Date?) {
+pub view ChiefsButtons(letters: Letters, code: Code, reliance: Reliance) {
   live decision =
     calls.deciding_on(SeenCode { letters, meaning: code.meaning, last_day: code.last_day })
   var open: Task? = none
@@ -33,32 +33,28 @@ pub view ChiefsButtons(letters: Letters, code: Code, last_relied_on: Date?) {
     if code.last_day is none {
       <button on.click={@open = :retiring}><Icon name={icons.archive}/>"Retire"</button>
     }
-    if last_relied_on is none {
+    if reliance is :unused {
       <button class="ghost" on.click={await remove()}><Icon name={icons.trash}/>"Remove"</button>
     }
   </div>
   if @open is some(:editing) {
     <Dialog aria-label="Edit {letters}" on.close={@open = none}>
-      <WordingForm
-        letters={letters}
-        code={code}
-        is_locked={last_relied_on is not none}
-        on.close={@open = none}
-      />
+      <WordingForm letters={letters} code={code} reliance={reliance} on.close={@open = none}/>
     </Dialog>
   } else if @open is some(:retiring) {
     <Dialog aria-label="Retire {letters}" on.close={@open = none}>
-      <RetireForm seen={@decision.seen} last_relied_on={last_relied_on} on.close={@open = none}/>
+      <RetireForm seen={@decision.seen} reliance={reliance} on.close={@open = none}/>
     </Dialog>
   }
 }
 
-view WordingForm(letters: Letters, code: Code, is_locked: Bool, on.close) {
+view WordingForm(letters: Letters, code: Code, reliance: Reliance, on.close) {
+  live is_locked = reliance is not :unused
   var draft = Draft.of(Wording { meaning: code.meaning, topic: code.topic })
 
   // A remark may come to rely on the code while a new meaning is being typed.
   task put_back_meaning {
-    run while is_locked
+    run while @is_locked
     @draft.meaning.set(code.meaning)
   }
 
@@ -71,9 +67,11 @@ view WordingForm(letters: Letters, code: Code, is_locked: Bool, on.close) {
     }
   >
     <h2>"Edit {letters}"</h2>
-    <Field label="Meaning" value={edit @draft.meaning} required readonly={is_locked}/>
-    if is_locked {
+    <Field label="Meaning" value={edit @draft.meaning} required readonly={@is_locked}/>
+    if reliance is :current(_) {
       <p class="muted">"A saved remark relies on this meaning, so only the topic can change."</p>
+    } else if reliance is :ended {
+      <p class="muted">"A remark once relied on this meaning, so only the topic can change."</p>
     }
     <label>
       "Topic"
@@ -88,7 +86,7 @@ view WordingForm(letters: Letters, code: Code, is_locked: Bool, on.close) {
   </form>
 }
 
-view RetireForm(seen: Seen<SeenCode>, last_relied_on: Date?, on.close) {
+view RetireForm(seen: Seen<SeenCode>, reliance: Reliance, on.close) {
   <form
     on.submit={
       await Server.revisions.retire(seen, form)
@@ -100,7 +98,7 @@ view RetireForm(seen: Seen<SeenCode>, last_relied_on: Date?, on.close) {
       "It will go on reading remarks that are dated up to its last day, so no saved remark will change."
     </p>
     <Field label="Last day (UTC)" name="last_day" type="date" value="{today.date}" required/>
-    if last_relied_on is some(day) {
+    if reliance is :current(day) {
       <p class="muted">"The latest remark that relies on it is from {locale.date(day)}."</p>
     }
     <footer>

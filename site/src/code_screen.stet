@@ -21,11 +21,11 @@ view CodeScreen(letters: Text) at "/codes/{letters}" in Station {
         if code.last_day is none { "In use" } else { "Retired" }
       </CodeHeading>
       if @page.may_change {
-        <ChiefsButtons letters={@page.letters} code={code} last_relied_on={@page.last_relied_on}/>
+        <ChiefsButtons letters={@page.letters} code={code} reliance={@page.reliance}/>
       }
     </header>
     <Standing page={@page} code={code}/>
-    if @page.last_relied_on is not none { <RelyingRemarks letters={@page.letters}/> }
+    if @page.reliance is :current(_) { <RelyingRemarks letters={@page.letters}/> }
   } else {
     <h1>"{@page.letters} has been removed from the book"</h1>
     <p>
@@ -47,9 +47,12 @@ view Standing(page: CodePage, code: Code) {
       </li>
     }
     <li>
-      if page.last_relied_on is none {
+      if page.reliance is :unused {
         <Icon name={icons.lock_open}/>
         <span>"No saved remark relies on it, so the chief can still reword or remove it."</span>
+      } else if page.reliance is :ended {
+        <Icon name={icons.lock}/>
+        <span>"A remark once relied on it, so its meaning can't change."</span>
       } else {
         <Icon name={icons.lock}/>
         <span>"The log relies on it, so its meaning can't change."</span>

@@ -1,9 +1,9 @@
 import test_tabs { css }
 import server/scenarios { becomes_true }
-import ../account { joined }
+import ../account { joined, signed_in }
 import ../main { play }
 import ../proposals { add_code }
-import ../remarks { save_as }
+import ../remarks { correct_as, entry, save_as }
 import ../sample_station { sample_station }
 import ./log { column }
 
@@ -86,6 +86,34 @@ test "the chief rewords and removes a code that nothing relies on" {
     tab.click("Remove it")
     expect tab.is_visible("ZZ has been removed from the book")
       and tab.count(css(".history li")) == 3
+  })
+}
+
+test "a code that no remark relies on now says that one once did, and stays locked" {
+  play(() => {
+    (ann, chief) = (joined("ann"), signed_in("chief"))
+    add_code(chief, "RA", "rain")
+    id = save_as(ann, "RA", "2020-01-01")
+    tab = chief.open_tab("/codes/RA")
+    expect tab.texts(css(".standing li")) == ["The log relies on it, so its meaning can't change."]
+
+    correct_as(chief, id, entry("X", "2020-01-01"))
+    tab.visit("/codes")
+    expect column(tab, 5) == ["0"]
+    tab.click("RA")
+    expect tab.texts(css(".standing li"))
+      == ["A remark once relied on it, so its meaning can't change."]
+    expect not tab.is_visible(each("Remove", "Remarks that rely on it"))
+
+    tab.click("Edit")
+    expect tab.has_text(css("dialog"), "A remark once relied on this meaning")
+    expect tab.attribute("Meaning", "readonly") is not none
+    tab.type("Topic", "weather")
+    tab.click("Save")
+    tab.click("Retire")
+    tab.type("Last day (UTC)", "2019-01-01")
+    tab.click("Retire it")
+    expect tab.texts(css("h1")) == ["rain"] and tab.is_visible("Weather · Retired")
   })
 }
 
