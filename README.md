@@ -28,7 +28,8 @@ Changing the book (src/approval_proofs.stet and src/revision_proofs.stet). These
 - Rewording, retiring or removing a code changes no saved remark's splits, or what their codes mean.
 
 The store's rules (src/state.stet) are proved for every mutation, and are also checked on every write. They're about changes, so they don't look at rows that were saved before a rule was added.
-- A code that a saved remark relies on keeps its meaning, stays in the book, and isn't retired from before that remark's day. A remark relies on a code just when the code is in one of its splits, or when it has no split and contains a code that was in use on its day.
+- Once a saved remark has relied on a code, that code keeps its meaning and stays in the book, through any number of changes by anyone (src/lock_proofs.stet). One part of this is proved but not checked on each write: that a change which ends a reliance notes the code.
+- A code isn't retired from before the day of a remark that relies on it now. A remark relies on a code just when the code is in one of its splits, or when it has no split and contains a code that was in use on its day.
 - Only a chief changes the code book, or approves or declines a proposal. A code only gets in by an approval, with the letters and the meaning that were proposed.
 - An approval puts its code in the book. It never replaces a code that's in use, or changes what a retired one means.
 - A proposal's words never change, its outcome is final, and only its author withdraws it.
@@ -40,7 +41,7 @@ The store's rules (src/state.stet) are proved for every mutation, and are also c
 ## What's only tested
 - All that the page draws, including the totals that it adds up, and that Approve sends back the review that it showed.
 - Every other query: the log and its searches, the proposals that have ended, one remark's screen, the desk's counts and the code book's screens.
-- Tidying what's typed, that a mutation saves what was typed, and that any allowed change other than an approval is accepted.
+- Tidying what's typed, that a mutation saves what was typed, and that any allowed change other than an approval is accepted. That includes rewording or removing a code that no remark has ever relied on, which is compared with a slow model on generated runs.
 - A proposal's words, author and obstacle, as they're sent with its review or in a list.
 - Which remarks a code would partly explain. It's only proved that those are unexplained before and after.
 - The nearest reading of an unexplained remark, whether there's a third reading, the code book's counts and the warning of a future clash. Each is compared with a slow model on generated books.
@@ -52,7 +53,7 @@ No reading is stored, so most screens go through the whole log. With 20,000 rema
 
 ## Finding your way
 - share/ reads a remark, for both the server and the page. Start at splits.stet.
-- src/ is the server. state.stet has the data and its rules, effect.stet and impact.stet try a new code, and reliance.stet says what locks a meaning. impact_spec.stet and the files named `_proofs` never run.
+- src/ is the server. state.stet has the data and its rules, effect.stet and impact.stet try a new code, and reliance.stet says which codes a remark relies on. impact_spec.stet and the files named `_proofs` never run.
 - site/src/ is the page, and src/screens/ has its tests.
 
 The page uses Stet's look, data table, dialogs, toasts, menus and icons. It leaves three parts that might have fitted: extra/diff_view compares lines or prose, and not two ways to cut the same letters; tabs would hide a proposal's harm behind its benefit; and a combobox's list would cover the reading as it's typed.

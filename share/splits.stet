@@ -47,6 +47,11 @@ pub fn Line.splits(self) -> Splits {
 
 // Where each code that starts at `at` ends, whether or not the rest can be split.
 pub fn Line.code_ends(self, at: Size) -> List<Size> {
+  claim every end in result { at < end <= @text.size }
+  claim every end in at + 1..=@text.size {
+    if @book.has(@text[at..end], @day) { result.has(end) }
+  }
+
   var ends = List<Size>()
   for end in at + 1..=min(at + max_code_size, @text.size) {
     if @book.has(@text[at..end], @day) { ends.push(end) }

@@ -8,10 +8,14 @@ pub spec fn has_no_split(line: Line) -> Bool {
 
 // A remark that can't be split yet relies on every code whose letters it has, since any of them may
 // be part of its reading once the gap is filled.
+pub spec fn is_relied_on(line: Line, letters: Letters) -> Bool {
+  is_in_a_reading = any codes: List<Text> { line.is_split(codes) and codes.has(letters) }
+  is_there = line.book.has(letters, line.day) and line.text.contains(letters)
+  is_in_a_reading or (has_no_split(line) and is_there)
+}
+
 pub fn relies_on(line: Line, letters: Letters) -> Bool {
-  spec is_in_a_reading = any codes: List<Text> { line.is_split(codes) and codes.has(letters) }
-  spec is_there = line.book.has(letters, line.day) and line.text.contains(letters)
-  claim result == (is_in_a_reading or (has_no_split(line) and is_there))
+  claim result == is_relied_on(line, letters)
 
   split_with(line, letters) is not none
     or (line.text.contains(letters)
@@ -21,15 +25,38 @@ pub fn relies_on(line: Line, letters: Letters) -> Bool {
 
 // All the codes for which `relies_on` is true, found without trying the whole book.
 pub fn codes_relied_on(line: Line) -> Set<Text> {
-  splits = line.splits()
-  if splits is :one(codes) { return Set.of(codes) }
+  claim every letters: Letters {
+    if is_relied_on(line, letters) { result.has(letters) }
+  }
+
+  all = line.splits()
+  if all is :one(codes) { return Set.of(codes) }
 
   is_cut = line.cuts()
   var found = Set<Text>()
   for at in 0..line.text.size {
-    for end in line.code_ends(at) {
-      if splits is :no_split or (is_cut[at] and is_cut[end]) { found.add(line.text[at..end]) }
+    invariant every start in 0..at {
+      every end in line.code_ends(start) {
+        if all is :no_split or (is_cut[start] and is_cut[end]) { found.has(line.text[start..end]) }
+      }
     }
+
+    spec earlier = found
+    ends = line.code_ends(at)
+    for done, end in ends {
+      invariant every it in earlier { found.has(it) }
+      invariant every it in ends[..done] {
+        if all is :no_split or (is_cut[at] and is_cut[it]) { found.has(line.text[at..it]) }
+      }
+
+      if all is :no_split or (is_cut[at] and is_cut[end]) { found.add(line.text[at..end]) }
+    }
+  }
+
+  prove every letters: Letters {
+    if is_relied_on(line, letters) { found.has(letters) }
+  } by {
+    if is_relied_on(line, letters) { has_a_place(line, is_cut, letters) }
   }
 
   found
@@ -129,4 +156,27 @@ proof fn fits_where_used(line: Line, letters: Letters, codes: [Text], i: Size) {
   prove line.text.bytes[left.size..left.size + letters.size] == letters.bytes
   prove line.part(0, left.size).is_split(codes[..i])
   prove line.part(left.size + letters.size, line.text.size).is_split(codes[i + 1..])
+}
+
+// A code that's relied on is somewhere in the text, and between two cuts if there's any split.
+proof fn has_a_place(line: Line, is_cut: [Bool], letters: Letters) {
+  require is_cut.size == line.text.size + 1, line.has_every_cut(is_cut)
+  require is_relied_on(line, letters)
+  claim line.book.has(letters, line.day) and any at in 0..=line.text.size - letters.size {
+    line.text[at..at + letters.size] == letters
+      and (has_no_split(line) or fits_cuts(is_cut, letters, at))
+  }
+
+  prove every codes: List<Text> {
+    if line.is_split(codes) and codes.has(letters) {
+      any at in 0..=line.text.size - letters.size {
+        line.text[at..at + letters.size] == letters and fits_cuts(is_cut, letters, at)
+      }
+    }
+  } by {
+    if line.is_split(codes) and codes.find(letters) is some(i) {
+      fits_where_used(line, letters, codes, i)
+      splits.is_between_cuts(line, is_cut, codes, i)
+    }
+  }
 }

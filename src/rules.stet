@@ -114,6 +114,14 @@ pub fn meanings_are_kept(before: State, after: State) -> Bool {
   })
 }
 
+pub fn past_meanings_are_kept(before: State, after: State) -> Bool {
+  after.once_relied_on.all_old_rows(before.once_relied_on, _ => false)
+    and after.codes.all_changes(before.codes, (letters, old_code, new_code) => {
+      was = old_code else return true
+      not before.once_relied_on.has(letters) or new_code?.meaning == was.meaning
+    })
+}
+
 pub fn history_is_true(before: State, after: State, tx: Tx) -> Bool {
   after.history.all_old_rows(before.history, _ => false)
     and after.codes.all_changes(before.codes, (letters, _, code) => {

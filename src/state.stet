@@ -1,5 +1,7 @@
 // What the server saves, and the rules that it follows. Rows are held in memory, and each change is
 // synced to a log on disk before the reply is sent.
+part lock_proofs
+
 import calls
 import time { Date }
 import server/members
@@ -8,7 +10,7 @@ import server/store
 import ../share/book { Book, Code, Meaning, Topic }
 import ../share/shorthand { Letters, RemarkText }
 import ../share/splits { Line }
-import ./reliance { codes_relied_on, relies_on }
+import ./reliance { codes_relied_on, is_relied_on, relies_on }
 import ./roles { Role }
 import ./rules
 
@@ -87,7 +89,15 @@ pub fn State.last_reliance(self, letters: Letters) -> Date? {
     }
   }
 
+  claim (result is not none) == any (_, it) in @remarks.entries() { needs(@codes, it, letters) }
+
   book = @book()
+  prove every (_, it) in @remarks.entries() {
+    needs(@codes, it, letters) == is_relied_on(it.line(book), letters)
+  } by {
+    agrees_with_line(@codes, it, it.line(book), letters)
+  }
+
   relying = @remarks.all().values().filter(remark => relies_on(remark.line(book), letters))
   relying.map(remark => remark.logged_on).max()
 }
@@ -97,27 +107,51 @@ pub fn State.last_reliance(self, letters: Letters) -> Date? {
 pub type Reliance = unused | ended | current(latest: Date)
 
 pub fn State.reliance_on(self, letters: Letters) -> Reliance {
+  claim (result is :unused) == (not @is_locked(letters))
+
   if @last_reliance(letters) is some(day) { return :current(day) }
   if @once_relied_on.has(letters) { :ended } else { :unused }
 }
 
-// The saved remarks that have these letters, and would gain or lose them as a code by this change.
-pub fn State.remarks_touched(self, letters: Letters, code: Code?) -> List<Remark> {
-  was = @codes.get(letters)
-  @remarks.all().values().filter(it => {
-    (was?.is_used_on(it.logged_on) else false) != (code?.is_used_on(it.logged_on) else false)
-      and it.text.contains(letters)
-  })
-}
-
 // Call this before a change to these remarks, or to how they're split.
 fn State.keep_locks(edit self, remarks: [Remark]) {
-  book = @book()
-  for remark in remarks {
-    for letters in codes_relied_on(remark.line(book)) {
-      if not @once_relied_on.has(letters) { @once_relied_on.insert(letters, ()) }
+  claim identical(self, State { ..old self, once_relied_on: @once_relied_on })
+  claim every letters: Letters {
+    if (old self).is_noted(letters) or any it in remarks { needs(@codes, it, letters) } {
+      @is_noted(letters)
     }
   }
+
+  for letters in @relied_on_by(remarks) { @once_relied_on.put(letters, ()) }
+}
+
+fn State.relied_on_by(self, remarks: [Remark]) -> List<Letters> {
+  claim every letters: Letters {
+    every it in remarks {
+      if needs(@codes, it, letters) { result.has(letters) }
+    }
+  }
+
+  book = @book()
+  var found = Set<Text>()
+  for done, remark in remarks {
+    invariant every letters: Letters {
+      every it in remarks[..done] {
+        if needs(@codes, it, letters) { found.has(letters) }
+      }
+    }
+
+    line = remark.line(book)
+    prove every letters: Letters {
+      needs(@codes, remark, letters) == is_relied_on(line, letters)
+    } by {
+      agrees_with_line(@codes, remark, line, letters)
+    }
+
+    found.add_all(codes_relied_on(line))
+  }
+
+  book.codes.keys().filter(letters => found.has(letters))
 }
 
 // Corrects or deletes a remark.
@@ -128,14 +162,45 @@ pub fn State.set_remark(edit self, id: Str, remark: Remark?) {
 
 // Adds, changes or removes a code, and records that in its history.
 pub fn State.set_code(edit self, tx: saved_state.Tx, letters: Letters, code: Code?) {
-  // A new code may explain a remark, which then only relies on the codes in its splits.
-  @keep_locks(@remarks_touched(letters, code))
-  if code is some(kept) { @codes.put(letters, kept) } else { @codes.remove(letters) }
+  @replace_code(letters, code)
   @history.insert((letters, @history.count_under(letters)), Revision {
     code,
     by_id: tx.user_id,
     at: tx.now,
   })
+}
+
+fn State.replace_code(edit self, letters: Letters, code: Code?) {
+  claim identical(self, State { ..old self, codes: @codes, once_relied_on: @once_relied_on })
+  claim @codes.row(letters) == code and @codes.differs_only_at(old @codes, letters)
+  claim every other: Letters {
+    if (old self).is_noted(other) { @is_noted(other) }
+  }
+
+  claim every other: Letters {
+    if (old self).is_locked(other) { @is_locked(other) }
+  }
+
+  // A new code may explain a remark, which then only relies on the codes in its splits.
+  spec before = @codes
+  was = @codes.get(letters)
+  @keep_locks(@remarks.all().values().filter(it => is_touched(it, letters, was, code)))
+  if code is some(kept) { @codes.put(letters, kept) } else { @codes.remove(letters) }
+
+  prove every (_, it) in @remarks.entries() {
+    every other: Letters {
+      if needs(before, it, other) { @is_noted(other) or needs(@codes, it, other) }
+    }
+  } by {
+    if not is_touched(it, letters, was, code) { is_undisturbed(before, @codes, letters, it, other) }
+  }
+}
+
+// Whether the remark has these letters, and would gain or lose them as a code by this change.
+fn is_touched(remark: Remark, letters: Letters, was: Code?, now: Code?) -> Bool {
+  day = remark.logged_on
+  (was?.is_used_on(day) else false) != (now?.is_used_on(day) else false)
+    and remark.text.contains(letters)
 }
 
 pub fn check_has_come(day: Date, tx: saved_state.Tx, field: Str) {
@@ -246,6 +311,17 @@ pub State is saved_state.Stored {
       rules.meanings_are_kept(before, after),
     )
     proved require kept_meanings
+
+    kept_locks = tx.keeps_rule(
+      "a code that a remark once relied on keeps its meaning for good",
+      rules.past_meanings_are_kept(before, after),
+    )
+    proved require kept_locks
+
+    // This one is only proved, since testing it would take the whole log on every write.
+    if not tx.skips_proof {
+      proved require locks_hold(before, after)
+    }
 
     kept_history = tx.keeps_rule(
       "a code's history has each change to it and nothing else, and nobody can rewrite it",

@@ -201,6 +201,27 @@ test "a code goes on meaning the same to every saved remark that relies on it" {
   expect may_set("chief", "RA", retired("2027-02-09")) and may_set("chief", "RA", none)
 }
 
+fn may_set_from(before: State, letters: Letters, changed: Code?) -> Bool {
+  is_allowed_from(before, "chief", db => db.set_code(tx_of("chief"), letters, changed))
+}
+
+test "a code that a remark once relied on keeps its meaning for good" {
+  var before = sample_state()
+  before.set_remark("1", none)
+  expect not may_set_from(before, "BLN", each(some(code("something else")), none))
+  expect may_set_from(before, "BLN", Code { ..code("something"), topic: :weather })
+  expect may_set_from(before, "BLN", retired("1990-01-01"))
+  expect not is_allowed_from(before, "chief", db => db.once_relied_on.remove("BLN"))
+}
+
+// The sample's rows are put straight into their tables, as a release without locks left them.
+test "in older data, the codes that its remarks rely on are locked for good" {
+  var db = sample_state()
+  expect db.reliance_on("BLN") == :current(day("2027-02-10"))
+  db.set_remark("1", each(some(remark("X", "ann")), none))
+  expect db.reliance_on(each("BLN", "OK")) is :ended and db.reliance_on("RA") is :unused
+}
+
 test "every change to a code is in its history, which nobody can rewrite" {
   expect not is_allowed("chief", db => db.codes.put("RA", code("rain")))
   expect not is_allowed("chief", db => db.set_code(tx_of("ann"), "RA", code("rain")))
