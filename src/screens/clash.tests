@@ -1,0 +1,87 @@
+import test_tabs { css }
+import server/scenarios { TestClient, wait }
+import ../account { joined, signed_in }
+import ../codes
+import ../main { play }
+import ../proposals { add_code, propose_as }
+import ../revisions { remove_as, retire_as }
+
+with scenarios, test_tabs
+
+// Returns the chief of a station that has these codes, and an empty log.
+fn with_codes(in_use: [Text], retired: [(Text, Text)]) -> TestClient {
+  chief = signed_in("chief")
+  for letters in in_use { add_code(chief, letters, letters.lower_ascii()) }
+  for (letters, last_day) in retired {
+    add_code(chief, letters, letters.lower_ascii())
+    retire_as(chief, letters, last_day)
+  }
+
+  chief
+}
+
+fn review_of_okra(chief: TestClient) -> Text { "/proposals/{propose_as(chief, "OKRA", "lunch")}" }
+
+fn mild_warning(day: Str) -> Text {
+  "OKRA can run into retired codes, but only in a remark dated up to {day}. One like this would be ambiguous:"
+}
+
+test "a code that only clashes with a retired one gets a milder warning, and can be approved" {
+  play(() => {
+    (last_day, shown_day) = each(("2020-06-30", "Jun 30, 2020"), ("2027-03-01", "Mar 1, 2027"))
+    chief = with_codes(["RA"], [("OK", last_day)])
+    preview = joined("ann").open_tab("/propose?letters=ZZ")
+    expect preview.has_text(css(".outlook"), "ZZ can't be mistaken")
+    preview.type("Code", "OKRA")
+    preview.type("Meaning", "lunch")
+
+    review = chief.open_tab(review_of_okra(chief))
+    for tab in [copy preview, copy review] {
+      expect tab.texts(css(".outlook > p")) == [mild_warning(shown_day)]
+      expect tab.texts(css(".outlook code")) == ["OK", "RA", "OKRA"]
+      expect tab.texts(css(".outlook .words")) == ["ok · ra", "lunch"]
+    }
+
+    review.click("Approve")
+    expect review.is_visible("See it in the code book")
+  })
+}
+
+test "the warning is of the latest day with a clash, and is in full once that code is back" {
+  play(() => {
+    chief = with_codes(["O", "RA"], [("OK", "2020-06-30"), ("KRA", "2022-03-01")])
+    tab = chief.open_tab(review_of_okra(chief))
+    expect tab.texts(css(".outlook > p")) == [mild_warning("Mar 1, 2022")]
+    expect tab.texts(css(".outlook .words")) == ["o · kra", "lunch"]
+
+    add_code(chief, "KRA", "kra")
+    tab.reload()
+    expect tab.texts(css(".outlook > p"))
+      == ["OKRA can run into other codes. A remark like this would be ambiguous:"]
+    expect tab.texts(css(".outlook .words")) == ["o · kra", "lunch"]
+  })
+}
+
+test "a clash that needs two retired codes ends with the earlier of their last days" {
+  play(() => {
+    chief = with_codes([], [("OK", "2020-06-30"), ("RA", "2022-03-01")])
+    tab = chief.open_tab(review_of_okra(chief))
+    expect tab.texts(css(".outlook > p")) == [mild_warning("Jun 30, 2020")]
+  })
+}
+
+test "an approval is refused if the milder warning has changed since the chief looked" {
+  play(() => {
+    chief = with_codes(["RA"], [("OK", "2020-06-30")])
+    tab = chief.open_tab(review_of_okra(chief))
+    remove_as(chief, "OK")
+    tab.click("Approve")
+    expect tab.has_text(css("body"), "has changed since")
+    expect not chief.send(Server.codes.whole_book()).codes.has("OKRA")
+
+    tab.reload()
+    expect tab.has_text(css(".outlook"), "OKRA can't be mistaken")
+    tab.click("Approve")
+    expect tab.is_visible("See it in the code book")
+  })
+}
