@@ -16,7 +16,7 @@ test "a new code isn't blamed for a clash between others" {
 }
 
 // The slow model: whether two splits share no cut, and one of them has the new code.
-fn is_clash(codes: [Text], new_code: Str, text: Str) -> Bool {
+pub fn is_clash(codes: [Text], new_code: Str, text: Str) -> Bool {
   all = all_splits(codes, text)
   all.any(one => {
     one.has(new_code)
@@ -28,7 +28,7 @@ fn cuts(split: [Text]) -> List<Int> {
   List.filled_by(split.size - 1, i => split[..i + 1].sum(code => code.size))
 }
 
-fn all_texts(max_size: Int) -> List<Text> {
+pub fn all_texts(max_size: Int) -> List<Text> {
   if max_size == 0 { return [] }
   shorter: List<Text> = [""] + all_texts(max_size - 1)
   shorter.flat_map(text => ["{text}A", "{text}B"])
