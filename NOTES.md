@@ -1,9 +1,8 @@
 # Notes
 
 ## Open questions
-The brief leaves these open. Each says what the app does today.
+The brief leaves this open. The answer is what the app does today.
 - **Can an ambiguous remark be settled?** Only by correcting it. Retiring a code never changes a saved remark, so the chief has to confirm an approval that would make any ambiguous.
-- **Should the warning of a clash count retired codes?** It doesn't. So with OK retired and RA in use, the chief is told that OKRA can't be mistaken for the codes in use. But OKRA is ambiguous in a remark that's typed in later and dated up to OK's last day, which may be today. Counting them would bring warnings about codes that nobody writes any more.
 
 ## Rules that always hold
 Who may do what:
@@ -24,7 +23,8 @@ Reading:
 The code book:
 - A code only gets into the book by a proposal that the chief approves, with the meaning that was proposed.
 - Every approval puts its code in the book. It never replaces a code that's in use, or changes what a retired one means.
-- Before approving, the chief sees which saved remarks the code would explain and which it would make ambiguous. If anything that the review shows has changed since they looked, on any of its pages, the approval is refused. That includes the readings and the warning of a clash, but not how many remarks are unaffected.
+- Before approving, the chief sees which saved remarks the code would explain and which it would make ambiguous. If anything that the review shows has changed since they looked, on any of its pages, the approval is refused. That includes the readings and the warning of a clash with its date, but not how many remarks are unaffected.
+- A proposed code gets the all-clear only if it can't be mistaken for other codes in a remark of any date.
 - Once a saved remark has relied on a code, that code is never reworded or removed, however the reliance began or ended. So nothing that anyone does, in any number of steps, gives those letters a different meaning.
 - Retiring a code never cuts it off from a saved remark that relies on it.
 - Rewording, retiring or removing a code never changes a saved remark's splits, or what their codes mean.
@@ -46,4 +46,5 @@ The code book:
 - Several meanings can be proposed for the same letters. Once one is approved, the others can't be.
 - Waiting proposals are listed oldest first, 12 to a page. A remark's screen lists the oldest 12 that would change it, and counts the rest.
 - A chief adds a code by proposing it and then approving it, and so sees its effect too.
+- A code that can clash with the codes in use gets the full warning, with no date. One that can only clash in a remark that's early enough for retired codes to read it gets a milder one, with the latest log date that could have a clash, and the shortest such remark for that date. A preview shows the same, and neither warning stops an approval.
 - A remark with three or more readings is shown with two, even in a review. So those may leave out the one that the proposed code would add.

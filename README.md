@@ -1,6 +1,6 @@
 # The Launch Log Shorthand
 
-A weather balloon station's code book. Observers type in run-together remarks such as `GWBLNBST`, and it splits each into codes and spells it out, shows two readings if it's ambiguous, or marks the letters that nothing explains. Anyone can propose a code. Before the chief approves it, they see which saved remarks it would explain, which it would make ambiguous, and the shortest future remark in which it could be mistaken for other codes.
+A weather balloon station's code book. Observers type in run-together remarks such as `GWBLNBST`, and it splits each into codes and spells it out, shows two readings if it's ambiguous, or marks the letters that nothing explains. Anyone can propose a code. Before the chief approves it, they see which saved remarks it would explain, which it would make ambiguous, and the shortest remark in which it could be mistaken for other codes. If that takes a retired code, they also see the latest log date on which it could happen.
 
     ADMIN_EMAIL=you@example.com ADMIN_PASSWORD=choose-a-password stet run --watch
 
@@ -44,7 +44,7 @@ The store's rules (src/state.stet) are proved for every mutation, and are also c
 - Tidying what's typed, that a mutation saves what was typed, and that any allowed change other than an approval is accepted. That includes rewording or removing a code that no remark has ever relied on, which is compared with a slow model on generated runs.
 - A proposal's words, author and obstacle, as they're sent with its review or in a list.
 - Which remarks a code would partly explain. It's only proved that those are unexplained before and after.
-- The nearest reading of an unexplained remark, whether there's a third reading, the code book's counts and the warning of a future clash. Each is compared with a slow model on generated books.
+- The nearest reading of an unexplained remark, whether there's a third reading, the code book's counts and the warning of a clash, with its date and the all-clear. Each is compared with a slow model on generated books.
 - That a form doesn't lose what's typed in it without a word.
 - Accounts and invitations, that a visitor sees nothing, and that only a chief sees email addresses. Everything else is for all who have signed in, so no table is private.
 - Crashes, restarts, lost replies, and five races between two people, which `--thorough` runs about 1,000 times in all.

@@ -107,7 +107,7 @@ pub data Comparison is Json {
 }
 
 // The counts are of the whole log, and `remarks` is one page of it. `clash` is how a remark that
-// could be written from now on would read, if the code would let any be read in two ways.
+// could yet be typed in would read, if the code would let one of any date be read in two ways.
 pub data Impact {
   letters: Text,
   log_size: Int,
@@ -115,7 +115,7 @@ pub data Impact {
   remarks: List<Comparison>,
   page: Size,
   page_count: Size,
-  clash: Reading?,
+  clash: Clash?,
 }
 
 pub const page_size = 15
@@ -155,11 +155,30 @@ fn compare(trial: Trial, affected: Affected) -> Comparison {
   }
 }
 
-fn future_clash(trial: Trial) -> Reading? {
+// `last_day` is the latest log date on which it could happen, if it takes a retired code.
+pub data Clash is Json { reading: Reading, last_day: Date? }
+
+fn future_clash(trial: Trial) -> Clash? {
+  if clash_on(trial, none) is some(reading) { return Clash { reading, last_day: none } }
+
+  // An earlier day has every code that a later one has, so the days with a clash come first.
+  days = Set.of(trial.after.codes.values().filter_map(code => code.last_day)).keys().sorted()
+  count = days.partition_point(day => clash_on(trial, day) is not none)
+  last_day = try days[..count].last()
+  Clash { reading: clash_on(trial, last_day) else panic("that day has one"), last_day }
+}
+
+// The shortest clash in a remark of this day, or with none, among the codes that aren't retired.
+fn clash_on(trial: Trial, day: Date?) -> Reading? {
   var book = copy trial.after
-  book.codes.retain((_, code) => code.last_day is none)
+  book.codes.retain((_, code) => if day is some(it) {
+    code.is_used_on(it)
+  } else {
+    code.last_day is none
+  })
+
   text = try shortest_clash(book.codes.keys().map(letters => Text(letters)), trial.letters)
 
-  // No code that's left is retired, so any day will do.
-  reading.read(Line { book, day: time.date(Moment.epoch()), text })
+  // If no code that's left is retired, any day will do.
+  reading.read(Line { book, day: day else time.date(Moment.epoch()), text })
 }

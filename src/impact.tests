@@ -1,6 +1,6 @@
 import ../share/book { Book }
 import ../share/shorthand { Letters }
-import ../share/splits { Sign, day, spelled }
+import ../share/splits { Sign, all_splits, day, spelled }
 import ./clash { all_texts, is_clash }
 
 // Days are numbered. No code is retired as late as `any_later_day`.
@@ -47,4 +47,21 @@ test "a code only gets the all-clear if no remark of any date could be misread" 
   if future_clash(trial) is none {
     for number in 1..=any_later_day { expect short_clashes(trial, number) == [] }
   }
+}
+
+test "a warning has the latest day with a clash, and two readings of that day's shortest" (
+  codes: FewCodes,
+  proposed: Short,
+) {
+  trial = trial_with(codes, proposed)
+  warning = future_clash(trial) else return
+  number = warning.last_day?.day else any_later_day
+  for later in number + 1..=any_later_day { expect short_clashes(trial, later) == [] }
+
+  :ambiguous(first, second, _) = warning.reading else panic("a clash has two readings")
+  (one, other) = (first.map(it => it.letters), second.map(it => it.letters))
+  (text, in_use) = (one.join(""), codes_on(trial, number))
+  expect is_clash(in_use, trial.letters, text)
+  expect one != other and all_splits(in_use, text).has(one) and all_splits(in_use, text).has(other)
+  expect short_clashes(trial, number).all(it => it.size >= text.size)
 }

@@ -2,9 +2,8 @@
 import icons { Icon }
 import locale
 import extra/data_table/pagination { Pagination }
-import ../../share/reading { Reading }
 import ../../src/effect { Effect }
-import ../../src/impact { Comparison, EffectCount, Impact }
+import ../../src/impact { Clash, Comparison, EffectCount, Impact }
 import ./readings { BriefReading, VerdictBadge }
 
 table heading(effect: Effect) -> Str {
@@ -75,18 +74,30 @@ pub view ImpactView(impact: Impact, on.page: Int) {
   </div>
 }
 
-view Outlook(clash: Reading?, letters: Str) {
-  if clash is some(reading) {
-    <div class="outlook bad">
-      <Icon name={icons.triangle_alert}/>
-      <p>"{letters} can run into other codes. A remark like this would be ambiguous:"</p>
-      <div><BriefReading reading={reading} marked={letters}/></div>
+view Outlook(clash: Clash?, letters: Str) {
+  if clash is some(found) {
+    <div
+      class="outlook"
+      class.bad={found.last_day is none}
+      class.neutral={found.last_day is not none}
+    >
+      if found.last_day is some(day) {
+        <Icon name={icons.archive}/>
+        <p>
+          "{letters} can run into retired codes, but only in a remark dated up to {locale.date(day)}. "
+          "One like this would be ambiguous:"
+        </p>
+      } else {
+        <Icon name={icons.triangle_alert}/>
+        <p>"{letters} can run into other codes. A remark like this would be ambiguous:"</p>
+      }
+      <div><BriefReading reading={found.reading} marked={letters}/></div>
     </div>
   } else {
     <div class="outlook good">
       <Icon name={icons.shield_check}/>
       <p>
-        "However it's run together with the codes in use, {letters} can't be mistaken for them."
+        "However it's run together with other codes, in use or retired, {letters} can't be mistaken for them."
       </p>
     </div>
   }

@@ -62,9 +62,12 @@ test "a code that changes no saved remark is still shown to clash with the codes
     expect tab.is_visible("No saved remark would be affected.")
     expect tab.texts(css(".outlook .words")) == ["normal release · rain at launch", "the new code"]
 
-    // H2 is retired, so it won't be in any remark from now on.
-    tab.type("Code", each("GW", "H2OK"))
+    tab.type("Code", "GW")
     expect tab.has_text(css(".outlook"), "can't be mistaken")
+
+    // H2 is retired, so it's only in remarks from old log books.
+    tab.type("Code", "H2OK")
+    expect tab.has_text(css(".outlook"), "only in a remark dated up to Jun 30, 2003")
   })
 }
 
