@@ -22,7 +22,8 @@ Reading:
 
 The code book:
 - A code only gets into the book by a proposal that the chief approves, with the meaning that was proposed.
-- Every approval puts its code in the book. It never replaces a code that's in use, or changes what a retired one means.
+- A review or a list shows each proposal with its own words and author, and never another's.
+- Every approval puts in the book just the letters and the meaning that its review showed. It never replaces a code that's in use, or changes what a retired one means.
 - Before approving, the chief sees which saved remarks the code would explain and which it would make ambiguous. If anything that the review shows has changed since they looked, on any of its pages, the approval is refused. That includes the readings and the warning of a clash with its date, but not how many remarks are unaffected.
 - A proposed code gets the all-clear only if it can't be mistaken for other codes in a remark of any date.
 - Once a saved remark has relied on a code, that code is never reworded or removed, however the reliance began or ended. So nothing that anyone does, in any number of steps, gives those letters a different meaning.

@@ -21,9 +21,11 @@ Reviewing a proposal (src/reviews.stet). These go from the saved book and log to
 - Each remark there has the right verdict before and after, and the right readings where it's clear or ambiguous.
 - The counts are of all the review's remarks, on each page and in the list of waiting proposals. That list's pages have every proposal that's waiting, and none that has ended.
 - A preview's pages and counts are right in the same ways.
+- A review has the letters, the meaning, the topic, the reason and the author of the proposal that was asked for. Each row of a list has its own proposal's, be it the waiting ones, the earlier ones or those on a remark's screen.
 
 Changing the book (src/approval_proofs.stet and src/revision_proofs.stet). These are about today's mutations, so a new one needs its own:
 - An approval has the effect that the chief was sent, whatever happened in between. Each remark in the review goes from one verdict to the other as listed, and every other remark keeps its splits. This assumes no collision in SHA-256. That the readings, the gaps and the warning of a clash are still those that were shown is only tested.
+- An approval puts in the book the letters and the meaning that its review was sent with, and changes no other code.
 - An approval of a review that's up to date isn't refused.
 - Rewording, retiring or removing a code changes no saved remark's splits, or what their codes mean.
 
@@ -40,9 +42,9 @@ The store's rules (src/state.stet) are proved for every mutation, and are also c
 
 ## What's only tested
 - All that the page draws, including the totals that it adds up, and that Approve sends back the review that it showed.
-- Every other query: the log and its searches, the proposals that have ended, one remark's screen, the desk's counts and the code book's screens.
+- The rest of what the queries return: the log and its searches, which proposals are listed as ended, one remark's screen, the desk's counts and the code book's screens.
 - Tidying what's typed, that a mutation saves what was typed, and that any allowed change other than an approval is accepted. That includes rewording or removing a code that no remark has ever relied on, which is compared with a slow model on generated runs.
-- A proposal's words, author and obstacle, as they're sent with its review or in a list.
+- Why a proposal can't be approved, and who ended it and when, as they're sent with its review or in a list.
 - Which remarks a code would partly explain. It's only proved that those are unexplained before and after.
 - The nearest reading of an unexplained remark, whether there's a third reading, the code book's counts and the warning of a clash, with its date and the all-clear. Each is compared with a slow model on generated books.
 - That a form doesn't lose what's typed in it without a word.

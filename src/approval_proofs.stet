@@ -73,7 +73,40 @@ fn is_collision(earlier: Trial, shown: [Affected], trial: Trial, actual: [Affect
     and sha256.sha256(one) == sha256.sha256(other)
 }
 
-// A server that refused every approval would pass the proof above.
+// Whatever happens between the review and the approval, the book gains the words that were shown,
+// and no other code changes.
+pub fn adds_what_was_shown(
+  user: User,
+  chief: Staff,
+  earlier: State,
+  edit db: State,
+  edit tx: Tx,
+  id: Text,
+  page: Int,
+  reply: Note,
+) -> ProofOnly<Bool> fails nothing {
+  claim result
+
+  review = reviews.one(user, earlier, id, page) catch _ { return proof_only(true) }
+
+  // `State.rules` has it that nobody changes what a proposal says.
+  (was, now) = (earlier.proposals.get(id), db.proposals.get(id))
+  if was?.letters != now?.letters or was?.meaning != now?.meaning { return proof_only(true) }
+
+  before = copy db
+  approve(chief, edit db, edit tx, Seen.of(review.stakes), reply) catch _ {
+    return proof_only(true)
+  }
+
+  shown = review.proposal
+  proof_only(
+    Letters.of(shown.letters) is some(letters)
+      and db.codes.row(letters)?.meaning == shown.meaning
+      and db.codes.differs_only_at(before.codes, letters)
+  )
+}
+
+// A server that refused every approval would pass the proofs above.
 pub fn is_accepted_if_up_to_date(
   user: User,
   chief: Staff,

@@ -10,7 +10,7 @@ import ./access
 import ./account
 import ./effect { Effect }
 import ./impact
-import ./proposals { ShownProposal }
+import ./proposals { ShownProposal, is_as_saved }
 import ./reliance { relies_on }
 import ./remarks { Entry, SavedEntry }
 import ./search { has_words }
@@ -55,6 +55,10 @@ pub data RemarkPage {
 const max_prospects = 12
 
 export query one(user: User, db: State, id: Text) -> RemarkPage {
+  claim if succeeds {
+    every it in result.prospects { is_as_saved(it.proposal, db) }
+  }
+
   remark = access.remark(db, id)
   all = prospects(db, remark)
   RemarkPage {
@@ -70,6 +74,8 @@ export query one(user: User, db: State, id: Text) -> RemarkPage {
 }
 
 fn prospects(db: State, remark: Remark) -> List<Prospect> {
+  claim every it in result { is_as_saved(it.proposal, db) }
+
   book = db.book()
   proposals.waiting(db).filter_map(((id, proposal)) => {
     if book.obstacle(proposal.letters, proposal.meaning) is not none { return none }

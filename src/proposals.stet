@@ -29,7 +29,23 @@ pub data ShownProposal {
   outcome: ShownOutcome?,
 }
 
+// Whether it has the words and the author of the saved proposal whose id it has.
+pub spec fn is_as_saved(it: ShownProposal, db: State) -> Bool {
+  db.proposals.row(it.id) is some(saved)
+    and it.letters == saved.letters
+    and it.meaning == saved.meaning
+    and it.topic == saved.topic
+    and it.reason == saved.reason
+    and it.author == (db.names.row(saved.author_id) else "")
+    and it.proposed_at == saved.proposed_at
+    and it.outcome?.ending == saved.outcome?.ending
+    and it.outcome?.reply == saved.outcome?.reply
+}
+
 pub fn shown(db: State, id: Str, saved: Proposal) -> ShownProposal {
+  proved require db.proposals.row(id) == saved
+  claim result.id == id and is_as_saved(result, db)
+
   ShownProposal {
     id,
     letters: saved.letters,
@@ -60,21 +76,26 @@ export query waiting_count(_user: User, db: State) -> Int { waiting(db).size }
 // The ones that have been approved, declined or withdrawn. Nothing removes them, so they're in
 // pages.
 export query ended(_user: User, db: State, query: Query) -> ServerPage<EndedProposal> {
+  claim succeeds and every it in result.rows { has_ended_so(it, db) }
+
   (words, endings) = (query.search_words(), query.filter_values("ending"))
   var found = db.proposals.all().to_list().filter_map(((id, saved)) => as_ended(db, id, saved))
+  prove every it in found { has_ended_so(it, db) }
   if not endings.is_empty() { found.retain(it => endings.has(it.ending.name)) }
   if not words.is_empty() { found.retain(it => is_match(it, words)) }
 
   order = query.order("-at")
   match order.field {
     "letters" => found.sort_by(it => it.letters[..])
-    "meaning" => text_order.sort_by(edit found, it => it.meaning)
-    "author" => text_order.sort_by(edit found, it => it.author)
+    "meaning" => found.sort_by(it => text_order.sort_key(it.meaning))
+    "author" => found.sort_by(it => text_order.sort_key(it.author))
     "ending" => found.sort_by(it => Int(it.ending))
     else => found.sort_by(it => it.at)
   }
 
+  prove every it in found { has_ended_so(it, db) }
   if order.is_descending { found.reverse() }
+  prove every it in found { has_ended_so(it, db) }
   query.page_of(found)
 }
 
@@ -89,6 +110,16 @@ pub data EndedProposal {
 }
 
 pub EndedProposal is fields.Fields
+
+// The same as `is_as_saved`, for a row of that list.
+spec fn has_ended_so(it: EndedProposal, db: State) -> Bool {
+  db.proposals.row(it.id) is some(saved)
+    and it.letters == saved.letters
+    and it.meaning == saved.meaning
+    and it.topic == saved.topic
+    and it.author == (db.names.row(saved.author_id) else "")
+    and saved.outcome?.ending == it.ending
+}
 
 fn as_ended(db: State, id: Str, saved: Proposal) -> EndedProposal? {
   Outcome { ending, at, .. } = try saved.outcome

@@ -8,7 +8,7 @@ import ./access
 import ./effect { Trial }
 import ./impact { EffectCount, Impact }
 import ./impact_spec { are_counts, is_impact }
-import ./proposals { ShownProposal }
+import ./proposals { ShownProposal, is_as_saved }
 import ./state { State }
 
 // `obstacle` says why it can't be approved, as when a rival has taken its letters.
@@ -21,6 +21,7 @@ pub const waiting_page_size = 12
 
 export query waiting(_user: User, db: State, page: Int) -> WaitingPage {
   claim succeeds and is_waiting_page(result, db, page)
+  claim succeeds and every it in result.items { is_as_saved(it.proposal, db) }
 
   all = proposals.waiting(db)
   page_count = max(1, all.size.ceil_div(waiting_page_size))
@@ -53,6 +54,10 @@ pub data Review {
 export query one(user: User, db: State, id: Text, page: Int) -> Review {
   claim succeeds == (db.proposals.row(id) is not none)
   claim if succeeds { result.stakes.proposal_id == id }
+  claim if succeeds {
+    result.proposal.id == id and is_as_saved(result.proposal, db)
+  }
+
   claim if succeeds and db.proposals.row(id) is some(proposal) {
     if proposal.outcome is none and db.book().obstacle(proposal.letters, proposal.meaning) is none {
       tried = impact.trial_of(db, proposal)
