@@ -4,6 +4,7 @@
 The answers come from counting splits here, in another language and by another method.
 """
 import collections
+import datetime
 import os
 import random
 import string
@@ -69,6 +70,25 @@ def check_long_queue(chief):
     assert chief.timed("reviews/waiting", page=84)["items"][-1]["proposal"]["id"] == ids[-1]
 
 
+def check_retired_book(chief):
+    """Each code has a last day of its own. All are the same size, so only a pair can clash."""
+    last_days = {
+        f"{number:04}": str(datetime.date(2000, 1, 1) + datetime.timedelta(days=number))
+        for number in range(CODES)
+    }
+    fill(chief, last_days, [])
+    for letters, last_day in last_days.items():
+        seen = {"letters": letters, "meaning": letters}
+        chief.call("revisions/retire", seen=seen, last_day=last_day)
+
+    def preview(letters):
+        return chief.timed("reviews/preview", letters=letters, meaning="new", page=1).get("clash")
+
+    for first, second in [("0000", "0399"), ("0251", "0137"), ("0399", "0399")]:
+        assert preview(first + second)["last_day"] == min(last_days[first], last_days[second])
+    assert preview("03990400") is None
+
+
 with running_server():
     codes, remarks = invent_station()
     fill(sign_in(), codes, remarks)
@@ -76,3 +96,6 @@ with running_server():
         check_approval(sign_in(), codes, remarks, letters)
     check_log(sign_in(), codes, remarks)
     check_long_queue(sign_in())
+
+with running_server():
+    check_retired_book(sign_in())
