@@ -25,7 +25,7 @@ Reviewing a proposal (src/reviews.stet). These go from the saved book and log to
 
 Changing the book (src/approval_proofs.stet and src/revision_proofs.stet). These are about today's mutations, so a new one needs its own:
 - An approval has the effect that the chief was sent, whatever happened in between. Each remark in the review goes from one verdict to the other as listed, and every other remark keeps its splits. This assumes no collision in SHA-256. That the readings, the gaps and the warning of a clash are still those that were shown is only tested.
-- An approval puts in the book the letters and the meaning that its review was sent with, and changes no other code.
+- An approval puts in the book the letters and the meaning that its review was sent with, and changes no other code. This rests on the rule below that a proposal's words never change.
 - An approval of a review that's up to date isn't refused.
 - Rewording, retiring or removing a code changes no saved remark's splits, or what their codes mean.
 

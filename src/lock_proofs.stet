@@ -9,6 +9,8 @@ pub proof fn meaning_is_for_good(states: [State], id: Text, remark: Remark, lett
     and every it in states { it.codes.row(letters)?.meaning == first.meaning }
 
   agrees_with_line(states[0].codes, remark, remark.line(states[0].book()), letters)
+
+  // It starts out locked, and each change passes that on to the next.
   prove every i in 0..states.size {
     states[i].is_locked(letters)
       and states[i].codes.row(letters)?.meaning == states[0].codes.row(letters)?.meaning
@@ -59,8 +61,6 @@ proof fn agrees_with_line(table: Codes, remark: Remark, line: Line, letters: Let
   require line.text == remark.text, line.day == remark.logged_on
   require every it: Letters { line.book.codes.get(it) == table.row(it) }
   claim needs(table, remark, letters) == is_relied_on(line, letters)
-
-  prove every codes: List<Text> { is_split(table, remark, codes) == line.is_split(codes) }
 }
 
 // A remark that a change to a code doesn't touch relies on what it did.

@@ -175,7 +175,6 @@ proof fn has_a_place(line: Line, is_cut: [Bool], letters: Letters) {
     }
   } by {
     if line.is_split(codes) and codes.find(letters) is some(i) {
-      fits_where_used(line, letters, codes, i)
       splits.is_between_cuts(line, is_cut, codes, i)
     }
   }
