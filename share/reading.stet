@@ -5,6 +5,7 @@ import ./splits { Line }
 
 pub table Verdict | label: Str {
   clear           | "Clear"
+  settled         | "Settled"
   ambiguous       | "Ambiguous"
   unexplained     | "Unexplained"
 }
@@ -14,6 +15,7 @@ pub data Piece is Json { letters: Text, code: Code? }
 
 pub type Reading =
   | clear(pieces: List<Piece>)
+  | settled(chosen: List<Piece>, other: List<Piece>)
   | ambiguous(first: List<Piece>, second: List<Piece>, has_more: Bool)
   | unexplained(nearest: List<Piece>)
 
@@ -21,18 +23,20 @@ pub Reading is Json
 
 pub table Reading.verdict(self) -> Verdict {
   :clear(_)           => :clear
+  :settled(_, _)      => :settled
   :ambiguous(_, _, _) => :ambiguous
   :unexplained(_)     => :unexplained
 }
 
-// The brief's rule, which mentions nothing of how splits are found.
+// The brief's rule, which mentions nothing of how splits are found. Splits alone don't tell a
+// settled remark from an ambiguous one.
 pub spec fn is_verdict(line: Line, verdict: Verdict) -> Bool {
   match verdict {
     :unexplained => every codes: List<Text> { not line.is_split(codes) }
     :clear => any only: List<Text> {
       every codes: List<Text> { line.is_split(codes) == (codes == only) }
     }
-    :ambiguous => any first: List<Text> {
+    :ambiguous | :settled => any first: List<Text> {
       any second: List<Text> {
         line.is_split(first) and line.is_split(second) and first != second
       }
@@ -42,6 +46,7 @@ pub spec fn is_verdict(line: Line, verdict: Verdict) -> Bool {
 
 pub proof fn has_one_verdict(line: Line, one: Verdict, other: Verdict) {
   require is_verdict(line, one), is_verdict(line, other)
+  require (one is :settled) == (other is :settled)
   claim one == other
 }
 
@@ -55,7 +60,7 @@ pub spec fn is_spelled_out(line: Line, pieces: [Piece]) -> Bool {
 pub spec fn is_reading(line: Line, shown: Reading) -> Bool {
   is_verdict(line, shown.verdict()) and match shown {
     :clear(pieces) => is_spelled_out(line, pieces)
-    :ambiguous(first, second, _) =>
+    :ambiguous(first, second, _) | :settled(first, second) =>
       is_spelled_out(line, first) and is_spelled_out(line, second) and first != second
     :unexplained(_) => true
   }
@@ -63,7 +68,7 @@ pub spec fn is_reading(line: Line, shown: Reading) -> Bool {
 
 // This is quicker than `read`, for going through the whole log.
 pub fn verdict_of(line: Line) -> Verdict {
-  claim is_verdict(line, result)
+  claim is_verdict(line, result) and result is not :settled
 
   match line.splits() {
     :no_split => :unexplained
@@ -84,7 +89,20 @@ pub fn read(line: Line) -> Reading {
   }
 }
 
-fn spell_out(line: Line, codes: [Text]) -> List<Piece> {
+// How it reads once these codes are chosen, or none if they can't be.
+pub fn settle(line: Line, codes: [Text]) -> Reading? {
+  claim (result is not none) == line.is_one_of_several(codes)
+  claim if result is some(shown) { is_reading(line, shown) and is_settled_as(shown, codes) }
+
+  other = try line.rival_of(codes)
+  :settled(spell_out(line, codes), spell_out(line, other))
+}
+
+pub spec fn is_settled_as(shown: Reading, codes: [Text]) -> Bool {
+  shown is :settled(chosen, _) and chosen.map(piece => piece.letters) == codes
+}
+
+pub fn spell_out(line: Line, codes: [Text]) -> List<Piece> {
   claim result.map(piece => piece.letters) == codes
   claim every piece in result { piece.code == line.book.codes.get(piece.letters) }
 

@@ -45,6 +45,22 @@ pub fn Line.splits(self) -> Splits {
   :one(short)
 }
 
+// Whether the text can be settled as these codes, which takes another split besides them.
+pub spec fn Line.is_one_of_several(self, codes: [Text]) -> Bool {
+  @is_split(codes) and any other: List<Text> { @is_split(other) and other != codes }
+}
+
+// Finds a split other than this one. It's none if there's no other, or if this isn't a split.
+pub fn Line.rival_of(self, codes: [Text]) -> List<Text>? {
+  claim (result is not none) == @is_one_of_several(codes)
+  claim if result is some(other) { @is_split(other) and other != codes }
+
+  if codes.flat_map(code => code.bytes) != @text.bytes { return none }
+  if not codes.all(code => @book.has(code, @day)) { return none }
+  :several(first, second) = @splits() else return none
+  if first == codes { second } else { first }
+}
+
 // Where each code that starts at `at` ends, whether or not the rest can be split.
 pub fn Line.code_ends(self, at: Size) -> List<Size> {
   claim every end in result { at < end <= @text.size }

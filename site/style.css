@@ -10,6 +10,7 @@
   /* The sky as a sonde sees it, darkening with height. */
   --sky: linear-gradient(175deg, #0b1f45, #174a8f 55%, #2b72bd);
   --clear: light-dark(#1a7f4b, #5fd095);
+  --settled: light-dark(#1f5fae, #8fb9f7);
   --ambiguous: light-dark(#b86e00, #f2b544);
   --unexplained: light-dark(#bf3b36, #f58b84);
 }

@@ -118,7 +118,7 @@ export query search(
 // A search also finds what a remark means, so "icing" finds NOICE.
 fn is_match(remark: ShownRemark, words: [Text]) -> Bool {
   meanings = match remark.reading {
-    :clear(pieces) | :unexplained(pieces) => reading.in_words(pieces)
+    :clear(pieces) | :settled(pieces, _) | :unexplained(pieces) => reading.in_words(pieces)
     :ambiguous(first, second, _) => reading.in_words(first + second)
   }
 

@@ -60,7 +60,7 @@ fn readings(member: TestClient) -> Map<Text, (Text, Text)> {
 
 fn in_short(read: Reading) -> (Text, Text) {
   words = match read {
-    :clear(pieces) | :unexplained(pieces) => reading.in_words(pieces)
+    :clear(pieces) | :settled(pieces, _) | :unexplained(pieces) => reading.in_words(pieces)
     :ambiguous(first, second, _) => "{reading.in_words(first)} or {reading.in_words(second)}"
   }
 

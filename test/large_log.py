@@ -39,7 +39,7 @@ def invent_station():
 def check_log(chief, codes, remarks):
     expected = collections.Counter(verdict(codes, text) for text in remarks)
     counts = chief.timed("overview/of_log")["counts"]
-    assert {it["verdict"]: it["count"] for it in counts} == expected, counts
+    assert {it["verdict"]: it["count"] for it in counts} == {"settled": 0, **expected}, counts
 
     query = {"search": "", "filter": "verdict:ambiguous", "sort": "", "page": 1, "page_size": 25}
     assert chief.timed("logbook/search", query=query)["total"] == expected["ambiguous"]

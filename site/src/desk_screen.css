@@ -10,6 +10,7 @@ aside { display: grid; gap: 2rem }
 .latest li:hover a { text-decoration: underline }
 
 .is-clear { color: var(--clear) }
+.is-settled { color: var(--settled) }
 .is-ambiguous { color: var(--ambiguous) }
 .is-unexplained { color: var(--unexplained) }
 

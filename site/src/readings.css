@@ -28,6 +28,7 @@
 .tiles .disputed { outline: 2px solid var(--ambiguous); outline-offset: 1px; margin-inline: 2px }
 
 .brief-reading { display: grid; gap: .3rem }
+.not-chosen { display: grid; gap: .1rem; margin-top: .3rem; color: var(--muted-foreground) }
 .split-line { display: flex; flex-wrap: wrap; align-items: baseline; gap: .1rem .7rem; margin: 0 }
 .words { min-width: 0; font-weight: 400; overflow-wrap: anywhere }
 .chips { display: inline-flex; flex-wrap: wrap; gap: 2px }

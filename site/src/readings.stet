@@ -5,12 +5,14 @@ import ../../share/shorthand { Letters }
 
 table tone(verdict: Verdict) -> Literal {
   :clear       => "success"
+  :settled     => "primary"
   :ambiguous   => "warning"
   :unexplained => "danger"
 }
 
 pub table icon_of(verdict: Verdict) -> icons.Drawing {
   :clear       => icons.circle_check
+  :settled     => icons.pin
   :ambiguous   => icons.split
   :unexplained => icons.circle_dashed
 }
@@ -31,6 +33,10 @@ pub view FullReading(reading: Reading) {
         rival={pieces}
         label="Reading"
       />
+      :settled(chosen, other) => {
+        <Tiles pieces={chosen} rival={chosen} label="Chosen reading"/>
+        <NotChosen pieces={other}/>
+      }
       :ambiguous(first, second, _) => {
         <Tiles pieces={first} rival={second} label="One reading"/>
         <p class="or">"or"</p>
@@ -42,6 +48,7 @@ pub view FullReading(reading: Reading) {
 
 table finding(reading: Reading) -> Str {
   :clear(_)               => "Exactly one split uses every character."
+  :settled(_, _)          => "It can be read in more than one way, and this is the one that was chosen."
   :ambiguous(_, _, false) => "It can be read in two ways."
   :ambiguous(_, _, true)  => "It can be read in more than two ways. Here are two of them."
   :unexplained(_)         => "No split uses every character. This is as near as the book gets."
@@ -88,7 +95,7 @@ fn color_of(piece: Piece) -> HtmlName {
 pub view BriefReading(reading: Reading, marked: Str = "") {
   <div class="brief-reading">
     match reading {
-      :clear(pieces) | :unexplained(pieces) => <Split pieces={pieces} marked={marked}/>
+      :clear(pieces) | :settled(pieces, _) | :unexplained(pieces) => <Split pieces={pieces} marked={marked}/>
       :ambiguous(first, second, has_more) => {
         <Split pieces={first} marked={marked}/>
         <Split pieces={second} marked={marked}/>
@@ -98,7 +105,14 @@ pub view BriefReading(reading: Reading, marked: Str = "") {
   </div>
 }
 
-view Split(pieces: [Piece], marked: Str) {
+pub view NotChosen(pieces: [Piece], marked: Str = "") {
+  <div class="not-chosen">
+    <small class="muted">"Not chosen"</small>
+    <Split pieces={pieces} marked={marked}/>
+  </div>
+}
+
+pub view Split(pieces: [Piece], marked: Str = "") {
   <p class="split-line">
     <span class="chips">
       for i, piece in pieces key i {

@@ -68,7 +68,7 @@ test "the desk shows the latest remarks, the count of each verdict and the commo
       == ["[GW?] · normal release", "rain at launch · icing on the sonde · burst early"]
     expect tab.texts(css(".latest small"))[0] == "Jan 5, 2027 · ann · Flight 9"
     expect tab.texts(css(".latest .badge"))[..2] == ["Unexplained", "Clear"]
-    expect tab.texts(css(".tally strong")) == ["3", "1", "5"]
+    expect tab.texts(css(".tally strong")) == ["3", "0", "1", "5"]
     expect tab.attribute(css(".share-bar"), "viewBox") == "0 0 9 1"
     for (verdict, start, width) in [("clear", 0, 3), ("ambiguous", 3, 1), ("unexplained", 4, 5)] {
       part = css(".share-bar .is-{verdict}")
