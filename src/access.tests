@@ -10,6 +10,7 @@ import ./people { invitation, invited }
 import ./proposals { add_code, propose_as }
 import ./remarks { correct_as, delete_as, entry, save_as }
 import ./revisions { reword_as }
+import ./settlements { reopen_as, settle_as }
 
 // Everyone at the station shares its data, so this tests that a visitor or someone who has left
 // gets none of it, and that an observer can't use what's only for the chief. It finds each export
@@ -43,7 +44,7 @@ test "no request breaks a rule, panics or gets a 500" (seed: request_search.Seed
 const only_for_the_chief = """
   /_calls/* except /_calls/account/* /_calls/reset/* /_calls/session /_calls/sign_out
   /_calls/remarks/* /_calls/proposals/* /_calls/logbook/*
-  /_calls/overview/* /_calls/codes/* /_calls/reviews/*
+  /_calls/overview/* /_calls/codes/* /_calls/reviews/* /_calls/settlements/*
   """
 
 // This is called for each of two users, on one server.
@@ -74,6 +75,12 @@ fn work_a_shift(observer: TestClient, chief: TestClient, name: Str) {
   initials = Letters.of(name.first_bytes(4).upper_ascii()) else panic("not shorthand")
   add_code(chief, initials, "{name}'s initials")
   for topic in Topic.all { reword_as(chief, initials, "{name} was on duty", topic) }
+
+  twice = initials.repeat(2)
+  add_code(chief, twice, "{name} did two shifts")
+  ambiguous = save_as(observer, twice)
+  settle_as(observer, ambiguous, twice)
+  reopen_as(observer, ambiguous)
 }
 
 const members_only = """

@@ -4,7 +4,7 @@ import time { Date }
 import extra/data_table { Query, ServerPage }
 import server/backend { User }
 import ../share/book { Book }
-import ../share/reading { Reading, verdict_of }
+import ../share/reading { Reading }
 import ../share/shorthand { Letters }
 import ./access
 import ./account
@@ -14,6 +14,7 @@ import ./proposals { ShownProposal, is_as_saved }
 import ./reliance { relies_on }
 import ./remarks { Entry, SavedEntry }
 import ./search { has_words }
+import ./settlements { SeenRemark }
 import ./state { Remark, State }
 
 pub data ShownRemark {
@@ -34,16 +35,21 @@ pub fn shown(db: State, book: Book, id: Str, saved: Remark) -> ShownRemark {
     logged_on: saved.logged_on,
     note: saved.note,
     author: account.name_of(db, saved.author_id),
-    reading: reading.read(saved.line(book)),
+    reading: saved.read(book),
   }
 }
 
 // A waiting proposal that would change how a remark reads.
 pub data Prospect { proposal: ShownProposal, effect: Effect }
 
+pub data ShownSettlement { reason: Text, by: Text, at: Moment }
+
+// Whoever may correct it may also settle or reopen it.
 pub data RemarkPage {
   saved: SavedEntry,
+  seen: SeenRemark,
   reading: Reading,
+  settlement: ShownSettlement?,
   author: Text,
   saved_at: Moment,
   last_correction: (Text, Moment)?,  // who made it, and when
@@ -63,7 +69,13 @@ export query one(user: User, db: State, id: Text) -> RemarkPage {
   all = prospects(db, remark)
   RemarkPage {
     saved: SavedEntry { id, entry: Entry(remark) },
-    reading: reading.read(remark.line(db.book())),
+    seen: SeenRemark(id, remark),
+    reading: remark.read(db.book()),
+    settlement: remark.settlement.map(it => ShownSettlement {
+      reason: it.reason,
+      by: account.name_of(db, it.by_id),
+      at: it.at,
+    }),
     author: account.name_of(db, remark.author_id),
     saved_at: remark.saved_at,
     last_correction: remark.last_correction.map(it => (account.name_of(db, it.by_id), it.at)),
@@ -95,7 +107,7 @@ export query search(
   var found = db.remarks.all().to_list()
   if relying_on is some(letters) { found.retain(((_, it)) => relies_on(it.line(book), letters)) }
   if not verdicts.is_empty() {
-    found.retain(((_, it)) => verdicts.has(verdict_of(it.line(book)).name))
+    found.retain(((_, it)) => verdicts.has(it.verdict(book).name))
   }
 
   if not words.is_empty() {

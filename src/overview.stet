@@ -1,7 +1,7 @@
 // How the log stands, for the desk.
 import server/backend { User }
 import ../share/book { Book }
-import ../share/reading { Verdict, verdict_of }
+import ../share/reading { Verdict }
 import ../share/shorthand { Letters }
 import ./logbook { ShownRemark, shown }
 import ./state { Remark, State }
@@ -18,7 +18,7 @@ const overview_size = 6
 export query of_log(_user: User, db: State) -> Overview {
   book = db.book()
   var by_verdict = Map.of(Verdict.all, verdict => (verdict, List<Remark>()))
-  for remark in db.remarks.all().values() { by_verdict[verdict_of(remark.line(book))].push(remark) }
+  for remark in db.remarks.all().values() { by_verdict[remark.verdict(book)].push(remark) }
 
   Overview {
     counts: by_verdict.map((verdict, remarks) => VerdictCount { verdict, count: remarks.size }),

@@ -35,7 +35,7 @@ export mutation save(edit db: State, edit tx: Tx, entry: Entry) -> Text {
 export mutation correct(edit db: State, edit tx: Tx, id: Text, change: Edit<Entry>) -> Entry {
   saved = access.remark_to_change(db, tx, id)
   typed = change.over(Entry(saved))
-  corrected = Remark {
+  var corrected = Remark {
     ..saved,
     text: checked_text(typed.text),
     logged_on: typed.logged_on,
@@ -44,6 +44,11 @@ export mutation correct(edit db: State, edit tx: Tx, id: Text, change: Edit<Entr
   }
 
   state.check_has_come(corrected.logged_on, tx, field: "logged_on")
+  if corrected.text != saved.text or corrected.logged_on != saved.logged_on {
+    corrected.settlement = none
+    corrected.rewrite_count += 1
+  }
+
   if Entry(corrected) != Entry(saved) { db.set_remark(id, corrected) }
   Entry(corrected)
 }

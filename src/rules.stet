@@ -27,13 +27,18 @@ pub fn corrections_are_allowed(before: State, after: State, tx: Tx) -> Bool {
 }
 
 // So a new remark names no corrector, and nobody can put their name to one without changing it.
+// Settling or reopening it doesn't count.
 pub fn corrections_are_signed(before: State, after: State, tx: Tx) -> Bool {
   after.remarks.all_changes(before.remarks, (_, old_remark, new_remark) => {
     now = new_remark else return true
     was = old_remark else return now.last_correction is none
+    if as_written(now) == as_written(was) { return now.last_correction == was.last_correction }
     now.last_correction == Correction { by_id: tx.user_id, at: tx.now }
-      and Remark { ..now, last_correction: was.last_correction } != was
   })
+}
+
+fn as_written(remark: Remark) -> Remark {
+  Remark { ..remark, last_correction: none, settlement: none, rewrite_count: 0, settling_count: 0 }
 }
 
 pub fn dates_have_come(before: State, after: State, tx: Tx) -> Bool {

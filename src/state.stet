@@ -8,6 +8,7 @@ import server/members
 import server/saved_state
 import server/store
 import ../share/book { Book, Code, Meaning, Topic }
+import ../share/reading { Reading, Verdict }
 import ../share/shorthand { Letters, RemarkText }
 import ../share/splits { Line }
 import ./reliance { codes_relied_on, is_relied_on, relies_on }
@@ -20,7 +21,8 @@ pub type UserName = Text
 
 pub type Note = Text where it.char_count() <= 200, "Keep this to 200 characters."
 
-// How a remark reads isn't saved. It's worked out from the code book, so it's never out of date.
+// A remark's splits aren't saved. They're worked out from the code book, so they're never out of
+// date.
 pub data Remark {
   text: RemarkText,
   logged_on: Date,
@@ -28,14 +30,29 @@ pub data Remark {
   author_id: Text,
   saved_at: Moment,
   last_correction: Correction? = none,
+  settlement: Settlement? = none,
+  rewrite_count: Int = 0,   // how often its letters or its date have been corrected
+  settling_count: Int = 0,  // how often it has been settled or reopened
 }
 
 pub data Correction { by_id: Text, at: Moment }
+
+// `codes` is the split that was meant.
+pub data Settlement { codes: List<Text>, reason: Note, by_id: Text, at: Moment }
 
 pub fn Remark.line(self, book: Book) -> Line {
   claim result.book == book and result.day == @logged_on and result.text == @text
 
   Line { book, day: @logged_on, text: @text }
+}
+
+pub fn Remark.verdict(self, book: Book) -> Verdict {
+  if @settlement is none { reading.verdict_of(@line(book)) } else { :settled }
+}
+
+pub fn Remark.read(self, book: Book) -> Reading {
+  settlement = @settlement else return reading.read(@line(book))
+  reading.settle(@line(book), settlement.codes) else panic("it's one of several splits")
 }
 
 // What a code became at one change. It's none once the code has been removed.
@@ -160,6 +177,12 @@ pub fn State.set_remark(edit self, id: Str, remark: Remark?) {
   if remark is some(kept) { @remarks.put(id, kept) } else { @remarks.remove(id) }
 }
 
+// Settles or reopens a remark, which makes no difference to the codes that it relies on.
+pub fn State.set_settlement(edit self, id: Str, settlement: Settlement?) {
+  saved = @remarks.get(id) else panic("it's in the log")
+  @remarks.put(id, Remark { ..saved, settlement, settling_count: saved.settling_count + 1 })
+}
+
 // Adds, changes or removes a code, and records that in its history.
 pub fn State.set_code(edit self, tx: saved_state.Tx, letters: Letters, code: Code?) {
   @replace_code(letters, code)
@@ -253,7 +276,7 @@ pub State is saved_state.Stored {
     proved require kept_authors
 
     kept_remarks = tx.keeps_rule(
-      "only its author or the chief corrects or deletes a remark",
+      "only its author or the chief corrects, settles, reopens or deletes a remark",
       rules.corrections_are_allowed(before, after, tx),
     )
     proved require kept_remarks

@@ -1,0 +1,189 @@
+import extra/data_table { Query }
+import server/scenarios { TestClient, kill, start }
+import ../share/book { Meaning }
+import ../share/reading { Piece }
+import ./account { joined, signed_in }
+import ./codes
+import ./logbook { found }
+import ./main { play }
+import ./overview
+import ./proposals { add_code }
+import ./remarks { Entry, correct_as, entry, save_as }
+import ./revisions { remove_as, retire_as, reword_as }
+
+with scenarios
+
+pub const log_day = "2020-01-01"
+
+// An empty log, with RA, NO, SIG, NOSIG and these codes. Returns the chief and Ann.
+pub fn no_signal_station(more_codes: [Text] = []) -> (TestClient, TestClient) {
+  chief = signed_in("chief")
+  add_code(chief, "RA", "rain")
+  add_code(chief, "NO", "no")
+  add_code(chief, "SIG", "signal")
+  add_code(chief, "NOSIG", "no significant change")
+  for letters in more_codes { add_code(chief, letters, Meaning(letters.lower_ascii())) }
+  (chief, joined("Ann"))
+}
+
+// The codes are written with spaces between them.
+pub fn choice(codes: Str, reason: Note = "") -> Choice {
+  Choice { codes: codes.words().list().map(it => Text(it)), reason }
+}
+
+pub fn look_at(member: TestClient, id: Str) -> Seen<SeenRemark> {
+  Seen.of(member.send(Server.logbook.one(id)).seen)
+}
+
+pub fn settle_as(member: TestClient, id: Str, codes: Str, reason: Note = "") {
+  member.send(Server.settlements.settle(look_at(member, id), choice(codes, reason)))
+}
+
+pub fn reopen_as(member: TestClient, id: Str) {
+  member.send(Server.settlements.reopen(look_at(member, id)))
+}
+
+pub fn spaced(pieces: [Piece]) -> Text { pieces.map(it => it.letters).join(" ") }
+
+// A remark's verdict, or all about its settlement but the time.
+pub fn standing(member: TestClient, id: Str) -> Text {
+  page = member.send(Server.logbook.one(id))
+  :settled(chosen, _) = page.reading else {
+    expect page.settlement is none
+    return page.reading.verdict().name
+  }
+
+  settlement = page.settlement else panic("someone settled it")
+  "{spaced(chosen)} by {settlement.by} ({settlement.reason})"
+}
+
+// The desk's counts that aren't 0.
+pub fn tally(member: TestClient) -> List<Text> {
+  counts = member.send(Server.overview.of_log()).counts
+  counts.filter(it => it.count > 0).map(it => "{it.count} {it.verdict.name}")
+}
+
+test "its author or the chief settles a remark, chooses again and reopens it" {
+  play(() => {
+    ((chief, ann), bo) = (no_signal_station(), joined("Bo"))
+    id = save_as(ann, "RANOSIG", log_day)
+    expect found(ann, Query { search: "change" }) == ["RANOSIG"]
+    expect settle_as(bo, id, "RA NO SIG") fails e and e.kind is :forbidden
+
+    settle_as(ann, id, "RA NO SIG", "Receiver was down")
+    kill()
+    start([])
+    expect standing(bo, id) == "RA NO SIG by Ann (Receiver was down)"
+    page = bo.send(Server.logbook.one(id))
+    expect page.reading is :settled(_, other) and spaced(other) == "RA NOSIG"
+    expect page.last_correction is none and tally(bo) == ["1 settled"]
+    expect found(bo, Query { search: "signal" }) == ["RANOSIG"]
+    expect found(bo, Query { search: "change" }) == []
+    expect found(bo, Query { filter: "verdict:settled" }) == ["RANOSIG"]
+    for other in ["clear", "ambiguous"] {
+      expect found(bo, Query { filter: "verdict:{other}" }) == []
+    }
+
+    expect settle_as(bo, id, "RA NOSIG") fails e and e.kind is :forbidden
+    expect reopen_as(bo, id) fails e and e.kind is :forbidden
+    settle_as(chief, id, "RA NOSIG")
+    expect standing(bo, id) == "RA NOSIG by Station chief ()"
+    reopen_as(ann, id)
+    expect standing(bo, id) == "ambiguous" and tally(bo) == ["1 ambiguous"]
+    expect reopen_as(ann, id) fails e and e.message == "RANOSIG isn't settled."
+  })
+}
+
+test "only an ambiguous remark can be settled, and only as one of its readings" {
+  play(() => {
+    (chief, ann) = no_signal_station(["RANO"])
+    retire_as(chief, "RANO", "2019-12-31")
+    ids = ["RA", "RAX", "RANOSIG"].map(text => save_as(ann, text, log_day))
+    expect settle_as(ann, ids[0], "RA") fails e and e.message.contains("isn't ambiguous")
+    expect settle_as(ann, ids[1], "RA X") fails e and e.message.contains("isn't ambiguous")
+    for codes in ["RA NO", "NO SIG RA", "RAN OSIG", "RANO SIG", "ra no sig", ""] {
+      expect settle_as(ann, ids[2], codes) fails e and e.message.contains("isn't one of")
+    }
+
+    expect tally(ann) == ["1 clear", "1 ambiguous", "1 unexplained"]
+  })
+}
+
+test "correcting its letters or its date ends a settlement for good, but not its note" {
+  play(() => {
+    (_, ann) = no_signal_station()
+    id = save_as(ann, "RANOSIG", log_day)
+    settle_as(ann, id, "RA NO SIG")
+    correct_as(ann, id, Entry { ..entry("ra nosig", log_day), note: "Flight 9" })
+    expect standing(ann, id) == "RA NO SIG by Ann ()"
+
+    correct_as(ann, id, each(entry("RANOSIG", "2020-01-02"), entry("NOSIGRA", log_day)))
+    expect standing(ann, id) == "ambiguous"
+    correct_as(ann, id, entry("RANOSIG", log_day))
+    expect standing(ann, id) == "ambiguous"
+  })
+}
+
+type Meanwhile = settled | settled_and_back | redated | redated_and_back | rewritten_and_back
+
+test "a choice from an older view is refused, even if the remark has changed back" {
+  play(() => {
+    (chief, ann) = no_signal_station()
+    id = save_as(ann, "RANOSIG", log_day)
+    seen = look_at(chief, id)
+    for meanwhile in Meanwhile.all {
+      older = look_at(chief, id)
+      match meanwhile {
+        :settled => settle_as(ann, id, "RA NO SIG")
+        :settled_and_back => {
+          reopen_as(ann, id)
+          settle_as(ann, id, "RA NO SIG")
+        }
+        :redated => correct_as(ann, id, entry("RANOSIG", "2020-01-02"))
+        :redated_and_back | :rewritten_and_back => {
+          text = if meanwhile is :redated_and_back { "RANOSIG" } else { "NOSIG" }
+          correct_as(ann, id, entry(text, if text == "NOSIG" { "2020-01-02" } else { log_day }))
+          correct_as(ann, id, entry("RANOSIG", "2020-01-02"))
+        }
+      }
+
+      was = standing(ann, id)
+      for stale in [seen, older] {
+        expect chief.send(Server.settlements.settle(stale, choice("RA NOSIG"))) fails e
+          and e.code == "changed_elsewhere"
+        expect chief.send(Server.settlements.reopen(stale)) fails e
+          and e.code == "changed_elsewhere"
+      }
+
+      expect standing(ann, id) == was
+    }
+  })
+}
+
+test "a corrected note doesn't put a choice out of date, and settling keeps its corrector" {
+  play(() => {
+    (chief, ann) = no_signal_station()
+    id = save_as(ann, "RANOSIG", log_day)
+    seen = look_at(chief, id)
+    correct_as(ann, id, Entry { ..entry("RANOSIG", log_day), note: "Flight 9" })
+    chief.send(Server.settlements.settle(seen, choice("RA NOSIG")))
+    expect ann.send(Server.logbook.one(id)).last_correction is some(("Ann", _))
+  })
+}
+
+test "a settled remark still relies on the codes that weren't chosen" {
+  play(() => {
+    (chief, ann) = no_signal_station()
+    id = save_as(ann, "RANOSIG", log_day)
+    settle_as(ann, id, "RA NO SIG")
+    before = ann.send(Server.logbook.one(id)).settlement
+    expect ann.send(Server.codes.list()).first_where(it => it.letters == "NOSIG")?.remark_count == 1
+    expect reword_as(chief, "NOSIG", "no signature") fails e and e.kind is :invalid
+    expect remove_as(chief, "NOSIG") fails e and e.kind is :invalid
+    expect retire_as(chief, "NOSIG", "2019-12-31") fails e and e.kind is :invalid
+
+    retire_as(chief, "NOSIG", log_day)
+    expect standing(ann, id) == "RA NO SIG by Ann ()"
+    expect ann.send(Server.logbook.one(id)).settlement == before
+  })
+}
