@@ -51,6 +51,43 @@ pub fn dates_have_come(before: State, after: State, tx: Tx) -> Bool {
     )
 }
 
+// ## Settlements
+
+pub fn settlements_are_signed(before: State, after: State, tx: Tx) -> Bool {
+  after.remarks.all_new_values(before.remarks, it => it.settlement, settlement => {
+    it = settlement else return true
+    it.by_id == tx.user_id and it.at == tx.now
+  })
+}
+
+pub fn rewrites_end_settlements(before: State, after: State) -> Bool {
+  after.remarks.all_changes(before.remarks, (_, old_remark, new_remark) => {
+    (some(was), some(now)) = (old_remark, new_remark) else return true
+    now.settlement is none or (now.text == was.text and now.logged_on == was.logged_on)
+  })
+}
+
+pub fn book_leaves_settlements(before: State, after: State) -> Bool {
+  after.codes.all_changes(before.codes, (_, _, _) => false)
+    or after.remarks.all_changes(before.remarks, (_, was, now) => {
+      was?.settlement is none or now?.settlement == was?.settlement
+    })
+}
+
+// This only looks at the remarks that changed. `meanings_are_kept` leaves the others their splits.
+pub fn settlements_fit(before: State, after: State) -> Bool {
+  if after.remarks.all_changes(before.remarks, (_, _, now) => now?.settlement is none) {
+    return true
+  }
+
+  book = after.book()
+  after.remarks.all_changes(before.remarks, (_, _, changed) => {
+    remark = changed else return true
+    settlement = remark.settlement else return true
+    remark.line(book).rival_of(settlement.codes) is not none
+  })
+}
+
 // ## Proposals
 
 pub fn endings_are_allowed(before: State, after: State, tx: Tx) -> Bool {

@@ -293,6 +293,29 @@ pub State is saved_state.Stored {
     )
     proved require kept_dates
 
+    kept_settlers = tx.keeps_rule(
+      "a settlement says who made it, and when",
+      rules.settlements_are_signed(before, after, tx),
+    )
+    proved require kept_settlers
+
+    kept_rewrites = tx.keeps_rule(
+      "correcting a remark's letters or date ends its settlement",
+      rules.rewrites_end_settlements(before, after),
+    )
+    proved require kept_rewrites
+
+    kept_settlements = tx.keeps_rule(
+      "no change to the code book alters or ends a settlement",
+      rules.book_leaves_settlements(before, after),
+    )
+    proved require kept_settlements
+
+    tx.guard_rule(
+      "a settled remark has at least two splits, and its chosen reading is one of them",
+      rules.settlements_fit(before, after),
+    )
+
     kept_endings = tx.keeps_rule(
       "only the chief decides on a proposal, and only its author withdraws it",
       rules.endings_are_allowed(before, after, tx),

@@ -241,3 +241,81 @@ test "a code's history has no change that never happened" {
     add_history(edit db, each("RA", "OK"), each(-1, 2), became)
   })
 }
+
+// ## Settlements
+
+fn settlement(by_id: Str, codes: List<Text> = ["BLN", "OK"]) -> Settlement {
+  Settlement { codes, reason: "", by_id, at: now }
+}
+
+// BLNOK is a code too, so Ann's remark is ambiguous.
+fn ambiguous_state() -> State {
+  var sample = sample_state()
+  sample.set_code(tx_of("chief"), "BLNOK", code("all well"))
+  sample
+}
+
+fn settled_state() -> State {
+  var sample = ambiguous_state()
+  sample.set_settlement("1", settlement("ann"))
+  sample
+}
+
+fn may_settle(before: State, user_id: Str, chosen: Settlement?) -> Bool {
+  is_allowed_from(before, user_id, db => db.set_settlement("1", chosen))
+}
+
+test "only its author or the chief makes, changes or ends a settlement" {
+  user_id = each("ann", "chief", "bo")
+  expect may_settle(ambiguous_state(), user_id, settlement(user_id)) == (user_id != "bo")
+  expect may_settle(settled_state(), user_id, settlement(user_id, ["BLNOK"])) == (user_id != "bo")
+  expect may_settle(settled_state(), user_id, none) == (user_id != "bo")
+}
+
+test "a settlement says who made it, and when" {
+  expect not may_settle(ambiguous_state(), "chief", settlement("ann"))
+  expect not may_settle(settled_state(), "chief", settlement("ann", ["BLNOK"]))
+  backdated = Settlement { ..settlement("ann"), at: Moment.epoch() }
+  expect not may_settle(ambiguous_state(), "ann", backdated)
+
+  by_id = each("ann", "chief")
+  added = Remark { ..remark("BLNOK", "ann"), settlement: settlement(by_id) }
+  expect is_allowed_from(ambiguous_state(), "ann", db => db.remarks.put("2", added))
+    == (by_id == "ann")
+}
+
+test "settling isn't a correction" {
+  signed = Remark { ..corrected("ann"), text: "BLNOK", settlement: settlement("ann") }
+  expect not is_allowed_from(ambiguous_state(), "ann", db => db.remarks.put("1", signed))
+}
+
+test "correcting a remark's letters or date ends its settlement" {
+  still_settled = Remark { ..corrected("ann"), text: "BLNOK", settlement: settlement("ann") }
+  (noted, redated, rewritten) = (
+    Remark { ..still_settled, note: "Flight 9" },
+    Remark { ..still_settled, logged_on: day("2027-02-09") },
+    Remark { ..still_settled, text: "BLNOKRA", settlement: settlement("ann", ["BLNOK", "RA"]) },
+  )
+
+  expect is_allowed_from(settled_state(), "ann", db => db.remarks.put("1", noted))
+  expect not is_allowed_from(settled_state(), "ann", db => db.remarks.put("1", redated))
+  expect not is_allowed_from(settled_state(), "ann", db => db.remarks.put("1", rewritten))
+}
+
+test "no change to the code book alters or ends a settlement" {
+  expect may_set_from(settled_state(), "RA", code("rain"))
+  expect not is_allowed_from(settled_state(), "chief", db => {
+    db.set_code(tx_of("chief"), "RA", code("rain"))
+    db.set_settlement("1", each(some(settlement("chief", ["BLNOK"])), none))
+  })
+}
+
+test "a settled remark has at least two splits, and its chosen reading is one of them" {
+  expect not may_settle(sample_state(), "ann", settlement("ann"))
+  for codes in ["BLN", "OK BLN", "BL NOK"] {
+    wrong = settlement("ann", codes.words().list().map(it => Text(it)))
+    expect not may_settle(ambiguous_state(), "ann", wrong)
+  }
+
+  expect not may_set_from(settled_state(), each("BLN", "BLNOK"), none)
+}
