@@ -54,10 +54,14 @@ pub fn dates_have_come(before: State, after: State, tx: Tx) -> Bool {
 // ## Settlements
 
 pub fn settlements_are_signed(before: State, after: State, tx: Tx) -> Bool {
-  after.remarks.all_new_values(before.remarks, it => it.settlement, settlement => {
-    it = settlement else return true
-    it.by_id == tx.user_id and it.at == tx.now
-  })
+  after.remarks.all_new_values(
+    before.remarks,
+    it => it.settlement,
+    settlement => {
+      it = settlement else return true
+      it.by_id == tx.user_id and it.at == tx.now
+    },
+  )
 }
 
 pub fn rewrites_end_settlements(before: State, after: State) -> Bool {

@@ -95,7 +95,10 @@ fn color_of(piece: Piece) -> HtmlName {
 pub view BriefReading(reading: Reading, marked: Str = "") {
   <div class="brief-reading">
     match reading {
-      :clear(pieces) | :settled(pieces, _) | :unexplained(pieces) => <Split pieces={pieces} marked={marked}/>
+      :clear(pieces) | :settled(pieces, _) | :unexplained(pieces) => <Split
+        pieces={pieces}
+        marked={marked}
+      />
       :ambiguous(first, second, has_more) => {
         <Split pieces={first} marked={marked}/>
         <Split pieces={second} marked={marked}/>

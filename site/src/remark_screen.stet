@@ -1,4 +1,4 @@
-// One saved remark, which its author or the chief can correct or delete.
+// One saved remark, which its author or the chief can settle, correct or delete.
 import calls
 import editing { Draft }
 import icons { Icon }
@@ -12,7 +12,7 @@ import ../../src/logbook { Prospect, RemarkPage }
 import ../../src/remarks { SavedEntry }
 import ./layout { CodeChip, Field, Station }
 import ./reader { LiveReading }
-import ./readings { FullReading }
+import ./settling { ReadingCard }
 
 view RemarkScreen(id: Text) at "/log/{id}" in Station {
   live remark = await Server.logbook.one(id)
@@ -36,7 +36,7 @@ view RemarkScreen(id: Text) at "/log/{id}" in Station {
   if @is_correcting {
     <CorrectionForm saved={@remark.saved} on.close={@is_correcting = false}/>
   } else {
-    <div class="card"><FullReading reading={@remark.reading}/></div>
+    <ReadingCard remark={@remark}/>
   }
   <p class="muted provenance">
     "Saved by {@remark.author} on {locale.moment_date(@remark.saved_at)}."

@@ -1,0 +1,133 @@
+import test_tabs { BrowserTab, css }
+import server/scenarios { becomes_true, kill, start, wait }
+import ../account { joined }
+import ../main { play }
+import ../remarks { correct_as, entry, save_as }
+import ../settlements { log_day, no_signal_station, settle_as, standing }
+import ./desk { tiles }
+
+with scenarios, test_tabs
+
+fn verdict(tab: BrowserTab) -> List<Text> { tab.texts(css(".finding .badge")) }
+
+test "Ann settles her remark, Bo sees that, the chief chooses again, and Ann reopens it" {
+  play(() => {
+    ((chief, ann), bo) = (no_signal_station(), joined("Bo"))
+    path = "/log/{save_as(ann, "RANOSIG", log_day)}"
+    (tab, bos) = (ann.open_tab(path), bo.open_tab(path, browser: "Bo's"))
+    expect verdict(bos) == ["Ambiguous"] and bos.count(css("main button")) == 0
+
+    tab.click("Choose its reading")
+    expect tab.texts(css(".example .words"))
+      == ["rain · no · signal", "rain · no significant change"]
+    tab.click("Choose RA NO SIG")
+    expect tab.texts(css(".choice .words")) == ["rain · no · signal"]
+    tab.type("Reason", "Receiver was down")
+    tab.click("Settle it")
+
+    kill()
+    start([])
+    bos.reload()
+    expect verdict(bos) == ["Settled"] and bos.count(css("main button")) == 0
+    expect tiles(bos, "Chosen reading") == (["RA", "NO", "SIG"], ["rain", "no", "signal"])
+    expect bos.texts(css(".not-chosen code")) == ["RA", "NOSIG"] and bos.is_visible("Not chosen")
+    expect bos.texts(css(".settlement"))
+      == ["Settled by Ann on Mar 1, 2027, 9:00 AM. “Receiver was down”"]
+    expect bos.texts(css(".provenance")) == ["Saved by Ann on Mar 1, 2027."]
+
+    office = chief.open_tab(path, browser: "office")
+    office.click("Choose another reading")
+    office.click("Choose RA NOSIG")
+    office.click("Settle it")
+    expect tiles(office, "Chosen reading").0 == ["RA", "NOSIG"]
+    expect office.texts(css(".not-chosen code")) == ["RA", "NO", "SIG"]
+    expect office.texts(css(".settlement")) == ["Settled by Station chief on Mar 1, 2027, 9:00 AM."]
+
+    tab.reload()
+    tab.click("Reopen")
+    expect verdict(tab) == ["Ambiguous"] and tab.count(css(".settlement")) == 0
+  })
+}
+
+test "the desk counts a settled remark apart, and lists spell out only its chosen reading" {
+  play(() => {
+    (_, ann) = no_signal_station()
+    ids = ["RA", "NOSIG", "NOSIG", "RANOSIG"].map(text => save_as(ann, text, log_day))
+    settle_as(ann, ids[3], "RA NOSIG")
+    tab = ann.open_tab("/")
+    expect tab.texts(css(".tally span")) == ["Clear", "Settled", "Ambiguous", "Unexplained"]
+    expect tab.texts(css(".tally strong")) == ["1", "1", "2", "0"]
+    expect tab.texts(css(".latest li:first-child .words")) == ["rain · no significant change"]
+    expect tab.texts(css(".latest .badge")) == ["Settled", "Ambiguous", "Ambiguous", "Clear"]
+
+    tab.click(css(".tally .is-settled a"))
+    expect tab.texts(css("tbody .words")) == ["rain · no significant change"]
+    expect tab.texts(css("tbody .badge")) == ["Settled"]
+  })
+}
+
+test "a clear or unexplained remark has no reading to choose" {
+  play(() => {
+    (_, ann) = no_signal_station()
+    tab = ann.open_tab("/log/{save_as(ann, each("RA", "RAX"), log_day)}")
+    expect tab.texts(css("main button")) == ["Correct", "Delete"]
+  })
+}
+
+test "a reading that isn't one of the two shown is picked code by code" {
+  play(() => {
+    (_, ann) = no_signal_station()
+    id = save_as(ann, "RANOSIGNOSIGNOSIG", log_day)
+    tab = ann.open_tab("/log/{id}")
+    tab.click("Choose its reading")
+    expect tab.texts(css(".options small")) == ["no", "no significant change"]
+    for step in ["Next code NO", "Undo the last code", "Next code NOSIG", "Next code NO"] {
+      tab.click(step)
+    }
+
+    expect tab.texts(css(".progress")) == ["RA NOSIG NO SIG NOSIG"]
+    expect tab.texts(css(".progress span")) == ["NOSIG"]
+    tab.click("Next code NOSIG")
+    expect tab.count(css(".example")) == 1
+    tab.click("Choose RA NOSIG NO SIG NOSIG")
+    tab.type("Reason", "é".repeat(201))
+    tab.click("Settle it")
+    expect tab.is_visible("Keep this to 200 characters.") and standing(ann, id) == "ambiguous"
+    tab.type("Reason", "é".repeat(200))
+    tab.click("Settle it")
+    expect standing(ann, id) == "RA NOSIG NO SIG NOSIG by Ann ({"é".repeat(200)})"
+  })
+}
+
+test "the chief's choice from an older view is refused, whenever the change reaches their page" {
+  play(() => {
+    (chief, ann) = no_signal_station()
+    id = save_as(ann, "RANOSIG", log_day)
+    tab = chief.open_tab("/log/{id}")
+    steps = ["Choose its reading", "Choose RA NOSIG", "Settle it"]
+    (done, delay) = (each(1, 2), each(0s, 20s))
+    for step in steps[..done] { tab.click(step) }
+    settle_as(ann, id, "RA NO SIG")
+    wait(delay)
+    for step in steps[done..] { tab.click(step) }
+    expect tab.has_text(css("body"), "changed since")
+    expect standing(ann, id) == "RA NO SIG by Ann ()"
+
+    expect becomes_true(15s, () => verdict(tab) == ["Settled"])
+    tab.click("Settle it")
+    expect standing(ann, id) == "RA NOSIG by Station chief ()"
+  })
+}
+
+test "a picked reading goes if the remark's letters are corrected meanwhile" {
+  play(() => {
+    (chief, ann) = no_signal_station()
+    id = save_as(ann, "RANOSIG", log_day)
+    tab = chief.open_tab("/log/{id}")
+    tab.click("Choose its reading")
+    tab.click("Choose RA NOSIG")
+    correct_as(ann, id, entry("NOSIG", log_day))
+    expect becomes_true(15s, () => tab.is_visible("Choose its reading"))
+    expect not tab.is_visible("Settle it")
+  })
+}
