@@ -32,7 +32,14 @@ export mutation save(edit db: State, edit tx: Tx, entry: Entry) -> Text {
   id
 }
 
-export mutation correct(edit db: State, edit tx: Tx, id: Text, change: Edit<Entry>) -> Entry {
+// `was_warned` is whether the form said that new letters or a new date would end its settlement.
+export mutation correct(
+  edit db: State,
+  edit tx: Tx,
+  id: Text,
+  change: Edit<Entry>,
+  was_warned: Bool = false,
+) -> Entry {
   saved = access.remark_to_change(db, tx, id)
   typed = change.over(Entry(saved))
   var corrected = Remark {
@@ -45,6 +52,12 @@ export mutation correct(edit db: State, edit tx: Tx, id: Text, change: Edit<Entr
 
   state.check_has_come(corrected.logged_on, tx, field: "logged_on")
   if corrected.text != saved.text or corrected.logged_on != saved.logged_on {
+    if saved.settlement is not none and not was_warned {
+      fail calls.invalid(
+        "It has just been settled, and this would end that. Save again to go ahead."
+      )
+    }
+
     corrected.settlement = none
     corrected.rewrite_count += 1
   }

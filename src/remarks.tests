@@ -52,8 +52,9 @@ pub fn delete_as(member: TestClient, id: Str) {
 }
 
 pub fn correct_as(member: TestClient, id: Str, corrected: Entry) {
-  was = seen_remark(member, id).value.entry
-  _ = member.send(Server.remarks.correct(id, Edit.of(was, corrected)))
+  page = member.send(Server.logbook.one(id))
+  change = Edit.of(page.saved.entry, corrected)
+  _ = member.send(Server.remarks.correct(id, change, page.settlement is not none))
 }
 
 test "only its author or the chief corrects or deletes a remark, and only they are offered that" {

@@ -88,10 +88,12 @@ pub view Reader(book: Book) {
   </form>
 }
 
-pub view LiveReading(book: Book, day: Date, typed: Str) {
+// `chosen` is the reading that it's settled as, if any.
+pub view LiveReading(book: Book, day: Date, typed: Str, chosen: [Text] = []) {
   <div class="live-reading" aria-live="polite">
     if RemarkText.of(shorthand.tidy(typed)) is some(remark) {
-      <FullReading reading={reading.read(Line { book, day, text: remark })}/>
+      line = Line { book, day, text: remark }
+      <FullReading reading={reading.settle(line, chosen) else reading.read(line)}/>
     } else if typed.is_blank() {
       <p class="muted">"It's split into codes and spelled out here as you type."</p>
     } else {

@@ -6,6 +6,8 @@ import locale
 import router
 import widgets/dialog
 import widgets/toasts
+import ../../share/reading { Reading }
+import ../../share/shorthand
 import ../../src/codes
 import ../../src/effect { Effect }
 import ../../src/logbook { Prospect, RemarkPage }
@@ -34,7 +36,11 @@ view RemarkScreen(id: Text) at "/log/{id}" in Station {
     }
   </header>
   if @is_correcting {
-    <CorrectionForm saved={@remark.saved} on.close={@is_correcting = false}/>
+    <CorrectionForm
+      saved={@remark.saved}
+      shown={@remark.reading}
+      on.close={@is_correcting = false}
+    />
   } else {
     <ReadingCard remark={@remark}/>
   }
@@ -68,9 +74,17 @@ view DeleteButton(saved: SavedEntry) {
   <button class="ghost" on.click={await delete()}><Icon name={icons.trash}/>"Delete"</button>
 }
 
-view CorrectionForm(saved: SavedEntry, on.close) {
+view CorrectionForm(saved: SavedEntry, shown: Reading, on.close) {
   live book = Server.codes.whole_book()
   var draft = Draft.of(saved.entry)
+  live day = @draft.logged_on.value() else saved.entry.logged_on
+  live is_rewritten =
+    shorthand.tidy(@draft.text.text()) != saved.entry.text or @day != saved.entry.logged_on
+  live chosen = if shown is :settled(pieces, _) and not @is_rewritten {
+    pieces.map(it => it.letters)
+  } else {
+    []
+  }
 
   <form
     class="card correction"
@@ -93,9 +107,18 @@ view CorrectionForm(saved: SavedEntry, on.close) {
       <Field label="Log date (UTC)" type="date" value={edit @draft.logged_on} required/>
       <Field label="Flight or note" value={edit @draft.note}/>
     </div>
+    if shown is :settled(_, _) {
+      <p class="alert" class.warning={@is_rewritten} role="status">
+        if @is_rewritten {
+          "Saving this ends its settlement, and changing it back won't restore that."
+        } else {
+          "Correcting its letters or its date ends its settlement. Correcting only the note keeps it."
+        }
+      </p>
+      <input type="hidden" name="was_warned" value="true"/>
+    }
     if @book is some(book) {
-      day = @draft.logged_on.value() else saved.entry.logged_on
-      <LiveReading book={book} day={day} typed={@draft.text.text()}/>
+      <LiveReading book={book} day={@day} typed={@draft.text.text()} chosen={@chosen}/>
     }
     <footer>
       <button type="button" on.click={on.close()}>"Cancel"</button>

@@ -131,3 +131,53 @@ test "a picked reading goes if the remark's letters are corrected meanwhile" {
     expect not tab.is_visible("Settle it")
   })
 }
+
+test "the form says beforehand that a new date or new letters end a settlement" {
+  play(() => {
+    (_, ann) = no_signal_station()
+    id = save_as(ann, "RANOSIG", log_day)
+    settle_as(ann, id, "RA NO SIG")
+    tab = ann.open_tab("/log/{id}")
+    tab.click("Correct")
+    tab.type("Flight or note", "Flight 9")
+    expect tab.has_text(css("form .alert"), "Correcting only the note keeps it.")
+    expect verdict(tab) == ["Settled"]
+    tab.click("Save the correction")
+    expect verdict(tab) == ["Settled"] and standing(ann, id) == "RA NO SIG by Ann ()"
+
+    (label, changed, original) =
+      each(("Log date (UTC)", "2020-01-02", log_day), ("Remark", "NOSIG", "RANOSIG"))
+    tab.click("Correct")
+    tab.type(label, changed)
+    expect tab.has_text(css("form .alert.warning"), "Saving this ends its settlement")
+    expect verdict(tab) == ["Ambiguous"]
+    tab.click("Save the correction")
+    expect standing(ann, id) == "ambiguous"
+
+    tab.click("Correct")
+    tab.type(label, original)
+    expect tab.count(css("form .alert")) == 0
+    tab.click("Save the correction")
+    expect tab.texts(css("h1")) == ["RANOSIG"] and standing(ann, id) == "ambiguous"
+  })
+}
+
+test "a correction that's overtaken by a settlement doesn't end it without a word" {
+  play(() => {
+    (chief, ann) = no_signal_station()
+    id = save_as(ann, "RANOSIG", log_day)
+    tab = ann.open_tab("/log/{id}")
+    tab.click("Correct")
+    tab.type("Log date (UTC)", "2020-01-02")
+    tab.set_network(:late_request(2s))
+    tab.click("Save the correction")
+    settle_as(chief, id, "RA NOSIG")
+    wait(20s)
+    expect tab.has_text(css("form"), "It has just been settled, and this would end that.")
+    expect standing(ann, id) == "RA NOSIG by Station chief ()"
+
+    tab.set_network(:ok)
+    tab.click("Save the correction")
+    expect standing(ann, id) == "ambiguous"
+  })
+}
