@@ -4,6 +4,7 @@ import time { Date }
 import server/backend { Tx }
 import ../share/shorthand { RemarkText }
 import ./access
+import ./settlements { Choice }
 import ./state { Correction, Note, Remark, State }
 
 // A remark as someone typed it.
@@ -16,9 +17,12 @@ pub fn Entry.new(saved: Remark) -> Entry {
 // A remark as someone saw it when they chose to delete it.
 pub data SavedEntry { id: Text, entry: Entry }
 
+// A new remark, with the reading that its author chose at the desk, if they did.
+pub data NewEntry { text: Text, logged_on: Date, note: Note = "", choice: Choice? = none }
+
 // Returns the new remark's id.
-export mutation save(edit db: State, edit tx: Tx, entry: Entry) -> Text {
-  remark = Remark {
+export mutation save(edit db: State, edit tx: Tx, entry: NewEntry) -> Text {
+  var remark = Remark {
     text: checked_text(entry.text),
     logged_on: entry.logged_on,
     note: entry.note,
@@ -27,6 +31,10 @@ export mutation save(edit db: State, edit tx: Tx, entry: Entry) -> Text {
   }
 
   state.check_has_come(remark.logged_on, tx, field: "logged_on")
+  if entry.choice is some(choice) {
+    remark.settlement = settlements.checked(remark.line(db.book()), choice, tx)
+  }
+
   id = tx.new_id()
   db.remarks.insert(id, remark)
   id

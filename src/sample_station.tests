@@ -4,7 +4,7 @@ import ../share/book { Meaning, Topic }
 import ../share/splits { day }
 import ./account { joined, signed_in }
 import ./proposals { Idea, approve }
-import ./remarks { Entry }
+import ./remarks { NewEntry }
 import ./revisions { retire_as }
 import ./state { Note }
 
@@ -43,7 +43,7 @@ pub fn sample_station() -> Station {
 
   retire_as(chief, "H2", "2003-06-30")
   ids = sample_remarks.map(((text, logged_on, note)) => {
-    ann.send(Server.remarks.save(Entry { text, logged_on: day(logged_on), note }))
+    ann.send(Server.remarks.save(NewEntry { text, logged_on: day(logged_on), note }))
   })
 
   Station { chief, ann, ids }

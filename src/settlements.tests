@@ -8,7 +8,7 @@ import ./logbook { found }
 import ./main { play }
 import ./overview
 import ./proposals { add_code }
-import ./remarks { Entry, correct_as, entry, save_as }
+import ./remarks { Entry, NewEntry, correct_as, entry, new_entry, save_as }
 import ./revisions { remove_as, retire_as, reword_as }
 
 with scenarios
@@ -106,6 +106,22 @@ test "only an ambiguous remark can be settled, and only as one of its readings" 
     }
 
     expect tally(ann) == ["1 clear", "1 ambiguous", "1 unexplained"]
+  })
+}
+
+test "a remark is saved with its chosen reading, or not at all if that isn't one" {
+  play(() => {
+    (_, ann) = no_signal_station()
+    for (text, codes) in [
+      ("RA", "RA"), ("RAX", "RA X"), ("RANOSIG", "NO SIG RA"), ("RANOSIG", ""),
+    ] {
+      wrong = NewEntry { ..new_entry(text), choice: choice(codes) }
+      expect ann.send(Server.remarks.save(wrong)) fails e and e.kind is :invalid
+    }
+
+    right = NewEntry { ..new_entry("ra no sig"), choice: choice("RA NOSIG", "Steady") }
+    expect standing(ann, ann.send(Server.remarks.save(right))) == "RA NOSIG by Ann (Steady)"
+    expect tally(ann) == ["1 settled"]
   })
 }
 

@@ -1,14 +1,17 @@
 // The form that reads a remark as it's typed, and saves it.
 import drafts
 import editing { Draft }
+import icons { Icon }
 import time { Date }
 import widgets/toasts
 import ../../share/book { Book }
 import ../../share/reading
 import ../../share/shorthand { RemarkText }
 import ../../share/splits { Line }
-import ../../src/remarks { Entry }
+import ../../src/remarks { NewEntry }
+import ../../src/settlements { Choice }
 import ./layout { Field }
+import ./reading_picker { ReadingPicker }
 import ./readings { FullReading }
 import ./today
 import ./welcome { Sonde }
@@ -19,7 +22,7 @@ var old_day: Date? = none
 
 pub view Reader(book: Book) {
   live usual_day = @old_day else today.date
-  var draft = Draft<Entry>.blank().preset((edit entry) => entry.logged_on.set(@usual_day))
+  var draft = Draft<NewEntry>.blank().preset((edit entry) => entry.logged_on.set(@usual_day))
   live day = @draft.logged_on.value() else @usual_day
   var last_seen_today = today.date
   var is_day_typed = false
@@ -67,7 +70,13 @@ pub view Reader(book: Book) {
         />
       </div>
     </div>
-    <LiveReading book={book} day={@day} typed={@draft.text.text()}/>
+    <LiveReading
+      book={book}
+      day={@day}
+      typed={@draft.text.text()}
+      chosen={chosen_codes(@draft.choice)}
+    />
+    <Choosing book={book} day={@day} typed={@draft.text.text()} choice={edit @draft.choice}/>
     <div class="details">
       <Field
         label="Log date (UTC)"
@@ -86,6 +95,55 @@ pub view Reader(book: Book) {
     </div>
     <div class="kept"><drafts.Autosave name="remark"/></div>
   </form>
+}
+
+// This doesn't depend on the reason, which may be too long for now.
+fn chosen_codes(choice: Draft<Choice?>) -> List<Text> {
+  if choice.is_on() { choice.codes.value() else [] } else { [] }
+}
+
+// Offers a choice of reading, while what's typed is ambiguous.
+view Choosing(book: Book, day: Date, typed: Str, edit choice: Draft<Choice?>) {
+  live text = RemarkText.of(shorthand.tidy(typed))
+  live fits =
+    @text is some(it) and Line { book, day, text: it }.rival_of(chosen_codes(@choice)) is not none
+  var is_picking = false
+
+  task drop_a_choice_that_no_longer_fits {
+    run while @choice.is_on() and not @fits
+    @choice.set(none)
+  }
+
+  remark = @text else return
+
+  if reading.verdict_of(Line { book, day, text: remark }) is not :ambiguous { return }
+  <div class="choosing">
+    if @fits {
+      <Field label="Reason" placeholder="Optional" value={edit @choice.reason} autocomplete="off"/>
+    }
+    <button type="button" on.click={@is_picking = true}>
+      <Icon name={icons.pin}/>
+      if @fits { "Choose another" } else { "Choose its reading" }
+    </button>
+    if @fits {
+      <button type="button" class="ghost" on.click={@choice.set(none)}>
+        <Icon name={icons.pin_off}/>"Leave it ambiguous"
+      </button>
+    }
+  </div>
+  if @is_picking {
+    <ReadingPicker
+      key={remark}
+      book={book}
+      day={day}
+      text={remark}
+      on.pick={
+        @choice.set(Choice { codes: value, reason: @choice.reason.value() else "" })
+        @is_picking = false
+      }
+      on.close={@is_picking = false}
+    />
+  }
 }
 
 // `chosen` is the reading that it's settled as, if any.

@@ -1,0 +1,109 @@
+// Choosing a reading at the desk, as a remark is saved.
+import test_tabs { BrowserTab, css }
+import server/scenarios { TestClient, wait }
+import ../main { play }
+import ../overview
+import ../revisions { retire_as }
+import ../settlements { log_day, no_signal_station, standing }
+import ./desk { tiles }
+
+with scenarios, test_tabs
+
+// How each saved remark stands, latest first.
+fn saved(member: TestClient) -> List<Text> {
+  member.send(Server.overview.of_log()).latest.map(it => standing(member, it.id))
+}
+
+fn type_and_choose(tab: BrowserTab, text: Str, codes: Str) {
+  tab.type("Remark", text)
+  tab.click("Choose its reading")
+  tab.click("Choose {codes}")
+}
+
+test "on a phone, Ann chooses one of over a trillion readings, and typed spaces choose nothing" {
+  play(() => {
+    (_, ann) = no_signal_station(["A", "AA"])
+    tab = ann.open_tab("/")
+    tab.resize(390, 800)
+    tab.type("Log date (UTC)", log_day)
+    tab.type("Remark", "A".repeat(60))
+    tab.click("Choose its reading")
+    tab.click("Next code A")
+
+    // It's one of the two that are shown by now, but she may also go on a code at a time.
+    for _ in 0..each(0, 29) { tab.click("Next code AA") }
+    meant = "A {"AA ".repeat(29)}A"
+    tab.click("Choose {meant}")
+    expect tiles(tab, "Chosen reading").0.join(" ") == meant and saved(ann) == []
+    tab.click("Save to the log")
+
+    tab.type("Remark", "ra no sig")
+    tab.click("Save to the log")
+    expect saved(ann) == ["ambiguous", "{meant} by Ann ()"]
+  })
+}
+
+test "only an ambiguous remark is offered a choice, which isn't carried over to the next" {
+  play(() => {
+    (_, ann) = no_signal_station()
+    tab = ann.open_tab("/")
+    for text in ["", "RA", "RAX", "RA?"] {
+      tab.type("Remark", text)
+      expect not tab.is_visible("Choose its reading")
+    }
+
+    type_and_choose(tab, "RANOSIG", "RA NO SIG")
+    tab.type("Reason", "x".repeat(201))
+    tab.click("Save to the log")
+    expect tab.is_visible("Keep this to 200 characters.") and saved(ann) == []
+    tab.type("Reason", "Steady all day")
+    tab.click("Choose another")
+    tab.click("Choose RA NOSIG")
+    tab.click("Save to the log")
+    tab.type("Remark", "RANOSIG")
+    tab.click("Save to the log")
+    type_and_choose(tab, "RANOSIG", "RA NO SIG")
+    tab.click("Save to the log")
+    expect saved(ann) == ["RA NO SIG by Ann ()", "ambiguous", "RA NOSIG by Ann (Steady all day)"]
+  })
+}
+
+test "a choice is dropped when it's taken back, or no longer fits the letters or the date" {
+  play(() => {
+    (chief, ann) = no_signal_station(["RANO"])
+    retire_as(chief, "RANO", "2019-12-31")
+    tab = ann.open_tab("/")
+    tab.type("Log date (UTC)", "2019-12-31")
+    type_and_choose(tab, "RANOSIG", "RANO SIG")
+    tab.type("Reason", each("", "x".repeat(201)))
+    match each(1, 2, 3) {
+      1 => tab.click("Leave it ambiguous")
+      2 => tab.type("Log date (UTC)", log_day)
+      else => for text in ["RANOSI", "RANOSIG"] { tab.type("Remark", text) }
+    }
+
+    expect tab.texts(css(".finding .badge")) == ["Ambiguous"]
+    tab.click("Save to the log")
+    expect saved(ann) == ["ambiguous"]
+  })
+}
+
+test "a choice and its reason are still there after a reload, or a look at one of its codes" {
+  play(() => {
+    (_, ann) = no_signal_station()
+    tab = ann.open_tab("/")
+    type_and_choose(tab, "RANOSIG", "RA NO SIG")
+    tab.type("Reason", "Receiver was down")
+    wait(2s)
+    if each(true, false) {
+      tab.reload()
+    } else {
+      tab.click("signal")
+      tab.back()
+    }
+
+    expect tiles(tab, "Chosen reading").0 == ["RA", "NO", "SIG"]
+    tab.click("Save to the log")
+    expect saved(ann) == ["RA NO SIG by Ann (Receiver was down)"]
+  })
+}
