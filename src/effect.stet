@@ -6,12 +6,14 @@ import ../share/reading { Verdict, is_verdict, verdict_of }
 import ../share/shorthand { Letters, RemarkText }
 import ../share/splits { Line }
 import ./reliance { split_with }
+import ./state { Remark }
 
 // The chief sees them in this order, with the harm first.
 pub table Effect | before: Verdict | after: Verdict {
   confuses       | :clear          | :ambiguous
   muddles        | :unexplained    | :ambiguous
   adds_reading   | :ambiguous      | :ambiguous
+  stays_settled  | :settled        | :settled
   explains       | :unexplained    | :clear
   helps          | :unexplained    | :unexplained
 }
@@ -40,6 +42,21 @@ pub fn Trial.new(book: Book, letters: Letters, code: Code) -> Trial {
 }
 
 // Returns none if the code would make no difference to this remark.
+pub fn Trial.effect_on(self, remark: Remark) -> Effect? {
+  spec unsettled = @effect(remark.logged_on, remark.text)
+  claim if remark.settlement is not none and unsettled is not none {
+    result == :stays_settled and unsettled == :adds_reading
+  } else {
+    result == unsettled and result != :stays_settled
+  }
+
+  effect = try @effect(remark.logged_on, remark.text)
+  if remark.settlement is none { return effect }
+  if effect is not :adds_reading { panic("a settled remark has several splits") }
+  :stays_settled
+}
+
+// The same for a remark that isn't settled.
 pub fn Trial.effect(self, day: Date, text: RemarkText) -> Effect? {
   spec was = Line { book: @before, day, text }
   spec will_be = Line { book: @after, day, text }

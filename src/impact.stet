@@ -9,6 +9,7 @@ import ../share/splits { Line }
 import ./clash { shortest_clash }
 import ./effect { Effect, Trial }
 import ./impact_spec { are_affected, are_counts, is_comparison, is_listed, is_page, is_trial }
+import ./reliance { split_with }
 import ./state { Proposal, Remark, State }
 
 pub fn code_of(proposal: Proposal) -> Code {
@@ -46,7 +47,7 @@ pub fn affected_among(log: [(Text, Remark)], trial: Trial) -> List<Affected> {
       is_listed(found, trial, earlier_id, earlier)
     }
 
-    effect = trial.effect(remark.logged_on, remark.text) else continue
+    effect = trial.effect_on(remark) else continue
     found.push(Affected { id, remark, effect })
   }
 
@@ -74,14 +75,21 @@ pub fn counts(all: [Affected]) -> List<EffectCount> {
 }
 
 // What the chief's decision depends on, for one remark. Its comparison is hashed, since a whole
-// log's readings would take a lot of memory.
-pub data Stake is Json { id: Text, text: Text, effect: Effect, comparison_hash: Text }
+// log's readings would take a lot of memory. The count shows a settlement that has been undone too.
+pub data Stake is Json {
+  id: Text,
+  text: Text,
+  effect: Effect,
+  settling_count: Int,
+  comparison_hash: Text,
+}
 
 pub fn at_stake(trial: Trial, all: [Affected]) -> List<Stake> {
   all.map(it => Stake {
     id: it.id,
     text: it.remark.text,
     effect: it.effect,
+    settling_count: it.remark.settling_count,
     comparison_hash: hash(json.encode(compare(trial, it))),
   })
 }
@@ -150,9 +158,17 @@ fn compare(trial: Trial, affected: Affected) -> Comparison {
     logged_on: remark.logged_on,
     note: remark.note,
     effect,
-    before: reading.read(remark.line(trial.before)),
-    after: reading.read(remark.line(trial.after)),
+    before: remark.read(trial.before),
+    after: read_after(trial, remark),
   }
+}
+
+// A settled remark's other reading is one that it would gain.
+fn read_after(trial: Trial, remark: Remark) -> Reading {
+  line = remark.line(trial.after)
+  settlement = remark.settlement else return reading.read(line)
+  gained = split_with(line, trial.letters) else panic("the code is in a new split")
+  :settled(reading.spell_out(line, settlement.codes), reading.spell_out(line, gained))
 }
 
 // `last_day` is the latest log date on which it could happen, if it takes a retired code.

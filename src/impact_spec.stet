@@ -20,7 +20,7 @@ pub spec fn are_affected(all: [Affected], log: [(Text, Remark)], trial: Trial) -
     and every (id, remark) in log { is_listed(all, trial, id, remark) }
     and every it in all {
       log.has((it.id, it.remark))
-        and trial.effect(it.remark.logged_on, it.remark.text) == it.effect
+        and trial.effect_on(it.remark) == it.effect
         and has_effect(it.remark, trial.before, trial.after, it.effect)
     }
     and every effect: Effect {
@@ -29,8 +29,7 @@ pub spec fn are_affected(all: [Affected], log: [(Text, Remark)], trial: Trial) -
 }
 
 pub spec fn is_listed(all: [Affected], trial: Trial, id: Text, remark: Remark) -> Bool {
-  effect = trial.effect(remark.logged_on, remark.text)
-    else return has_same_splits(remark, trial.before, trial.after)
+  effect = trial.effect_on(remark) else return has_same_splits(remark, trial.before, trial.after)
   all.has(Affected { id, remark, effect })
 }
 
@@ -47,7 +46,7 @@ pub spec fn are_counts(counts: [EffectCount], db: State, trial: Trial) -> Bool {
 }
 
 spec fn count_with(log: [(Text, Remark)], trial: Trial, effect: Effect) -> Int {
-  log.count(((_, remark)) => trial.effect(remark.logged_on, remark.text) == effect)
+  log.count(((_, remark)) => trial.effect_on(remark) == effect)
 }
 
 // Whether it has this remark, and how it reads with each of the two books.

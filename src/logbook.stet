@@ -91,7 +91,7 @@ fn prospects(db: State, remark: Remark) -> List<Prospect> {
   book = db.book()
   proposals.waiting(db).filter_map(((id, proposal)) => {
     if book.obstacle(proposal.letters, proposal.meaning) is not none { return none }
-    effect = try impact.trial_of(db, proposal).effect(remark.logged_on, remark.text)
+    effect = try impact.trial_of(db, proposal).effect_on(remark)
     Prospect { proposal: proposals.shown(db, id, proposal), effect }
   })
 }

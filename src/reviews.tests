@@ -1,11 +1,13 @@
 import calls { Seen }
-import server/scenarios { TestClient }
+import server/scenarios { TestClient, wait }
 import ./decisions
+import ./logbook
 import ./main { play }
 import ./proposals { add_code, approve, propose_as }
 import ./remarks { correct_as, delete_as, entry, save_as }
 import ./revisions { reword_as }
 import ./sample_station { sample_station }
+import ./settlements { log_day, no_signal_station, reopen_as, settle_as, spaced, standing }
 
 with scenarios
 
@@ -123,5 +125,61 @@ test "a remark that the code doesn't touch doesn't stop an approval" {
     seen = Seen.of(station.chief.send(Server.reviews.one(id, 1)).stakes)
     _ = save_as(station.ann, "BLNOK")
     station.chief.send(Server.decisions.approve(seen, ""))
+  })
+}
+
+test "a settled remark that would gain a reading is listed apart, and stays as it was settled" {
+  play(() => {
+    (chief, ann) = no_signal_station()
+    remark = save_as(ann, "RANOSIG", log_day)
+    settle_as(ann, remark, "RA NO SIG")
+    before = ann.send(Server.logbook.one(remark)).settlement
+    id = propose_as(chief, "RANO", "rain stopped")
+    for shown in [impact_of(chief, id), ann.send(Server.reviews.preview("RANO", "new", 1))] {
+      expect shown.counts == [EffectCount { effect: :stays_settled, count: 1 }]
+        and shown.log_size == 1
+      expect shown.remarks[0].after is :settled(chosen, gained)
+        and (spaced(chosen), spaced(gained)) == ("RA NO SIG", "RANO SIG")
+    }
+
+    wait(1m)
+    approve(chief, id)
+    expect standing(ann, remark) == "RA NO SIG by Ann ()"
+    expect ann.send(Server.logbook.one(remark)).settlement == before
+  })
+}
+
+test "the reading that a settled remark would gain is shown, even if it's not the shortest or longest" {
+  play(() => {
+    (chief, ann) = no_signal_station(["RANOSIG"])
+    settle_as(ann, save_as(ann, "RANOSIG", log_day), each("RA NO SIG", "RA NOSIG", "RANOSIG"))
+    shown = impact_of(chief, propose_as(ann, "RANO", "rain stopped"))
+    expect shown.remarks[0].after is :settled(_, gained) and spaced(gained) == "RANO SIG"
+  })
+}
+
+test "an approval is refused if a listed remark has been settled or reopened, even if that was undone" {
+  play(() => {
+    (chief, ann) = no_signal_station()
+    (listed, unlisted) = (save_as(ann, "RANOSIG", "2019-01-01"), save_as(ann, "NOSIG", log_day))
+    for _ in 0..15 { _ = save_as(ann, "RANONO", log_day) }
+    settle_as(ann, listed, "RA NO SIG")
+    id = propose_as(ann, "RANO", "rain stopped")
+    expect impact_of(chief, id, page: 2).remarks.map(it => it.id) == [listed]
+
+    // Each list is what Ann chooses after the chief has looked, where "" reopens it.
+    for choices in ["RA NOSIG", "", "RA NO SIG,", "RA NO SIG", ",RA NO SIG", "RA NOSIG,RA NO SIG"] {
+      seen = stakes(chief, id)
+      for codes in choices.split(',') {
+        if codes.is_empty() { reopen_as(ann, listed) } else { settle_as(ann, listed, codes) }
+      }
+
+      expect chief.send(Server.decisions.approve(seen, "")) fails e
+        and e.message.contains("has changed since you looked")
+    }
+
+    seen = stakes(chief, id)
+    settle_as(ann, unlisted, "NOSIG")
+    chief.send(Server.decisions.approve(seen, ""))
   })
 }

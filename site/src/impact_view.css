@@ -2,6 +2,7 @@
 .impact { display: grid; grid-template-columns: minmax(0, 1fr); gap: 1.5rem }
 
 .figures { display: grid; grid-template-columns: repeat(3, minmax(0, 1fr)); gap: 0 .6rem; margin: 0 }
+.figures.four { grid-template-columns: repeat(4, minmax(0, 1fr)) }
 .figures > div { display: grid; grid-row: span 3; grid-template-rows: subgrid; row-gap: 0; padding: .7rem .9rem; border-radius: var(--radius); background: color-mix(in srgb, var(--tone) 11%, transparent) }
 .figures dt { font-weight: 500; color: var(--foreground) }
 .figures dd { margin: 0; color: var(--muted-foreground) }
@@ -9,6 +10,7 @@
 .figures strong { color: var(--tone); font-size: 2rem; line-height: 1.2 }
 .good { --tone: var(--clear) }
 .bad { --tone: var(--ambiguous) }
+.settled { --tone: var(--settled) }
 .neutral { --tone: var(--muted-foreground) }
 
 .outlook { display: grid; grid-template-columns: auto minmax(0, 1fr); gap: .4rem .6rem; padding-inline-start: .8rem; border-inline-start: 3px solid var(--tone) }
@@ -21,3 +23,8 @@
 .comparison header { grid-column: 1 / -1; display: flex; flex-wrap: wrap; align-items: center; gap: .2rem .7rem; overflow-wrap: anywhere }
 .comparison header a { font-weight: 700 }
 .verdicts { display: flex; align-items: center; gap: .3rem; margin-inline-start: auto; color: var(--muted-foreground) }
+
+@media (width < 40rem) {
+  .figures.four { grid-template-columns: repeat(2, minmax(0, 1fr)); margin-bottom: -.6rem }
+  .figures.four > div { margin-bottom: .6rem }
+}

@@ -4,14 +4,15 @@ import locale
 import extra/data_table/pagination { Pagination }
 import ../../src/effect { Effect }
 import ../../src/impact { Clash, Comparison, EffectCount, Impact }
-import ./readings { BriefReading, VerdictBadge }
+import ./readings { BriefReading, NotChosen, VerdictBadge }
 
 table heading(effect: Effect) -> Str {
-  :confuses     => "Clear now, and would become ambiguous"
-  :muddles      => "Unexplained now, and would become ambiguous"
-  :adds_reading => "Ambiguous already, and would gain a reading"
-  :explains     => "Would be explained"
-  :helps        => "Would be partly explained"
+  :confuses      => "Clear now, and would become ambiguous"
+  :muddles       => "Unexplained now, and would become ambiguous"
+  :adds_reading  => "Ambiguous already, and would gain a reading"
+  :stays_settled => "Would gain a reading, and stay settled"
+  :explains      => "Would be explained"
+  :helps         => "Would be partly explained"
 }
 
 pub fn count_of(counts: [EffectCount], effects: [Effect]) -> Int {
@@ -35,6 +36,9 @@ pub view ImpactBadges(counts: [EffectCount]) {
     if count_of(counts, [:adds_reading]) > 0 {
       <span class="badge warning">"Adds a reading to {count_of(counts, [:adds_reading])}"</span>
     }
+    if count_of(counts, [:stays_settled]) > 0 {
+      <span class="badge primary">"Leaves {count_of(counts, [:stays_settled])} settled"</span>
+    }
     if counts.is_empty() { <span class="badge">"Changes no remark"</span> }
   </span>
 }
@@ -42,16 +46,22 @@ pub view ImpactBadges(counts: [EffectCount]) {
 pub view ImpactView(impact: Impact, on.page: Int) {
   live helped = count_of(impact.counts, [:helps])
   live worsened = count_of(impact.counts, [:adds_reading])
+  live settled = count_of(impact.counts, [:stays_settled])
   live unchanged = impact.log_size - impact.counts.sum(it => it.count)
 
   <div class="impact">
-    <dl class="figures">
+    <dl class="figures" class.four={@settled > 0}>
       <Figure label="Would explain" count={count_of(impact.counts, [:explains])} tone="good">
         if @helped > 0 { "and part of {@helped.with_commas()}" }
       </Figure>
       <Figure label="Would make ambiguous" count={made_ambiguous(impact.counts)} tone="bad">
         if @worsened > 0 { "and add a reading to {@worsened.with_commas()}" }
       </Figure>
+      if @settled > 0 {
+        <Figure label="Would stay settled" count={@settled} tone="settled">
+          "but gain a reading"
+        </Figure>
+      }
       <Figure label="Would not affect" count={@unchanged} tone="neutral"/>
     </dl>
     <Outlook clash={impact.clash} letters={impact.letters}/>
@@ -130,6 +140,9 @@ view BeforeAndAfter(remark: Comparison, letters: Str) {
     <small class="muted">"Now"</small>
     <div class="before"><BriefReading reading={remark.before}/></div>
     <small class="muted">"After"</small>
-    <div class="after"><BriefReading reading={remark.after} marked={letters}/></div>
+    <div class="after">
+      <BriefReading reading={remark.after} marked={letters}/>
+      if remark.after is :settled(_, gained) { <NotChosen pieces={gained} marked={letters}/> }
+    </div>
   </article>
 }

@@ -130,6 +130,7 @@ view CorrectionForm(saved: SavedEntry, shown: Reading, on.close) {
 table consequence(effect: Effect) -> Str {
   :confuses or :muddles => "would make it ambiguous"
   :adds_reading         => "would give it another reading"
+  :stays_settled        => "would give it another reading, and it would stay settled"
   :explains             => "would explain it"
   :helps                => "would explain part of it"
 }

@@ -6,6 +6,7 @@ import ../main { play }
 import ../proposals { add_code, propose_as }
 import ../remarks { save_as }
 import ../sample_station { sample_station }
+import ../settlements { log_day, no_signal_station, settle_as }
 
 with scenarios, test_tabs
 
@@ -168,6 +169,36 @@ test "the chief pages through a long review, and then approves it" {
     tab.click(css(".impact nav button", text: "2"))
     expect tab.texts(css(".comparison header small")) == ["Jan 10, 2027"]
     expect tab.texts(css(".impact h3")) == ["Would be explained (16)"]
+    tab.click("Approve")
+    expect tab.is_visible("See it in the code book")
+  })
+}
+
+test "a settled remark that would gain a reading has its own count and group on each screen" {
+  play(() => {
+    (chief, ann) = no_signal_station()
+    remark = save_as(ann, "RANOSIG", log_day)
+    settle_as(ann, remark, "RA NO SIG")
+    id = propose_as(joined("Bo"), "RANO", "the new code")
+    tab = chief.open_tab("/proposals")
+    expect tab.texts(css(".waiting .badge")) == ["Leaves 1 settled"]
+    tab.visit("/log/{remark}")
+    expect tab.texts(css(".prospects div"))
+      == ["the new code would give it another reading, and it would stay settled"]
+
+    for path in ["/propose?letters=RANO", "/proposals/{id}"] {
+      tab.visit(path)
+      expect tab.texts(css(".figures dt"))
+        == ["Would explain", "Would make ambiguous", "Would stay settled", "Would not affect"]
+      expect tab.texts(css(".figures strong")) == ["0", "0", "1", "0"]
+      expect tab.texts(css(".impact h3")) == ["Would gain a reading, and stay settled (1)"]
+      expect tab.texts(css(".verdicts .badge")) == ["Settled", "Settled"]
+      expect tab.texts(css(".before code")) == ["RA", "NO", "SIG"]
+      expect tab.texts(css(".after .brief-reading code")) == ["RA", "NO", "SIG"]
+      expect tab.texts(css(".after .not-chosen code")) == ["RANO", "SIG"]
+      expect tab.texts(css(".comparison .marked")) == ["RANO"]
+    }
+
     tab.click("Approve")
     expect tab.is_visible("See it in the code book")
   })
