@@ -7,8 +7,7 @@ import server/backend { User }
 import ../share/book { Book }
 import ../share/reading { Verdict, is_verdict }
 import ../share/shorthand { Letters }
-import ./effect { Trial }
-import ./impact { Affected, Stake, at_stake }
+import ./impact { Stake, at_stake }
 import ./impact_spec { are_affected, has_effect, has_same_splits, is_page }
 import ./state { Remark }
 

@@ -4,26 +4,30 @@ part approval_proofs
 import calls { Seen }
 import server/backend { Staff, Tx }
 import ./access
-import ./impact
+import ./effect { Trial }
+import ./impact { Affected }
 import ./proposals { ended_as }
 import ./reviews { Stakes }
-import ./state { Note, State }
+import ./state { Note, Settlement, State }
 
 // A remark may have been saved since the chief looked, or another code changed. If that changes
-// what the review shows, they have to look again.
+// what the review shows, they have to look again. With `keeps_readings`, each clear remark that the
+// code would make ambiguous is settled as it reads now.
 export mutation approve(
   _chief: Staff,
   edit db: State,
   edit tx: Tx,
   seen: Seen<Stakes>,
   reply: Note = "",
+  keeps_readings: Bool = false,
 ) {
   id = seen.value.proposal_id
   saved = access.waiting_proposal(db, id)
   if db.book().obstacle(saved.letters, saved.meaning) is some(why) { fail calls.invalid(why) }
 
   trial = impact.trial_of(db, saved)
-  fingerprint = impact.fingerprint(trial, impact.affected(db, trial))
+  affected = impact.affected(db, trial)
+  fingerprint = impact.fingerprint(trial, affected)
   seen.check_unchanged(
     Stakes { proposal_id: id, fingerprint, clash_fingerprint: impact.clash_fingerprint(trial) },
     message: "What this code would do has changed since you looked. Look again, and then decide.",
@@ -31,6 +35,16 @@ export mutation approve(
 
   db.proposals.put(id, ended_as(saved, :approved, reply, tx))
   db.set_code(tx, saved.letters, impact.code_of(saved))
+  if keeps_readings { keep_readings(edit db, tx, trial, affected) }
+}
+
+fn keep_readings(edit db: State, tx: Tx, trial: Trial, affected: [Affected]) {
+  reason = Note("Kept when {trial.letters} was approved")
+  for it in affected {
+    if it.effect is not :confuses { continue }
+    :one(codes) = it.remark.line(trial.before).splits() else panic("it was clear")
+    db.set_settlement(it.id, Settlement { codes, reason, by_id: tx.user_id, at: tx.now })
+  }
 }
 
 export mutation decline(_chief: Staff, edit db: State, edit tx: Tx, id: Text, reply: Note = "") {

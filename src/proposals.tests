@@ -11,9 +11,9 @@ pub fn propose_as(member: TestClient, letters: Str, meaning: Meaning) -> Text {
   member.send(Server.proposals.propose(Idea { letters, meaning }))
 }
 
-pub fn approve(chief: TestClient, id: Str) {
+pub fn approve(chief: TestClient, id: Str, keeps_readings: Bool = false) {
   stakes = chief.send(Server.reviews.one(id, 1)).stakes
-  chief.send(Server.decisions.approve(Seen.of(stakes), ""))
+  chief.send(Server.decisions.approve(Seen.of(stakes), "", keeps_readings))
 }
 
 pub fn add_code(chief: TestClient, letters: Str, meaning: Meaning) {

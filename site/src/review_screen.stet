@@ -1,13 +1,14 @@
 // One proposal, with what it would do to the log. The chief decides here.
 import calls
 import locale
-import widgets/dialog
+import widgets/dialog { Dialog }
 import widgets/toasts
 import ../../src/decisions
+import ../../src/impact { EffectCount }
 import ../../src/proposals { ShownOutcome, ShownProposal }
 import ../../src/reviews { Review }
 import ../../src/state { Ending }
-import ./impact_view { ImpactView, made_ambiguous }
+import ./impact_view { ImpactView, count_of, made_ambiguous }
 import ./layout { CodeHeading, Station }
 
 view ReviewScreen(id: Text, edit page: Int = 1) at "/proposals/{id}" in Station {
@@ -65,17 +66,29 @@ view Ended(proposal: ShownProposal, outcome: ShownOutcome) {
 view DecisionForm(review: Review) {
   live decision = calls.deciding_on(review.stakes)
   live letters = review.proposal.letters
+  live counts = review.impact?.counts else []
   var reply = ""
+  var is_asking = false
 
-  fn approve() {
-    harmed = made_ambiguous(review.impact?.counts else [])
+  fn confirm_and_approve() {
+    if count_of(@counts, [:confuses]) > 0 {
+      @is_asking = true
+      return
+    }
+
+    harmed = made_ambiguous(@counts)
     if harmed > 0 {
       question = "Approve {@letters}, and make {harmed.with_noun("remark", "remarks")} ambiguous?"
       detail = "They'll rely on it from then on, so retiring it won't make them clear."
       if not await dialog.confirm(question, detail: detail, accept: "Approve anyway") { return }
     }
 
-    await Server.decisions.approve(@decision.seen, @reply)
+    await approve(false)
+  }
+
+  fn approve(keeps_readings: Bool) {
+    @is_asking = false
+    await Server.decisions.approve(@decision.seen, @reply, keeps_readings)
     toasts.show("{@letters} is in the code book.", kind: :success)
   }
 
@@ -86,10 +99,44 @@ view DecisionForm(review: Review) {
   </label>
   <div class="row">
     if review.obstacle is none {
-      <button class="primary" on.click={await approve()}>"Approve"</button>
+      <button class="primary" on.click={await confirm_and_approve()}>"Approve"</button>
     }
     <button on.click={await Server.decisions.decline(review.proposal.id, @reply)}>"Decline"</button>
   </div>
+  if @is_asking {
+    <KeepOrLeave
+      letters={@letters}
+      counts={@counts}
+      on.answer={await approve(value)}
+      on.close={@is_asking = false}
+    />
+  }
+}
+
+// Its answer is whether to keep the readings.
+view KeepOrLeave(letters: Str, counts: [EffectCount], on.answer: Bool, on.close) {
+  live clear = count_of(counts, [:confuses])
+  live muddled = count_of(counts, [:muddles])
+
+  <Dialog aria-label="Approve {letters}" on.close={on.close()}>
+    <div class="stack keep-or-leave">
+      <h2>"{letters} would make {@clear.with_noun("clear remark", "clear remarks")} ambiguous"</h2>
+      <p>
+        "If you keep their readings, each is settled in your name as it reads now. "
+        "Either way they'll rely on {letters}, so retiring it won't make them clear."
+      </p>
+      if @muddled > 0 {
+        <p>
+          "It makes {@muddled.with_noun("unexplained remark", "unexplained remarks")} ambiguous too, whichever you choose."
+        </p>
+      }
+      <button class="primary" on.click={await on.answer(true)}>
+        "Approve, and keep their readings"
+      </button>
+      <button on.click={await on.answer(false)}>"Approve, and leave them ambiguous"</button>
+      <button class="ghost" autofocus on.click={on.close()}>"Cancel"</button>
+    </div>
+  </Dialog>
 }
 
 view WithdrawButton(proposal: ShownProposal) {

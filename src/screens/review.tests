@@ -6,7 +6,7 @@ import ../main { play }
 import ../proposals { add_code, propose_as }
 import ../remarks { save_as }
 import ../sample_station { sample_station }
-import ../settlements { log_day, no_signal_station, settle_as }
+import ../settlements { log_day, no_signal_station, settle_as, standing, tally }
 
 with scenarios, test_tabs
 
@@ -201,5 +201,63 @@ test "a settled remark that would gain a reading has its own count and group on 
 
     tab.click("Approve")
     expect tab.is_visible("See it in the code book")
+  })
+}
+
+test "in confirming, the chief keeps the clear remarks' readings or leaves them ambiguous" {
+  play(() => {
+    (chief, ann) = no_signal_station(["DRY", "RY"])
+    ids = ["RADRY", "RAD", "RADNOSIG", "RADRYNOSIG"].map(text => save_as(ann, text, log_day))
+    tab = chief.open_tab("/proposals/{propose_as(ann, "RAD", "radar")}")
+    tab.click("Approve")
+    expect tab.texts(css("dialog h2")) == ["RAD would make 1 clear remark ambiguous"]
+    expect tab.is_visible("It makes 1 unexplained remark ambiguous too, whichever you choose.")
+    tab.click("Cancel")
+    expect standing(ann, ids[0]) == "clear"
+
+    (button, expected) = each(
+      ("keep their readings", "RA DRY by Station chief (Kept when RAD was approved)"),
+      ("leave them ambiguous", "ambiguous"),
+    )
+    tab.click("Approve")
+    tab.click("Approve, and {button}")
+    expect tab.is_visible("RAD is in the code book.") and tab.is_visible("See it in the code book")
+    expect ids.map(id => standing(ann, id)) == [expected, "clear", "ambiguous", "ambiguous"]
+  })
+}
+
+test "keeping readings from a review's first page settles those on every page" {
+  play(() => {
+    (chief, ann) = no_signal_station(["DRY", "RY"])
+    for number in 0..20 {
+      _ = save_as(ann, if number < 17 { "RADRY" } else { "RA" }, log_day)
+    }
+
+    tab = chief.open_tab("/proposals/{propose_as(ann, "RAD", "radar")}")
+    tab.click("Approve")
+    expect tab.texts(css("dialog h2")) == ["RAD would make 17 clear remarks ambiguous"]
+    expect not tab.has_text(css("dialog"), "unexplained")
+    tab.click("Approve, and keep their readings")
+    expect tally(ann) == ["3 clear", "17 settled"]
+  })
+}
+
+test "keeping readings is stopped once if a listed remark is settled before the chief answers" {
+  play(() => {
+    (chief, ann) = no_signal_station(["DRY", "RY"])
+    ids = ["RADRY", "RADRYNOSIG"].map(text => save_as(ann, text, log_day))
+    tab = chief.open_tab("/proposals/{propose_as(ann, "RAD", "radar")}")
+    (is_asked_first, delay) = (each(true, false), each(0s, 20s))
+    if is_asked_first { tab.click("Approve") }
+    settle_as(ann, ids[1], "RA DRY NOSIG")
+    wait(delay)
+    if not is_asked_first { tab.click("Approve") }
+    tab.click("Approve, and keep their readings")
+    expect tab.has_text(css("body"), "changed since") and tally(ann) == ["1 clear", "1 settled"]
+
+    expect becomes_true(15s, () => tab.is_visible("Would stay settled"))
+    tab.click("Approve")
+    tab.click("Approve, and keep their readings")
+    expect tally(ann) == ["2 settled"]
   })
 }
