@@ -11,10 +11,11 @@ import ./logbook
 import ./main { play }
 import ./people { invitation, invited }
 import ./proposals { add_code, propose_as }
-import ./remarks { save_as }
+import ./remarks { entry, save_as }
 import ./reset
 import ./reviews { stakes }
 import ./revisions { Wording }
+import ./settlements { choice, log_day, look_at, no_signal_station, standing, tally }
 
 with scenarios
 
@@ -101,6 +102,65 @@ test "a proposal is approved as it's withdrawn, and only one of those happens" (
       expect statuses == [200, 400] and ending == :approved
     } else {
       expect statuses == [400, 200] and ending == :withdrawn
+    }
+  })
+}
+
+test "Ann and the chief choose different readings at once, and exactly one is taken" (seed: Seed) {
+  play(() => {
+    (chief, ann) = no_signal_station()
+    id = save_as(ann, "RANOSIG", log_day)
+    (seen, people, choices) = (look_at(ann, id), [copy ann, chief], ["RA NO SIG", "RA NOSIG"])
+    statuses = race(seed, i => {
+      people[i].post_call(Server.settlements.settle(seen, choice(choices[i]))).status()
+    })
+
+    expect statuses.sorted() == [200, 400]
+    winner = if statuses[0] == 200 { "RA NO SIG by Ann ()" } else { "RA NOSIG by Station chief ()" }
+    expect standing(ann, id) == winner
+  })
+}
+
+test "a remark is settled as its date is corrected, and only one of those happens" (seed: Seed) {
+  play(() => {
+    (chief, ann) = no_signal_station()
+    id = save_as(ann, "RANOSIG", log_day)
+    seen = look_at(chief, id)
+    change = Edit.of(entry("RANOSIG", log_day), entry("RANOSIG", "2020-01-02"))
+    statuses = race(seed, i => {
+      if i == 0 {
+        return ann.post_call(Server.remarks.correct(id, change, false)).status()
+      }
+
+      chief.post_call(Server.settlements.settle(seen, choice("RA NOSIG"))).status()
+    })
+
+    expect statuses.sorted() == [200, 400]
+    expect tally(ann) == [if statuses[0] == 200 { "1 ambiguous" } else { "1 settled" }]
+  })
+}
+
+test "a listed remark is settled during an approval, which keeps every reading or none" (
+  seed: Seed,
+) {
+  play(() => {
+    (chief, ann) = no_signal_station(["DRY", "RY"])
+    (clear, ambiguous) = (save_as(ann, "RADRY", log_day), save_as(ann, "RADRYNOSIG", log_day))
+    (review, seen) = (stakes(chief, propose_as(ann, "RAD", "radar")), look_at(ann, ambiguous))
+    statuses = race(seed, i => {
+      if i == 0 {
+        return chief.post_call(Server.decisions.approve(review, "", true)).status()
+      }
+
+      ann.post_call(Server.settlements.settle(seen, choice("RA DRY NOSIG"))).status()
+    })
+
+    expect statuses[1] == 200 and standing(ann, ambiguous) == "RA DRY NOSIG by Ann ()"
+    if ann.send(Server.codes.whole_book()).codes.has("RAD") {
+      expect statuses[0] == 200
+      expect standing(ann, clear) == "RA DRY by Station chief (Kept when RAD was approved)"
+    } else {
+      expect statuses[0] == 400 and standing(ann, clear) == "clear"
     }
   })
 }

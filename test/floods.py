@@ -72,10 +72,13 @@ def many_proposals():
             yield f"{path}: it slowed from {old_time:.3f} to {seconds:.3f} s"
 
 
-def long_remarks(codes, text):
+def long_remarks(codes, text, keeping=None):
     """No query takes more than a few times as long as reading each remark once."""
     chief = sign_in()
     fill(chief, codes, [text] * 1000)
+    if keeping:
+        review = chief.call("reviews/one", id=chief.propose(keeping), page=1)
+        chief.call("decisions/approve", seen=review["stakes"], reply="", keeps_readings=True)
     _, one_pass = measure(chief, "logbook/search", {"query": FIRST_PAGE | {"search": "x"}})
     for path, arguments in every_query(chief, chief.propose("AAA")).items():
         _, seconds = measure(chief, path, arguments)
@@ -95,5 +98,9 @@ for codes, text in [
 ]:
     with running_server():
         problems += long_remarks(codes, text)
+
+# Each of these is settled as sixty codes.
+with running_server():
+    problems += long_remarks({"A"}, "A" * 60, keeping="AA")
 
 assert not problems, "\n".join(problems)

@@ -89,6 +89,19 @@ def check_retired_book(chief):
     assert preview("03990400") is None
 
 
+def check_keeping_readings(chief):
+    fill(chief, {"RA", "NO", "SIG", "NOSIG", "DRY", "RY"}, ["RADRY"] * 3000 + ["RA"] * 17_000)
+    review = chief.timed("reviews/one", id=chief.propose("RAD"), page=1)
+    chief.timed("decisions/approve", seen=review["stakes"], reply="", keeps_readings=True)
+    counts = {it["verdict"]: it["count"] for it in chief.timed("overview/of_log")["counts"]}
+    assert counts == {"settled": 3000, "clear": 17_000, "ambiguous": 0, "unexplained": 0}, counts
+
+    query = {"search": "dry", "filter": "verdict:settled", "sort": "", "page": 1, "page_size": 25}
+    assert chief.timed("logbook/search", query=query)["total"] == 3000
+    review = chief.timed("reviews/one", id=chief.propose("RADRY"), page=1)
+    assert review["impact"]["counts"] == [{"effect": "stays_settled", "count": 3000}], review
+
+
 with running_server():
     codes, remarks = invent_station()
     fill(sign_in(), codes, remarks)
@@ -99,3 +112,6 @@ with running_server():
 
 with running_server():
     check_retired_book(sign_in())
+
+with running_server():
+    check_keeping_readings(sign_in())
