@@ -21,12 +21,13 @@ pub fn does_as_shown(
   id: Text,
   page: Int,
   reply: Note,
+  keeps_readings: Bool,
 ) -> ProofOnly<Bool> fails nothing {
   claim result
 
   review = reviews.one(user, earlier, id, page) catch _ { return proof_only(true) }
   before = copy db
-  approve(chief, edit db, edit tx, Seen.of(review.stakes), reply) catch _ {
+  approve(chief, edit db, edit tx, Seen.of(review.stakes), reply, keeps_readings) catch _ {
     return proof_only(true)
   }
 
@@ -39,16 +40,25 @@ pub fn does_as_shown(
   if is_collision(earlier_trial, shown, trial, actual) { return proof_only(true) }
 
   (old_book, new_book) = (before.book(), db.book())
-  proof comes_true(earlier_trial, shown, actual, db, trial, old_book, new_book)
+  proof comes_true(earlier_trial, shown, actual, before, trial, old_book, new_book)
   proof_only(
     review.impact is some(sent)
       and is_page(sent, shown, earlier_trial, page)
-      and has_come_true(shown, db, old_book, new_book)
+      and has_come_true(shown, before, old_book, new_book)
+      and every it: Text {
+        is_kept(
+          before.remarks.row(it),
+          db.remarks.row(it),
+          keeps_readings and is_confused(shown, it),
+          trial,
+          tx,
+        )
+      }
   )
 }
 
-// Whether each of these remarks has gone from one verdict to the other as it was listed, and every
-// other remark in the log has kept its splits.
+// Whether the new book takes each of these remarks from one verdict to the other as it was listed,
+// and leaves every other remark in the log its splits.
 spec fn has_come_true(shown: [Affected], db: State, old_book: Book, new_book: Book) -> Bool {
   every it in shown {
     db.remarks.row(it.id) is some(remark)
@@ -83,6 +93,7 @@ pub fn adds_what_was_shown(
   id: Text,
   page: Int,
   reply: Note,
+  keeps_readings: Bool,
 ) -> ProofOnly<Bool> fails nothing {
   claim result
 
@@ -93,7 +104,7 @@ pub fn adds_what_was_shown(
   if was?.letters != now?.letters or was?.meaning != now?.meaning { return proof_only(true) }
 
   before = copy db
-  approve(chief, edit db, edit tx, Seen.of(review.stakes), reply) catch _ {
+  approve(chief, edit db, edit tx, Seen.of(review.stakes), reply, keeps_readings) catch _ {
     return proof_only(true)
   }
 
@@ -105,6 +116,53 @@ pub fn adds_what_was_shown(
   )
 }
 
+// The harm that keeping readings is there to stop. It holds for any one remark, and so for all.
+pub fn spoils_no_reading(
+  chief: Staff,
+  edit db: State,
+  edit tx: Tx,
+  seen: Seen<Stakes>,
+  reply: Note,
+  id: Text,
+  codes: List<Text>,
+) -> ProofOnly<Bool> fails nothing {
+  claim result
+
+  before = copy db
+  approve(chief, edit db, edit tx, seen, reply, keeps_readings: true) catch _ {
+    return proof_only(true)
+  }
+
+  was = before.remarks.get(id) else return proof_only(true)
+  now = db.remarks.get(id) else return proof_only(false)
+  proposal = before.proposals.get(seen.value.proposal_id) else return proof_only(false)
+  trial = impact.trial_of(before, proposal)
+  (old_book, new_book) = (before.book(), db.book())
+  proof same_splits(was, trial.before, old_book)
+  proof same_splits(was, trial.after, new_book)
+  proof stays_spelled(was, now, impact.affected(before, trial), before, id, trial, tx, codes)
+  proof_only(
+    if is_spelled_as(was, old_book, codes) {
+      is_spelled_as(now, new_book, codes) and every it in codes {
+        new_book.codes.get(it)?.meaning == old_book.codes.get(it)?.meaning
+      }
+    } else {
+      true
+    }
+  )
+}
+
+// Whether it's clear or settled, with these codes as its reading.
+spec fn is_spelled_as(remark: Remark, book: Book, codes: [Text]) -> Bool {
+  line = remark.line(book)
+  line.is_split(codes)
+    and if remark.settlement is some(it) {
+      it.codes == codes
+    } else {
+      every other: List<Text> { other == codes or not line.is_split(other) }
+    }
+}
+
 // A server that refused every approval would pass the proofs above.
 pub fn is_accepted_if_up_to_date(
   user: User,
@@ -114,11 +172,12 @@ pub fn is_accepted_if_up_to_date(
   id: Text,
   page: Int,
   reply: Note,
+  keeps_readings: Bool,
 ) -> Bool fails nothing {
   claim result
 
   review = reviews.one(user, db, id, page) catch _ { return true }
-  approve(chief, edit db, edit tx, Seen.of(review.stakes), reply) catch _ {
+  approve(chief, edit db, edit tx, Seen.of(review.stakes), reply, keeps_readings) catch _ {
     return review.impact is none
   }
 
@@ -144,6 +203,7 @@ proof fn comes_true(
   require are_affected(actual, db.remarks.entries(), trial)
   require has_same_codes(trial.before, old_book), has_same_codes(trial.after, new_book)
   claim has_come_true(shown, db, old_book, new_book)
+  claim every id: Text { is_confused(shown, id) == is_confused(actual, id) }
 
   prove every i, it in shown {
     it.id == actual[i].id
@@ -168,6 +228,21 @@ proof fn comes_true(
   }
 }
 
+proof fn stays_spelled(
+  was: Remark,
+  now: Remark,
+  all: [Affected],
+  db: State,
+  id: Text,
+  trial: Trial,
+  tx: Tx,
+  codes: List<Text>,
+) {
+  require are_affected(all, db.remarks.entries(), trial), db.remarks.row(id) == was
+  require is_kept(was, now, is_confused(all, id), trial, tx)
+  claim if is_spelled_as(was, trial.before, codes) { is_spelled_as(now, trial.after, codes) }
+}
+
 // The order of a book's codes makes no difference.
 proof fn same_splits(remark: Remark, one: Book, other: Book) {
   require has_same_codes(one, other)
@@ -179,4 +254,27 @@ proof fn same_verdict(remark: Remark, one: Book, other: Book, verdict: Verdict) 
   claim is_verdict(remark.line(other), verdict)
 
   same_splits(remark, one, other)
+}
+
+spec fn is_confused(all: [Affected], id: Text) -> Bool {
+  any it in all { it.id == id and it.effect is :confuses }
+}
+
+spec fn are_kept(before: State, after: State, all: [Affected], trial: Trial, tx: Tx) -> Bool {
+  identical(after, State { ..before, remarks: after.remarks }) and every id: Text {
+    is_kept(before.remarks.row(id), after.remarks.row(id), is_confused(all, id), trial, tx)
+  }
+}
+
+// Whether a row has been settled as the one split that it had, if it was to be, and otherwise left
+// alone.
+spec fn is_kept(before: Remark?, after: Remark?, is_due: Bool, trial: Trial, tx: Tx) -> Bool {
+  if not is_due { return after == before }
+  (some(was), some(now)) = (before, after) else return false
+  settlement = now.settlement else return false
+  was.settlement is none
+    and now == Remark { ..was, settlement: now.settlement, settling_count: now.settling_count }
+    and was.line(trial.before).is_split(settlement.codes)
+    and settlement.by_id == tx.user_id
+    and settlement.at == tx.now
 }

@@ -39,10 +39,20 @@ export mutation approve(
 }
 
 fn keep_readings(edit db: State, tx: Tx, trial: Trial, affected: [Affected]) {
+  proved require are_affected(affected, db.remarks.entries(), trial)
+  proved require every letters: Letters { trial.after.codes.get(letters) == db.codes.row(letters) }
+  claim if (old db).has_sound_settlements() { db.has_sound_settlements() }
+  claim are_kept(old db, db, affected, trial, tx)
+
+  spec before = db
   reason = Note("Kept when {trial.letters} was approved")
-  for it in affected {
+  for done, it in affected {
+    invariant if before.has_sound_settlements() { db.has_sound_settlements() }
+    invariant are_kept(before, db, affected[..done], trial, tx)
+
     if it.effect is not :confuses { continue }
     :one(codes) = it.remark.line(trial.before).splits() else panic("it was clear")
+    proof state.fits_as_line(db.codes, it.remark, it.remark.line(trial.after), codes)
     db.set_settlement(it.id, Settlement { codes, reason, by_id: tx.user_id, at: tx.now })
   }
 }

@@ -8,7 +8,9 @@ import ../share/reading { Reading }
 import ../share/splits { Line }
 import ./clash { shortest_clash }
 import ./effect { Effect, Trial }
-import ./impact_spec { are_affected, are_counts, is_comparison, is_listed, is_page, is_trial }
+import ./impact_spec {
+  are_affected, are_counts, is_comparison, is_listed, is_page, is_trial, shows_new_code,
+}
 import ./reliance { split_with }
 import ./state { Proposal, Remark, State }
 
@@ -165,10 +167,15 @@ fn compare(trial: Trial, affected: Affected) -> Comparison {
 
 // A settled remark's other reading is one that it would gain.
 fn read_after(trial: Trial, remark: Remark) -> Reading {
+  claim remark.reads_as(trial.after, result) and shows_new_code(result, trial)
+
+  shown = remark.read(trial.after)
+  :settled(chosen, _) = shown else return shown
   line = remark.line(trial.after)
-  settlement = remark.settlement else return reading.read(line)
-  gained = split_with(line, trial.letters) else panic("the code is in a new split")
-  :settled(reading.spell_out(line, settlement.codes), reading.spell_out(line, gained))
+  codes = split_with(line, trial.letters) else panic("the code is in a new split")
+  gained = reading.spell_out(line, codes)
+  if gained == chosen { panic("the chosen reading doesn't have the code") }
+  :settled(chosen, gained)
 }
 
 // `last_day` is the latest log date on which it could happen, if it takes a retired code.

@@ -1,7 +1,7 @@
 // What it means for a review to be right. The claims in impact.stet and reviews.stet use these
 // terms, and none of this runs.
 import ../share/book { Book, Code }
-import ../share/reading { is_reading, is_verdict }
+import ../share/reading { Reading, is_verdict }
 import ../share/shorthand { Letters }
 import ./effect { Effect, Trial }
 import ./impact { Affected, Comparison, EffectCount, Impact, page_size }
@@ -56,8 +56,15 @@ pub spec fn is_comparison(shown: Comparison, it: Affected, trial: Trial) -> Bool
     and shown.text == remark.text
     and shown.logged_on == remark.logged_on
     and shown.note == remark.note
-    and is_reading(remark.line(trial.before), shown.before)
-    and is_reading(remark.line(trial.after), shown.after)
+    and remark.reads_as(trial.before, shown.before)
+    and remark.reads_as(trial.after, shown.after)
+    and shows_new_code(shown.after, trial)
+}
+
+// Whether, if it's settled, the reading that wasn't chosen has the proposed code.
+pub spec fn shows_new_code(shown: Reading, trial: Trial) -> Bool {
+  :settled(_, other) = shown else return true
+  other.map(piece => piece.letters).has(trial.letters)
 }
 
 // Whether it's the page of `all` that was asked for, or the nearest if there's no such page.
@@ -85,5 +92,7 @@ pub spec fn has_same_splits(remark: Remark, before: Book, after: Book) -> Bool {
 }
 
 pub spec fn has_effect(remark: Remark, before: Book, after: Book, effect: Effect) -> Bool {
-  is_verdict(remark.line(before), effect.before) and is_verdict(remark.line(after), effect.after)
+  is_verdict(remark.line(before), effect.before)
+    and is_verdict(remark.line(after), effect.after)
+    and (effect is :stays_settled) == (remark.settlement is not none)
 }

@@ -29,6 +29,8 @@ pub data ShownRemark {
 pub ShownRemark is fields.Fields
 
 pub fn shown(db: State, book: Book, id: Str, saved: Remark) -> ShownRemark {
+  claim saved.reads_as(book, result.reading)
+
   ShownRemark {
     id,
     text: saved.text,
@@ -61,6 +63,10 @@ pub data RemarkPage {
 const max_prospects = 12
 
 export query one(user: User, db: State, id: Text) -> RemarkPage {
+  claim if succeeds {
+    db.remarks.row(id) is some(saved) and saved.reads_as(db.book(), result.reading)
+  }
+
   claim if succeeds {
     every it in result.prospects { is_as_saved(it.proposal, db) }
   }

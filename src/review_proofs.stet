@@ -1,7 +1,7 @@
 // What the pages of a review add up to. None of this runs.
 part of reviews
 
-import ../share/reading { is_reading }
+import ../share/reading
 import ./impact_spec { has_same_splits }
 import ./state { Proposal, Remark }
 
@@ -49,8 +49,8 @@ pub proof fn pages_invent_nothing(page: Impact, db: State, trial: Trial, number:
   claim every it in page.remarks {
     db.remarks.row(it.id) is some(remark)
       and remark.text == it.text
-      and is_reading(remark.line(trial.before), it.before)
-      and is_reading(remark.line(trial.after), it.after)
+      and remark.reads_as(trial.before, it.before)
+      and remark.reads_as(trial.after, it.after)
       and it.before.verdict() == it.effect.before
       and it.after.verdict() == it.effect.after
   }

@@ -3,6 +3,7 @@ import calls { Seen }
 import server/backend { Tx }
 import ../share/splits { Line }
 import ./access
+import ./roles { Role }
 import ./state { Note, Remark, Settlement, State }
 
 // A reading as someone picked it.
@@ -17,6 +18,17 @@ pub fn SeenRemark.new(id: Str, saved: Remark) -> SeenRemark {
 }
 
 export mutation settle(edit db: State, edit tx: Tx, seen: Seen<SeenRemark>, choice: Choice) {
+  // Any of its readings is taken, and nothing else.
+  claim succeeds
+    == (old db.remarks.row(seen.value.id) is some(was)
+      and may_decide(was, old tx, seen)
+      and was.line((old db).book()).is_one_of_several(choice.codes))
+  claim if succeeds {
+    db.remarks.row(seen.value.id)?.settlement
+        == Settlement { codes: choice.codes, reason: choice.reason, by_id: tx.user_id, at: tx.now }
+      and db.remarks.differs_only_at(old db.remarks, seen.value.id)
+  }
+
   saved = unchanged_remark(db, tx, seen)
   settlement = checked(saved.line(db.book()), choice, tx)
   db.set_settlement(seen.value.id, settlement)
@@ -26,6 +38,12 @@ export mutation reopen(edit db: State, edit tx: Tx, seen: Seen<SeenRemark>) {
   saved = unchanged_remark(db, tx, seen)
   if saved.settlement is none { fail calls.invalid("{saved.text} isn't settled.") }
   db.set_settlement(seen.value.id, none)
+}
+
+spec fn may_decide(saved: Remark, tx: Tx, seen: Seen<SeenRemark>) -> Bool {
+  (tx.user_id == saved.author_id or tx.role >= Role.chief.rank())
+    and seen.value.rewrite_count == saved.rewrite_count
+    and seen.value.settling_count == saved.settling_count
 }
 
 fn unchanged_remark(db: State, tx: Tx, seen: Seen<SeenRemark>) -> Remark {

@@ -1,6 +1,7 @@
 // What the server saves, and the rules that it follows. Rows are held in memory, and each change is
 // synced to a log on disk before the reply is sent.
 part lock_proofs
+part settlement_proofs
 
 import calls
 import time { Date }
@@ -8,7 +9,7 @@ import server/members
 import server/saved_state
 import server/store
 import ../share/book { Book, Code, Meaning, Topic }
-import ../share/reading { Reading, Verdict }
+import ../share/reading { Reading, Verdict, is_reading, is_settled_as, is_verdict }
 import ../share/shorthand { Letters, RemarkText }
 import ../share/splits { Line }
 import ./reliance { codes_relied_on, is_relied_on, relies_on }
@@ -47,10 +48,25 @@ pub fn Remark.line(self, book: Book) -> Line {
 }
 
 pub fn Remark.verdict(self, book: Book) -> Verdict {
+  claim (result is :settled) == (@settlement is not none)
+  claim result is :settled or is_verdict(@line(book), result)
+
   if @settlement is none { reading.verdict_of(@line(book)) } else { :settled }
 }
 
+// Whether it's a true reading, which is the chosen one if the remark is settled.
+pub spec fn Remark.reads_as(self, book: Book, shown: Reading) -> Bool {
+  is_reading(@line(book), shown)
+    and if @settlement is some(it) {
+      is_settled_as(shown, it.codes)
+    } else {
+      shown is not :settled(_, _)
+    }
+}
+
 pub fn Remark.read(self, book: Book) -> Reading {
+  claim @reads_as(book, result)
+
   settlement = @settlement else return reading.read(@line(book))
   reading.settle(@line(book), settlement.codes) else panic("it's one of several splits")
 }
@@ -107,6 +123,9 @@ pub fn State.last_reliance(self, letters: Letters) -> Date? {
   }
 
   claim (result is not none) == any (_, it) in @remarks.entries() { needs(@codes, it, letters) }
+  claim every (_, it) in @remarks.entries() {
+    if needs(@codes, it, letters) { result is some(day) and it.logged_on <= day }
+  }
 
   book = @book()
   prove every (_, it) in @remarks.entries() {
@@ -204,6 +223,12 @@ fn State.replace_code(edit self, letters: Letters, code: Code?) {
     if (old self).is_locked(other) { @is_locked(other) }
   }
 
+  spec cuts_nothing_off = every (_, it) in (old @remarks).entries() {
+    if needs(old @codes, it, letters) { code is some(kept) and kept.is_used_on(it.logged_on) }
+  }
+
+  claim if cuts_nothing_off and (old self).has_sound_settlements() { @has_sound_settlements() }
+
   // A new code may explain a remark, which then only relies on the codes in its splits.
   spec before = @codes
   was = @codes.get(letters)
@@ -216,6 +241,12 @@ fn State.replace_code(edit self, letters: Letters, code: Code?) {
     }
   } by {
     if not is_touched(it, letters, was, code) { is_undisturbed(before, @codes, letters, it, other) }
+  }
+
+  prove every (_, it) in @remarks.entries() {
+    if cuts_nothing_off and is_sound(before, it) { is_sound(@codes, it) }
+  } by {
+    if cuts_nothing_off { stays_sound(before, @codes, letters, it) }
   }
 }
 
@@ -364,9 +395,10 @@ pub State is saved_state.Stored {
     )
     proved require kept_locks
 
-    // This one is only proved, since testing it would take the whole log on every write.
+    // These are only proved, since testing them would take the whole log on every write.
     if not tx.skips_proof {
       proved require locks_hold(before, after)
+      proved require if before.has_sound_settlements() { after.has_sound_settlements() }
     }
 
     kept_history = tx.keeps_rule(

@@ -119,7 +119,7 @@ view KeepOrLeave(letters: Str, counts: [EffectCount], on.answer: Bool, on.close)
   live muddled = count_of(counts, [:muddles])
 
   <Dialog aria-label="Approve {letters}" on.close={on.close()}>
-    <div class="stack keep-or-leave">
+    <div class="stack">
       <h2>"{letters} would make {@clear.with_noun("clear remark", "clear remarks")} ambiguous"</h2>
       <p>
         "If you keep their readings, each is settled in your name as it reads now. "
