@@ -181,3 +181,22 @@ test "a correction that's overtaken by a settlement doesn't end it without a wor
     expect standing(ann, id) == "ambiguous"
   })
 }
+
+test "a reason that hasn't been sent isn't lost without a word" {
+  play(() => {
+    (_, ann) = no_signal_station()
+    tab = ann.open_tab("/log/{save_as(ann, "RANOSIG", log_day)}")
+    tab.click("Choose its reading")
+    tab.click("Choose RA NOSIG")
+    tab.type("Reason", "UNSAVED")
+    wait(2s)
+    if each(true, false) {
+      tab.reload()
+    } else {
+      tab.visit("/log")
+      tab.back()
+    }
+
+    expect tab.screen().contains("UNSAVED")
+  })
+}
