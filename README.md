@@ -1,6 +1,6 @@
 # The Launch Log Shorthand
 
-A weather balloon station's code book. Observers type in run-together remarks such as `GWBLNBST`, and it splits each into codes and spells it out, shows two readings if it's ambiguous, or marks the letters that nothing explains. Anyone can propose a code. Before the chief approves it, they see which saved remarks it would explain, which it would make ambiguous, and the shortest remark in which it could be mistaken for other codes. If that takes a retired code, they also see the latest log date on which it could happen.
+A weather balloon station's code book. Observers type in run-together remarks such as `GWBLNBST`, and it splits each into codes and spells it out, shows two readings if it's ambiguous, or marks the letters that nothing explains. Its author or the chief can settle an ambiguous remark by choosing the reading that was meant. Anyone can propose a code. Before the chief approves it, they see which saved remarks it would explain, which it would make ambiguous, and the shortest remark in which it could be mistaken for other codes. If that takes a retired code, they also see the latest log date on which it could happen. In approving, they can keep the readings of the clear remarks that it would make ambiguous.
 
     ADMIN_EMAIL=you@example.com ADMIN_PASSWORD=choose-a-password stet run --watch
 
@@ -8,7 +8,7 @@ Then open http://127.0.0.1:8081, and sign in as the chief with those. Others joi
 
 NOTES.md has the rules, and what was decided where the brief is silent.
 
-Once a saved remark has relied on a code, its meaning is locked for good. That goes for the remarks in data from a release that had no such lock too. But a reliance that had already ended there can't be known, so it locks nothing.
+Once a saved remark has relied on a code, its meaning is locked for good. That goes for the remarks in data from a release that had no such lock too. But a reliance that had already ended there can't be known, so it locks nothing. Data from before remarks could be settled opens with none settled.
 
 ## What's proved
 `stet prove` shows these for every code book and log, whenever the call returns. The proofs take the store's word for how its tables work, and the sign-in's for who is calling.
@@ -16,15 +16,20 @@ Once a saved remark has relied on a code, its meaning is locked for good. That g
 Reading a remark (share/):
 - A remark is called clear just when exactly one split uses all its characters, and unexplained just when none does. An ambiguous one gets two different splits. The codes in those splits have the book's meanings.
 
+Settling a remark (src/settlements.stet and src/state.stet):
+- Settling a saved remark succeeds just when its author or a chief chooses one of its two or more splits, and its counts of corrections and settlements are those that they saw. It saves that split and their reason, in their name, and changes no other remark. That each change adds to those counts is only tested.
+- A remark's screen is sent a settled remark as settled, with the chosen split and a different one, and no other remark as settled. So is any row that's made for a list.
+
 Reviewing a proposal (src/reviews.stet). These go from the saved book and log to what the query returns, and stop before the page:
 - A proposal that can be approved gets a review, whose pages have every saved remark whose splits would change. They have none twice, and none that isn't in the log.
-- Each remark there has the right verdict before and after, and the right readings where it's clear or ambiguous.
+- Each remark there has the right verdict before and after, and the right readings where it's clear or ambiguous. A settled one has its chosen reading, and afterwards another that uses the proposed code. That those two differ is checked on every call.
 - The counts are of all the review's remarks, on each page and in the list of waiting proposals. That list's pages have every proposal that's waiting, and none that has ended.
 - A preview's pages and counts are right in the same ways.
 - A review has the letters, the meaning, the topic, the reason and the author of the proposal that was asked for. Each row of a list has its own proposal's, be it the waiting ones, the earlier ones or those on a remark's screen.
 
 Changing the book (src/approval_proofs.stet and src/revision_proofs.stet). These are about today's mutations, so a new one needs its own:
-- An approval has the effect that the chief was sent, whatever happened in between. Each remark in the review goes from one verdict to the other as listed, and every other remark keeps its splits. This assumes no collision in SHA-256. That the readings, the gaps and the warning of a clash are still those that were shown is only tested.
+- An approval has the effect that the chief was sent, whatever happened in between. Each remark in the review goes from one verdict to the other as listed, and every other remark keeps its splits. If it keeps readings, those that were listed as going from clear to ambiguous are settled instead, in the chief's name, as the split that each had. No remark changes in any other way. This assumes no collision in SHA-256. That the readings, the gaps and the warning of a clash are still those that were shown is only tested, as is the reason that a kept remark is given.
+- After an approval that keeps readings, every remark that was clear or settled is clear or settled, with the same codes and the same meanings.
 - An approval puts in the book the letters and the meaning that its review was sent with, and changes no other code. This rests on the rule below that a proposal's words never change.
 - An approval of a review that's up to date isn't refused.
 - Rewording, retiring or removing a code changes no saved remark's splits, or what their codes mean.
@@ -36,22 +41,25 @@ The store's rules (src/state.stet) are proved for every mutation, and are also c
 - An approval puts its code in the book. It never replaces a code that's in use, or changes what a retired one means.
 - A proposal's words never change, its outcome is final, and only its author withdraws it.
 - Nobody saves a remark or a proposal in another's name, and only a chief sets someone else's name.
-- Only its author or a chief changes a remark. A corrected one says who last corrected it and when, and no other names a corrector.
+- Only its author or a chief changes, settles or reopens a remark. A corrected one says who last corrected it and when, and no other names a corrector. A settlement says who made it and when.
+- A settled remark always has at least two splits, and its chosen reading is one of them (src/settlement_proofs.stet). A write only checks that of the remarks that it changes.
+- Correcting a remark's letters or date ends its settlement. No change to the code book alters or ends one.
 - No remark's date or code's last day is after today.
 - A code's history gets one line for each change to it, and no others. It's never rewritten.
 
 ## What's only tested
 - All that the page draws, including the totals that it adds up, and that Approve sends back the review that it showed.
-- The rest of what the queries return: the log and its searches, which proposals are listed as ended, one remark's screen, the desk's counts and the code book's screens.
-- Tidying what's typed, that a mutation saves what was typed, and that any allowed change other than an approval is accepted. That includes rewording or removing a code that no remark has ever relied on, which is compared with a slow model on generated runs.
+- The rest of what the queries return: the log and its searches, which proposals are listed as ended, the rest of a remark's screen, the desk's counts and the code book's screens.
+- Tidying what's typed, that a mutation saves what was typed, and that any allowed change other than an approval or settling a saved remark is accepted. That includes rewording or removing a code that no remark has ever relied on, which is compared with a slow model on generated runs.
+- Which remarks are settled after a run of changes by several people, and that the picker leads to every reading. Both are compared with slow models. That a choice, a reopening or an approval from an older view is refused is tested by examples.
 - Why a proposal can't be approved, and who ended it and when, as they're sent with its review or in a list.
 - Which remarks a code would partly explain. It's only proved that those are unexplained before and after.
 - The nearest reading of an unexplained remark, whether there's a third reading, the code book's counts and the warning of a clash, with its date and the all-clear. Each is compared with a slow model on generated books.
 - That a form doesn't lose what's typed in it without a word.
 - Accounts and invitations, that a visitor sees nothing, and that only a chief sees email addresses. Everything else is for all who have signed in, so no table is private.
-- Crashes, restarts, lost replies, and five races between two people, which `--thorough` runs about 1,000 times in all.
+- Crashes, restarts, lost replies, and eight races between two people, which `--thorough` runs about 1,700 times in all.
 
-No reading is stored, so most screens go through the whole log. With 20,000 remarks and 400 codes (test/large_log.py), they take under 100 ms. The list of proposals goes through the log once for each of the 12 on a page, which took 0.6 s. test/floods.py checks that no reply grows with the number of proposals, and that the longest remarks cost no query more than a few passes through the log.
+No reading is stored but a chosen one, so most screens go through the whole log. With 20,000 remarks and 400 codes (test/large_log.py), they take under 100 ms. The list of proposals goes through the log once for each of the 12 on a page, which took 0.6 s. An approval that kept 3,000 readings took under 100 ms, and one that kept 20,000 of the longest remarks took 2 s. test/floods.py checks that no reply grows with the number of proposals, and that the longest remarks cost no query more than a few passes through the log.
 
 ## Finding your way
 - share/ reads a remark, for both the server and the page. Start at splits.stet.
