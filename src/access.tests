@@ -8,9 +8,9 @@ import ./account { joined, signed_in }
 import ./main { play }
 import ./people { invitation, invited }
 import ./proposals { add_code, propose_as }
-import ./remarks { correct_as, delete_as, entry, save_as }
+import ./remarks { NewEntry, correct_as, delete_as, entry, new_entry, save_as }
 import ./revisions { reword_as }
-import ./settlements { reopen_as, settle_as }
+import ./settlements { choice, reopen_as, settle_as }
 
 // Everyone at the station shares its data, so this tests that a visitor or someone who has left
 // gets none of it, and that an observer can't use what's only for the chief. It finds each export
@@ -78,9 +78,9 @@ fn work_a_shift(observer: TestClient, chief: TestClient, name: Str) {
 
   twice = initials.repeat(2)
   add_code(chief, twice, "{name} did two shifts")
-  ambiguous = save_as(observer, twice)
-  settle_as(observer, ambiguous, twice)
-  reopen_as(observer, ambiguous)
+  id = observer.send(Server.remarks.save(NewEntry { ..new_entry(twice), choice: choice(twice) }))
+  reopen_as(observer, id)
+  settle_as(observer, id, twice)
 }
 
 const members_only = """
