@@ -2,8 +2,7 @@
 
 ## Open questions
 The answer to each is what the app does today.
-- **When has a remark in a review been "given another reading"?** When someone chooses another for it. One that only gains a split, by the approval of a different code, puts the review out of date if that changes the readings that the review has of it.
-- **Should a remark keep its earlier settlements?** It has only the present one, so a reopened remark doesn't say who reopened it.
+- **Should a corrected last day ever change how a saved remark reads?** The ticket allows any day up to today, but retiring a code never cuts it off from a remark or changes one's splits, and a correction is held to that too. So an earlier day is refused if a remark from after it relies on the code. A later one is refused if a saved remark would gain a split, even one that it would only explain. For that the chief still has to bring the code back, whose review shows the effect, and retire it again.
 
 ## Rules that always hold
 Who may do what:
@@ -32,8 +31,10 @@ The code book:
 - After an approval that keeps readings, every remark that was clear or settled is spelled out just as it was before. It settles only the clear remarks that it would have made ambiguous, and it's saved together with those settlements or not at all.
 - A proposed code gets the all-clear only if it can't be mistaken for other codes in a remark of any date.
 - Once a saved remark has relied on a code, that code is never reworded or removed, however the reliance began or ended. So nothing that anyone does, in any number of steps, gives those letters a different meaning.
-- Retiring a code never cuts it off from a saved remark that relies on it.
-- Rewording, retiring or removing a code never changes a saved remark's splits, or what their codes mean.
+- Only the chief corrects a last day, and each correction is in the code's history, in their name.
+- Correcting a last day leaves the code retired, with its meaning and its topic, and changes no other code.
+- Retiring a code, or correcting its last day, never cuts it off from a saved remark that relies on it.
+- Rewording, retiring or removing a code, or correcting its last day, never changes a saved remark's splits, or what their codes mean.
 - Nobody changes what a proposal says, and a decision on one is final.
 - A code's history has one line for each change to it, and no others. Nobody can rewrite it.
 
@@ -48,11 +49,16 @@ The code book:
 - Any of an ambiguous remark's readings can be chosen, with an optional reason of up to 200 characters. Its author or the chief may later choose another, or reopen it. Either is refused if its letters, date or settlement have changed since they looked, even if they've changed back.
 - At the desk, a reading is only chosen by picking it, and typed spaces choose nothing. The choice is dropped once it no longer fits the letters and the date that are typed.
 - Settled is a verdict of its own, and each remark counts under just one. Lists and searches go by the chosen reading alone, and not by the reason. The remark's screen adds who settled it, when and why, and one reading that wasn't chosen.
+- A remark keeps only its present settlement, so a reopened one doesn't say who reopened it.
+- A remark in a review has been given another reading when someone chooses another for it. One that only gains a split, by the approval of a different code, puts the review out of date if that changes the readings that the review has of it.
 - Correcting only the note keeps a settlement. A correction that would end one is refused if the form hadn't yet said so.
 - A settled remark that would gain a reading stays settled. Previews, reviews and the list of waiting proposals count those apart, and a review shows each with its chosen reading and one that uses the proposed code.
 - The chief has to confirm an approval that would make any remark ambiguous. If any of those is clear now, they choose between keeping those readings and leaving them ambiguous. A kept one is settled in their name, with a reason such as "Kept when NOSIG was approved".
 - A code that no remark has ever relied on can be reworded or removed. If one once did and none does now, the code's screen and the refusal say so.
 - A code's count of remarks goes by the log as it is now. Its last day is today, or any earlier day back to the latest remark that relies on it now.
+- The chief can correct a retired code's last day, to an earlier or a later one up to today. Its history gives both days. Saving the day that it already has changes nothing.
+- That correction is refused if the code isn't retired, or if its meaning or last day has changed since the form was opened, even if it has changed back. The form then has to be opened again. A refusal says why, and leaves the typed day in the form.
+- A later last day may reach a remark that has the code's letters and stays unexplained. That remark then relies on the code, so the day can't go back past it.
 - A retired code comes back by a new proposal with the same meaning, and then reads remarks of any date.
 - A code's topic isn't part of its meaning, so the chief can always change it.
 - Several meanings can be proposed for the same letters. Once one is approved, the others can't be.
