@@ -9,7 +9,7 @@ import ./main { play }
 import ./people { invitation, invited }
 import ./proposals { add_code, propose_as }
 import ./remarks { NewEntry, correct_as, delete_as, entry, new_entry, save_as }
-import ./revisions { reword_as }
+import ./revisions { correct_last_day_as, retire_as, reword_as }
 import ./settlements { choice, reopen_as, settle_as }
 
 // Everyone at the station shares its data, so this tests that a visitor or someone who has left
@@ -81,6 +81,12 @@ fn work_a_shift(observer: TestClient, chief: TestClient, name: Str) {
   id = observer.send(Server.remarks.save(NewEntry { ..new_entry(twice), choice: choice(twice) }))
   reopen_as(observer, id)
   settle_as(observer, id, twice)
+
+  // These leave each code as their request saw it, so that the search can send it with other days.
+  retire_as(chief, initials, "2027-03-01")
+  add_code(chief, initials, "{name} was on duty")
+  retire_as(chief, twice, "2027-03-01")
+  correct_last_day_as(chief, twice, "2027-03-01")
 }
 
 const members_only = """

@@ -7,6 +7,7 @@ import ../share/shorthand { Letters }
 import ./access
 import ./account
 import ./reliance { codes_relied_on }
+import ./revisions { SeenRetirement }
 import ./state { Reliance, State }
 
 // The page reads a remark with this while it's being typed.
@@ -50,6 +51,7 @@ pub data CodePage {
   code: Code?,
   reliance: Reliance,
   history: List<HistoryLine>,
+  seen: SeenRetirement,
   may_change: Bool,
 }
 
@@ -64,6 +66,7 @@ export query one(user: User, db: State, typed: Text) -> CodePage {
     code: db.codes.get(letters),
     reliance: db.reliance_on(letters),
     history,
+    seen: SeenRetirement(db, letters),
     may_change: access.is_chief(user),
   }
 }
@@ -84,5 +87,7 @@ fn describe(before: Code?, after: Code?) -> Text {
   was = before else return "Approved as “{code.meaning}”"
   if code.meaning != was.meaning { return "Reworded as “{code.meaning}”" }
   if code.last_day == was.last_day { return "Moved to {code.topic.label}" }
-  if code.last_day is some(day) { "Retired, with {day} as its last day" } else { "Brought back" }
+  day = code.last_day else return "Brought back"
+  old_day = was.last_day else return "Retired, with {day} as its last day"
+  "Last day corrected from {old_day} to {day}"
 }

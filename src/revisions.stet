@@ -19,6 +19,21 @@ fn SeenCode.new(letters: Letters, code: Code) -> SeenCode {
   SeenCode { letters, meaning: code.meaning, last_day: code.last_day }
 }
 
+// A code as the chief saw it when they opened the form for its last day. The count is of changes to
+// its meaning or its last day, so it shows one that has since been undone too.
+pub data SeenRetirement { letters: Letters, change_count: Int }
+
+pub fn SeenRetirement.new(db: State, letters: Letters) -> SeenRetirement {
+  var change_count = 0, earlier: SeenCode? = none
+  for revision in db.history.all().under(letters).values() {
+    became = revision.code.map(code => SeenCode(letters, code))
+    if became != earlier { change_count += 1 }
+    earlier = became
+  }
+
+  SeenRetirement { letters, change_count }
+}
+
 // A code's topic is only for finding it, so that can always change.
 export mutation reword(
   _chief: Staff,
@@ -53,14 +68,44 @@ export mutation retire(
   saved = access.code(db, letters)
   if saved.last_day is not none { fail calls.invalid("{letters} has already been retired.") }
   seen.check_unchanged(SeenCode(letters, saved))
-  state.check_has_come(last_day, tx, field: "last_day")
+  check_last_day(db, tx, letters, last_day)
+  db.set_code(tx, letters, Code { ..saved, last_day })
+}
 
-  if db.last_reliance(letters) is some(needed) and last_day < needed {
-    why = "A remark from {needed} relies on {letters}, so its last day can't be before that."
+export mutation correct_last_day(
+  _chief: Staff,
+  edit db: State,
+  edit tx: Tx,
+  seen: Seen<SeenRetirement>,
+  last_day: Date,
+) {
+  letters = seen.value.letters
+  saved = access.code(db, letters)
+  present =
+    saved.last_day else fail calls.invalid("{letters} is in use, so it has no last day to correct.")
+  seen.check_unchanged(
+    SeenRetirement(db, letters),
+    message: "{letters} has changed since you opened this form. It now means “{saved.meaning}”, "
+      + "with {present} as its last day. To correct that, open the form again.",
+  )
+
+  if last_day == present { return }
+  check_last_day(db, tx, letters, last_day)
+  if db.first_new_split(letters, last_day) is some(day) {
+    why = "A remark from {day} would get a new reading with {letters}, so its last day has to be "
+      + "before that. To change how that remark reads, propose bringing {letters} back."
     fail calls.invalid(why, field: "last_day")
   }
 
   db.set_code(tx, letters, Code { ..saved, last_day })
+}
+
+fn check_last_day(db: State, tx: Tx, letters: Letters, last_day: Date) {
+  state.check_has_come(last_day, tx, field: "last_day")
+  if db.last_reliance(letters) is some(needed) and last_day < needed {
+    why = "A remark from {needed} relies on {letters}, so its last day can't be before that."
+    fail calls.invalid(why, field: "last_day")
+  }
 }
 
 fn check_unlocked(db: State, letters: Letters, change: Str) {

@@ -22,6 +22,15 @@ pub fn retire_as(member: TestClient, letters: Letters, last_day: Str) {
   member.send(Server.revisions.retire(seen_code(member, letters), day(last_day)))
 }
 
+// What the form for correcting a last day goes by, once it has been opened.
+pub fn open_last_day(member: TestClient, letters: Letters) -> Seen<SeenRetirement> {
+  Seen.of(member.send(Server.codes.one(letters)).seen)
+}
+
+pub fn correct_last_day_as(member: TestClient, letters: Letters, last_day: Str) {
+  member.send(Server.revisions.correct_last_day(open_last_day(member, letters), day(last_day)))
+}
+
 pub fn reword_as(member: TestClient, letters: Letters, meaning: Meaning, topic: Topic = :other) {
   code = saved_code(member, letters)
   was = Wording { meaning: code.meaning, topic: code.topic }
@@ -32,7 +41,7 @@ pub fn remove_as(member: TestClient, letters: Letters) {
   member.send(Server.revisions.remove(seen_code(member, letters)))
 }
 
-fn history(member: TestClient, letters: Str) -> List<Text> {
+pub fn history(member: TestClient, letters: Str) -> List<Text> {
   member.send(Server.codes.one(letters)).history.map(line => line.what).reversed()
 }
 

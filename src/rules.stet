@@ -116,11 +116,11 @@ pub fn only_chief_changes_codes(before: State, after: State, tx: Tx) -> Bool {
   after.codes.all_changes(before.codes, (_, _, _) => is_chief(tx))
 }
 
-// Bringing back a retired code counts as adding it.
+// Bringing back a retired code counts as adding it, and correcting its last day doesn't.
 pub fn new_codes_are_approved(before: State, after: State) -> Bool {
   after.codes.all_changes(before.codes, (letters, old_code, new_code) => {
     code = new_code else return true
-    was_there = old_code is some(was) and (was.last_day is none or code.last_day == was.last_day)
+    was_there = old_code is some(was) and (was.last_day is none or code.last_day is not none)
     was_there or approves(before, after, letters, code.meaning)
   })
 }
@@ -157,6 +157,14 @@ pub fn meanings_are_kept(before: State, after: State) -> Bool {
     was = old_code else return true
     needed = before.last_reliance(letters) else return true
     new_code is some(code) and code.meaning == was.meaning and code.is_used_on(needed)
+  })
+}
+
+// That takes an approval, whose review shows it first.
+pub fn last_days_add_no_splits(before: State, after: State) -> Bool {
+  after.codes.all_changes(before.codes, (letters, old_code, new_code) => {
+    (some(was), some(now)) = (old_code?.last_day, new_code?.last_day) else return true
+    now <= was or before.first_new_split(letters, now) is none
   })
 }
 

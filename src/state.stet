@@ -12,7 +12,7 @@ import ../share/book { Book, Code, Meaning, Topic }
 import ../share/reading { Reading, Verdict, is_reading, is_settled_as, is_verdict }
 import ../share/shorthand { Letters, RemarkText }
 import ../share/splits { Line }
-import ./reliance { codes_relied_on, is_relied_on, relies_on }
+import ./reliance { codes_relied_on, is_relied_on, relies_on, split_with }
 import ./roles { Role }
 import ./rules
 
@@ -136,6 +136,18 @@ pub fn State.last_reliance(self, letters: Letters) -> Date? {
 
   relying = @remarks.all().values().filter(remark => relies_on(remark.line(book), letters))
   relying.map(remark => remark.logged_on).max()
+}
+
+// The date of the earliest saved remark that would gain a split if this were the code's last day.
+pub fn State.first_new_split(self, letters: Letters, last_day: Date) -> Date? {
+  was = try @codes.get(letters)
+  var book = @book()
+  book.codes[letters] = Code { ..was, last_day }
+  gaining = @remarks.all().values().filter(it => {
+    not was.is_used_on(it.logged_on) and split_with(it.line(book), letters) is not none
+  })
+
+  gaining.map(remark => remark.logged_on).min()
 }
 
 // A code's meaning is locked for good unless it's `unused`. `latest` is the latest log date of a
@@ -388,6 +400,12 @@ pub State is saved_state.Stored {
       rules.meanings_are_kept(before, after),
     )
     proved require kept_meanings
+
+    kept_splits = tx.keeps_rule(
+      "a corrected last day gives no saved remark a new split",
+      rules.last_days_add_no_splits(before, after),
+    )
+    proved require kept_splits
 
     kept_locks = tx.keeps_rule(
       "a code that a remark once relied on keeps its meaning for good",

@@ -205,6 +205,15 @@ fn may_set_from(before: State, letters: Letters, changed: Code?) -> Bool {
   is_allowed_from(before, "chief", db => db.set_code(tx_of("chief"), letters, changed))
 }
 
+test "a corrected last day neither cuts a saved remark off nor gives it a new split" {
+  var before = sample_state()
+  before.remarks.insert("2", remark("RA", "ann", "2027-01-10"))
+  before.remarks.insert("3", remark("RAOK", "ann", "2027-01-20"))
+  before.set_code(tx_of("chief"), "RA", retired("2027-01-15"))
+  expect may_set_from(before, "RA", retired(each("2027-01-10", "2027-01-19")))
+  expect not may_set_from(before, "RA", retired(each("2027-01-09", "2027-01-20")))
+}
+
 test "a code that a remark once relied on keeps its meaning for good" {
   var before = sample_state()
   before.set_remark("1", none)

@@ -1,0 +1,182 @@
+// Correcting a retired code's last day.
+import server/scenarios { TestClient, kill, start }
+import ../share/book { Code }
+import ../share/shorthand { Letters }
+import ../share/splits { day }
+import ./account { joined, signed_in }
+import ./codes
+import ./main { play }
+import ./proposals { add_code }
+import ./remarks { delete_as, save_as }
+import ./revisions { correct_last_day_as, history, open_last_day, remove_as, retire_as, reword_as }
+import ./settlements { settle_as, standing }
+
+with scenarios
+
+// H2 is retired, and one of the two remarks relies on it. Returns the chief and Ann.
+pub fn hydrogen_station() -> (TestClient, TestClient) {
+  (chief, ann) = (signed_in("chief"), joined("Ann"))
+  add_code(chief, "RA", "rain")
+  add_code(chief, "OK", "normal release")
+  add_code(chief, "H2", "filled with hydrogen")
+  retire_as(chief, "H2", "2003-06-30")
+  _ = save_as(ann, "H2OK", "1998-04-02")
+  _ = save_as(ann, "RAOK", "2002-01-01")
+  (chief, ann)
+}
+
+pub fn last_day_of(member: TestClient, letters: Letters) -> Text {
+  code = member.send(Server.codes.whole_book()).codes[letters]
+  if code.last_day is some(last) { "{last}" } else { "in use" }
+}
+
+test "a corrected last day outlasts a restart, and nothing else in the book changes" {
+  play(() => {
+    (chief, ann) = hydrogen_station()
+    reword_as(chief, "H2", "filled with hydrogen", :ground)
+    (last_day, next_day) = each(("2001-12-31", "2002-01-01"), ("2005-03-31", "2005-04-01"))
+    var expected = ann.send(Server.codes.whole_book())
+    expected.codes["H2"] = Code {
+      meaning: "filled with hydrogen",
+      topic: :ground,
+      last_day: day(last_day),
+    }
+
+    correct_last_day_as(chief, "H2", last_day)
+    kill()
+    start([])
+    expect ann.send(Server.codes.whole_book()) == expected
+    expect standing(ann, save_as(ann, "H2RA", last_day)) == "clear"
+    expect standing(ann, save_as(ann, "H2RA", next_day)) == "unexplained"
+  })
+}
+
+test "the history tells a correction from a second retirement" {
+  play(() => {
+    (chief, _) = hydrogen_station()
+    correct_last_day_as(chief, "H2", "2001-12-31")
+    reword_as(chief, "H2", "filled with hydrogen", :ground)
+    correct_last_day_as(chief, "H2", "2005-03-31")
+    add_code(chief, "H2", "filled with hydrogen")
+    retire_as(chief, "H2", "2004-01-01")
+    expect history(chief, "H2") == [
+      "Approved as “filled with hydrogen”",
+      "Retired, with 2003-06-30 as its last day",
+      "Last day corrected from 2003-06-30 to 2001-12-31",
+      "Moved to Ground",
+      "Last day corrected from 2001-12-31 to 2005-03-31",
+      "Brought back",
+      "Retired, with 2004-01-01 as its last day",
+    ]
+  })
+}
+
+test "only the chief corrects a last day, and only a retired code's" {
+  play(() => {
+    (chief, ann) = hydrogen_station()
+    expect correct_last_day_as(ann, "H2", "2001-12-31") fails e and e.kind is :forbidden
+    expect correct_last_day_as(chief, "RA", "2005-03-31") fails e
+      and e.message == "RA is in use, so it has no last day to correct."
+    expect last_day_of(ann, "H2") == "2003-06-30" and last_day_of(ann, "RA") == "in use"
+  })
+}
+
+test "a last day doesn't go back past a remark that relies on the code, however that reads" {
+  play(() => {
+    (chief, ann) = hydrogen_station()
+    add_code(chief, "H2RA", "hydrogen leak")
+    (text, is_settled) = each(("OKH2", false), ("H2X", false), ("H2RA", false), ("H2RA", true))
+    id = save_as(ann, text, "2002-05-10")
+    if is_settled { settle_as(ann, id, "H2RA") }
+
+    expect correct_last_day_as(chief, "H2", "2002-05-09") fails e
+      and e.field == "last_day"
+      and e.message
+        == "A remark from 2002-05-10 relies on H2, so its last day can't be before that."
+    correct_last_day_as(chief, "H2", "2002-05-10")
+
+    delete_as(ann, id)
+    correct_last_day_as(chief, "H2", "1998-04-02")
+  })
+}
+
+test "a last day doesn't go on to a remark that would gain a split" {
+  play(() => {
+    (chief, ann) = hydrogen_station()
+    for letters in ["H2RA", "RAOK"] { add_code(chief, letters, "a longer code") }
+    (text, verdict) = each(
+      ("OKH2", "unexplained"),
+      ("H2RA", "clear"),
+      ("H2RAOK", "clear"),
+      ("H2RARAOK", "ambiguous"),
+    )
+    ids = ["2005-01-01", "2004-05-10", "2006-01-01"].map(it => save_as(ann, text, it))
+
+    expect correct_last_day_as(chief, "H2", each("2004-05-10", "2027-03-01")) fails e
+      and e.field == "last_day"
+      and e.message.starts_with("A remark from 2004-05-10 would get a new reading with H2")
+    correct_last_day_as(chief, "H2", "2004-05-09")
+    for id in ids { expect standing(ann, id) == verdict }
+  })
+}
+
+test "a last day goes past remarks that have its letters in no split" {
+  play(() => {
+    (chief, ann) = hydrogen_station()
+    add_code(chief, "PH2", "second phase")
+    clear = save_as(ann, "PH2OK", "2004-05-10")
+    unexplained = save_as(ann, "H2X", "2006-01-01")
+    for last_day in ["2005-03-31", "2001-12-31", "2007-01-01"] {
+      correct_last_day_as(chief, "H2", last_day)
+      expect standing(ann, clear) == "clear" and standing(ann, unexplained) == "unexplained"
+    }
+
+    // The unexplained one has come to rely on it.
+    expect correct_last_day_as(chief, "H2", "2005-03-31") fails e
+      and e.message.starts_with("A remark from 2006-01-01 relies on H2")
+  })
+}
+
+type Meanwhile = corrected | corrected_back | reworded | reworded_back | retired_again
+
+test "a correction is refused if the meaning or the last day has changed, even if that was undone" {
+  play(() => {
+    chief = signed_in("chief")
+    add_code(chief, "ZZ", "asleep")
+    retire_as(chief, "ZZ", "2003-06-30")
+    seen = open_last_day(chief, "ZZ")
+    meanwhile = each(Meanwhile.all)
+    match meanwhile {
+      :corrected | :corrected_back => correct_last_day_as(chief, "ZZ", "2001-12-31")
+      :reworded | :reworded_back => reword_as(chief, "ZZ", "zigzag")
+      :retired_again => {
+        add_code(chief, "ZZ", "asleep")
+        retire_as(chief, "ZZ", "2003-06-30")
+      }
+    }
+
+    if meanwhile is :corrected_back { correct_last_day_as(chief, "ZZ", "2003-06-30") }
+    if meanwhile is :reworded_back { reword_as(chief, "ZZ", "asleep") }
+
+    before = history(chief, "ZZ")
+    expect chief.send(Server.revisions.correct_last_day(seen, day("2005-03-31"))) fails e
+      and e.code == "changed_elsewhere"
+    expect history(chief, "ZZ") == before
+
+    remove_as(chief, "ZZ")
+    expect chief.send(Server.revisions.correct_last_day(seen, day("2005-03-31"))) fails e
+      and e.message == "ZZ isn't in the code book."
+  })
+}
+
+test "a new topic, or a change to another code, doesn't stop a correction and isn't undone by it" {
+  play(() => {
+    (chief, _) = hydrogen_station()
+    seen = open_last_day(chief, "H2")
+    reword_as(chief, "H2", "filled with hydrogen", :ground)
+    add_code(chief, "H22", "twice the hydrogen")
+    chief.send(Server.revisions.correct_last_day(seen, day("2001-12-31")))
+    expect chief.send(Server.codes.one("H2")).code
+      == Code { meaning: "filled with hydrogen", topic: :ground, last_day: day("2001-12-31") }
+  })
+}
