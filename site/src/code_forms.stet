@@ -3,17 +3,19 @@ import calls { Seen }
 import editing { Draft }
 import icons { Icon }
 import locale
+import time { Date }
 import widgets/dialog { Dialog }
 import ../../share/book { Code, Topic }
 import ../../share/shorthand { Letters }
-import ../../src/revisions { SeenCode, Wording }
+import ../../src/revisions { SeenCode, SeenRetirement, Wording }
 import ../../src/state { Reliance }
 import ./layout { Field }
 import ./today
 
-type Task = editing | retiring
+// A correction goes by the code as it was when its form was opened, whatever has come since.
+type Task = editing | retiring | correcting(SeenRetirement, last_day: Date)
 
-pub view ChiefsButtons(letters: Letters, code: Code, reliance: Reliance) {
+pub view ChiefsButtons(letters: Letters, code: Code, reliance: Reliance, seen: SeenRetirement) {
   live decision =
     calls.deciding_on(SeenCode { letters, meaning: code.meaning, last_day: code.last_day })
   var open: Task? = none
@@ -30,7 +32,11 @@ pub view ChiefsButtons(letters: Letters, code: Code, reliance: Reliance) {
 
   <div class="row">
     <button on.click={@open = :editing}><Icon name={icons.pencil}/>"Edit"</button>
-    if code.last_day is none {
+    if code.last_day is some(day) {
+      <button on.click={@open = :correcting(seen, day)}>
+        <Icon name={icons.calendar}/>"Correct last day"
+      </button>
+    } else {
       <button on.click={@open = :retiring}><Icon name={icons.archive}/>"Retire"</button>
     }
     if reliance is :unused {
@@ -44,6 +50,10 @@ pub view ChiefsButtons(letters: Letters, code: Code, reliance: Reliance) {
   } else if @open is some(:retiring) {
     <Dialog aria-label="Retire {letters}" on.close={@open = none}>
       <RetireForm seen={@decision.seen} reliance={reliance} on.close={@open = none}/>
+    </Dialog>
+  } else if @open is some(:correcting(opened, day)) {
+    <Dialog aria-label="Correct the last day of {letters}" on.close={@open = none}>
+      <LastDayForm seen={opened} present={day} reliance={reliance} on.close={@open = none}/>
     </Dialog>
   }
 }
@@ -97,13 +107,34 @@ view RetireForm(seen: Seen<SeenCode>, reliance: Reliance, on.close) {
     <p>
       "It will go on reading remarks that are dated up to its last day, so no saved remark will change."
     </p>
-    <Field label="Last day (UTC)" name="last_day" type="date" value="{today.date}" required/>
-    if reliance is :current(day) {
-      <p class="muted">"The latest remark that relies on it is from {locale.date(day)}."</p>
-    }
+    <LastDayField suggested={today.date} reliance={reliance}/>
     <footer>
       <button type="button" on.click={on.close()}>"Cancel"</button>
       <button class="primary">"Retire it"</button>
     </footer>
   </form>
+}
+
+view LastDayForm(seen: SeenRetirement, present: Date, reliance: Reliance, on.close) {
+  <form
+    on.submit={
+      await Server.revisions.correct_last_day(Seen.of(seen), form)
+      on.close()
+    }
+  >
+    <h2>"Correct the last day of {seen.letters}"</h2>
+    <p>"It will stay retired, and read remarks that are dated up to this day."</p>
+    <LastDayField suggested={present} reliance={reliance}/>
+    <footer>
+      <button type="button" on.click={on.close()}>"Cancel"</button>
+      <button class="primary">"Save"</button>
+    </footer>
+  </form>
+}
+
+view LastDayField(suggested: Date, reliance: Reliance) {
+  <Field label="Last day (UTC)" name="last_day" type="date" value="{suggested}" required/>
+  if reliance is :current(day) {
+    <p class="muted">"The latest remark that relies on it is from {locale.date(day)}."</p>
+  }
 }

@@ -1,0 +1,178 @@
+// Correcting a retired code's last day on its screen.
+import test_tabs { BrowserTab, css }
+import server/scenarios { TestClient, becomes_true, kill, start, wait }
+import ../codes
+import ../last_days { hydrogen_station, last_day_of }
+import ../main { play }
+import ../people { invited }
+import ../proposals { add_code, propose_as }
+import ../remarks { save_as }
+import ../revisions { correct_last_day_as, history }
+import ../settlements { standing }
+import ./log { column }
+
+with scenarios, test_tabs
+
+const field = "Last day (UTC)"
+
+fn open_form(chief: TestClient) -> BrowserTab {
+  tab = chief.open_tab("/codes/H2")
+  tab.click("Correct last day")
+  tab
+}
+
+fn save(tab: BrowserTab, last_day: Str) {
+  tab.type(field, last_day)
+  tab.click("Save")
+}
+
+fn expect_refused(tab: BrowserTab, last_day: Str, why: Str) {
+  save(tab, last_day)
+  expect tab.has_text(css("dialog"), why) and tab.value(field) == last_day
+}
+
+test "an earlier last day is on the code's screen and in its history, after a restart too" {
+  play(() => {
+    (chief, ann) = hydrogen_station()
+    wait(48h)
+    tab = open_form(chief)
+    expect tab.value(field) == "2003-06-30"
+    save(tab, "2001-12-31")
+    expect tab.count(css("dialog")) == 0
+    if each(false, true) {
+      kill()
+      start([])
+      tab.reload()
+    }
+
+    expect tab.has_text(
+      css(".standing"),
+      "It reads remarks dated up to Dec 31, 2001, and none after.",
+    )
+    expect tab.texts(css(".history span")) == [
+      "Last day corrected from 2003-06-30 to 2001-12-31",
+      "Retired, with 2003-06-30 as its last day",
+      "Approved as “filled with hydrogen”",
+    ]
+    expect tab.texts(css(".history small"))[0].starts_with("Station chief · Mar 3, 2027")
+    expect standing(ann, save_as(ann, "H2RA", "2001-12-31")) == "clear"
+    expect standing(ann, save_as(ann, "H2RA", "2002-01-01")) == "unexplained"
+  })
+}
+
+test "a later last day leaves the code retired, and a desk that's open goes by it" {
+  play(() => {
+    (chief, ann) = hydrogen_station()
+    desk = ann.open_tab("/")
+    desk.type("Remark", "H2RA")
+    desk.type("Log date (UTC)", "2005-03-31")
+    expect desk.texts(css(".finding .badge")) == ["Unexplained"]
+
+    tab = open_form(chief)
+    save(tab, "2005-03-31")
+    tab.visit("/codes")
+    expect [1, 4, 5].map(number => column(tab, number)[0]) == ["H2", "Retired", "1"]
+
+    expect becomes_true(15s, () => desk.texts(css(".finding .badge")) == ["Clear"])
+    desk.type("Log date (UTC)", "2005-04-01")
+    expect desk.texts(css(".finding .badge")) == ["Unexplained"]
+  })
+}
+
+test "only the chief is offered the correction, and only for a retired code" {
+  play(() => {
+    (chief, ann) = hydrogen_station()
+    expect chief.open_tab("/codes/H2").is_visible("Correct last day")
+    expect not ann.open_tab("/codes/H2").is_visible("Correct last day")
+    expect not chief.open_tab("/codes/RA").is_visible("Correct last day")
+  })
+}
+
+test "the same day adds no line, tomorrow is refused, and today leaves the code retired" {
+  play(() => {
+    (chief, _) = hydrogen_station()
+    tab = open_form(chief)
+    tab.click("Save")
+    expect tab.count(css("dialog")) == 0 and tab.count(css(".history li")) == 2
+
+    tab.click("Correct last day")
+    expect_refused(tab, "2027-03-02", "That day hasn't come yet.")
+    save(tab, "2027-03-01")
+    expect tab.is_visible("Other · Retired") and last_day_of(chief, "H2") == "2027-03-01"
+
+    tab.click("Correct last day")
+    expect tab.value(field) == "2027-03-01"
+  })
+}
+
+test "a day that would change a saved remark is refused, and stays in the form" {
+  play(() => {
+    (chief, ann) = hydrogen_station()
+    _ = save_as(ann, "H2RA", "2004-05-10")
+    tab = open_form(chief)
+    expect_refused(tab, "1998-04-01", "A remark from 1998-04-02 relies on H2")
+    expect_refused(tab, "2005-03-31", "A remark from 2004-05-10 would get a new reading with H2")
+    expect history(chief, "H2").size == 2
+  })
+}
+
+// The wait lets the other person's change reach the screen behind the form.
+test "of two chiefs with the form open, the second is refused until they open it again" {
+  play(() => {
+    ((chief, _), (bo, _)) = (hydrogen_station(), invited("bo", :chief))
+    (first, second) = (open_form(chief), open_form(bo))
+    second.type(field, "2005-03-31")
+    save(first, "2001-12-31")
+    wait(each(0s, 15s))
+    for _ in 0..2 {
+      second.click("Save")
+      expect second.has_text(css("dialog"), "H2 has changed since you opened this form.")
+      expect second.has_text(css("dialog"), "with 2001-12-31 as its last day")
+      expect second.value(field) == "2005-03-31" and last_day_of(bo, "H2") == "2001-12-31"
+    }
+
+    second.click("Cancel")
+    second.click("Correct last day")
+    save(second, "2005-03-31")
+    expect bo.send(Server.codes.one("H2")).history.map(it => it.by)[..2] == ["bo", "Station chief"]
+  })
+}
+
+test "a change that was on the screen before the form was opened doesn't stop it" {
+  play(() => {
+    (chief, _) = hydrogen_station()
+    tab = chief.open_tab("/codes/H2")
+    correct_last_day_as(invited("bo", :chief).0, "H2", "2001-12-31")
+    expect becomes_true(15s, () => tab.has_text(css(".standing"), "Dec 31, 2001"))
+    tab.click("Correct last day")
+    expect tab.value(field) == "2001-12-31"
+    save(tab, "2005-03-31")
+    expect last_day_of(chief, "H2") == "2005-03-31"
+  })
+}
+
+test "a code that's brought back while the form is open stays in use" {
+  play(() => {
+    (chief, _) = hydrogen_station()
+    tab = open_form(chief)
+    add_code(invited("bo", :chief).0, "H2", "filled with hydrogen")
+    wait(each(0s, 15s))
+    expect_refused(tab, "2005-03-31", "H2 is in use, so it has no last day to correct.")
+    expect last_day_of(chief, "H2") == "in use"
+  })
+}
+
+test "a review warns of a clash up to the new day, and an approval from before is refused" {
+  play(() => {
+    (chief, ann) = hydrogen_station()
+    review = chief.open_tab("/proposals/{propose_as(ann, "H2RA", "hydrogen leak")}")
+    expect review.has_text(css(".outlook"), "only in a remark dated up to Jun 30, 2003.")
+    correct_last_day_as(chief, "H2", "2001-12-31")
+    review.click("Approve")
+    expect review.has_text(css("body"), "has changed since")
+    expect not chief.send(Server.codes.whole_book()).codes.has("H2RA")
+
+    review.reload()
+    expect review.has_text(css(".outlook"), "only in a remark dated up to Dec 31, 2001.")
+  })
+}
