@@ -10,7 +10,7 @@ import ./logbook { ShownRemark }
 import ./main { play }
 import ./proposals { add_code }
 import ./remarks { correct_as, delete_as, entry, save_as }
-import ./revisions { remove_as, retire_as, reword_as }
+import ./revisions { correct_last_day_as, remove_as, retire_as, reword_as }
 
 with scenarios
 
@@ -26,6 +26,7 @@ type Step =
   | delete(u8)
   | add(Short)
   | retire(u8, Day)
+  | correct_last_day(u8, Day)
   | bring_back(u8)
   | remove(u8)
   | restart
@@ -63,16 +64,64 @@ test "a meaning is locked just when a saved remark has ever relied on it" (
   })
 }
 
+type FewCodes = List<Short> where it.size <= 3
+type ShortLog = List<(Long, Day)> where it.size <= 4
+type FewDays = List<Day> where it.size <= 4
+
+test "a last day is corrected just when that cuts no remark off and changes none's splits" (
+  retired: Short,
+  others: FewCodes,
+  log: ShortLog,
+  days: FewDays,
+) {
+  set_time_limit(2m)
+  play(() => {
+    chief = signed_in("chief")
+    letters = Letters.of(spelled(retired)) else never
+    for it in Set.of(([retired] + others).map(signs => spelled(signs))) {
+      add_code(chief, it, "first")
+    }
+
+    retire_as(chief, letters, "2027-02-02")
+    for (signs, number) in log { _ = save_as(chief, spelled(signs), "2027-02-0{number}") }
+
+    for number in days {
+      (before, last_day) = (chief.send(Server.codes.whole_book()), splits.day("2027-02-0{number}"))
+      var after = copy before
+      after.codes[letters].last_day = last_day
+      is_harmless = whole_log(chief).all(it => {
+        is_cut_off = last_day < it.logged_on and relied_on(before, it).has(letters)
+        not is_cut_off and splits_of(before, it) == splits_of(after, it)
+      })
+
+      if is_harmless {
+        correct_last_day_as(chief, letters, "{last_day}")
+      } else {
+        expect correct_last_day_as(chief, letters, "{last_day}") fails e and e.field == "last_day"
+      }
+
+      expect chief.send(Server.codes.whole_book()) == if is_harmless { after } else { before }
+    }
+  })
+}
+
 // The slow model, from the words of NOTES.md.
 fn relied_on(book: Book, remark: ShownRemark) -> List<Letters> {
-  in_use = book.codes.keys()
-    .filter(it => not (book.codes[it].last_day is some(last) and last < remark.logged_on))
-  all = all_splits(in_use.map(it => Text(it)), remark.text)
-  in_use.filter(it => if all.is_empty() {
+  all = splits_of(book, remark)
+  in_use(book, remark).filter(it => if all.is_empty() {
     remark.text.contains(it)
   } else {
     all.any(split => split.has(it))
   })
+}
+
+fn splits_of(book: Book, remark: ShownRemark) -> List<List<Text>> {
+  all_splits(in_use(book, remark).map(it => Text(it)), remark.text)
+}
+
+fn in_use(book: Book, remark: ShownRemark) -> List<Letters> {
+  book.codes.keys()
+    .filter(it => not (book.codes[it].last_day is some(last) and last < remark.logged_on))
 }
 
 fn whole_log(member: TestClient) -> List<ShownRemark> {
@@ -98,6 +147,10 @@ fn attempt(chief: TestClient, step: Step, promised: Map<Letters, Text>) {
     :retire(which, day) => {
       letters = pick(book.codes.keys(), which) else return
       retire_as(chief, letters, "2027-02-0{day}") catch e { expect e.kind is :invalid }
+    }
+    :correct_last_day(which, day) => {
+      letters = pick(book.codes.keys(), which) else return
+      correct_last_day_as(chief, letters, "2027-02-0{day}") catch e { expect e.kind is :invalid }
     }
     :bring_back(which) => {
       letters = pick(book.codes.keys(), which) else return

@@ -4,9 +4,11 @@ import calls { Edit }
 import sim { Seed }
 import tasks
 import server/scenarios { anonymous }
+import ../share/splits { day }
 import ./account { joined, signed_in }
 import ./codes
 import ./decisions
+import ./last_days { hydrogen_station, last_day_of }
 import ./logbook
 import ./main { play }
 import ./people { invitation, invited }
@@ -14,7 +16,7 @@ import ./proposals { add_code, propose_as }
 import ./remarks { entry, save_as }
 import ./reset
 import ./reviews { stakes }
-import ./revisions { Wording }
+import ./revisions { Wording, history, open_last_day }
 import ./settlements { choice, log_day, look_at, no_signal_station, standing, tally }
 
 with scenarios
@@ -80,6 +82,40 @@ test "a code is reworded while a remark is saved, and that remark's meaning neve
 
     (remark, first_seen) = saved[1] else panic("Ann saved one")
     expect ann.send(Server.logbook.one(remark)).reading == first_seen
+  })
+}
+
+test "two chiefs correct a last day at once, and exactly one day is taken" (seed: Seed) {
+  play(() => {
+    chiefs = [hydrogen_station().0, invited("bo", :chief).0]
+    (seen, days) = (open_last_day(chiefs[0], "H2"), [day("2001-12-31"), day("2005-03-31")])
+    statuses = race(seed, i => {
+      chiefs[i].post_call(Server.revisions.correct_last_day(seen, days[i])).status()
+    })
+
+    expect statuses.sorted() == [200, 400]
+    winner = if statuses[0] == 200 { "2001-12-31" } else { "2005-03-31" }
+    expect last_day_of(chiefs[0], "H2") == winner
+    expect history(chiefs[0], "H2")[2..] == ["Last day corrected from 2003-06-30 to {winner}"]
+  })
+}
+
+test "a last day is moved back as a remark is saved, which isn't cut off once it's clear" (
+  seed: Seed,
+) {
+  play(() => {
+    (chief, ann) = hydrogen_station()
+    seen = open_last_day(chief, "H2")
+    outcomes = race(seed, i => {
+      if i == 0 {
+        _ = chief.post_call(Server.revisions.correct_last_day(seen, day("2001-12-31")))
+        return last_day_of(chief, "H2")
+      }
+
+      standing(ann, save_as(ann, "H2RA", "2002-01-01"))
+    })
+
+    expect outcomes == ["2001-12-31", "unexplained"] or outcomes == ["2003-06-30", "clear"]
   })
 }
 

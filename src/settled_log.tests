@@ -10,7 +10,7 @@ import ./logbook
 import ./main { play }
 import ./proposals { add_code, approve, propose_as }
 import ./remarks { Entry, correct_as, save_as }
-import ./revisions { remove_as, retire_as }
+import ./revisions { correct_last_day_as, remove_as, retire_as }
 import ./settlements { reopen_as, settle_as, standing, tally }
 
 with scenarios
@@ -33,6 +33,7 @@ type Step =
   | correct(remark: u8, Long?, Day?)
   | add(Short, keeps_readings: Bool)
   | retire(code: u8, Day)
+  | correct_last_day(code: u8, Day)
   | remove(code: u8)
   | restart
 
@@ -128,6 +129,10 @@ fn take_step(people: [TestClient], edit log: List<Row>, step: Step) {
       "2020-01-0{number}",
     ) catch e {
       expect e.kind is :invalid
+    }
+    :correct_last_day(which, number) => {
+      letters = codes[which % codes.size]
+      correct_last_day_as(chief, letters, "2020-01-0{number}") catch e { expect e.kind is :invalid }
     }
     :remove(which) => remove_as(chief, codes[which % codes.size]) catch e {
       expect e.kind is :invalid

@@ -15,7 +15,7 @@ import ./main { play }
 import ./proposals { add_code, approve, propose_as }
 import ./remarks { entry, save_as }
 import ./reviews { stakes }
-import ./revisions { Wording, remove_as, retire_as, reword_as }
+import ./revisions { Wording, correct_last_day_as, remove_as, retire_as, reword_as }
 import ./sample_station { sample_station }
 
 with scenarios
@@ -71,7 +71,15 @@ fn in_short(read: Reading) -> (Text, Text) {
 type Short = List<Sign> where 1 <= it.size <= 2
 type Long = List<Sign> where 1 <= it.size <= 4
 type Day = Int where 1 <= it <= 3
-type Step = save(Long, Day) | add(Short) | reword(Short) | retire(Short, Day) | remove(Short)
+
+type Step =
+  | save(Long, Day)
+  | add(Short)
+  | reword(Short)
+  | retire(Short, Day)
+  | correct_last_day(Short, Day)
+  | remove(Short)
+
 type Steps = List<Step> where it.size <= 20
 
 test "a saved remark only reads differently after an approval, and as the chief was told" (
@@ -101,6 +109,9 @@ fn revise(chief: TestClient, step: Step) {
   match step {
     :reword(signs) => reword_as(chief, letters_of(signs), "something else")
     :retire(signs, number) => retire_as(chief, letters_of(signs), "2027-02-0{number}")
+    :correct_last_day(signs, number) => {
+      correct_last_day_as(chief, letters_of(signs), "2027-02-0{number}")
+    }
     :remove(signs) => remove_as(chief, letters_of(signs))
     else => panic("that isn't a revision")
   }

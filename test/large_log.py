@@ -89,6 +89,23 @@ def check_retired_book(chief):
     assert preview("03990400") is None
 
 
+def check_correcting_last_day(chief):
+    """H2 is all over each remark, but is in none of their splits."""
+    fill(chief, {"H2", "H2H2X"}, [])
+    chief.call("revisions/retire", seen={"letters": "H2", "meaning": "h2"}, last_day="1989-12-31")
+    fill(chief, [], ["H2H2X" * 12] * REMARKS)
+
+    def correct(last_day):
+        seen = chief.call("codes/one", typed="H2")["seen"]
+        chief.timed("revisions/correct_last_day", seen=seen, last_day=last_day)
+        assert chief.call("codes/one", typed="H2")["code"]["last_day"] == last_day
+
+    correct("2020-01-01")
+    correct("1980-01-01")
+    counts = {it["verdict"]: it["count"] for it in chief.call("overview/of_log")["counts"]}
+    assert counts["clear"] == REMARKS, counts
+
+
 def check_keeping_readings(chief):
     fill(chief, {"RA", "NO", "SIG", "NOSIG", "DRY", "RY"}, ["RADRY"] * 3000 + ["RA"] * 17_000)
     review = chief.timed("reviews/one", id=chief.propose("RAD"), page=1)
@@ -115,3 +132,6 @@ with running_server():
 
 with running_server():
     check_keeping_readings(sign_in())
+
+with running_server():
+    check_correcting_last_day(sign_in())
