@@ -118,6 +118,7 @@ view RetireForm(seen: Seen<SeenCode>, reliance: Reliance, on.close) {
 view LastDayForm(seen: SeenRetirement, present: Date, reliance: Reliance, on.close) {
   <form
     on.submit={
+      // allow(unchecked-edit): `seen` is from when the form was opened, and no refresh changes it.
       await Server.revisions.correct_last_day(Seen.of(seen), form)
       on.close()
     }

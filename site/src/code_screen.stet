@@ -21,7 +21,12 @@ view CodeScreen(letters: Text) at "/codes/{letters}" in Station {
         if code.last_day is none { "In use" } else { "Retired" }
       </CodeHeading>
       if @page.may_change {
-        <ChiefsButtons letters={@page.letters} code={code} reliance={@page.reliance} seen={@page.seen}/>
+        <ChiefsButtons
+          letters={@page.letters}
+          code={code}
+          reliance={@page.reliance}
+          seen={@page.seen}
+        />
       }
     </header>
     <Standing page={@page} code={code}/>
