@@ -33,6 +33,17 @@ pub fn Book.has(self, letters: Str, day: Date) -> Bool {
   @codes.get(letters) is some(code) and code.is_used_on(day)
 }
 
+pub fn Book.with_last_day(self, letters: Letters, last_day: Date) -> Book {
+  claim result.codes.get(letters) == @codes.get(letters).map(was => Code { ..was, last_day })
+  claim every other: Letters {
+    other == letters or result.codes.get(other) == @codes.get(other)
+  }
+
+  var changed = copy self
+  if edit changed.codes.get(letters) is some(code) { code.last_day = last_day }
+  changed
+}
+
 // Returns why a code can't be proposed or approved, or none if it can.
 pub fn Book.obstacle(self, letters: Letters, meaning: Str) -> Text? {
   claim (result is not none)

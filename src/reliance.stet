@@ -6,12 +6,15 @@ pub spec fn has_no_split(line: Line) -> Bool {
   every codes: List<Text> { not line.is_split(codes) }
 }
 
+pub spec fn is_in_a_split(line: Line, letters: Letters) -> Bool {
+  any codes: List<Text> { line.is_split(codes) and codes.has(letters) }
+}
+
 // A remark that can't be split yet relies on every code whose letters it has, since any of them may
 // be part of its reading once the gap is filled.
 pub spec fn is_relied_on(line: Line, letters: Letters) -> Bool {
-  is_in_a_reading = any codes: List<Text> { line.is_split(codes) and codes.has(letters) }
   is_there = line.book.has(letters, line.day) and line.text.contains(letters)
-  is_in_a_reading or (has_no_split(line) and is_there)
+  is_in_a_split(line, letters) or (has_no_split(line) and is_there)
 }
 
 pub fn relies_on(line: Line, letters: Letters) -> Bool {

@@ -3,7 +3,7 @@ part of revisions
 
 import ../share/book { Book }
 import ./impact_spec { has_same_splits }
-import ./reliance { relies_on }
+import ./reliance { is_in_a_split, relies_on }
 import ./state { Remark }
 
 pub type Request = reword(Edit<Wording>) | retire(last_day: Date) | remove
@@ -75,5 +75,58 @@ proof fn keeps_remark(remark: Remark, before: Book, after: Book, letters: Letter
       and after.codes.get(letters)?.meaning == before.codes.get(letters)?.meaning
   }
 
+  claim reads_the_same(remark, before, after)
+}
+
+// The same for correcting a last day, which may give the code more days as well as fewer.
+pub fn correction_changes_no_reading(
+  chief: Staff,
+  edit db: State,
+  edit tx: Tx,
+  seen: Seen<SeenRetirement>,
+  last_day: Date,
+) -> ProofOnly<Bool> {
+  claim if succeeds { result }
+
+  letters = seen.value.letters
+  (old_book, log) = (db.book(), db.remarks.all().values())
+  correct_last_day(chief, edit db, edit tx, seen, last_day)
+  (new_book, new_log) = (db.book(), db.remarks.all().values())
+  prove every other: Letters {
+    other == letters or new_book.codes.get(other) == old_book.codes.get(other)
+  }
+
+  prove every remark in log {
+    if relies_on(remark.line(old_book), letters) { new_book.has(letters, remark.logged_on) }
+  }
+
+  tried = old_book.with_last_day(letters, last_day)
+  prove every other: Letters { new_book.codes.get(other) == tried.codes.get(other) }
+  prove every remark in log {
+    old_book.has(letters, remark.logged_on) or not is_in_a_split(remark.line(tried), letters)
+  }
+
+  prove every remark in log { reads_the_same(remark, old_book, new_book) } by {
+    survives_correction(remark, old_book, tried, new_book, letters)
+  }
+
+  proof_only(new_log == log and every remark in log { reads_the_same(remark, old_book, new_book) })
+}
+
+proof fn survives_correction(
+  remark: Remark,
+  before: Book,
+  tried: Book,
+  after: Book,
+  letters: Letters,
+) {
+  require every other: Letters {
+    other == letters or after.codes.get(other) == before.codes.get(other)
+  }
+
+  require every other: Letters { after.codes.get(other) == tried.codes.get(other) }
+  require after.codes.get(letters)?.meaning == before.codes.get(letters)?.meaning
+  require if relies_on(remark.line(before), letters) { after.has(letters, remark.logged_on) }
+  require before.has(letters, remark.logged_on) or not is_in_a_split(remark.line(tried), letters)
   claim reads_the_same(remark, before, after)
 }

@@ -79,6 +79,16 @@ export mutation correct_last_day(
   seen: Seen<SeenRetirement>,
   last_day: Date,
 ) {
+  // The code stays retired, with its meaning and its topic, and no other code changes.
+  claim if succeeds {
+    old db.codes.row(seen.value.letters) is some(was)
+      and was.last_day is not none
+      and db.codes.row(seen.value.letters) == Code { ..was, last_day }
+      and db.codes.differs_only_at(old db.codes, seen.value.letters)
+  }
+
+  claim if old db.codes.row(seen.value.letters)?.last_day == last_day { identical(db, old db) }
+
   letters = seen.value.letters
   saved = access.code(db, letters)
   present =

@@ -12,7 +12,7 @@ import ../share/book { Book, Code, Meaning, Topic }
 import ../share/reading { Reading, Verdict, is_reading, is_settled_as, is_verdict }
 import ../share/shorthand { Letters, RemarkText }
 import ../share/splits { Line }
-import ./reliance { codes_relied_on, is_relied_on, relies_on, split_with }
+import ./reliance { codes_relied_on, is_in_a_split, is_relied_on, relies_on, split_with }
 import ./roles { Role }
 import ./rules
 
@@ -140,11 +140,15 @@ pub fn State.last_reliance(self, letters: Letters) -> Date? {
 
 // The date of the earliest saved remark that would gain a split if this were the code's last day.
 pub fn State.first_new_split(self, letters: Letters, last_day: Date) -> Date? {
-  was = try @codes.get(letters)
-  var book = @book()
-  book.codes[letters] = Code { ..was, last_day }
+  spec tried = @book().with_last_day(letters, last_day)
+  claim (result is none) == every it in @remarks.all().values() {
+    @book().has(letters, it.logged_on) or not is_in_a_split(it.line(tried), letters)
+  }
+
+  before = @book()
+  after = before.with_last_day(letters, last_day)
   gaining = @remarks.all().values().filter(it => {
-    not was.is_used_on(it.logged_on) and split_with(it.line(book), letters) is not none
+    not before.has(letters, it.logged_on) and split_with(it.line(after), letters) is not none
   })
 
   gaining.map(remark => remark.logged_on).min()
