@@ -1,6 +1,6 @@
 # The Launch Log Shorthand
 
-A weather balloon station's code book. Observers type in run-together remarks such as `GWBLNBST`, and it splits each into codes and spells it out, shows two readings if it's ambiguous, or marks the letters that nothing explains. Its author or the chief can settle an ambiguous remark by choosing the reading that was meant. Anyone can propose a code. Before the chief approves it, they see which saved remarks it would explain, which it would make ambiguous, and the shortest remark in which it could be mistaken for other codes. If that takes a retired code, they also see the latest log date on which it could happen. In approving, they can keep the readings of the clear remarks that it would make ambiguous.
+A weather balloon station's code book. Observers type in run-together remarks such as `GWBLNBST`, and it splits each into codes and spells it out, shows two readings if it's ambiguous, or marks the letters that nothing explains. Its author or the chief can settle an ambiguous remark by choosing the reading that was meant. Anyone can propose a code. Before the chief approves it, they see which saved remarks it would explain, which it would make ambiguous, and the shortest remark in which it could be mistaken for other codes. If that takes a retired code, they also see the latest log date on which it could happen. In approving, they can keep the readings of the clear remarks that it would make ambiguous. The chief can also retire a code, and later correct its last day, so long as no saved remark would be split differently.
 
     ADMIN_EMAIL=you@example.com ADMIN_PASSWORD=choose-a-password stet run --watch
 
@@ -32,11 +32,12 @@ Changing the book (src/approval_proofs.stet and src/revision_proofs.stet). These
 - After an approval that keeps readings, every remark that was clear or settled is clear or settled, with the same codes and the same meanings.
 - An approval puts in the book the letters and the meaning that its review was sent with, and changes no other code. This rests on the rule below that a proposal's words never change.
 - An approval of a review that's up to date isn't refused.
-- Rewording, retiring or removing a code changes no saved remark's splits, or what their codes mean.
+- Rewording, retiring or removing a code, or correcting its last day, changes no saved remark's splits, or what their codes mean.
+- A last day is only corrected for a retired code (src/revisions.stet). That stays retired, with the day that was sent and with its meaning and its topic, and no other code changes. Saving the day that it already has changes nothing.
 
 The store's rules (src/state.stet) are proved for every mutation, and are also checked on every write. They're about changes, so they don't look at rows that were saved before a rule was added.
 - Once a saved remark has relied on a code, that code keeps its meaning and stays in the book, through any number of changes by anyone (src/lock_proofs.stet). One part of this is proved but not checked on each write: that a change which ends a reliance notes the code.
-- A code isn't retired from before the day of a remark that relies on it now. A remark relies on a code just when the code is in one of its splits, or when it has no split and contains a code that was in use on its day.
+- A code's last day is never put before the day of a remark that relies on it now, or corrected to one that gives a saved remark a new split. A remark relies on a code just when the code is in one of its splits, or when it has no split and contains a code that was in use on its day.
 - Only a chief changes the code book, or approves or declines a proposal. A code only gets in by an approval, with the letters and the meaning that were proposed.
 - An approval puts its code in the book. It never replaces a code that's in use, or changes what a retired one means.
 - A proposal's words never change, its outcome is final, and only its author withdraws it.
@@ -45,21 +46,21 @@ The store's rules (src/state.stet) are proved for every mutation, and are also c
 - A settled remark always has at least two splits, and its chosen reading is one of them (src/settlement_proofs.stet). A write only checks that of the remarks that it changes.
 - Correcting a remark's letters or date ends its settlement. No change to the code book alters or ends one.
 - No remark's date or code's last day is after today.
-- A code's history gets one line for each change to it, and no others. It's never rewritten.
+- A code's history gets one line for each change to it, with who made it and when, and no others. It's never rewritten. How its screen words those lines is only tested.
 
 ## What's only tested
 - All that the page draws, including the totals that it adds up, and that Approve sends back the review that it showed.
 - The rest of what the queries return: the log and its searches, which proposals are listed as ended, the rest of a remark's screen, the desk's counts and the code book's screens.
-- Tidying what's typed, that a mutation saves what was typed, and that any allowed change other than an approval or settling a saved remark is accepted. That includes rewording or removing a code that no remark has ever relied on, which is compared with a slow model on generated runs.
-- Which remarks are settled after a run of changes by several people, and that the picker leads to every reading. Both are compared with slow models. That a choice, a reopening or an approval from an older view is refused is tested by examples.
+- Tidying what's typed, that a mutation saves what was typed, and that any allowed change other than an approval or settling a saved remark is accepted. That includes rewording or removing a code that no remark has ever relied on, and correcting a last day where that harms no remark. Both are compared with slow models on generated runs.
+- Which remarks are settled after a run of changes by several people, and that the picker leads to every reading. Both are compared with slow models. That a choice, a reopening, an approval or a last day's correction from an older view is refused is tested by examples.
 - Why a proposal can't be approved, and who ended it and when, as they're sent with its review or in a list.
 - Which remarks a code would partly explain. It's only proved that those are unexplained before and after.
 - The nearest reading of an unexplained remark, whether there's a third reading, the code book's counts and the warning of a clash, with its date and the all-clear. Each is compared with a slow model on generated books.
 - That a form doesn't lose what's typed in it without a word.
 - Accounts and invitations, that a visitor sees nothing, and that only a chief sees email addresses. Everything else is for all who have signed in, so no table is private.
-- Crashes, restarts, lost replies, and eight races between two people, which `--thorough` runs about 1,700 times in all.
+- Crashes, restarts, lost replies, and ten races between two people, which `--thorough` runs about 2,100 times in all.
 
-No reading is stored but a chosen one, so most screens go through the whole log. With 20,000 remarks and 400 codes (test/large_log.py), they take under 100 ms. The list of proposals goes through the log once for each of the 12 on a page, which took 0.6 s. An approval that kept 3,000 readings took under 100 ms, and one that kept 20,000 of the longest remarks took 2 s. test/floods.py checks that no reply grows with the number of proposals, and that the longest remarks cost no query more than a few passes through the log.
+No reading is stored but a chosen one, so most screens go through the whole log. With 20,000 remarks and 400 codes (test/large_log.py), they take under 100 ms. The list of proposals goes through the log once for each of the 12 on a page, which took 0.6 s. An approval that kept 3,000 readings took under 100 ms, and one that kept 20,000 of the longest remarks took 2 s. Correcting a last day across that many of them took 0.7 s. test/floods.py checks that no reply grows with the number of proposals, and that the longest remarks cost no query more than a few passes through the log.
 
 ## Finding your way
 - share/ reads a remark, for both the server and the page. Start at splits.stet.
