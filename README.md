@@ -11,47 +11,54 @@ NOTES.md has the rules, and what was decided where the brief is silent.
 Once a saved remark has relied on a code, its meaning is locked for good. That goes for the remarks in data from a release that had no such lock too. But a reliance that had already ended there can't be known, so it locks nothing. Data from before remarks could be settled opens with none settled.
 
 ## What's proved
-`stet prove` shows these for every code book and log, whenever the call returns. The proofs take the store's word for how its tables work, and the sign-in's for who is calling.
+`stet prove` shows these for every code book and log, whenever the call returns. A *split* is a way to cut a whole remark into codes that were in use on its date.
+
+The proofs stop before the page, so what's drawn is only tested. They trust the store's tables, and the sign-in to say who is calling. "In someone's name" means by their account: two people can have the same name, and anyone can change their own.
 
 Reading a remark (share/):
-- A remark is called clear just when exactly one split uses all its characters, and unexplained just when none does. An ambiguous one gets two different splits. The codes in those splits have the book's meanings.
+- A remark is called clear just when it has exactly one split, and unexplained just when it has none. An ambiguous one gets two different splits. Their codes have the book's meanings.
 
-Settling a remark (src/settlements.stet and src/state.stet):
-- Settling a saved remark succeeds just when its author or a chief chooses one of its two or more splits, and its counts of corrections and settlements are those that they saw. It saves that split and their reason, in their name, and changes no other remark. That each change adds to those counts is only tested.
-- A remark's screen is sent a settled remark as settled, with the chosen split and a different one, and no other remark as settled. So is any row that's made for a list.
+Settling a remark (src/settlements.stet and src/logbook.stet):
+- Its author or a chief can settle a saved remark as any of its two or more splits, unless its letters, date or settlement have changed since they looked. Every other attempt is refused. That each such change is noticed is only tested.
+- Settling saves that split and the reason, in their name, and changes no other remark.
+- The server says that a remark is settled just when it is, and gives the chosen split and a different one. That's for its own screen and for its row in a list. Which rows a list of remarks has is only tested.
 
-Reviewing a proposal (src/reviews.stet). These go from the saved book and log to what the query returns, and stop before the page:
+Reviewing a proposal (src/reviews.stet):
 - A proposal that can be approved gets a review, whose pages have every saved remark whose splits would change. They have none twice, and none that isn't in the log.
-- Each remark there has the right verdict before and after, and the right readings where it's clear or ambiguous. A settled one has its chosen reading, and afterwards another that uses the proposed code. That those two differ is checked on every call.
-- The counts are of all the review's remarks, on each page and in the list of waiting proposals. That list's pages have every proposal that's waiting, and none that has ended.
-- A preview's pages and counts are right in the same ways.
-- A review has the letters, the meaning, the topic, the reason and the author of the proposal that was asked for. Each row of a list has its own proposal's, be it the waiting ones, the earlier ones or those on a remark's screen.
+- Each remark there has the right verdict before and after. A clear one has its split, and an ambiguous one has two of its splits, which may leave out the one that the code would add.
+- A settled remark there has its chosen reading, and afterwards another that uses the proposed code. That those two differ is checked on every call.
+- A review's counts cover all its pages, as do those in the list of waiting proposals. That list has every proposal that's waiting, and none that has ended.
+- The preview of a code that's being proposed is right in the same ways.
+- A review or a list has each proposal's own words and author, and never another's.
 
-Changing the book (src/approval_proofs.stet and src/revision_proofs.stet). These are about today's mutations, so a new one needs its own:
-- An approval has the effect that the chief was sent, whatever happened in between. Each remark in the review goes from one verdict to the other as listed, and every other remark keeps its splits. If it keeps readings, those that were listed as going from clear to ambiguous are settled instead, in the chief's name, as the split that each had. No remark changes in any other way. This assumes no collision in SHA-256. That the readings, the gaps and the warning of a clash are still those that were shown is only tested, as is the reason that a kept remark is given.
-- After an approval that keeps readings, every remark that was clear or settled is clear or settled, with the same codes and the same meanings.
-- An approval puts in the book the letters and the meaning that its review was sent with, and changes no other code. This rests on the rule below that a proposal's words never change.
-- An approval of a review that's up to date isn't refused.
-- Rewording, retiring or removing a code, or correcting its last day, changes no saved remark's splits, or what their codes mean.
-- A last day is only corrected for a retired code (src/revisions.stet). That stays retired, with the day that was sent and with its meaning and its topic, and no other code changes. Saving the day that it already has changes nothing.
+Changing the book (src/approval_proofs.stet, src/revision_proofs.stet and src/revisions.stet). A new way to change it would need its own proofs:
+- An approval does what its review said, whatever happened in between. Each listed remark goes from one verdict to the other, and every other remark keeps its splits. This assumes no collision in SHA-256. That the review's readings, gaps and warning of a clash are still up to date is only tested.
+- If the chief keeps readings, each clear remark that would have become ambiguous is settled as it read before, in their name. The reason that it's given is only tested. An approval changes no remark in any other way.
+- After an approval that keeps readings, every remark that was clear or settled is still one or the other, with the same codes and meanings.
+- An approval puts in the book the letters and the meaning in its review, and changes no other code.
+- An approval is accepted if nothing at the station has changed since its review. That unrelated changes don't stop it is only tested.
+- Rewording, retiring or removing a code, or correcting its last day, changes no saved remark's splits, or what their codes mean. An unexplained remark has no split, and a later last day can change which of its letters are shown as codes.
+- Only a retired code's last day can be corrected. The code gets the day that was sent, and stays retired with its meaning and its topic. No other code changes. Saving the day that it already has changes nothing.
 
-The store's rules (src/state.stet) are proved for every mutation, and are also checked on every write. They're about changes, so they don't look at rows that were saved before a rule was added.
-- Once a saved remark has relied on a code, that code keeps its meaning and stays in the book, through any number of changes by anyone (src/lock_proofs.stet). One part of this is proved but not checked on each write: that a change which ends a reliance notes the code.
-- A code's last day is never put before the day of a remark that relies on it now, or corrected to one that gives a saved remark a new split. A remark relies on a code just when the code is in one of its splits, or when it has no split and contains a code that was in use on its day.
+Every change to the saved data (src/state.stet). These say nothing of what was saved before a rule was added. A remark *relies on* each code in any of its splits. If it has no split, it relies on each code whose letters it contains and that was in use on its date.
+- Once a saved remark has relied on a code, that code keeps its meaning and stays in the book, through any number of changes by anyone (src/lock_proofs.stet).
+- A code's last day is never put before the date of a remark that relies on it now, or corrected to one that gives a saved remark a new split.
 - Only a chief changes the code book, or approves or declines a proposal. A code only gets in by an approval, with the letters and the meaning that were proposed.
 - An approval puts its code in the book. It never replaces a code that's in use, or changes what a retired one means.
 - A proposal's words never change, its outcome is final, and only its author withdraws it.
 - Nobody saves a remark or a proposal in another's name, and only a chief sets someone else's name.
-- Only its author or a chief changes, settles or reopens a remark. A corrected one says who last corrected it and when, and no other names a corrector. A settlement says who made it and when.
-- A settled remark always has at least two splits, and its chosen reading is one of them (src/settlement_proofs.stet). A write only checks that of the remarks that it changes.
+- Only its author or a chief corrects, deletes, settles or reopens a remark. Its last correction and its settlement each record who really made them, and when.
+- A settled remark always has at least two splits, and its chosen reading is one of them (src/settlement_proofs.stet).
 - Correcting a remark's letters or date ends its settlement. No change to the code book alters or ends one.
 - No remark's date or code's last day is after today.
 - A code's history gets one line for each change to it, with who made it and when, and no others. It's never rewritten. How its screen words those lines is only tested.
 
+The server also checks that last list on every write, apart from two things that would take the whole log: that a code stays locked once the last remark stops relying on it, and that the settlements which a write doesn't touch still fit.
+
 ## What's only tested
 - All that the page draws, including the totals that it adds up, and that Approve sends back the review that it showed.
 - The rest of what the queries return: the log and its searches, which proposals are listed as ended, the rest of a remark's screen, the desk's counts and the code book's screens.
-- Tidying what's typed, that a mutation saves what was typed, and that any allowed change other than an approval or settling a saved remark is accepted. That includes rewording or removing a code that no remark has ever relied on, and correcting a last day where that harms no remark. Both are compared with slow models on generated runs.
+- Tidying what's typed, that a mutation saves what was typed, and that an allowed change is accepted, apart from the settling and the approval above. That includes rewording or removing a code that no remark has ever relied on, and correcting a last day where that harms no remark. Both are compared with slow models on generated runs.
 - Which remarks are settled after a run of changes by several people, and that the picker leads to every reading. Both are compared with slow models. That a choice, a reopening, an approval or a last day's correction from an older view is refused is tested by examples.
 - Why a proposal can't be approved, and who ended it and when, as they're sent with its review or in a list.
 - Which remarks a code would partly explain. It's only proved that those are unexplained before and after.
