@@ -3,7 +3,7 @@ import server/scenarios { TestClient }
 import ../share/book { Meaning, Topic }
 import ../share/splits { day }
 import ./account { joined, signed_in }
-import ./proposals { Idea, approve }
+import ./proposals { Idea, add_code, approve }
 import ./remarks { NewEntry }
 import ./revisions { retire_as }
 import ./state { Note }
@@ -47,4 +47,19 @@ pub fn sample_station() -> Station {
   })
 
   Station { chief, ann, ids }
+}
+
+// An empty log, with a book in which H2 is retired. Returns the chief and Ann.
+pub fn empty_station() -> (TestClient, TestClient) {
+  chief = signed_in("chief")
+  add_code(chief, "NO", "no")
+  add_code(chief, "ICE", "icing")
+  add_code(chief, "SIG", "signal")
+  add_code(chief, "NOSIG", "no significant change")
+  add_code(chief, "RA", "rain")
+  add_code(chief, "DRY", "dry")
+  add_code(chief, "OK", "normal release")
+  add_code(chief, "H2", "filled with hydrogen")
+  retire_as(chief, "H2", "2003-06-30")
+  (chief, joined("Ann"))
 }

@@ -2,10 +2,12 @@ import test_tabs { css }
 import server/scenarios { becomes_true, wait }
 import ../account { joined }
 import ../codes
+import ../decisions
 import ../main { play }
 import ../proposals { add_code, propose_as }
 import ../remarks { save_as }
-import ../sample_station { sample_station }
+import ../reviews { stakes }
+import ../sample_station { empty_station, sample_station }
 import ../settlements { log_day, no_signal_station, settle_as, standing, tally }
 
 with scenarios, test_tabs
@@ -259,5 +261,55 @@ test "keeping readings is stopped once if a listed remark is settled before the 
     tab.click("Approve")
     tab.click("Approve, and keep their readings")
     expect tally(ann) == ["2 settled"]
+  })
+}
+
+test "an unexplained remark that would only rely on the code has its own count and group" {
+  play(() => {
+    (chief, ann) = empty_station()
+    ids = ["NOICEX", "RAOK"].map(text => save_as(ann, text, log_day))
+    id = propose_as(ann, "NOICE", "noisy telemetry")
+    tab = chief.open_tab("/proposals")
+    expect tab.texts(css(".waiting .badge")) == ["Makes 1 rely on it"]
+    tab.visit("/log/{ids[0]}")
+    expect tab.texts(css(".prospects div"))
+      == ["noisy telemetry would explain no more of it, but it would rely on that code"]
+
+    for path in ["/propose?letters=NOICE", "/proposals/{id}"] {
+      tab.visit(path)
+      if tab.is_visible("Meaning") { tab.type("Meaning", "noisy telemetry") }
+      expect tab.texts(css(".figures dt"))
+        == ["Would explain", "Would make ambiguous", "Would only rely on it", "Would not affect"]
+      expect tab.texts(css(".figures dd"))
+        == ["0 remarks", "", "0 remarks", "", "1 remark", "and lock its meaning", "1 remark", ""]
+      expect tab.texts(css(".impact h3")) == ["Would be explained no further, but rely on it (1)"]
+      expect tab.texts(css(".comparison header a")) == ["NOICEX"]
+      expect tab.texts(css(".before .words")) == ["no · icing · [X?]"]
+      expect tab.texts(css(".after .words")) == ["noisy telemetry · [X?]"]
+      expect not tab.is_visible("No saved remark would be affected.")
+    }
+
+    tab.click("Approve")
+    expect tab.is_visible("See it in the code book")
+  })
+}
+
+test "a remark that would read the same but lock the meaning is listed, and outdates a review" {
+  play(() => {
+    (chief, ann) = empty_station()
+    ids = ["RADRYX", "RADRY"].map(text => save_as(ann, text, log_day))
+    id = propose_as(ann, "AD", "advection")
+    (tab, seen) = (chief.open_tab("/proposals/{id}"), stakes(chief, id))
+    expect tab.texts(css(".comparison header a")) == ["RADRYX"]
+    expect tab.texts(css(".comparison .words")) == ["rain · dry · [X?]", "rain · dry · [X?]"]
+    expect tab.has_text(css(".group"), "Approving locks the meaning")
+
+    _ = save_as(ann, "RADRYQ", log_day)
+    expect chief.send(Server.decisions.approve(seen, "")) fails e
+      and e.message.contains("has changed since you looked")
+
+    tab.reload()
+    tab.click("Approve")
+    expect tab.is_visible("See it in the code book") and standing(ann, ids[1]) == "clear"
   })
 }
