@@ -8,7 +8,7 @@ import ../share/book { Book }
 import ../share/reading { Verdict, is_verdict }
 import ../share/shorthand { Letters }
 import ./impact { Stake, at_stake }
-import ./impact_spec { are_affected, has_effect, has_same_splits, is_page }
+import ./impact_spec { are_affected, has_effect, is_left_alone, is_page }
 import ./state { Remark }
 
 // The chief looks at a review, anything at all happens to the station, and they then approve.
@@ -58,7 +58,7 @@ pub fn does_as_shown(
 }
 
 // Whether the new book takes each of these remarks from one verdict to the other as it was listed,
-// and leaves every other remark in the log its splits.
+// and leaves every other remark in the log its splits and the codes that it relies on.
 spec fn has_come_true(shown: [Affected], db: State, old_book: Book, new_book: Book) -> Bool {
   every it in shown {
     db.remarks.row(it.id) is some(remark)
@@ -66,7 +66,7 @@ spec fn has_come_true(shown: [Affected], db: State, old_book: Book, new_book: Bo
       and has_effect(remark, old_book, new_book, it.effect)
   }
     and every (id, remark) in db.remarks.entries() {
-      has_same_splits(remark, old_book, new_book) or any it in shown { it.id == id }
+      is_left_alone(remark, old_book, new_book) or any it in shown { it.id == id }
     }
 }
 
@@ -221,7 +221,7 @@ proof fn comes_true(
   }
 
   prove every (id, remark) in db.remarks.entries() {
-    has_same_splits(remark, old_book, new_book) or any it in actual { it.id == id }
+    is_left_alone(remark, old_book, new_book) or any it in actual { it.id == id }
   } by {
     same_splits(remark, trial.before, old_book)
     same_splits(remark, trial.after, new_book)
@@ -246,7 +246,7 @@ proof fn stays_spelled(
 // The order of a book's codes makes no difference.
 proof fn same_splits(remark: Remark, one: Book, other: Book) {
   require has_same_codes(one, other)
-  claim has_same_splits(remark, one, other)
+  claim is_left_alone(remark, one, other)
 }
 
 proof fn same_verdict(remark: Remark, one: Book, other: Book, verdict: Verdict) {

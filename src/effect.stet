@@ -5,7 +5,7 @@ import ../share/book { Book, Code }
 import ../share/reading { Verdict, is_verdict, verdict_of }
 import ../share/shorthand { Letters, RemarkText }
 import ../share/splits { Line }
-import ./reliance { split_with }
+import ./reliance { is_relied_on, split_with }
 import ./state { Remark }
 
 // The chief sees them in this order, with the harm first.
@@ -68,6 +68,10 @@ pub fn Trial.effect(self, day: Date, text: RemarkText) -> Effect? {
   claim if result is none {
     every codes: List<Text> { was.is_split(codes) == will_be.is_split(codes) }
   }
+
+  // And of just those that would come to rely on the code.
+  claim (result is not none)
+    == (is_relied_on(will_be, @letters) and not is_relied_on(was, @letters))
 
   // Nor are they warned of a reading that it wouldn't gain.
   claim if result is some(effect) and effect is not :helps {

@@ -40,3 +40,15 @@ test "it agrees with counting every split" (words: List<Word>, word: Word, sente
     _ => expect effect == :adds_reading
   }
 }
+
+test "a remark with no effect reads as it did, down to its gaps" (
+  words: List<Word>,
+  word: Word,
+  sentence: Sentence,
+) {
+  (codes, letters, text) = (words.map(it => spelled(it)), spelled(word), spelled(sentence))
+  if codes.has(letters) or effect_of(codes, letters, text) is not none { return }
+  tried = trial(book_of(codes), letters)
+  expect reading.read(Line { book: tried.after, day: some_day, text })
+    == reading.read(Line { book: tried.before, day: some_day, text })
+}

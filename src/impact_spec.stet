@@ -5,6 +5,7 @@ import ../share/reading { Reading, is_verdict }
 import ../share/shorthand { Letters }
 import ./effect { Effect, Trial }
 import ./impact { Affected, Comparison, EffectCount, Impact, page_size }
+import ./reliance { is_relied_on }
 import ./state { Remark, State }
 
 // Whether it compares the saved book with one that differs only in having this code.
@@ -29,7 +30,7 @@ pub spec fn are_affected(all: [Affected], log: [(Text, Remark)], trial: Trial) -
 }
 
 pub spec fn is_listed(all: [Affected], trial: Trial, id: Text, remark: Remark) -> Bool {
-  effect = trial.effect_on(remark) else return has_same_splits(remark, trial.before, trial.after)
+  effect = trial.effect_on(remark) else return is_left_alone(remark, trial.before, trial.after)
   all.has(Affected { id, remark, effect })
 }
 
@@ -88,6 +89,13 @@ pub spec fn is_impact(shown: Impact, db: State, trial: Trial, wanted_page: Int) 
 pub spec fn has_same_splits(remark: Remark, before: Book, after: Book) -> Bool {
   every codes: List<Text> {
     remark.line(before).is_split(codes) == remark.line(after).is_split(codes)
+  }
+}
+
+// Whether it has the splits that it had, and relies on the same codes.
+pub spec fn is_left_alone(remark: Remark, before: Book, after: Book) -> Bool {
+  has_same_splits(remark, before, after) and every letters: Letters {
+    is_relied_on(remark.line(before), letters) == is_relied_on(remark.line(after), letters)
   }
 }
 

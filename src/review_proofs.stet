@@ -2,7 +2,7 @@
 part of reviews
 
 import ../share/reading
-import ./impact_spec { has_same_splits }
+import ./impact_spec { is_left_alone }
 import ./state { Proposal, Remark }
 
 pub spec fn are_all_pages(pages: [Impact], db: State, trial: Trial) -> Bool {
@@ -17,7 +17,8 @@ pub spec fn is_on_a_page(pages: [Impact], id: Text) -> Bool {
   }
 }
 
-// A chief who turns every page meets every saved remark whose splits would change.
+// A chief who turns every page meets every saved remark whose splits would change, or that would come
+// to rely on the code.
 pub proof fn pages_miss_nothing(
   pages: [Impact],
   db: State,
@@ -26,7 +27,7 @@ pub proof fn pages_miss_nothing(
   remark: Remark,
 ) {
   require are_all_pages(pages, db, trial), db.remarks.row(id) == remark
-  claim is_on_a_page(pages, id) or has_same_splits(remark, trial.before, trial.after)
+  claim is_on_a_page(pages, id) or is_left_alone(remark, trial.before, trial.after)
 
   all = impact.affected(db, trial)
   if all.find_where(it => it.id == id) is some(at) {

@@ -132,11 +132,7 @@ fn check_approval(chief: TestClient, letters: Str) {
   }
 
   approve(chief, id)
-  for remark_id, (verdict, words) in readings(chief) {
-    // An unexplained remark's nearest reading may be cut differently, and explain no more.
-    expect verdict == expected[remark_id].0
-    expect verdict == "unexplained" or words == expected[remark_id].1
-  }
+  expect readings(chief) == expected
 }
 
 type FewSteps = List<Step> where it.size <= 3
