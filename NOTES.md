@@ -28,6 +28,7 @@ The code book:
 - A review or a list shows each proposal with its own words and author, and never another's.
 - Every approval puts in the book just the letters and the meaning that its review showed. It never replaces a code that's in use, or changes what a retired one means.
 - Before approving, the chief sees which saved remarks the code would explain and which it would make ambiguous. If anything that the review shows has changed since they looked, on any of its pages, the approval is refused. That includes the readings and the warning of a clash with its date, but not how many remarks are unaffected. It's also refused if a remark in the review has been settled or reopened, even if that was then undone.
+- A review lists every remark that would come to rely on the code. After an approval, every remark that its review didn't list is spelled out as before, and hasn't come to rely on the code.
 - After an approval that keeps readings, every remark that was clear or settled is spelled out just as it was before. It settles only the clear remarks that it would have made ambiguous, and it's saved together with those settlements or not at all.
 - A proposed code gets the all-clear only if it can't be mistaken for other codes in a remark of any date.
 - Once a saved remark has relied on a code, that code is never reworded or removed, however the reliance began or ended. So nothing that anyone does, in any number of steps, gives those letters a different meaning.
@@ -53,6 +54,7 @@ The code book:
 - A remark in a review has been given another reading when someone chooses another for it. One that only gains a split, by the approval of a different code, puts the review out of date if that changes the readings that the review has of it.
 - Correcting only the note keeps a settlement. A correction that would end one is refused if the form hadn't yet said so.
 - A settled remark that would gain a reading stays settled. Previews, reviews and the list of waiting proposals count those apart, and a review shows each with its chosen reading and one that uses the proposed code.
+- Unexplained remarks that would come to rely on a proposed code, but be explained no further, have a group of their own, which says that approving locks the meaning. They aren't counted as unaffected or as partly explained, and need no confirmation. Previews, the list of waiting proposals and a remark's screen have them too.
 - The chief has to confirm an approval that would make any remark ambiguous. If any of those is clear now, they choose between keeping those readings and leaving them ambiguous. A kept one is settled in their name, with a reason such as "Kept when NOSIG was approved".
 - A code that no remark has ever relied on can be reworded or removed. If one once did and none does now, the code's screen and the refusal say so.
 - A code's count of remarks goes by the log as it is now. Its last day is today, or any earlier day back to the latest remark that relies on it now.

@@ -31,7 +31,7 @@ test "a code that was retired before the remark's day is a gap" {
 }
 
 // The slow model of how few characters can be left unexplained.
-fn fewest_unexplained(codes: [Text], text: Str) -> Int {
+pub fn fewest_unexplained(codes: [Text], text: Str) -> Int {
   if text.is_empty() { return 0 }
 
   var fewest = 1 + fewest_unexplained(codes, text[1..])

@@ -16,6 +16,7 @@ pub table Effect | before: Verdict | after: Verdict {
   stays_settled  | :settled        | :settled
   explains       | :unexplained    | :clear
   helps          | :unexplained    | :unexplained
+  locks          | :unexplained    | :unexplained  // It's explained no further, but relies on it.
 }
 
 pub Effect is Json
@@ -74,7 +75,7 @@ pub fn Trial.effect(self, day: Date, text: RemarkText) -> Effect? {
     == (is_relied_on(will_be, @letters) and not is_relied_on(was, @letters))
 
   // Nor are they warned of a reading that it wouldn't gain.
-  claim if result is some(effect) and effect is not :helps {
+  claim if result is some(effect) and effect is not :helps | :locks {
     any codes: List<Text> { will_be.is_split(codes) and not was.is_split(codes) }
   }
 
@@ -82,11 +83,8 @@ pub fn Trial.effect(self, day: Date, text: RemarkText) -> Effect? {
 
   (before, after) = (Line { book: @before, day, text }, Line { book: @after, day, text })
   new_split = split_with(after, @letters) else {
-    return if text.contains(@letters) and gap_size(after) < gap_size(before) {
-      :helps
-    } else {
-      none
-    }
+    if not text.contains(@letters) or verdict_of(before) is not :unexplained { return none }
+    return if gap_size(after) < gap_size(before) { :helps } else { :locks }
   }
 
   match before.splits() {
@@ -104,8 +102,6 @@ pub fn Trial.effect(self, day: Date, text: RemarkText) -> Effect? {
 
 // How many characters are left unexplained.
 fn gap_size(line: Line) -> Size {
-  claim if result > 0 { is_verdict(line, :unexplained) }
-
   :unexplained(pieces) = reading.read(line) else return 0
   reading.gaps(pieces).sum(gap => gap.size)
 }

@@ -1,3 +1,4 @@
+import ../share/reading { fewest_unexplained }
 import ../share/splits { Sentence, Word, all_splits, book_of, day, some_day, spelled }
 
 fn trial(book: Book, letters: Str) -> Trial {
@@ -14,10 +15,12 @@ test "each effect is told from the others" {
   expect effect_of(["NO", "ICE", "NOICE", "N"], "OICE", "NOICE") == :adds_reading
   expect effect_of(["NO"], "ICE", "NOICE") == :explains
   expect effect_of(["NO"], "ICE", "NOICEOK") == :helps
+  expect effect_of(["NO", "ICE"], "NOICE", "NOICEX") == :locks
 }
 
-test "a code makes no difference just because its letters are there" {
-  expect effect_of(["RA", "DRY"], "RAD", each("RADRY", "RADRYX", "OK")) is none
+test "a code's letters alone only make a difference to a remark that's unexplained" {
+  expect effect_of(["RA", "DRY"], "RAD", each("RADRY", "OK")) is none
+  expect effect_of(["RA", "DRY"], "RAD", "RADRYX") == :locks
 }
 
 test "bringing back a code only affects remarks from after its last day" {
@@ -32,7 +35,11 @@ test "it agrees with counting every split" (words: List<Word>, word: Word, sente
   (before, after) = (all_splits(codes, text).size, all_splits(codes + [letters], text).size)
   effect = effect_of(codes, letters, text)
   match (before, after) {
-    (0, 0) => expect effect is none | some(:helps)
+    (0, 0) if codes.has(letters) or not text.contains(letters) => expect effect is none
+    (0, 0) => {
+      is_helped = fewest_unexplained(codes + [letters], text) < fewest_unexplained(codes, text)
+      expect effect == if is_helped { :helps } else { :locks }
+    }
     (0, 1) => expect effect == :explains
     (0, _) => expect effect == :muddles
     _ if before == after => expect effect is none

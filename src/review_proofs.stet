@@ -17,8 +17,8 @@ pub spec fn is_on_a_page(pages: [Impact], id: Text) -> Bool {
   }
 }
 
-// A chief who turns every page meets every saved remark whose splits would change, or that would come
-// to rely on the code.
+// A chief who turns every page meets every saved remark whose splits would change, or that would
+// come to rely on the code.
 pub proof fn pages_miss_nothing(
   pages: [Impact],
   db: State,

@@ -1,8 +1,7 @@
 .badges { display: flex; flex-wrap: wrap; gap: .3rem }
 .impact { display: grid; grid-template-columns: minmax(0, 1fr); gap: 1.5rem }
 
-.figures { display: grid; grid-template-columns: repeat(3, minmax(0, 1fr)); gap: 0 .6rem; margin: 0 }
-.figures.four { grid-template-columns: repeat(4, minmax(0, 1fr)) }
+.figures { display: grid; grid-auto-flow: column; grid-auto-columns: minmax(0, 1fr); gap: 0 .6rem; margin: 0 }
 .figures > div { display: grid; grid-row: span 3; grid-template-rows: subgrid; row-gap: 0; padding: .7rem .9rem; border-radius: var(--radius); background: color-mix(in srgb, var(--tone) 11%, transparent) }
 .figures dt { font-weight: 500; color: var(--foreground) }
 .figures dd { margin: 0; color: var(--muted-foreground) }
@@ -19,12 +18,12 @@
 
 .group { display: grid; gap: .6rem }
 .comparison { display: grid; grid-template-columns: 2.4rem minmax(0, 1fr); align-items: baseline; gap: .5rem; padding: .8rem 1rem 1rem; border: 1px solid var(--border); border-radius: var(--radius); background: var(--card) }
-.comparison > *, .outlook > * { margin-block: 0 }
+.group > p, .comparison > *, .outlook > * { margin-block: 0 }
 .comparison header { grid-column: 1 / -1; display: flex; flex-wrap: wrap; align-items: center; gap: .2rem .7rem; overflow-wrap: anywhere }
 .comparison header a { font-weight: 700 }
 .verdicts { display: flex; align-items: center; gap: .3rem; margin-inline-start: auto; color: var(--muted-foreground) }
 
 @media (width < 40rem) {
-  .figures.four { grid-template-columns: repeat(2, minmax(0, 1fr)); margin-bottom: -.6rem }
-  .figures.four > div { margin-bottom: .6rem }
+  .figures:has(> :nth-child(4)) { grid-auto-flow: row; grid-template-columns: repeat(2, minmax(0, 1fr)); margin-bottom: -.6rem }
+  .figures:has(> :nth-child(4)) > div { margin-bottom: .6rem }
 }

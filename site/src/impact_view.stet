@@ -13,6 +13,7 @@ table heading(effect: Effect) -> Str {
   :stays_settled => "Would gain a reading, and stay settled"
   :explains      => "Would be explained"
   :helps         => "Would be partly explained"
+  :locks         => "Would be explained no further, but rely on it"
 }
 
 pub fn count_of(counts: [EffectCount], effects: [Effect]) -> Int {
@@ -39,6 +40,9 @@ pub view ImpactBadges(counts: [EffectCount]) {
     if count_of(counts, [:stays_settled]) > 0 {
       <span class="badge primary">"Leaves {count_of(counts, [:stays_settled])} settled"</span>
     }
+    if count_of(counts, [:locks]) > 0 {
+      <span class="badge">"Makes {count_of(counts, [:locks])} rely on it"</span>
+    }
     if counts.is_empty() { <span class="badge">"Changes no remark"</span> }
   </span>
 }
@@ -47,10 +51,11 @@ pub view ImpactView(impact: Impact, on.page: Int) {
   live helped = count_of(impact.counts, [:helps])
   live worsened = count_of(impact.counts, [:adds_reading])
   live settled = count_of(impact.counts, [:stays_settled])
+  live locking = count_of(impact.counts, [:locks])
   live unchanged = impact.log_size - impact.counts.sum(it => it.count)
 
   <div class="impact">
-    <dl class="figures" class.four={@settled > 0}>
+    <dl class="figures">
       <Figure label="Would explain" count={count_of(impact.counts, [:explains])} tone="good">
         if @helped > 0 { "and part of {@helped.with_commas()}" }
       </Figure>
@@ -60,6 +65,11 @@ pub view ImpactView(impact: Impact, on.page: Int) {
       if @settled > 0 {
         <Figure label="Would stay settled" count={@settled} tone="settled">
           "but gain a reading"
+        </Figure>
+      }
+      if @locking > 0 {
+        <Figure label="Would only rely on it" count={@locking} tone="neutral">
+          "and lock its meaning"
         </Figure>
       }
       <Figure label="Would not affect" count={@unchanged} tone="neutral"/>
@@ -73,6 +83,11 @@ pub view ImpactView(impact: Impact, on.page: Int) {
       if remarks.is_empty() { continue }
       <div class="group">
         <h3>"{heading(group.effect)} ({group.count.with_commas()})"</h3>
+        if group.effect is :locks {
+          <p class="muted">
+            "Approving locks the meaning of {impact.letters} for good, since an unexplained remark relies on every code whose letters it has."
+          </p>
+        }
         for remark in remarks {
           <BeforeAndAfter remark={remark} letters={impact.letters}/>
         }

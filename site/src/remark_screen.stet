@@ -133,6 +133,7 @@ table consequence(effect: Effect) -> Str {
   :stays_settled        => "would give it another reading, and it would stay settled"
   :explains             => "would explain it"
   :helps                => "would explain part of it"
+  :locks                => "would explain no more of it, but it would rely on that code"
 }
 
 view Prospects(prospects: [Prospect], count: Int) {
