@@ -7,7 +7,8 @@ import ../main { play }
 import ../people { invited }
 import ../proposals { add_code, propose_as }
 import ../remarks { save_as }
-import ../revisions { correct_last_day_as, history }
+import ../revisions { correct_last_day_as, history, remove_as, reword_as }
+import ../sample_station { empty_station }
 import ../settlements { standing }
 import ./log { column }
 
@@ -174,5 +175,93 @@ test "a review warns of a clash up to the new day, and an approval from before i
 
     review.reload()
     expect review.has_text(css(".outlook"), "only in a remark dated up to Dec 31, 2001.")
+  })
+}
+
+// The question is in a second dialog, over the form.
+const question = "dialog:not(:has(input))"
+
+fn cancel_question(tab: BrowserTab) { tab.click(css("{question} button", text: "Cancel")) }
+
+test "a later day explains a remark once the chief confirms, and then can't go back past it" {
+  play(() => {
+    (chief, ann) = empty_station()
+    add_code(chief, "2R", "second run")
+    ids = [save_as(ann, "H2RA", "2004-05-10"), save_as(ann, "H2OK", "2026-05-10")]
+    tab = open_form(chief)
+    save(tab, "2005-03-31")
+    expect tab.has_text(css(question), "1 remark would be explained.")
+    expect tab.has_text(css(question), "The latest is H2RA, from May 10, 2004")
+    cancel_question(tab)
+    expect tab.value(field) == "2005-03-31" and last_day_of(ann, "H2") == "2003-06-30"
+
+    tab.click("Save")
+    tab.click("Confirm")
+    expect tab.count(css("dialog")) == 0 and tab.is_visible("Other · Retired")
+    expect ids.map(id => standing(ann, id)) == ["clear", "unexplained"]
+    expect history(ann, "H2")[2..] == ["Last day corrected from 2003-06-30 to 2005-03-31"]
+
+    tab.click("Correct last day")
+    expect_refused(tab, "2003-06-30", "A remark from 2004-05-10 relies on H2")
+    expect ann.send(Server.codes.list()).first_where(it => it.letters == "2R")?.remark_count == 0
+    expect reword_as(chief, "2R", "rerun") fails e and e.message.contains("once relied on 2R")
+    expect remove_as(chief, "2R") fails e and e.message.contains("once relied on 2R")
+  })
+}
+
+test "a mistyped day that reaches an unexplained remark is asked about, and can be put right" {
+  play(() => {
+    (chief, ann) = empty_station()
+    _ = save_as(ann, "PH2XQ", "2020-05-10")
+    tab = open_form(chief)
+    save(tab, "2025-03-31")
+    expect tab.has_text(css(question), "1 remark would stay unexplained.")
+    expect tab.has_text(css(question), "couldn't then go back before May 10, 2020.")
+    expect correct_last_day_as(chief, "H2", "2025-03-31") fails e and e.code == "unconfirmed"
+
+    cancel_question(tab)
+    save(tab, "2005-03-31")
+    expect tab.count(css("dialog")) == 0 and last_day_of(ann, "H2") == "2005-03-31"
+  })
+}
+
+test "confirming is refused if a remark arrives under the question, and Save then asks again" {
+  play(() => {
+    (chief, ann) = empty_station()
+    _ = save_as(ann, "PH2XQ", "2020-05-10")
+    tab = open_form(chief)
+    save(tab, "2025-03-31")
+    _ = save_as(ann, "H2OK", "2021-01-01")
+    wait(each(0s, 15s))
+    tab.click("Confirm")
+    expect tab.has_text(css("dialog"), "changed since you were asked")
+    expect tab.value(field) == "2025-03-31" and last_day_of(ann, "H2") == "2003-06-30"
+
+    for text in ["H2NOSIG", "H2NOSIG", "H2X", "XH2"] { _ = save_as(ann, text, "2010-01-01") }
+    tab.click("Save")
+    expect tab.has_text(
+      css(question),
+      "1 remark would be explained. 2 remarks would become ambiguous. "
+        + "3 remarks would stay unexplained. The latest is H2OK, from Jan 1, 2021",
+    )
+    tab.click("Confirm")
+    expect last_day_of(ann, "H2") == "2025-03-31"
+  })
+}
+
+test "a day that would give a clear remark a new split is refused, with no advice to bring it back" {
+  play(() => {
+    (chief, ann) = empty_station()
+    add_code(chief, "H2RA", "hydrogen in rain")
+    _ = save_as(ann, "H2RA", "2004-05-10")
+    tab = open_form(chief)
+    save(tab, "2005-03-31")
+    expect tab.texts(css(".field-error")) == [
+      "The remark H2RA from 2004-05-10 would get a new reading with H2, "
+        + "so the last day has to be before that.",
+    ]
+
+    save(tab, "2004-05-09")
+    expect tab.count(css("dialog")) == 0 and last_day_of(ann, "H2") == "2004-05-09"
   })
 }
