@@ -68,10 +68,11 @@ type FewCodes = List<Short> where it.size <= 3
 type ShortLog = List<(Long, Day)> where it.size <= 4
 type FewDays = List<Day> where it.size <= 4
 
-test "a last day is corrected just when that cuts no remark off and changes none's splits" (
+test "a last day is refused just when it harms a remark, and asked about just when it reaches one" (
   retired: Short,
   others: FewCodes,
   log: ShortLog,
+  ending: Short?,
   days: FewDays,
 ) {
   set_time_limit(2m)
@@ -85,22 +86,35 @@ test "a last day is corrected just when that cuts no remark off and changes none
     retire_as(chief, letters, "2027-02-02")
     for (signs, number) in log { _ = save_as(chief, spelled(signs), "2027-02-0{number}") }
 
-    for number in days {
+    // So that every run has a later day that meets the code's letters.
+    _ = save_as(chief, letters + (ending.map(it => spelled(it)) else ""), "2027-02-04")
+    for number in days.map(it => Int(it)) + [4] {
       (before, last_day) = (chief.send(Server.codes.whole_book()), splits.day("2027-02-0{number}"))
       var after = copy before
       after.codes[letters].last_day = last_day
-      is_harmless = whole_log(chief).all(it => {
+      saved = whole_log(chief)
+      is_harmless = saved.all(it => {
         is_cut_off = last_day < it.logged_on and relied_on(before, it).has(letters)
-        not is_cut_off and splits_of(before, it) == splits_of(after, it)
+        had = splits_of(before, it)
+        not is_cut_off and (had.is_empty() or had == splits_of(after, it))
       })
 
-      if is_harmless {
+      reached = saved.filter(it => {
+        relied_on(after, it).has(letters) and not relied_on(before, it).has(letters)
+      })
+
+      if not is_harmless {
+        expect correct_last_day_as(chief, letters, "{last_day}") fails e
+          and e.field == "last_day"
+          and e.code != "unconfirmed"
+      } else if reached.is_empty() {
         correct_last_day_as(chief, letters, "{last_day}")
       } else {
-        expect correct_last_day_as(chief, letters, "{last_day}") fails e and e.field == "last_day"
+        expect correct_last_day_as(chief, letters, "{last_day}") fails e and e.code == "unconfirmed"
       }
 
-      expect chief.send(Server.codes.whole_book()) == if is_harmless { after } else { before }
+      is_saved = is_harmless and reached.is_empty()
+      expect chief.send(Server.codes.whole_book()) == if is_saved { after } else { before }
     }
   })
 }

@@ -3,7 +3,7 @@ part of revisions
 
 import ../share/book { Book }
 import ./impact_spec { has_same_splits }
-import ./reliance { is_in_a_split, relies_on }
+import ./reliance { is_in_a_split, is_relied_on, relies_on }
 import ./state { Remark }
 
 pub type Request = reword(Edit<Wording>) | retire(last_day: Date) | remove
@@ -111,6 +111,25 @@ pub fn correction_changes_no_reading(
   }
 
   proof_only(new_log == log and every remark in log { reads_the_same(remark, old_book, new_book) })
+}
+
+// No remark comes to rely on the code without the chief's confirmation.
+pub fn correction_reaches_only_what_was_confirmed(
+  chief: Staff,
+  edit db: State,
+  edit tx: Tx,
+  seen: Seen<SeenRetirement>,
+  last_day: Date,
+) -> ProofOnly<Bool> {
+  claim if succeeds { result }
+
+  letters = seen.value.letters
+  (old_book, log) = (db.book(), db.remarks.all().values())
+  correct_last_day(chief, edit db, edit tx, seen, last_day)
+  new_book = db.book()
+  proof_only(every it in log {
+    is_relied_on(it.line(old_book), letters) or not is_relied_on(it.line(new_book), letters)
+  })
 }
 
 proof fn survives_correction(
