@@ -1,9 +1,5 @@
 # Notes
 
-## Open questions
-The answer to each is what the app does today.
-- **Should a corrected last day ever change how a saved remark reads?** The ticket allows any day up to today, but retiring a code never cuts it off from a remark or changes one's splits, and a correction is held to that too. So an earlier day is refused if a remark from after it relies on the code. A later one is refused if a saved remark would gain a split, even one that it would only explain. For that the chief still has to bring the code back, whose review shows the effect, and retire it again.
-
 ## Rules that always hold
 Who may do what:
 - A visitor who hasn't signed in sees nothing of the station.
@@ -35,7 +31,8 @@ The code book:
 - Only the chief corrects a last day, and each correction is in the code's history, in their name.
 - Correcting a last day leaves the code retired, with its meaning and its topic, and changes no other code.
 - Retiring a code, or correcting its last day, never cuts it off from a saved remark that relies on it.
-- Rewording, retiring or removing a code, or correcting its last day, never changes a saved remark's splits, or what their codes mean.
+- Rewording, retiring or removing a code never changes a saved remark's splits, or what their codes mean. Nor does correcting its last day, for a remark that had any.
+- No remark comes to rely on a code by a corrected last day unless the chief confirmed that.
 - Nobody changes what a proposal says, and a decision on one is final.
 - A code's history has one line for each change to it, and no others. Nobody can rewrite it.
 
@@ -60,7 +57,9 @@ The code book:
 - A code's count of remarks goes by the log as it is now. Its last day is today, or any earlier day back to the latest remark that relies on it now.
 - The chief can correct a retired code's last day, to an earlier or a later one up to today. Its history gives both days. Saving the day that it already has changes nothing.
 - That correction is refused if the code isn't retired, or if its meaning or last day has changed since the form was opened, even if it has changed back. The form then has to be opened again. A refusal says why, and leaves the typed day in the form.
-- A later last day may reach a remark that has the code's letters and stays unexplained. That remark then relies on the code, so the day can't go back past it.
+- A later last day may reach unexplained remarks, even if that gives them splits. If any would come to rely on the code, the chief has to confirm first. They see how many would be explained, become ambiguous and stay unexplained, the latest with its date, and that the last day can't then go back past it. Cancelling leaves the typed day in the form.
+- Confirming is refused if those remarks, or how they would be spelled out, have changed since. That includes a new note, and a correction that has been undone, but not a code's topic. Saving again asks afresh.
+- A last day that would give a new split to a clear, settled or ambiguous remark is refused, even with a confirmation. The refusal gives the letters and the date of the earliest such remark.
 - A retired code comes back by a new proposal with the same meaning, and then reads remarks of any date.
 - A code's topic isn't part of its meaning, so the chief can always change it.
 - Several meanings can be proposed for the same letters. Once one is approved, the others can't be.

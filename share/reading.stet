@@ -163,6 +163,14 @@ pub fn in_words(pieces: [Piece]) -> Text {
   pieces.map(piece => Text(piece.code?.meaning else "[{piece.letters}?]")).join(" · ")
 }
 
+// The same for a whole reading, which is both of an ambiguous remark's.
+pub fn Reading.in_words(self) -> Text {
+  match self {
+    :clear(pieces) | :settled(pieces, _) | :unexplained(pieces) => in_words(pieces)
+    :ambiguous(first, second, _) => in_words(first + second)
+  }
+}
+
 pub fn gaps(pieces: [Piece]) -> List<Text> {
   pieces.filter(piece => piece.code is none).map(piece => piece.letters)
 }

@@ -104,7 +104,7 @@ pub fn fingerprint(trial: Trial, all: [Affected]) -> Text {
 // The same for the warning of a clash, or the lack of one.
 pub fn clash_fingerprint(trial: Trial) -> Text { hash(json.encode(future_clash(trial))) }
 
-fn hash(text: Str) -> Text { codec.hex(sha256.sha256(text)) }
+pub fn hash(text: Str) -> Text { codec.hex(sha256.sha256(text)) }
 
 pub data Comparison is Json {
   key id: Text,

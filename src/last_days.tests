@@ -7,8 +7,11 @@ import ./account { joined, signed_in }
 import ./codes
 import ./main { play }
 import ./proposals { add_code }
-import ./remarks { delete_as, save_as }
-import ./revisions { correct_last_day_as, history, open_last_day, remove_as, retire_as, reword_as }
+import ./remarks { Entry, correct_as, delete_as, entry, save_as }
+import ./revisions {
+  ask_about, confirm_as, correct_last_day_as, insist_on_last_day, history, open_last_day, remove_as,
+  retire_as, reword_as,
+}
 import ./settlements { settle_as, standing }
 
 with scenarios
@@ -100,21 +103,32 @@ test "a last day doesn't go back past a remark that relies on the code, however 
   })
 }
 
-test "a last day doesn't go on to a remark that would gain a split" {
+test "a last day doesn't go on to a remark that has a split and would gain another" {
   play(() => {
     (chief, ann) = hydrogen_station()
     for letters in ["H2RA", "RAOK"] { add_code(chief, letters, "a longer code") }
     (text, verdict) = each(
-      ("OKH2", "unexplained"),
       ("H2RA", "clear"),
       ("H2RAOK", "clear"),
       ("H2RARAOK", "ambiguous"),
+      ("H2RARAOK", "H2RA RAOK by Ann ()"),
     )
+    _ = save_as(ann, "H2X", "2004-05-10")
+    asked = ask_about(chief, "H2", "2004-05-10") else panic("it reaches H2X")
     ids = ["2005-01-01", "2004-05-10", "2006-01-01"].map(it => save_as(ann, text, it))
+    if verdict.contains(" by ") {
+      for id in ids { settle_as(ann, id, "H2RA RAOK") }
+    }
 
-    expect correct_last_day_as(chief, "H2", each("2004-05-10", "2027-03-01")) fails e
-      and e.field == "last_day"
-      and e.message.starts_with("A remark from 2004-05-10 would get a new reading with H2")
+    last_day = each("2004-05-10", "2027-03-01")
+    for confirmed in [none, some(asked)] {
+      expect confirm_as(chief, "H2", last_day, confirmed) fails e
+        and e.field == "last_day"
+        and e.message.starts_with(
+          "The remark {text} from 2004-05-10 would get a new reading with H2"
+        )
+    }
+
     correct_last_day_as(chief, "H2", "2004-05-09")
     for id in ids { expect standing(ann, id) == verdict }
   })
@@ -127,7 +141,8 @@ test "a last day goes past remarks that have its letters in no split" {
     clear = save_as(ann, "PH2OK", "2004-05-10")
     unexplained = save_as(ann, "H2X", "2006-01-01")
     for last_day in ["2005-03-31", "2001-12-31", "2007-01-01"] {
-      correct_last_day_as(chief, "H2", last_day)
+      expect (ask_about(chief, "H2", last_day) is none) == (last_day != "2007-01-01")
+      insist_on_last_day(chief, "H2", last_day)
       expect standing(ann, clear) == "clear" and standing(ann, unexplained) == "unexplained"
     }
 
@@ -178,5 +193,57 @@ test "a new topic, or a change to another code, doesn't stop a correction and is
     chief.send(Server.revisions.correct_last_day(seen, day("2001-12-31")))
     expect chief.send(Server.codes.one("H2")).code
       == Code { meaning: "filled with hydrogen", topic: :ground, last_day: day("2001-12-31") }
+  })
+}
+
+type Since =
+  | added
+  | deleted
+  | swapped
+  | redated
+  | redated_back
+  | noted
+  | explained
+  | partly_explained
+  | other_day
+
+test "confirming is refused if the remarks, or what would become of them, have changed" {
+  play(() => {
+    (chief, ann) = hydrogen_station()
+    id = save_as(ann, "H2XQ", "2004-01-01")
+    if each(false, true) { _ = save_as(ann, "H2OK", "2005-01-01") }
+    asked = ask_about(chief, "H2", "2005-03-31")
+    since = each(Since.all)
+    if since is :deleted | :swapped { delete_as(ann, id) }
+    if since is :added | :swapped { _ = save_as(ann, "H2XQ", "2004-01-01") }
+    if since is :redated | :redated_back { correct_as(ann, id, entry("H2XQ", "2004-01-02")) }
+    if since is :redated_back { correct_as(ann, id, entry("H2XQ", "2004-01-01")) }
+    if since is :noted {
+      correct_as(ann, id, Entry { ..entry("H2XQ", "2004-01-01"), note: "?" })
+    }
+
+    if since is :explained { add_code(chief, "XQ", "odd") }
+    if since is :partly_explained { add_code(chief, "X", "odd") }
+
+    last_day = if since is :other_day { "2025-03-31" } else { "2005-03-31" }
+    expect confirm_as(chief, "H2", last_day, asked) fails e
+      and e.message.contains("has changed since you were asked")
+    expect last_day_of(ann, "H2") == "2003-06-30"
+  })
+}
+
+test "other remarks, other codes and a new topic don't stop the chief from confirming" {
+  play(() => {
+    (chief, ann) = hydrogen_station()
+    id = save_as(ann, "H2RA", "2004-05-10")
+    asked = ask_about(chief, "H2", "2005-03-31")
+    _ = save_as(ann, "H2OK", "2005-04-01")
+    _ = save_as(ann, "H2OK", "2003-06-30")
+    _ = save_as(ann, "RAX", "2004-05-10")
+    add_code(chief, "X", "odd")
+    reword_as(chief, "H2", "filled with hydrogen", :ground)
+    expect confirm_as(ann, "H2", "2005-03-31", asked) fails e and e.kind is :forbidden
+    confirm_as(chief, "H2", "2005-03-31", asked)
+    expect standing(ann, id) == "clear"
   })
 }

@@ -10,7 +10,9 @@ import ./logbook { ShownRemark }
 import ./main { play }
 import ./proposals { add_code }
 import ./remarks { correct_as, delete_as, entry, save_as }
-import ./revisions { correct_last_day_as, remove_as, retire_as, reword_as }
+import ./revisions {
+  ask_about, confirm_as, correct_last_day_as, insist_on_last_day, remove_as, retire_as, reword_as,
+}
 
 with scenarios
 
@@ -111,10 +113,17 @@ test "a last day is refused just when it harms a remark, and asked about just wh
         correct_last_day_as(chief, letters, "{last_day}")
       } else {
         expect correct_last_day_as(chief, letters, "{last_day}") fails e and e.code == "unconfirmed"
+        expect chief.send(Server.codes.whole_book()) == before
+
+        asked = ask_about(chief, letters, "{last_day}") else panic("it reaches a remark")
+        expect [asked.unexplained, asked.explained, asked.ambiguous]
+          == [0, 1, 2].map(count => reached.count(it => min(2, splits_of(after, it).size) == count))
+        expect reached.map(it => it.logged_on).max() == asked.latest_day
+        expect reached.any(it => it.text == asked.latest_text and it.logged_on == asked.latest_day)
+        confirm_as(chief, letters, "{last_day}", asked)
       }
 
-      is_saved = is_harmless and reached.is_empty()
-      expect chief.send(Server.codes.whole_book()) == if is_saved { after } else { before }
+      expect chief.send(Server.codes.whole_book()) == if is_harmless { after } else { before }
     }
   })
 }
@@ -164,7 +173,7 @@ fn attempt(chief: TestClient, step: Step, promised: Map<Letters, Text>) {
     }
     :correct_last_day(which, day) => {
       letters = pick(book.codes.keys(), which) else return
-      correct_last_day_as(chief, letters, "2027-02-0{day}") catch e { expect e.kind is :invalid }
+      insist_on_last_day(chief, letters, "2027-02-0{day}") catch e { expect e.kind is :invalid }
     }
     :bring_back(which) => {
       letters = pick(book.codes.keys(), which) else return

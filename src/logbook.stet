@@ -135,10 +135,6 @@ export query search(
 
 // A search also finds what a remark means, so "icing" finds NOICE.
 fn is_match(remark: ShownRemark, words: [Text]) -> Bool {
-  meanings = match remark.reading {
-    :clear(pieces) | :settled(pieces, _) | :unexplained(pieces) => reading.in_words(pieces)
-    :ambiguous(first, second, _) => reading.in_words(first + second)
-  }
-
+  meanings = remark.reading.in_words()
   has_words("{remark.text} {remark.note} {remark.author} {meanings}", remark.logged_on, words)
 }

@@ -127,9 +127,11 @@ pub fn correction_reaches_only_what_was_confirmed(
   (old_book, log) = (db.book(), db.remarks.all().values())
   correct_last_day(chief, edit db, edit tx, seen, last_day)
   new_book = db.book()
-  proof_only(every it in log {
-    is_relied_on(it.line(old_book), letters) or not is_relied_on(it.line(new_book), letters)
-  })
+  proof_only(
+    every it in log {
+      is_relied_on(it.line(old_book), letters) or not is_relied_on(it.line(new_book), letters)
+    }
+  )
 }
 
 proof fn survives_correction(

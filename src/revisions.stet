@@ -8,6 +8,7 @@ import ../share/book { Code, Meaning, Topic }
 import ../share/shorthand { Letters }
 import ./access
 import ./proposals { trimmed }
+import ./reach { Reach }
 import ./state { State }
 
 pub data Wording { meaning: Meaning, topic: Topic }
@@ -72,12 +73,19 @@ export mutation retire(
   db.set_code(tx, letters, Code { ..saved, last_day })
 }
 
+// What the chief would have to confirm for this last day, or none if it needs no confirmation.
+export query reach_of(_chief: Staff, db: State, letters: Letters, last_day: Date) -> Reach? {
+  checked_reach(db, letters, last_day)
+}
+
+// `confirmed` is what `reach_of` said, once the chief has agreed to it.
 export mutation correct_last_day(
   _chief: Staff,
   edit db: State,
   edit tx: Tx,
   seen: Seen<SeenRetirement>,
   last_day: Date,
+  confirmed: Reach? = none,
 ) {
   // The code stays retired, with its meaning and its topic, and no other code changes.
   claim if succeeds {
@@ -101,13 +109,30 @@ export mutation correct_last_day(
 
   if last_day == present { return }
   check_last_day(db, tx, letters, last_day)
-  if db.first_new_split(letters, last_day) is some(day) {
-    why = "A remark from {day} would get a new reading with {letters}, so its last day has to be "
-      + "before that. To change how that remark reads, propose bringing {letters} back."
-    fail calls.invalid(why, field: "last_day")
+  if checked_reach(db, letters, last_day) != confirmed {
+    why = if confirmed is none {
+      "Saved remarks would come to rely on {letters}, so that day has to be confirmed."
+    } else {
+      "What that day would do to the log has changed since you were asked. Save it again to see."
+    }
+
+    fail calls.invalid(why, field: "last_day").with_code("unconfirmed")
   }
 
   db.set_code(tx, letters, Code { ..saved, last_day })
+}
+
+// Refuses a day that would give a new split to a remark that has any.
+fn checked_reach(db: State, letters: Letters, last_day: Date) -> Reach? {
+  all = reach.reached(db, letters, last_day)
+  harmed = all.filter(it => it.before is not :unexplained)
+  if harmed.min_by(it => it.remark.logged_on) is some(first) {
+    why = "The remark {first.remark.text} from {first.remark.logged_on} would get a new reading "
+      + "with {letters}, so the last day has to be before that."
+    fail calls.invalid(why, field: "last_day")
+  }
+
+  reach.summary(db, letters, last_day, all)
 }
 
 fn check_last_day(db: State, tx: Tx, letters: Letters, last_day: Date) {

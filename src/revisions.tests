@@ -31,6 +31,21 @@ pub fn correct_last_day_as(member: TestClient, letters: Letters, last_day: Str) 
   member.send(Server.revisions.correct_last_day(open_last_day(member, letters), day(last_day)))
 }
 
+// What the chief would be asked about a last day.
+pub fn ask_about(member: TestClient, letters: Letters, last_day: Str) -> Reach? {
+  member.send(Server.revisions.reach_of(letters, day(last_day)))
+}
+
+pub fn confirm_as(member: TestClient, letters: Letters, last_day: Str, asked: Reach?) {
+  seen = open_last_day(member, letters)
+  member.send(Server.revisions.correct_last_day(seen, day(last_day), asked))
+}
+
+// Corrects a last day, and says yes to any question.
+pub fn insist_on_last_day(member: TestClient, letters: Letters, last_day: Str) {
+  confirm_as(member, letters, last_day, ask_about(member, letters, last_day))
+}
+
 pub fn reword_as(member: TestClient, letters: Letters, meaning: Meaning, topic: Topic = :other) {
   code = saved_code(member, letters)
   was = Wording { meaning: code.meaning, topic: code.topic }

@@ -2,6 +2,7 @@
 import time
 import server/saved_state { Tx }
 import ../share/book { Code }
+import ./reach
 import ./roles { Role }
 import ./state { Correction, Proposal, Remark, Revision, State }
 
@@ -164,7 +165,7 @@ pub fn meanings_are_kept(before: State, after: State) -> Bool {
 pub fn last_days_add_no_splits(before: State, after: State) -> Bool {
   after.codes.all_changes(before.codes, (letters, old_code, new_code) => {
     (some(was), some(now)) = (old_code?.last_day, new_code?.last_day) else return true
-    now <= was or before.first_new_split(letters, now) is none
+    now <= was or reach.reached(before, letters, now).all(it => it.before is :unexplained)
   })
 }
 

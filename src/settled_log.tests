@@ -10,7 +10,7 @@ import ./logbook
 import ./main { play }
 import ./proposals { add_code, approve, propose_as }
 import ./remarks { Entry, correct_as, save_as }
-import ./revisions { correct_last_day_as, remove_as, retire_as }
+import ./revisions { insist_on_last_day, remove_as, retire_as }
 import ./settlements { reopen_as, settle_as, standing, tally }
 
 with scenarios
@@ -132,7 +132,7 @@ fn take_step(people: [TestClient], edit log: List<Row>, step: Step) {
     }
     :correct_last_day(which, number) => {
       letters = codes[which % codes.size]
-      correct_last_day_as(chief, letters, "2020-01-0{number}") catch e { expect e.kind is :invalid }
+      insist_on_last_day(chief, letters, "2020-01-0{number}") catch e { expect e.kind is :invalid }
     }
     :remove(which) => remove_as(chief, codes[which % codes.size]) catch e {
       expect e.kind is :invalid

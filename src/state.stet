@@ -12,7 +12,7 @@ import ../share/book { Book, Code, Meaning, Topic }
 import ../share/reading { Reading, Verdict, is_reading, is_settled_as, is_verdict }
 import ../share/shorthand { Letters, RemarkText }
 import ../share/splits { Line }
-import ./reliance { codes_relied_on, is_in_a_split, is_relied_on, relies_on, split_with }
+import ./reliance { codes_relied_on, is_relied_on, relies_on }
 import ./roles { Role }
 import ./rules
 
@@ -136,22 +136,6 @@ pub fn State.last_reliance(self, letters: Letters) -> Date? {
 
   relying = @remarks.all().values().filter(remark => relies_on(remark.line(book), letters))
   relying.map(remark => remark.logged_on).max()
-}
-
-// The date of the earliest saved remark that would gain a split if this were the code's last day.
-pub fn State.first_new_split(self, letters: Letters, last_day: Date) -> Date? {
-  spec tried = @book().with_last_day(letters, last_day)
-  claim (result is none) == every it in @remarks.all().values() {
-    @book().has(letters, it.logged_on) or not is_in_a_split(it.line(tried), letters)
-  }
-
-  before = @book()
-  after = before.with_last_day(letters, last_day)
-  gaining = @remarks.all().values().filter(it => {
-    not before.has(letters, it.logged_on) and split_with(it.line(after), letters) is not none
-  })
-
-  gaining.map(remark => remark.logged_on).min()
 }
 
 // A code's meaning is locked for good unless it's `unused`. `latest` is the latest log date of a
@@ -406,7 +390,7 @@ pub State is saved_state.Stored {
     proved require kept_meanings
 
     kept_splits = tx.keeps_rule(
-      "a corrected last day gives no saved remark a new split",
+      "a corrected last day gives no new split to a saved remark that had any",
       rules.last_days_add_no_splits(before, after),
     )
     proved require kept_splits

@@ -205,8 +205,10 @@ fn may_set_from(before: State, letters: Letters, changed: Code?) -> Bool {
   is_allowed_from(before, "chief", db => db.set_code(tx_of("chief"), letters, changed))
 }
 
-test "a corrected last day neither cuts a saved remark off nor gives it a new split" {
+test "a corrected last day neither cuts a saved remark off nor gives it a second split" {
   var before = sample_state()
+  before.set_code(tx_of("chief"), "RAOK", code("something"))
+  before.remarks.insert("4", remark("OKRA", "ann", "2027-01-19"))
   before.remarks.insert("2", remark("RA", "ann", "2027-01-10"))
   before.remarks.insert("3", remark("RAOK", "ann", "2027-01-20"))
   before.set_code(tx_of("chief"), "RA", retired("2027-01-15"))

@@ -30,6 +30,7 @@ def every_query(chief, proposal_id):
         "reviews/one": {"id": proposal_id, "page": 1},
         "reviews/preview": {"letters": "AAA", "meaning": "new", "page": 1},
         "reviews/waiting": {"page": 1},
+        "revisions/reach_of": {"letters": "A", "last_day": "2020-01-01"},
     }
     exported = {
         f"{file.stem}/{name}"

@@ -7,6 +7,7 @@ import time { Date }
 import widgets/dialog { Dialog }
 import ../../share/book { Code, Topic }
 import ../../share/shorthand { Letters }
+import ../../src/reach { Reach }
 import ../../src/revisions { SeenCode, SeenRetirement, Wording }
 import ../../src/state { Reliance }
 import ./layout { Field }
@@ -116,13 +117,21 @@ view RetireForm(seen: Seen<SeenCode>, reliance: Reliance, on.close) {
 }
 
 view LastDayForm(seen: SeenRetirement, present: Date, reliance: Reliance, on.close) {
-  <form
-    on.submit={
-      // allow(unchecked-edit): `seen` is from when the form was opened, and no refresh changes it.
-      await Server.revisions.correct_last_day(Seen.of(seen), form)
-      on.close()
+  // The day is sent first, so that the chief isn't asked about one that would be refused anyway.
+  fn save(last_day: Date) {
+    // allow(unchecked-edit): `seen` is from when the form was opened, and no refresh changes it.
+    opened = Seen.of(seen)
+    await Server.revisions.correct_last_day(opened, last_day) catch e {
+      if e.code != "unconfirmed" { fail e }
+      reach = await Server.revisions.reach_of(seen.letters, last_day)
+      if reach is some(it) and not await confirm_reach(it) { return }
+      await Server.revisions.correct_last_day(opened, last_day, reach)
     }
-  >
+
+    await on.close()
+  }
+
+  <form on.submit={await save(form)}>
     <h2>"Correct the last day of {seen.letters}"</h2>
     <p>"It will stay retired, and read remarks that are dated up to this day."</p>
     <LastDayField suggested={present} reliance={reliance}/>
@@ -132,6 +141,22 @@ view LastDayForm(seen: SeenRetirement, present: Date, reliance: Reliance, on.clo
     </footer>
   </form>
 }
+
+fn confirm_reach(reach: Reach) -> Bool {
+  count = reach.explained + reach.ambiguous + reach.unexplained
+  latest_day = locale.date(reach.latest_day)
+  await dialog.confirm(
+    "Make {remarks(count)} rely on {reach.letters}, with {locale.date(reach.last_day)} as its last day?",
+    detail: "{remarks(reach.explained)} would be explained. "
+      + "{remarks(reach.ambiguous)} would become ambiguous. "
+      + "{remarks(reach.unexplained)} would stay unexplained. "
+      + "The latest is {reach.latest_text}, from {latest_day}, "
+      + "so the last day couldn't then go back before {latest_day}.",
+    accept: "Confirm",
+  )
+}
+
+fn remarks(count: Int) -> Text { count.with_noun("remark", "remarks") }
 
 view LastDayField(suggested: Date, reliance: Reliance) {
   <Field label="Last day (UTC)" name="last_day" type="date" value="{suggested}" required/>

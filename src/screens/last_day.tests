@@ -109,10 +109,11 @@ test "the same day adds no line, tomorrow is refused, and today leaves the code 
 test "a day that would change a saved remark is refused, and stays in the form" {
   play(() => {
     (chief, ann) = hydrogen_station()
+    add_code(chief, "H2RA", "hydrogen in rain")
     _ = save_as(ann, "H2RA", "2004-05-10")
     tab = open_form(chief)
     expect_refused(tab, "1998-04-01", "A remark from 1998-04-02 relies on H2")
-    expect_refused(tab, "2005-03-31", "A remark from 2004-05-10 would get a new reading with H2")
+    expect_refused(tab, "2005-03-31", "H2RA from 2004-05-10 would get a new reading with H2")
     expect history(chief, "H2").size == 2
   })
 }
