@@ -3,7 +3,8 @@ part of revisions
 
 import ../share/book { Book }
 import ./impact_spec { has_same_splits }
-import ./reliance { is_in_a_split, is_relied_on, relies_on }
+import ./reach { comes_to_rely }
+import ./reliance { has_no_split, is_relied_on, relies_on }
 import ./state { Remark }
 
 pub type Request = reword(Edit<Wording>) | retire(last_day: Date) | remove
@@ -78,59 +79,35 @@ proof fn keeps_remark(remark: Remark, before: Book, after: Book, letters: Letter
   claim reads_the_same(remark, before, after)
 }
 
-// The same for correcting a last day, which may give the code more days as well as fewer.
-pub fn correction_changes_no_reading(
+// The same for correcting a last day, which may give the code more days as well as fewer. Only a
+// remark with no split can gain any, and none comes to rely on the code unless that was confirmed.
+pub fn correction_does_no_harm(
   chief: Staff,
   edit db: State,
   edit tx: Tx,
   seen: Seen<SeenRetirement>,
   last_day: Date,
+  confirmed: Reach?,
+  id: Text,
 ) -> ProofOnly<Bool> {
   claim if succeeds { result }
 
   letters = seen.value.letters
-  (old_book, log) = (db.book(), db.remarks.all().values())
-  correct_last_day(chief, edit db, edit tx, seen, last_day)
-  (new_book, new_log) = (db.book(), db.remarks.all().values())
-  prove every other: Letters {
-    other == letters or new_book.codes.get(other) == old_book.codes.get(other)
-  }
-
-  prove every remark in log {
-    if relies_on(remark.line(old_book), letters) { new_book.has(letters, remark.logged_on) }
-  }
-
-  tried = old_book.with_last_day(letters, last_day)
+  (old_book, was) = (db.book(), db.remarks.get(id))
+  correct_last_day(chief, edit db, edit tx, seen, last_day, confirmed)
+  remark = was else return proof_only(db.remarks.row(id) is none)
+  (tried, new_book) = (old_book.with_last_day(letters, last_day), db.book())
   prove every other: Letters { new_book.codes.get(other) == tried.codes.get(other) }
-  prove every remark in log {
-    old_book.has(letters, remark.logged_on) or not is_in_a_split(remark.line(tried), letters)
-  }
-
-  prove every remark in log { reads_the_same(remark, old_book, new_book) } by {
-    survives_correction(remark, old_book, tried, new_book, letters)
-  }
-
-  proof_only(new_log == log and every remark in log { reads_the_same(remark, old_book, new_book) })
-}
-
-// No remark comes to rely on the code without the chief's confirmation.
-pub fn correction_reaches_only_what_was_confirmed(
-  chief: Staff,
-  edit db: State,
-  edit tx: Tx,
-  seen: Seen<SeenRetirement>,
-  last_day: Date,
-) -> ProofOnly<Bool> {
-  claim if succeeds { result }
-
-  letters = seen.value.letters
-  (old_book, log) = (db.book(), db.remarks.all().values())
-  correct_last_day(chief, edit db, edit tx, seen, last_day)
-  new_book = db.book()
+  prove if is_relied_on(remark.line(old_book), letters) { new_book.has(letters, remark.logged_on) }
+  proof survives_correction(remark, old_book, tried, new_book, letters)
   proof_only(
-    every it in log {
-      is_relied_on(it.line(old_book), letters) or not is_relied_on(it.line(new_book), letters)
-    }
+    db.remarks.row(id) == remark
+      and (has_no_split(remark.line(old_book)) or reads_the_same(remark, old_book, new_book))
+      and if comes_to_rely(remark, letters, old_book, new_book) {
+        confirmed is some(it) and it.letters == letters and remark.logged_on <= it.latest_day
+      } else {
+        true
+      }
   )
 }
 
@@ -147,7 +124,10 @@ proof fn survives_correction(
 
   require every other: Letters { after.codes.get(other) == tried.codes.get(other) }
   require after.codes.get(letters)?.meaning == before.codes.get(letters)?.meaning
-  require if relies_on(remark.line(before), letters) { after.has(letters, remark.logged_on) }
-  require before.has(letters, remark.logged_on) or not is_in_a_split(remark.line(tried), letters)
-  claim reads_the_same(remark, before, after)
+  require if is_relied_on(remark.line(before), letters) { after.has(letters, remark.logged_on) }
+  claim comes_to_rely(remark, letters, before, after)
+    == comes_to_rely(remark, letters, before, tried)
+  claim if not comes_to_rely(remark, letters, before, tried) {
+    reads_the_same(remark, before, after)
+  }
 }

@@ -8,7 +8,7 @@ import ../share/book { Code, Meaning, Topic }
 import ../share/shorthand { Letters }
 import ./access
 import ./proposals { trimmed }
-import ./reach { Reach }
+import ./reach { Reach, is_reach, only_reaches_unexplained }
 import ./state { State }
 
 pub data Wording { meaning: Meaning, topic: Topic }
@@ -75,6 +75,8 @@ export mutation retire(
 
 // What the chief would have to confirm for this last day, or none if it needs no confirmation.
 export query reach_of(_chief: Staff, db: State, letters: Letters, last_day: Date) -> Reach? {
+  claim if succeeds { is_reach(result, db, letters, last_day) }
+
   checked_reach(db, letters, last_day)
 }
 
@@ -96,6 +98,10 @@ export mutation correct_last_day(
   }
 
   claim if old db.codes.row(seen.value.letters)?.last_day == last_day { identical(db, old db) }
+  claim if succeeds and old db.codes.row(seen.value.letters)?.last_day != last_day {
+    is_reach(confirmed, old db, seen.value.letters, last_day)
+      and only_reaches_unexplained(old db, seen.value.letters, last_day)
+  }
 
   letters = seen.value.letters
   saved = access.code(db, letters)

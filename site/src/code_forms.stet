@@ -131,6 +131,7 @@ view LastDayForm(seen: SeenRetirement, present: Date, reliance: Reliance, on.clo
     await on.close()
   }
 
+  // allow(unchecked-edit): the save is refused if the last day has changed since `seen`.
   <form on.submit={await save(form)}>
     <h2>"Correct the last day of {seen.letters}"</h2>
     <p>"It will stay retired, and read remarks that are dated up to this day."</p>
