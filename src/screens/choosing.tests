@@ -4,6 +4,7 @@ import server/scenarios { TestClient, wait }
 import ../main { play }
 import ../overview
 import ../revisions { retire_as }
+import ../sample_station { empty_station }
 import ../settlements { log_day, no_signal_station, standing }
 import ./desk { tiles }
 
@@ -105,5 +106,44 @@ test "a choice and its reason are still there after a reload, or a look at one o
     expect tiles(tab, "Chosen reading").0 == ["RA", "NO", "SIG"]
     tab.click("Save to the log")
     expect saved(ann) == ["RA NO SIG by Ann (Receiver was down)"]
+  })
+}
+
+// Ann's desk, with a choice that takes the retired H2.
+fn steady_desk(ann: TestClient) -> BrowserTab {
+  tab = ann.open_tab("/")
+  tab.type("Log date (UTC)", "1998-04-02")
+  type_and_choose(tab, "NOSIGH2", "NOSIG H2")
+  tab.type("Reason", "Steady all day")
+  tab
+}
+
+// A date field has no value while its day is 0.
+test "a choice and its reason outlast a date that's unfinished for a moment" {
+  play(() => {
+    (_, ann) = empty_station()
+    tab = steady_desk(ann)
+    tab.type("Log date (UTC)", "")
+    wait(2s)
+    if each(false, true) { tab.reload() }
+    tab.type("Log date (UTC)", "1998-04-03")
+    tab.click("Save to the log")
+    expect saved(ann) == ["NOSIG H2 by Ann (Steady all day)"]
+    expect "{ann.send(Server.overview.of_log()).latest[0].logged_on}" == "1998-04-03"
+  })
+}
+
+test "the desk says that it has dropped a choice, and quotes the reason until the remark is saved" {
+  play(() => {
+    (_, ann) = empty_station()
+    tab = steady_desk(ann)
+    tab.type("Log date (UTC)", "2004-04-02")
+    expect tab.texts(css(".dropped span")) == [
+      "Your earlier choice, NOSIG H2, was dropped because it no longer fitted the letters and the date. "
+        + "Its reason was “Steady all day”.",
+    ]
+
+    tab.click("Save to the log")
+    expect saved(ann) == ["unexplained"] and tab.count(css(".dropped")) == 0
   })
 }
