@@ -3,6 +3,7 @@ import test_tabs { BrowserTab, css }
 import server/scenarios { TestClient, wait }
 import ../main { play }
 import ../overview
+import ../proposals { add_code }
 import ../revisions { retire_as }
 import ../sample_station { empty_station }
 import ../settlements { log_day, no_signal_station, standing }
@@ -145,5 +146,51 @@ test "the desk says that it has dropped a choice, and quotes the reason until th
 
     tab.click("Save to the log")
     expect saved(ann) == ["unexplained"] and tab.count(css(".dropped")) == 0
+  })
+}
+
+table Typing | label: Str       | text: Str {
+  unfinished | "Log date (UTC)" | ""
+  year_begun | "Log date (UTC)" | "0001-04-02"
+  last_day   | "Log date (UTC)" | "2003-06-30"
+  next_day   | "Log date (UTC)" | "2003-07-01"
+  note       | "Flight or note" | "Flight 9"
+  letters    | "Remark"         | "NOSIG"
+}
+
+// H2 is in the chosen reading, in the only other one, or in neither.
+test "whatever is typed at the desk, a choice stays while it fits, and is then quoted" {
+  set_time_limit(2m)
+  play(() => {
+    (chief, ann) = empty_station()
+    add_code(chief, "H2RA", "hydrogen in rain")
+    (text, codes) = each(("H2RA", "H2 RA"), ("H2RA", "H2RA"), ("NOSIGRA", "NO SIG RA"))
+    reason = each("Steady all day", "x".repeat(201))
+    for first in Typing.all {
+      for second in Typing.all {
+        tab = ann.open_tab("/", browser: "{first.name} {second.name}")
+        tab.type("Log date (UTC)", "1998-04-02")
+        type_and_choose(tab, text, codes)
+        tab.type("Reason", reason)
+
+        var fits = true
+        for typing in [first, second] {
+          tab.type(typing.label, typing.text)
+          if typing is :letters or (typing is :next_day and text == "H2RA") { fits = false }
+          if fits {
+            tab.click("Choose another")
+            tab.click("Choose {codes}")
+            expect tiles(tab, "Chosen reading").0.join(" ") == codes
+              and tab.value("Reason") == reason
+            expect tab.count(css(".dropped")) == 0
+          } else {
+            expect tab.texts(css(".finding .badge")) != ["Settled"]
+            expect tab.count(css(".dropped"), showing: "“{reason}”") == 1
+          }
+        }
+
+        tab.close()
+      }
+    }
   })
 }
