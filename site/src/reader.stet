@@ -10,6 +10,7 @@ import ../../share/shorthand { RemarkText }
 import ../../share/splits { Line }
 import ../../src/remarks { NewEntry }
 import ../../src/settlements { Choice }
+import ./dropped { Dropped, DroppedNotice }
 import ./layout { Field }
 import ./reading_picker { ReadingPicker }
 import ./readings { FullReading }
@@ -26,6 +27,14 @@ pub view Reader(book: Book) {
   live day = @draft.logged_on.value() else @usual_day
   var last_seen_today = today.date
   var is_day_typed = false
+  var dropped: Dropped? = none
+
+  // An unfinished date may become any day, so it mustn't take a code away from a choice.
+  live reading_day = if @draft.choice.is_on() and @draft.logged_on.value() is none {
+    day_with_every_code(book) else @day
+  } else {
+    @day
+  }
 
   // A draft that has been begun keeps its preset, and text is often left here overnight.
   task move_on_at_midnight {
@@ -48,6 +57,7 @@ pub view Reader(book: Book) {
       toasts.show("{text} is in the log.", kind: :success)
       @old_day = if logged_on < today.date { logged_on } else { none }
       @is_day_typed = false
+      @dropped = none
       form.reset()
       Window.focus("remark")
     }
@@ -72,11 +82,18 @@ pub view Reader(book: Book) {
     </div>
     <LiveReading
       book={book}
-      day={@day}
+      day={@reading_day}
       typed={@draft.text.text()}
       chosen={chosen_codes(@draft.choice)}
     />
-    <Choosing book={book} day={@day} typed={@draft.text.text()} choice={edit @draft.choice}/>
+    <Choosing
+      book={book}
+      day={@reading_day}
+      typed={@draft.text.text()}
+      choice={edit @draft.choice}
+      on.drop={@dropped = value}
+    />
+    <DroppedNotice dropped={edit @dropped} because="it no longer fitted the letters and the date"/>
     <div class="details">
       <Field
         label="Log date (UTC)"
@@ -97,13 +114,18 @@ pub view Reader(book: Book) {
   </form>
 }
 
+// It's none if no code is retired, when any day has them all.
+fn day_with_every_code(book: Book) -> Date? {
+  book.codes.values().filter_map(code => code.last_day).min()
+}
+
 // This doesn't depend on the reason, which may be too long for now.
 fn chosen_codes(choice: Draft<Choice?>) -> List<Text> {
   if choice.is_on() { choice.codes.value() else [] } else { [] }
 }
 
 // Offers a choice of reading, while what's typed is ambiguous.
-view Choosing(book: Book, day: Date, typed: Str, edit choice: Draft<Choice?>) {
+view Choosing(book: Book, day: Date, typed: Str, edit choice: Draft<Choice?>, on.drop: Dropped) {
   live text = RemarkText.of(shorthand.tidy(typed))
   live fits =
     @text is some(it) and Line { book, day, text: it }.rival_of(chosen_codes(@choice)) is not none
@@ -111,6 +133,7 @@ view Choosing(book: Book, day: Date, typed: Str, edit choice: Draft<Choice?>) {
 
   task drop_a_choice_that_no_longer_fits {
     run while @choice.is_on() and not @fits
+    on.drop(Dropped { codes: chosen_codes(@choice), reason: @choice.reason.text() })
     @choice.set(none)
   }
 
@@ -138,7 +161,7 @@ view Choosing(book: Book, day: Date, typed: Str, edit choice: Draft<Choice?>) {
       day={day}
       text={remark}
       on.pick={
-        @choice.set(Choice { codes: value, reason: @choice.reason.value() else "" })
+        if @choice.is_on() { @choice.codes.set(value) } else { @choice.set(Choice { codes: value }) }
         @is_picking = false
       }
       on.close={@is_picking = false}

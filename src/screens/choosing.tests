@@ -166,12 +166,12 @@ test "whatever is typed at the desk, a choice stays while it fits, and is then q
     add_code(chief, "H2RA", "hydrogen in rain")
     (text, codes) = each(("H2RA", "H2 RA"), ("H2RA", "H2RA"), ("NOSIGRA", "NO SIG RA"))
     reason = each("Steady all day", "x".repeat(201))
+    tab = ann.open_tab("/")
     for first in Typing.all {
       for second in Typing.all {
-        tab = ann.open_tab("/", browser: "{first.name} {second.name}")
         tab.type("Log date (UTC)", "1998-04-02")
         type_and_choose(tab, text, codes)
-        tab.type("Reason", reason)
+        tab.paste("Reason", reason)
 
         var fits = true
         for typing in [first, second] {
@@ -189,7 +189,7 @@ test "whatever is typed at the desk, a choice stays while it fits, and is then q
           }
         }
 
-        tab.close()
+        tab.click(if fits { "Leave it ambiguous" } else { "Dismiss" })
       }
     }
   })

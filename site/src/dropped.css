@@ -1,0 +1,2 @@
+.dropped { align-items: center; max-width: none }
+.dropped span { flex: 1; overflow-wrap: anywhere }
