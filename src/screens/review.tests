@@ -313,3 +313,23 @@ test "a remark that would read the same but lock the meaning is listed, and outd
     expect tab.is_visible("See it in the code book") and standing(ann, ids[1]) == "clear"
   })
 }
+
+test "a remark that would have three readings is shown with the one that the code adds" {
+  play(() => {
+    (chief, ann) = empty_station()
+    _ = save_as(ann, "NOSIGRA", log_day)
+    id = propose_as(ann, "SIGRA", "heavy shower")
+    tab = chief.open_tab(each("/propose?letters=SIGRA", "/proposals/{id}"))
+    expect tab.texts(css(".before code")) == ["NO", "SIG", "RA", "NOSIG", "RA"]
+    expect tab.texts(css(".after code")) == ["NO", "SIG", "RA", "NO", "SIGRA"]
+    expect tab.texts(css(".after small")) == ["It has other readings too."]
+  })
+}
+
+test "so is the remark in a warning of a clash" {
+  play(() => {
+    (chief, _) = no_signal_station(["A", "BC", "C", "ABC"])
+    tab = chief.open_tab("/propose?letters=AB")
+    expect tab.texts(css(".outlook code")) == ["A", "BC", "AB", "C"]
+  })
+}
