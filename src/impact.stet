@@ -134,6 +134,7 @@ pub fn Impact.new(db: State, trial: Trial, all: [Affected], wanted_page: Int) ->
   proved require are_affected(all, db.remarks.entries(), trial)
   claim result.log_size == db.remarks.entries().size and are_counts(result.counts, db, trial)
   claim result.letters == trial.letters and is_page(result, all, trial, wanted_page)
+  claim if result.clash is some(it) { shows_new_code(it.reading, trial) }
 
   page_count = max(1, all.size.ceil_div(page_size))
   page = wanted_page.clamp(1, page_count)

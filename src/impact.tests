@@ -61,7 +61,7 @@ test "a warning has the latest day with a clash, and two readings of that day's 
   :ambiguous(first, second, _) = warning.reading else panic("a clash has two readings")
   (one, other) = (first.map(it => it.letters), second.map(it => it.letters))
   (text, in_use) = (one.join(""), codes_on(trial, number))
-  expect is_clash(in_use, trial.letters, text)
+  expect is_clash(in_use, trial.letters, text) and (one + other).has(trial.letters)
   expect one != other and all_splits(in_use, text).has(one) and all_splits(in_use, text).has(other)
   expect short_clashes(trial, number).all(it => it.size >= text.size)
 }

@@ -1,7 +1,7 @@
 // What it means for a review to be right. The claims in impact.stet and reviews.stet use these
 // terms, and none of this runs.
 import ../share/book { Book, Code }
-import ../share/reading { Reading, is_verdict }
+import ../share/reading { Piece, Reading, is_verdict }
 import ../share/shorthand { Letters }
 import ./effect { Effect, Trial }
 import ./impact { Affected, Comparison, EffectCount, Impact, page_size }
@@ -62,10 +62,18 @@ pub spec fn is_comparison(shown: Comparison, it: Affected, trial: Trial) -> Bool
     and shows_new_code(shown.after, trial)
 }
 
-// Whether, if it's settled, the reading that wasn't chosen has the proposed code.
+// Whether, if it has two readings, one has the proposed code. A settled remark's is the one that
+// wasn't chosen.
 pub spec fn shows_new_code(shown: Reading, trial: Trial) -> Bool {
-  :settled(_, other) = shown else return true
-  other.map(piece => piece.letters).has(trial.letters)
+  match shown {
+    :settled(_, other) => has_code(other, trial.letters)
+    :ambiguous(first, second, _) => has_code(first, trial.letters) or has_code(second, trial.letters)
+    :clear(_) | :unexplained(_) => true
+  }
+}
+
+spec fn has_code(pieces: [Piece], letters: Letters) -> Bool {
+  pieces.map(piece => piece.letters).has(letters)
 }
 
 // Whether it's the page of `all` that was asked for, or the nearest if there's no such page.
@@ -84,6 +92,7 @@ pub spec fn is_impact(shown: Impact, db: State, trial: Trial, wanted_page: Int) 
     and are_counts(shown.counts, db, trial)
     and are_affected(all, db.remarks.entries(), trial)
     and is_page(shown, all, trial, wanted_page)
+    and if shown.clash is some(it) { shows_new_code(it.reading, trial) } else { true }
 }
 
 pub spec fn has_same_splits(remark: Remark, before: Book, after: Book) -> Bool {
