@@ -66,4 +66,4 @@ The code book:
 - Waiting proposals are listed oldest first, 12 to a page. A remark's screen lists the oldest 12 that would change it, and counts the rest.
 - A chief adds a code by proposing it and then approving it, and so sees its effect too.
 - A code that can clash with the codes in use gets the full warning, with no date. One that can only clash in a remark that's early enough for retired codes to read it gets a milder one, with the latest log date that could have a clash, and the shortest such remark for that date. A preview shows the same, and neither warning stops an approval.
-- An ambiguous remark with three or more readings is shown with two, even in a review. So those may leave out the one that the proposed code would add.
+- An ambiguous remark with three or more readings is shown with two. Wherever a review or a preview shows one as ambiguous afterwards, or in its warning of a clash, at least one of the two uses the proposed code.

@@ -4,7 +4,7 @@ import json { Json }
 import sha256
 import time { Date }
 import ../share/book { Code }
-import ../share/reading { Reading }
+import ../share/reading { Piece, Reading, is_reading }
 import ../share/splits { Line }
 import ./clash { shortest_clash }
 import ./effect { Effect, Trial }
@@ -166,17 +166,33 @@ fn compare(trial: Trial, affected: Affected) -> Comparison {
   }
 }
 
-// A settled remark's other reading is one that it would gain.
 fn read_after(trial: Trial, remark: Remark) -> Reading {
   claim remark.reads_as(trial.after, result) and shows_new_code(result, trial)
 
-  shown = remark.read(trial.after)
-  :settled(chosen, _) = shown else return shown
-  line = remark.line(trial.after)
+  with_new_code(trial, remark.line(trial.after), remark.read(trial.after))
+}
+
+// The usual two readings may both leave out the proposed code. The second then makes way for one
+// that has it.
+fn with_new_code(trial: Trial, line: Line, usual: Reading) -> Reading {
+  proved require is_reading(line, usual)
+  claim is_reading(line, result) and shows_new_code(result, trial)
+  claim result.verdict() == usual.verdict()
+  claim if usual is :settled(chosen, _) { result is :settled(kept, _) and kept == chosen }
+
+  match usual {
+    :settled(chosen, _) => :settled(chosen, gained_reading(trial, line, chosen))
+    :ambiguous(first, second, _) if not (first + second).any(it => it.letters == trial.letters) =>
+      :ambiguous(first, gained_reading(trial, line, first), true)
+    else => usual
+  }
+}
+
+fn gained_reading(trial: Trial, line: Line, other: [Piece]) -> List<Piece> {
   codes = split_with(line, trial.letters) else panic("the code is in a new split")
   gained = reading.spell_out(line, codes)
-  if gained == chosen { panic("the chosen reading doesn't have the code") }
-  :settled(chosen, gained)
+  if gained == other { panic("the other reading doesn't have the code") }
+  gained
 }
 
 // `last_day` is the latest log date on which it could happen, if it takes a retired code.
@@ -204,5 +220,6 @@ fn clash_on(trial: Trial, day: Date?) -> Reading? {
   text = try shortest_clash(book.codes.keys().map(letters => Text(letters)), trial.letters)
 
   // If no code that's left is retired, any day will do.
-  reading.read(Line { book, day: day else time.date(Moment.epoch()), text })
+  line = Line { book, day: day else time.date(Moment.epoch()), text }
+  with_new_code(trial, line, reading.read(line))
 }
