@@ -1,8 +1,9 @@
 import test_tabs { BrowserTab, css }
-import server/scenarios { becomes_true, kill, start, wait }
+import server/scenarios { TestClient, becomes_true, kill, start, wait }
 import ../account { joined }
 import ../main { play }
 import ../remarks { correct_as, entry, save_as }
+import ../sample_station { empty_station }
 import ../settlements { log_day, no_signal_station, settle_as, standing }
 import ./desk { tiles }
 
@@ -198,5 +199,48 @@ test "a reason that hasn't been sent isn't lost without a word" {
     }
 
     expect tab.screen().contains("UNSAVED")
+  })
+}
+
+// The screen of this remark, which is NOSIGOK, with a choice that hasn't been sent.
+fn unsent_choice(member: TestClient, id: Str) -> BrowserTab {
+  tab = member.open_tab("/log/{id}")
+  tab.click("Choose its reading")
+  tab.click("Choose NOSIG OK")
+  tab.type("Reason", "Steady all day")
+  tab
+}
+
+test "an unsent choice and its reason outlast a correction that's canceled, or only of the note" {
+  play(() => {
+    (_, ann) = empty_station()
+    id = save_as(ann, "NOSIGOK", log_day)
+    tab = unsent_choice(ann, id)
+    tab.click("Correct")
+    expect not tab.is_visible("Settle it")
+    tab.type("Flight or note", "Flight 9")
+    tab.click(each("Cancel", "Save the correction"))
+    expect verdict(tab) == ["Ambiguous"] and standing(ann, id) == "ambiguous"
+
+    tab.click("Settle it")
+    expect standing(ann, id) == "NOSIG OK by Ann (Steady all day)"
+  })
+}
+
+test "correcting the letters drops an unsent choice, and quotes its reason" {
+  play(() => {
+    (_, ann) = empty_station()
+    tab = unsent_choice(ann, save_as(ann, "NOSIGOK", log_day))
+    tab.click("Correct")
+    tab.type("Remark", "RAOK")
+    tab.click("Save the correction")
+    expect verdict(tab) == ["Clear"]
+      and tab.texts(css(".dropped span")) == [
+        "Your earlier choice, NOSIG OK, was dropped because the letters or the date were corrected. "
+          + "Its reason was “Steady all day”.",
+      ]
+
+    tab.click("Dismiss")
+    expect not tab.screen().contains("Steady all day")
   })
 }
