@@ -1,10 +1,12 @@
 import test_tabs { BrowserTab, css }
 import server/scenarios { TestClient, becomes_true, kill, start, wait }
 import ../account { joined }
+import ../logbook
 import ../main { play }
 import ../remarks { correct_as, entry, save_as }
 import ../sample_station { empty_station }
 import ../settlements { log_day, no_signal_station, settle_as, standing }
+import ../state { Note }
 import ./desk { tiles }
 
 with scenarios, test_tabs
@@ -190,6 +192,7 @@ test "a reason that hasn't been sent isn't lost without a word" {
     tab.click("Choose its reading")
     tab.click("Choose RA NOSIG")
     tab.type("Reason", "UNSAVED")
+    for button in each("", "Correct", "Correct Cancel").words() { tab.click(button) }
     wait(2s)
     if each(true, false) {
       tab.reload()
@@ -242,5 +245,62 @@ test "correcting the letters drops an unsent choice, and quotes its reason" {
 
     tab.click("Dismiss")
     expect not tab.screen().contains("Steady all day")
+  })
+}
+
+// What can happen on a remark's screen while a choice waits to be sent.
+type Interruption =
+  | cancel_correction
+  | cancel_deletion
+  | own_note
+  | own_date
+  | own_letters
+  | others_note
+  | others_date
+  | others_letters
+
+fn interrupt(tab: BrowserTab, chief: TestClient, id: Str, interruption: Interruption) {
+  var changed = chief.send(Server.logbook.one(id)).saved.entry
+  match interruption {
+    :cancel_correction | :cancel_deletion => {
+      tab.click(if interruption is :cancel_correction { "Correct" } else { "Delete" })
+      tab.click(css("dialog button, .correction button", text: "Cancel"))
+      return
+    }
+    :own_note | :others_note => changed.note = Note(changed.note + "9")
+    :own_date | :others_date => changed.logged_on = changed.logged_on.plus_days(1) else never
+    :own_letters | :others_letters => changed.text = changed.text + "X"
+  }
+
+  if interruption is :others_note | :others_date | :others_letters {
+    correct_as(chief, id, changed)
+    wait(15s)
+  } else {
+    tab.click("Correct")
+    tab.type("Remark", changed.text)
+    tab.type("Log date (UTC)", "{changed.logged_on}")
+    tab.type("Flight or note", changed.note)
+    tab.click("Save the correction")
+  }
+}
+
+test "whatever happens, an unsent choice stays until the letters or date change, and is then quoted" {
+  play(() => {
+    (chief, ann) = empty_station()
+    id = save_as(ann, "NOSIGOK", log_day)
+    tab = unsent_choice(ann, id)
+    for interruption in [each(Interruption.all), each(Interruption.all)] {
+      interrupt(tab, chief, id, interruption)
+    }
+
+    now = ann.send(Server.logbook.one(id)).saved.entry
+    if (now.text, "{now.logged_on}") == ("NOSIGOK", log_day) {
+      expect tab.count(css(".dropped")) == 0
+      tab.click("Settle it")
+      expect standing(ann, id) == "NOSIG OK by Ann (Steady all day)"
+    } else {
+      expect not tab.is_visible("Settle it")
+      expect tab.screen().split_text("Steady all day").list().size == 2
+    }
   })
 }
