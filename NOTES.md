@@ -46,6 +46,7 @@ The code book:
 - Codes and remarks are made of A to Z, 0 to 9, `+`, `-` and `/`. Small letters become capitals, and spaces are dropped. A code has up to 8 characters, and a remark up to 60.
 - Any of an ambiguous remark's readings can be chosen, with an optional reason of up to 200 characters. Its author or the chief may later choose another, or reopen it. Either is refused if its letters, date or settlement have changed since they looked, even if they've changed back.
 - At the desk, a reading is only chosen by picking it, and typed spaces choose nothing. The choice is dropped once it no longer fits the letters and the date that are typed. The desk then says so and quotes any reason, until that's dismissed or the remark is saved. An unfinished date drops nothing.
+- On a remark's screen, a choice that hasn't been sent stays, with its reason, while the remark is being corrected. It's dropped once anyone corrects the letters or the date, and the reason is then quoted.
 - Settled is a verdict of its own, and each remark counts under just one. Lists and searches go by the chosen reading alone, and not by the reason. The remark's screen adds who settled it, when and why, and one reading that wasn't chosen.
 - A remark keeps only its present settlement, so a reopened one doesn't say who reopened it.
 - A remark in a review has been given another reading when someone chooses another for it. One that only gains a split, by the approval of a different code, puts the review out of date if that changes the readings that the review has of it.

@@ -41,9 +41,8 @@ view RemarkScreen(id: Text) at "/log/{id}" in Station {
       shown={@remark.reading}
       on.close={@is_correcting = false}
     />
-  } else {
-    <ReadingCard remark={@remark}/>
   }
+  <ReadingCard remark={@remark} is_correcting={@is_correcting}/>
   <p class="muted provenance">
     "Saved by {@remark.author} on {locale.moment_date(@remark.saved_at)}."
     if @remark.last_correction is some((by, at)) {

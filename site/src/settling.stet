@@ -13,22 +13,26 @@ import ./layout { Field }
 import ./reading_picker { ReadingPicker }
 import ./readings { FullReading, Split }
 
-pub view ReadingCard(remark: RemarkPage) {
-  <div class="card stack">
-    <FullReading reading={remark.reading}/>
-    if remark.settlement is some(it) {
-      <p class="settlement">
-        "Settled by {it.by} on {locale.date_time(it.at)}."
-        if not it.reason.is_blank() { " " <span class="reason">"“{it.reason}”"</span> }
-      </p>
+// While the remark is being corrected, this shows only a choice that hasn't been sent.
+pub view ReadingCard(remark: RemarkPage, is_correcting: Bool) {
+  <div class="card stack reading-card">
+    if not is_correcting {
+      <FullReading reading={remark.reading}/>
+      if remark.settlement is some(it) {
+        <p class="settlement">
+          "Settled by {it.by} on {locale.date_time(it.at)}."
+          if not it.reason.is_blank() { " " <span class="reason">"“{it.reason}”"</span> }
+        </p>
+      }
     }
     if remark.may_correct and remark.reading.verdict() is :ambiguous | :settled {
-      <Settling remark={remark}/>
+      // New letters or a new date drop a choice. Stet quotes the reason as its form goes.
+      <Settling key={remark.seen.rewrite_count} remark={remark} is_correcting={is_correcting}/>
     }
   </div>
 }
 
-view Settling(remark: RemarkPage) {
+view Settling(remark: RemarkPage, is_correcting: Bool) {
   live decision = calls.deciding_on(remark.seen)
   live latest_book = Server.codes.whole_book()
   live day = remark.saved.entry.logged_on
@@ -43,7 +47,6 @@ view Settling(remark: RemarkPage) {
 
   (some(book), some(text)) = (@latest_book, RemarkText.of(remark.saved.entry.text)) else return
 
-  // Someone may correct the remark after a reading has been picked.
   preview = reading.settle(Line { book, day: @day, text }, @picked else [])
 
   if preview is some(:settled(pieces, _)) {
@@ -51,12 +54,12 @@ view Settling(remark: RemarkPage) {
       <h2>"Your choice"</h2>
       <Split pieces={pieces}/>
       <Field label="Reason" name="reason" placeholder="Optional" autocomplete="off" autofocus/>
-      <footer>
+      <footer hidden={is_correcting}>
         <button type="button" on.click={@picked = none}>"Cancel"</button>
-        <button class="primary">"Settle it"</button>
+        <button class="primary" disabled={is_correcting}>"Settle it"</button>
       </footer>
     </form>
-  } else {
+  } else if not is_correcting {
     <div class="row">
       <button on.click={@is_picking = true}>
         <Icon name={icons.pin}/>

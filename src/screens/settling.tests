@@ -238,13 +238,28 @@ test "correcting the letters drops an unsent choice, and quotes its reason" {
     tab.type("Remark", "RAOK")
     tab.click("Save the correction")
     expect verdict(tab) == ["Clear"]
-      and tab.texts(css(".dropped span")) == [
-        "Your earlier choice, NOSIG OK, was dropped because the letters or the date were corrected. "
-          + "Its reason was “Steady all day”.",
-      ]
+    expect tab.has_text(css("#notices"), "You had typed: “Steady all day”")
 
     tab.click("Dismiss")
     expect not tab.screen().contains("Steady all day")
+  })
+}
+
+test "a choice that waited behind a correction doesn't replace a settlement made meanwhile" {
+  play(() => {
+    (chief, ann) = empty_station()
+    id = save_as(ann, "NOSIGOK", log_day)
+    tab = unsent_choice(ann, id)
+    tab.click("Correct")
+    tab.press_in("Reason", "enter")
+    expect standing(ann, id) == "ambiguous"
+
+    settle_as(chief, id, "NO SIG OK")
+    wait(each(0s, 15s))
+    tab.click("Cancel")
+    tab.click("Settle it")
+    expect tab.has_text(css("body"), "changed since")
+    expect standing(ann, id) == "NO SIG OK by Station chief ()"
   })
 }
 
@@ -295,7 +310,7 @@ test "whatever happens, an unsent choice stays until the letters or date change,
 
     now = ann.send(Server.logbook.one(id)).saved.entry
     if (now.text, "{now.logged_on}") == ("NOSIGOK", log_day) {
-      expect tab.count(css(".dropped")) == 0
+      expect not tab.screen().contains("You had typed")
       tab.click("Settle it")
       expect standing(ann, id) == "NOSIG OK by Ann (Steady all day)"
     } else {
