@@ -5,10 +5,12 @@
 .sky input { width: 100%; height: auto; padding: .6rem .9rem; background: var(--card); color: var(--foreground); font-size: clamp(1.2rem, 4vw, 1.7rem) }
 .sky :global(.field-error) { color: white }
 .reader .live-reading { display: grid; align-content: center; min-height: 9.5rem; padding: 1.2rem 1.5rem }
-.reader > :global(.form-error), .reader > :global(.dropped) { margin: 0 1.5rem 1rem }
+.reader > :global(.form-error), .dropped { margin: 0 1.5rem 1rem }
 
 .choosing { display: flex; flex-wrap: wrap; align-items: end; gap: .8rem; padding: 0 1.5rem 1.2rem }
 .choosing > :global(div) { flex: 1 1 14rem }
+.dropped { align-items: center; max-width: none }
+.dropped span { flex: 1; overflow-wrap: anywhere }
 
 .details { display: grid; grid-template-columns: 11rem 1fr auto; align-items: start; gap: .8rem; padding: 1rem 1.5rem 1.2rem; border-top: 1px solid var(--border) }
 .details button { margin-top: 1.65rem }

@@ -10,7 +10,6 @@ import ../../share/shorthand { RemarkText }
 import ../../share/splits { Line }
 import ../../src/remarks { NewEntry }
 import ../../src/settlements { Choice }
-import ./dropped { Dropped, DroppedNotice }
 import ./layout { Field }
 import ./reading_picker { ReadingPicker }
 import ./readings { FullReading }
@@ -93,7 +92,7 @@ pub view Reader(book: Book) {
       choice={edit @draft.choice}
       on.drop={@dropped = value}
     />
-    <DroppedNotice dropped={edit @dropped} because="it no longer fitted the letters and the date"/>
+    if @dropped is some(it) { <DroppedNotice dropped={it} on.dismiss={@dropped = none}/> }
     <div class="details">
       <Field
         label="Log date (UTC)"
@@ -167,6 +166,19 @@ view Choosing(book: Book, day: Date, typed: Str, edit choice: Draft<Choice?>, on
       on.close={@is_picking = false}
     />
   }
+}
+
+// A choice that stopped fitting. Its reason is as it was typed, so it may be too long for a Choice.
+data Dropped { codes: List<Text>, reason: Text }
+
+view DroppedNotice(dropped: Dropped, on.dismiss) {
+  <div class="alert warning dropped" role="alert">
+    <span>
+      "Your earlier choice, {dropped.codes.join(" ")}, was dropped because it no longer fitted the letters and the date."
+      if not dropped.reason.is_blank() { " Its reason was “{dropped.reason}”." }
+    </span>
+    <button type="button" class="small" on.click={on.dismiss()}>"Dismiss"</button>
+  </div>
 }
 
 // `chosen` is the reading that it's settled as, if any.
