@@ -79,7 +79,11 @@ test "a remark lists the proposals that would change it, and only its author can
     }
 
     tab = joined("bo").open_tab("/log/{station.ids[3]}")
-    expect tab.texts(css(".prospects div")) == ["gusty would explain it", "blown would explain it"]
+    expect tab.texts(css(".prospects div")) == [
+      "gusty would explain it",
+      "popped would explain no more of it, but it would rely on that code",
+      "blown would explain it",
+    ]
     expect not tab.is_visible("Correct") and not tab.is_visible("Delete")
   })
 }
