@@ -48,7 +48,7 @@ input.shorthand::placeholder { font-weight: 400; letter-spacing: 0; text-transfo
 .log .row-link { display: block; padding-block: .3rem }
 .reason, .outcome p { font-style: italic; overflow-wrap: anywhere }
 
-#notices { overflow-wrap: anywhere }
+#notices, dialog p, dialog .field-error { overflow-wrap: anywhere }
 .me { display: flex; align-items: center; gap: .5rem; color: inherit; text-decoration: none }
 
 .sign-in { width: 100%; max-width: 24rem; margin-inline: auto }
