@@ -16,7 +16,7 @@ import ./proposals { add_code, propose_as }
 import ./remarks { entry, save_as }
 import ./reset
 import ./reviews { stakes }
-import ./revisions { Wording, history, open_last_day }
+import ./revisions { Wording, ask_about, history, open_last_day }
 import ./settlements { choice, log_day, look_at, no_signal_station, standing, tally }
 
 with scenarios
@@ -116,6 +116,26 @@ test "a last day is moved back as a remark is saved, which isn't cut off once it
     })
 
     expect outcomes == ["2001-12-31", "unexplained"] or outcomes == ["2003-06-30", "clear"]
+  })
+}
+
+test "a later day is confirmed as a remark is saved, which only relies on it if it came second" (
+  seed: Seed,
+) {
+  play(() => {
+    (chief, ann) = hydrogen_station()
+    _ = save_as(ann, "H2X", "2004-01-01")
+    (seen, asked) = (open_last_day(chief, "H2"), ask_about(chief, "H2", "2005-03-31"))
+    outcomes = race(seed, i => {
+      if i == 0 {
+        _ = chief.post_call(Server.revisions.correct_last_day(seen, day("2005-03-31"), asked))
+        return last_day_of(chief, "H2")
+      }
+
+      standing(ann, save_as(ann, "H2RA", "2005-01-01"))
+    })
+
+    expect outcomes == ["2005-03-31", "clear"] or outcomes == ["2003-06-30", "unexplained"]
   })
 }
 

@@ -58,6 +58,7 @@ def check_approval(chief, codes, remarks, letters):
     assert counts["explains"] == changes["unexplained", "clear"], counts
     assert counts["confuses"] == changes["clear", "ambiguous"], counts
     assert counts["muddles"] == changes["unexplained", "ambiguous"], counts
+    assert counts["helps"] + counts["locks"] == changes["unexplained", "unexplained"], counts
     chief.timed("reviews/waiting", page=1)
     chief.timed("decisions/approve", seen=review["stakes"], reply="")
     chief.timed("codes/one", typed=letters)
@@ -106,6 +107,25 @@ def check_correcting_last_day(chief):
     assert counts["clear"] == REMARKS, counts
 
 
+def check_confirming_last_day(chief):
+    """Every remark is as long as can be, and unexplained until the last day reaches it."""
+    fill(chief, {"H2", "A", "AA"}, [])
+    chief.call("revisions/retire", seen={"letters": "H2", "meaning": "h2"}, last_day="1989-12-31")
+    kinds = ["H2" * 30, "H2" + "A" * 58, "H2" * 29 + "XX", "H2" * 29 + "XX"]
+    remarks = [kinds[number % 4] for number in range(REMARKS)]
+    fill(chief, [], remarks)
+
+    reach = chief.timed("revisions/reach_of", letters="H2", last_day="2020-01-01")
+    expected = collections.Counter(verdict({"H2", "A", "AA"}, text) for text in remarks)
+    asked = {"clear": reach["explained"], **{it: reach[it] for it in ["ambiguous", "unexplained"]}}
+    assert asked == expected, reach
+
+    seen = chief.call("codes/one", typed="H2")["seen"]
+    chief.timed("revisions/correct_last_day", seen=seen, last_day="2020-01-01", confirmed=reach)
+    counts = {it["verdict"]: it["count"] for it in chief.call("overview/of_log")["counts"]}
+    assert counts == {"settled": 0, **expected}, counts
+
+
 def check_keeping_readings(chief):
     fill(chief, {"RA", "NO", "SIG", "NOSIG", "DRY", "RY"}, ["RADRY"] * 3000 + ["RA"] * 17_000)
     review = chief.timed("reviews/one", id=chief.propose("RAD"), page=1)
@@ -135,3 +155,6 @@ with running_server():
 
 with running_server():
     check_correcting_last_day(sign_in())
+
+with running_server():
+    check_confirming_last_day(sign_in())
