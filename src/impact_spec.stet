@@ -67,7 +67,8 @@ pub spec fn is_comparison(shown: Comparison, it: Affected, trial: Trial) -> Bool
 pub spec fn shows_new_code(shown: Reading, trial: Trial) -> Bool {
   match shown {
     :settled(_, other) => has_code(other, trial.letters)
-    :ambiguous(first, second, _) => has_code(first, trial.letters) or has_code(second, trial.letters)
+    :ambiguous(first, second, _) =>
+      has_code(first, trial.letters) or has_code(second, trial.letters)
     :clear(_) | :unexplained(_) => true
   }
 }

@@ -92,7 +92,9 @@ pub view Reader(book: Book) {
       choice={edit @draft.choice}
       on.drop={@dropped = value}
     />
-    if @dropped is some(it) { <DroppedNotice dropped={it} on.dismiss={@dropped = none}/> }
+    if @dropped is some(it) {
+      <DroppedNotice dropped={it} on.dismiss={@dropped = none}/>
+    }
     <div class="details">
       <Field
         label="Log date (UTC)"
@@ -160,7 +162,11 @@ view Choosing(book: Book, day: Date, typed: Str, edit choice: Draft<Choice?>, on
       day={day}
       text={remark}
       on.pick={
-        if @choice.is_on() { @choice.codes.set(value) } else { @choice.set(Choice { codes: value }) }
+        if @choice.is_on() {
+          @choice.codes.set(value)
+        } else {
+          @choice.set(Choice { codes: value })
+        }
         @is_picking = false
       }
       on.close={@is_picking = false}
