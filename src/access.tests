@@ -1,15 +1,17 @@
+import calls { Seen }
 import server/access_test { Customer }
 import server/request_search
 import server/scenarios { TestClient, anonymous }
 import server/two_worlds
 import ../share/book { Topic }
 import ../share/shorthand { Letters }
+import ../share/splits { day }
 import ./account { joined, signed_in }
 import ./main { play }
 import ./people { invitation, invited }
 import ./proposals { add_code, propose_as }
 import ./remarks { NewEntry, correct_as, delete_as, entry, new_entry, save_as }
-import ./revisions { correct_last_day_as, retire_as, reword_as }
+import ./revisions { SeenRetirement, correct_last_day_as, retire_as, reword_as }
 import ./settlements { choice, reopen_as, settle_as }
 
 // Everyone at the station shares its data, so this tests that a visitor or someone who has left
@@ -32,6 +34,12 @@ test "only the chief can tell what a member's email address is" with scenarios {
       () => chief.post_call(Server.people.invite("Ann", "ann@example.com", :observer)),
       () => chief.post_call(Server.people.invite("Ann", "amy@example.com", :observer)),
     )
+
+    // The test can't make up this call's arguments by itself.
+    seen = Seen.of(SeenRetirement { letters: "H2", change_count: 0 })
+    for outsider in [bo, anonymous()] {
+      _ = outsider.post_call(Server.revisions.correct_last_day(seen, day("2005-03-31"), none))
+    }
   })
 }
 
