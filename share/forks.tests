@@ -1,4 +1,5 @@
-import ./splits { Sentence, Word, all_splits, book_of, some_day, spelled }
+import ./samples { Sentence, Word, book_of, some_day, spelled }
+import ./slow_models { all_splits }
 
 test "a fork skips the codes that all splits have, and offers no dead end" {
   book = book_of(["RA", "N", "NO", "SIG", "NOSIG"])

@@ -1,4 +1,5 @@
-import ./splits { Sentence, Word, all_splits, book_of, day, some_day, spelled }
+import ./samples { Sentence, Word, book_of, day, some_day, spelled }
+import ./slow_models { all_splits, fewest_unexplained }
 
 fn reading(codes: [Text], text: Str) -> Reading {
   read(Line { book: book_of(codes), day: some_day, text })
@@ -28,20 +29,6 @@ test "a code that was retired before the remark's day is a gap" {
   book.codes["GAS"] = Code { meaning: "gas", topic: :other, last_day: day("1998-05-31") }
   expect read(Line { book, day: some_day, text: "GASOK" }) is :unexplained(pieces)
     and in_words(pieces) == "[GAS?] · ok"
-}
-
-// The slow model of how few characters can be left unexplained.
-pub fn fewest_unexplained(codes: [Text], text: Str) -> Int {
-  if text.is_empty() { return 0 }
-
-  var fewest = 1 + fewest_unexplained(codes, text[1..])
-  for code in Set.of(codes) {
-    if text.strip_prefix(code) is some(rest) {
-      fewest = min(fewest, fewest_unexplained(codes, rest))
-    }
-  }
-
-  fewest
 }
 
 test "it agrees with trying every split" (words: List<Word>, sentence: Sentence) {

@@ -1,40 +1,6 @@
 import ./book { Code }
-import ./shorthand { Letters }
-
-pub fn day(text: Str) -> Date { Date.parse(text) else panic("not a date") }
-
-pub const some_day = day("2027-02-10")
-
-// Each code means its own letters in lower case.
-pub fn book_of(codes: [Text]) -> Book {
-  var book = Book {}
-  for text in codes {
-    letters = Letters.of(text) else panic("not a code")
-    book.codes[letters] = Code { meaning: text.lower_ascii(), topic: :other }
-  }
-
-  book
-}
-
-// With only two letters, generated codes overlap often.
-pub type Sign = a | b
-pub type Word = List<Sign> where 1 <= it.size <= 4
-pub type Sentence = List<Sign> where 1 <= it.size <= 10
-
-pub fn spelled(signs: [Sign]) -> Text { signs.map(sign => sign.name).join("").upper_ascii() }
-
-// The slow model, which tries every code at every place.
-pub fn all_splits(codes: [Text], text: Str) -> List<List<Text>> {
-  if text.is_empty() { return [[]] }
-
-  var found = List<List<Text>>()
-  for code in Set.of(codes) {
-    rest = text.strip_prefix(code) else continue
-    for split in all_splits(codes, rest) { found.push([code] + split) }
-  }
-
-  found
-}
+import ./samples { Sentence, Word, book_of, day, some_day, spelled }
+import ./slow_models { all_splits }
 
 fn split(codes: [Text], text: Str) -> Splits {
   Line { book: book_of(codes), day: some_day, text }.splits()

@@ -4,15 +4,17 @@ import server/request_search
 import server/scenarios { TestClient, anonymous }
 import server/two_worlds
 import ../share/book { Topic }
+import ../share/samples { day }
 import ../share/shorthand { Letters }
-import ../share/splits { day }
 import ./account { joined, signed_in }
 import ./main { play }
 import ./people { invitation, invited }
-import ./proposals { add_code, propose_as }
-import ./remarks { NewEntry, correct_as, delete_as, entry, new_entry, save_as }
-import ./revisions { SeenRetirement, correct_last_day_as, retire_as, reword_as }
-import ./settlements { choice, reopen_as, settle_as }
+import ./remarks { NewEntry }
+import ./revisions { SeenRetirement }
+import ./testing/actions {
+  add_code, choice, correct_as, correct_last_day_as, delete_as, entry, new_entry, propose_as,
+  reopen_as, retire_as, reword_as, save_as, settle_as,
+}
 
 // Everyone at the station shares its data, so this tests that a visitor or someone who has left
 // gets none of it, and that an observer can't use what's only for the chief. It finds each export

@@ -1,4 +1,5 @@
-import ../share/splits { Word, all_splits, spelled }
+import ../share/samples { Word, spelled }
+import ../share/slow_models { all_splits }
 
 test "a code clashes if it's made of others, is part of one, or straddles two" {
   expect shortest_clash(["NO", "ICE", "NOICE"], each("NOICE", "ICE")) == "NOICE"

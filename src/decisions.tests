@@ -2,11 +2,9 @@ import server/scenarios
 import ./codes
 import ./logbook
 import ./main { play }
-import ./proposals { propose_as }
-import ./remarks { save_as }
-import ./reviews { stakes }
-import ./revisions { retire_as }
-import ./settlements { log_day, no_signal_station, settle_as, standing, tally }
+import ./settlements { log_day, no_signal_station }
+import ./testing/actions { approve, propose_as, retire_as, save_as, settle_as, stakes }
+import ./testing/lookups { standing, tally }
 
 with scenarios
 
@@ -18,7 +16,7 @@ test "keeping readings settles the clear remarks that would be ambiguous, and no
     )
     settle_as(ann, ids[5], "RA DRY NOSIG", "Steady")
     keeps = each(true, false)
-    proposals.approve(chief, propose_as(ann, "RAD", "radar"), keeps_readings: keeps)
+    approve(chief, propose_as(ann, "RAD", "radar"), keeps_readings: keeps)
 
     kept = "RA DRY by Station chief (Kept when RAD was approved)"
     expect ids.map(id => standing(ann, id)) == [
@@ -38,11 +36,7 @@ test "bringing back a retired code keeps the readings of the remarks after its l
     (chief, ann) = no_signal_station()
     retire_as(chief, "NOSIG", "2019-12-31")
     ids = ["2019-12-31", log_day].map(day => save_as(ann, "NOSIG", day))
-    proposals.approve(
-      chief,
-      propose_as(ann, "NOSIG", "no significant change"),
-      keeps_readings: true,
-    )
+    approve(chief, propose_as(ann, "NOSIG", "no significant change"), keeps_readings: true)
     expect ids.map(id => standing(ann, id))
       == ["ambiguous", "NO SIG by Station chief (Kept when NOSIG was approved)"]
   })

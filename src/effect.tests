@@ -1,5 +1,6 @@
-import ../share/reading { fewest_unexplained }
-import ../share/splits { Sentence, Word, all_splits, book_of, day, some_day, spelled }
+import ../share/reading
+import ../share/samples { Sentence, Word, book_of, day, some_day, spelled }
+import ../share/slow_models { all_splits, fewest_unexplained }
 
 fn trial(book: Book, letters: Str) -> Trial {
   Trial(book, Letters.of(letters) else never, Code { meaning: "new", topic: :other })

@@ -1,6 +1,7 @@
 import ../share/book { Book }
+import ../share/samples { Sign, day, spelled }
 import ../share/shorthand { Letters }
-import ../share/splits { Sign, all_splits, day, spelled }
+import ../share/slow_models { all_splits }
 import ./clash { all_texts, is_clash }
 
 // Days are numbered. No code is retired as late as `any_later_day`.

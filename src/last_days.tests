@@ -1,18 +1,17 @@
 // Correcting a retired code's last day.
 import server/scenarios { TestClient, kill, start }
 import ../share/book { Code }
-import ../share/shorthand { Letters }
-import ../share/splits { day }
+import ../share/samples { day }
 import ./account { joined, signed_in }
 import ./codes
 import ./main { play }
-import ./proposals { add_code }
-import ./remarks { Entry, correct_as, delete_as, entry, save_as }
-import ./revisions {
-  ask_about, confirm_as, correct_last_day_as, insist_on_last_day, history, open_last_day, remove_as,
-  retire_as, reword_as,
+import ./remarks { Entry }
+import ./revisions
+import ./testing/actions {
+  add_code, ask_about, confirm_as, correct_as, correct_last_day_as, delete_as, entry,
+  insist_on_last_day, open_last_day, remove_as, retire_as, reword_as, save_as, settle_as,
 }
-import ./settlements { settle_as, standing }
+import ./testing/lookups { history, last_day_of, standing }
 
 with scenarios
 
@@ -26,11 +25,6 @@ pub fn hydrogen_station() -> (TestClient, TestClient) {
   _ = save_as(ann, "H2OK", "1998-04-02")
   _ = save_as(ann, "RAOK", "2002-01-01")
   (chief, ann)
-}
-
-pub fn last_day_of(member: TestClient, letters: Letters) -> Text {
-  code = member.send(Server.codes.whole_book()).codes[letters]
-  if code.last_day is some(last) { "{last}" } else { "in use" }
 }
 
 test "a corrected last day outlasts a restart, and nothing else in the book changes" {

@@ -2,16 +2,16 @@
 import extra/data_table { Query }
 import server/scenarios { TestClient, kill, start }
 import ../share/book { Book }
+import ../share/samples { Sign, day, spelled }
 import ../share/shorthand { Letters }
-import ../share/splits { Sign, all_splits, spelled }
+import ../share/slow_models { all_splits }
 import ./account { signed_in }
 import ./codes
 import ./logbook { ShownRemark }
 import ./main { play }
-import ./proposals { add_code }
-import ./remarks { correct_as, delete_as, entry, save_as }
-import ./revisions {
-  ask_about, confirm_as, correct_last_day_as, insist_on_last_day, remove_as, retire_as, reword_as,
+import ./testing/actions {
+  add_code, ask_about, confirm_as, correct_as, correct_last_day_as, delete_as, entry,
+  insist_on_last_day, remove_as, retire_as, reword_as, save_as,
 }
 
 with scenarios
@@ -91,7 +91,7 @@ test "a last day is refused just when it harms a remark, and asked about just wh
     // So that every run has a later day that meets the code's letters.
     _ = save_as(chief, letters + (ending.map(it => spelled(it)) else ""), "2027-02-04")
     for number in days.map(it => Int(it)) + [4] {
-      (before, last_day) = (chief.send(Server.codes.whole_book()), splits.day("2027-02-0{number}"))
+      (before, last_day) = (chief.send(Server.codes.whole_book()), day("2027-02-0{number}"))
       var after = copy before
       after.codes[letters].last_day = last_day
       saved = whole_log(chief)
@@ -160,20 +160,20 @@ fn pick<T: Copy>(all: [T], number: u8) -> T? {
 fn attempt(chief: TestClient, step: Step, promised: Map<Letters, Text>) {
   (book, log) = (chief.send(Server.codes.whole_book()), whole_log(chief))
   match step {
-    :save(signs, day) => _ = save_as(chief, spelled(signs), "2027-02-0{day}")
-    :correct(which, signs, day) => {
+    :save(signs, number) => _ = save_as(chief, spelled(signs), "2027-02-0{number}")
+    :correct(which, signs, number) => {
       remark = pick(log, which) else return
-      correct_as(chief, remark.id, entry(spelled(signs), "2027-02-0{day}"))
+      correct_as(chief, remark.id, entry(spelled(signs), "2027-02-0{number}"))
     }
     :delete(which) => if pick(log, which) is some(remark) { delete_as(chief, remark.id) }
     :add(signs) => add_code(chief, spelled(signs), "first") catch e { expect e.field == "letters" }
-    :retire(which, day) => {
+    :retire(which, number) => {
       letters = pick(book.codes.keys(), which) else return
-      retire_as(chief, letters, "2027-02-0{day}") catch e { expect e.kind is :invalid }
+      retire_as(chief, letters, "2027-02-0{number}") catch e { expect e.kind is :invalid }
     }
-    :correct_last_day(which, day) => {
+    :correct_last_day(which, number) => {
       letters = pick(book.codes.keys(), which) else return
-      insist_on_last_day(chief, letters, "2027-02-0{day}") catch e { expect e.kind is :invalid }
+      insist_on_last_day(chief, letters, "2027-02-0{number}") catch e { expect e.kind is :invalid }
     }
     :bring_back(which) => {
       letters = pick(book.codes.keys(), which) else return

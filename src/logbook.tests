@@ -1,16 +1,9 @@
 import server/scenarios { TestClient }
 import ./main { play }
 import ./sample_station { sample_station }
+import ./testing/lookups { found }
 
 with scenarios
-
-pub fn found(
-  member: TestClient,
-  query: Query = Query {},
-  relying_on: Letters? = none,
-) -> List<Text> {
-  member.send(Server.logbook.search(query, relying_on)).rows.map(it => it.text)
-}
 
 test "the log is in the order of its dates, and not of when it was typed" {
   play(() => {

@@ -1,8 +1,7 @@
 import server/scenarios
 import ./main { play }
-import ./proposals { add_code }
-import ./remarks { save_as }
 import ./sample_station { sample_station }
+import ./testing/actions { add_code, save_as }
 
 with scenarios
 

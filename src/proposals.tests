@@ -1,24 +1,12 @@
 import calls { Seen }
 import server/scenarios { TestClient }
 import ./account { joined, signed_in }
+import ./decisions
 import ./main { play }
 import ./reviews
-import ./decisions
+import ./testing/actions { approve, propose_as }
 
 with scenarios
-
-pub fn propose_as(member: TestClient, letters: Str, meaning: Meaning) -> Text {
-  member.send(Server.proposals.propose(Idea { letters, meaning }))
-}
-
-pub fn approve(chief: TestClient, id: Str, keeps_readings: Bool = false) {
-  stakes = chief.send(Server.reviews.one(id, 1)).stakes
-  chief.send(Server.decisions.approve(Seen.of(stakes), "", keeps_readings))
-}
-
-pub fn add_code(chief: TestClient, letters: Str, meaning: Meaning) {
-  approve(chief, propose_as(chief, letters, meaning))
-}
 
 fn endings(member: TestClient) -> List<Text> {
   member.send(Server.proposals.ended(Query {})).rows.map(it => {

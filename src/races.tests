@@ -4,20 +4,24 @@ import calls { Edit }
 import sim { Seed }
 import tasks
 import server/scenarios { anonymous }
-import ../share/splits { day }
+import ../share/samples { day }
 import ./account { joined, signed_in }
 import ./codes
 import ./decisions
-import ./last_days { hydrogen_station, last_day_of }
+import ./last_days { hydrogen_station }
 import ./logbook
 import ./main { play }
 import ./people { invitation, invited }
-import ./proposals { add_code, propose_as }
-import ./remarks { entry, save_as }
+import ./proposals
+import ./remarks
 import ./reset
-import ./reviews { stakes }
-import ./revisions { Wording, ask_about, history, open_last_day }
-import ./settlements { choice, log_day, look_at, no_signal_station, standing, tally }
+import ./reviews
+import ./revisions { Wording }
+import ./settlements { log_day, no_signal_station }
+import ./testing/actions {
+  add_code, ask_about, choice, entry, look_at, open_last_day, propose_as, save_as, stakes,
+}
+import ./testing/lookups { history, last_day_of, standing, tally }
 
 with scenarios
 

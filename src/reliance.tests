@@ -1,6 +1,7 @@
 import ../share/book { Code }
 import ../share/reading
-import ../share/splits { Sentence, Word, all_splits, book_of, day, some_day, spelled }
+import ../share/samples { Sentence, Word, book_of, day, some_day, spelled }
+import ../share/slow_models { all_splits }
 
 fn relied_on(codes: [Text], text: Str) -> List<Text> {
   line = Line { book: book_of(codes), day: some_day, text }

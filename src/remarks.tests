@@ -1,25 +1,13 @@
 import server/scenarios { TestClient, anonymous, kill, start }
-import ../share/splits { day }
 import ./account { joined, signed_in }
-import ./logbook { found }
+import ./logbook
 import ./main { play }
-import ./proposals { add_code }
-import ./revisions { reword_as }
+import ./testing/actions {
+  add_code, correct_as, delete_as, entry, new_entry, reword_as, save_as, seen_remark,
+}
+import ./testing/lookups { found }
 
 with scenarios
-
-// A scene starts on March 1, 2027.
-pub fn entry(text: Str, logged_on: Str = "2027-02-10") -> Entry {
-  Entry { text, logged_on: day(logged_on) }
-}
-
-pub fn new_entry(text: Str, logged_on: Str = "2027-02-10") -> NewEntry {
-  NewEntry { text, logged_on: day(logged_on) }
-}
-
-pub fn save_as(member: TestClient, text: Str, logged_on: Str = "2027-02-10") -> Text {
-  member.send(Server.remarks.save(new_entry(text, logged_on)))
-}
 
 test "a remark is saved once, even if it's sent again after the server is killed" {
   play(() => {
@@ -45,20 +33,6 @@ test "a remark has to be shorthand, from a day that has come" {
       and e.field == "logged_on"
     _ = ann.send(Server.remarks.save(new_entry("A".repeat(60), "2027-03-01")))
   })
-}
-
-fn seen_remark(member: TestClient, id: Str) -> Seen<SavedEntry> {
-  Seen.of(member.send(Server.logbook.one(id)).saved)
-}
-
-pub fn delete_as(member: TestClient, id: Str) {
-  member.send(Server.remarks.delete(seen_remark(member, id)))
-}
-
-pub fn correct_as(member: TestClient, id: Str, corrected: Entry) {
-  page = member.send(Server.logbook.one(id))
-  change = Edit.of(page.saved.entry, corrected)
-  _ = member.send(Server.remarks.correct(id, change, page.settlement is not none))
 }
 
 test "only its author or the chief corrects or deletes a remark, and only they are offered that" {

@@ -3,17 +3,15 @@ import server/scenarios { TestClient, wait }
 import ./decisions
 import ./logbook
 import ./main { play }
-import ./proposals { add_code, approve, propose_as }
-import ./remarks { correct_as, delete_as, entry, save_as }
-import ./revisions { reword_as }
 import ./sample_station { sample_station }
-import ./settlements { log_day, no_signal_station, reopen_as, settle_as, spaced, standing }
+import ./settlements { log_day, no_signal_station }
+import ./testing/actions {
+  add_code, approve, correct_as, delete_as, entry, propose_as, reopen_as, reword_as, save_as,
+  settle_as, stakes,
+}
+import ./testing/lookups { spaced, standing }
 
 with scenarios
-
-pub fn stakes(member: TestClient, id: Str) -> Seen<Stakes> {
-  Seen.of(member.send(Server.reviews.one(id, 1)).stakes)
-}
 
 fn impact_of(member: TestClient, id: Str, page: Int = 1) -> Impact {
   member.send(Server.reviews.one(id, page)).impact else panic("it can't be approved")

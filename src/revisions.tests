@@ -1,64 +1,17 @@
 import server/scenarios { TestClient, kill, start }
 import ../share/reading
-import ../share/splits { day }
+import ../share/samples { day }
 import ./account { joined, signed_in }
 import ./codes
 import ./logbook
 import ./main { play }
-import ./proposals { add_code, approve, propose_as }
-import ./remarks { correct_as, delete_as, entry, save_as }
+import ./testing/actions {
+  add_code, approve, correct_as, delete_as, entry, propose_as, remove_as, retire_as, reword_as,
+  save_as, seen_code,
+}
+import ./testing/lookups { history }
 
 with scenarios
-
-fn saved_code(member: TestClient, letters: Letters) -> Code {
-  member.send(Server.codes.one(letters)).code else fail calls.not_found()
-}
-
-fn seen_code(member: TestClient, letters: Letters) -> Seen<SeenCode> {
-  Seen.of(SeenCode(letters, saved_code(member, letters)))
-}
-
-pub fn retire_as(member: TestClient, letters: Letters, last_day: Str) {
-  member.send(Server.revisions.retire(seen_code(member, letters), day(last_day)))
-}
-
-// What the form for correcting a last day goes by, once it has been opened.
-pub fn open_last_day(member: TestClient, letters: Letters) -> Seen<SeenRetirement> {
-  Seen.of(member.send(Server.codes.one(letters)).seen)
-}
-
-pub fn correct_last_day_as(member: TestClient, letters: Letters, last_day: Str) {
-  member.send(Server.revisions.correct_last_day(open_last_day(member, letters), day(last_day)))
-}
-
-// What the chief would be asked about a last day.
-pub fn ask_about(member: TestClient, letters: Letters, last_day: Str) -> Reach? {
-  member.send(Server.revisions.reach_of(letters, day(last_day)))
-}
-
-pub fn confirm_as(member: TestClient, letters: Letters, last_day: Str, asked: Reach?) {
-  seen = open_last_day(member, letters)
-  member.send(Server.revisions.correct_last_day(seen, day(last_day), asked))
-}
-
-// Corrects a last day, and says yes to any question.
-pub fn insist_on_last_day(member: TestClient, letters: Letters, last_day: Str) {
-  confirm_as(member, letters, last_day, ask_about(member, letters, last_day))
-}
-
-pub fn reword_as(member: TestClient, letters: Letters, meaning: Meaning, topic: Topic = :other) {
-  code = saved_code(member, letters)
-  was = Wording { meaning: code.meaning, topic: code.topic }
-  _ = member.send(Server.revisions.reword(letters, Edit.of(was, Wording { meaning, topic })))
-}
-
-pub fn remove_as(member: TestClient, letters: Letters) {
-  member.send(Server.revisions.remove(seen_code(member, letters)))
-}
-
-pub fn history(member: TestClient, letters: Str) -> List<Text> {
-  member.send(Server.codes.one(letters)).history.map(line => line.what).reversed()
-}
 
 test "a code that nothing relies on can be reworded or removed, and its letters used again" {
   play(() => {

@@ -1,12 +1,12 @@
 // A small station for scenes. Its remarks are chosen so that likely mistakes give other answers.
 import server/scenarios { TestClient }
 import ../share/book { Meaning, Topic }
-import ../share/splits { day }
+import ../share/samples { day }
 import ./account { joined, signed_in }
-import ./proposals { Idea, add_code, approve }
+import ./proposals { Idea }
 import ./remarks { NewEntry }
-import ./revisions { retire_as }
 import ./state { Note }
+import ./testing/actions { add_code, approve, retire_as }
 
 const sample_codes: List<(Text, Meaning, Topic)> = [
   ("BLN", "balloon", :balloon),

@@ -3,15 +3,18 @@ import extra/data_table { Query }
 import server/scenarios { TestClient, kill, start }
 import ../share/book { Book }
 import ../share/reading { Verdict }
-import ../share/splits { Sign, all_splits, day, spelled }
+import ../share/samples { Sign, day, spelled }
+import ../share/slow_models { all_splits }
 import ./account { joined, signed_in }
 import ./codes
 import ./logbook
 import ./main { play }
-import ./proposals { add_code, approve, propose_as }
-import ./remarks { Entry, correct_as, save_as }
-import ./revisions { insist_on_last_day, remove_as, retire_as }
-import ./settlements { reopen_as, settle_as, standing, tally }
+import ./remarks { Entry }
+import ./testing/actions {
+  add_code, approve, correct_as, insist_on_last_day, propose_as, remove_as, reopen_as, retire_as,
+  save_as, settle_as,
+}
+import ./testing/lookups { standing, tally }
 
 with scenarios
 

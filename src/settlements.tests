@@ -1,15 +1,16 @@
 import extra/data_table { Query }
 import server/scenarios { TestClient, kill, start }
 import ../share/book { Meaning }
-import ../share/reading { Piece }
 import ./account { joined, signed_in }
 import ./codes
-import ./logbook { found }
+import ./logbook
 import ./main { play }
-import ./overview
-import ./proposals { add_code }
-import ./remarks { Entry, NewEntry, correct_as, entry, new_entry, save_as }
-import ./revisions { remove_as, retire_as, reword_as }
+import ./remarks { Entry, NewEntry }
+import ./testing/actions {
+  add_code, choice, correct_as, entry, look_at, new_entry, remove_as, reopen_as, retire_as,
+  reword_as, save_as, settle_as,
+}
+import ./testing/lookups { found, spaced, standing, tally }
 
 with scenarios
 
@@ -24,43 +25,6 @@ pub fn no_signal_station(more_codes: [Text] = []) -> (TestClient, TestClient) {
   add_code(chief, "NOSIG", "no significant change")
   for letters in more_codes { add_code(chief, letters, Meaning(letters.lower_ascii())) }
   (chief, joined("Ann"))
-}
-
-// The codes are written with spaces between them.
-pub fn choice(codes: Str, reason: Note = "") -> Choice {
-  Choice { codes: codes.words().list().map(it => Text(it)), reason }
-}
-
-pub fn look_at(member: TestClient, id: Str) -> Seen<SeenRemark> {
-  Seen.of(member.send(Server.logbook.one(id)).seen)
-}
-
-pub fn settle_as(member: TestClient, id: Str, codes: Str, reason: Note = "") {
-  member.send(Server.settlements.settle(look_at(member, id), choice(codes, reason)))
-}
-
-pub fn reopen_as(member: TestClient, id: Str) {
-  member.send(Server.settlements.reopen(look_at(member, id)))
-}
-
-pub fn spaced(pieces: [Piece]) -> Text { pieces.map(it => it.letters).join(" ") }
-
-// A remark's verdict, or all about its settlement but the time.
-pub fn standing(member: TestClient, id: Str) -> Text {
-  page = member.send(Server.logbook.one(id))
-  :settled(chosen, _) = page.reading else {
-    expect page.settlement is none
-    return page.reading.verdict().name
-  }
-
-  settlement = page.settlement else panic("someone settled it")
-  "{spaced(chosen)} by {settlement.by} ({settlement.reason})"
-}
-
-// The desk's counts that aren't 0.
-pub fn tally(member: TestClient) -> List<Text> {
-  counts = member.send(Server.overview.of_log()).counts
-  counts.filter(it => it.count > 0).map(it => "{it.count} {it.verdict.name}")
 }
 
 test "its author or the chief settles a remark, chooses again and reopens it" {

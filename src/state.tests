@@ -1,7 +1,7 @@
 // These tests break each rule in `State.rules` on purpose. The mutations never do, so nothing else
 // would notice if a rule were weakened or removed.
 
-import ../share/splits { day }
+import ../share/samples { day }
 
 fn remark(text: RemarkText, author_id: Str, logged_on: Str = "2027-02-10") -> Remark {
   Remark { text, logged_on: day(logged_on), note: "", author_id, saved_at: Moment.epoch() }

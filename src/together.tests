@@ -4,19 +4,20 @@ import tasks
 import extra/data_table { Query }
 import server/scenarios { TestClient, kill, start, wait }
 import ../share/reading { Reading }
+import ../share/samples { Sign, day, spelled }
 import ../share/shorthand { Letters }
-import ../share/splits { Sign, day, spelled }
 import ./account { joined, signed_in }
 import ./codes
 import ./decisions
 import ./impact { Impact }
 import ./logbook
 import ./main { play }
-import ./proposals { add_code, approve, propose_as }
-import ./remarks { entry, save_as }
-import ./reviews { stakes }
-import ./revisions { Wording, correct_last_day_as, remove_as, retire_as, reword_as }
+import ./reviews
 import ./sample_station { sample_station }
+import ./testing/actions {
+  add_code, approve, correct_last_day_as, entry, propose_as, remove_as, retire_as, reword_as,
+  save_as, stakes,
+}
 
 with scenarios
 

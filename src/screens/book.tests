@@ -2,10 +2,9 @@ import test_tabs { css }
 import server/scenarios { becomes_true }
 import ../account { joined, signed_in }
 import ../main { play }
-import ../proposals { add_code }
-import ../remarks { correct_as, entry, save_as }
 import ../sample_station { sample_station }
-import ./log { column }
+import ../testing/actions { add_code, correct_as, entry, save_as }
+import ../testing/tabs { column }
 
 with scenarios, test_tabs
 

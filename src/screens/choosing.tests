@@ -3,11 +3,11 @@ import test_tabs { BrowserTab, css }
 import server/scenarios { TestClient, wait }
 import ../main { play }
 import ../overview
-import ../proposals { add_code }
-import ../revisions { retire_as }
 import ../sample_station { empty_station }
-import ../settlements { log_day, no_signal_station, standing }
-import ./desk { tiles }
+import ../settlements { log_day, no_signal_station }
+import ../testing/actions { add_code, retire_as }
+import ../testing/lookups { standing }
+import ../testing/tabs { tiles }
 
 with scenarios, test_tabs
 

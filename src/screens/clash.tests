@@ -3,8 +3,7 @@ import server/scenarios { TestClient, wait }
 import ../account { joined, signed_in }
 import ../codes
 import ../main { play }
-import ../proposals { add_code, propose_as }
-import ../revisions { remove_as, retire_as }
+import ../testing/actions { add_code, propose_as, remove_as, retire_as }
 
 with scenarios, test_tabs
 

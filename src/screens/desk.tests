@@ -1,18 +1,14 @@
 import test_tabs { BrowserTab, css, open_tab }
 import server/scenarios { becomes_true, wait }
 import ../account { join_by_form, signed_in }
-import ../logbook { found }
 import ../main { play }
 import ../overview
-import ../proposals { add_code }
 import ../sample_station { sample_station }
+import ../testing/actions { add_code }
+import ../testing/lookups { found }
+import ../testing/tabs { tiles }
 
 with scenarios, test_tabs
-
-// The letters of each tile in one reading, and then the meanings.
-pub fn tiles(tab: BrowserTab, label: Str = "Reading") -> (List<Text>, List<Text>) {
-  (tab.texts(css("[aria-label='{label}'] code")), tab.texts(css("[aria-label='{label}'] a")))
-}
 
 test "a remark is spelled out as it's typed" {
   play(() => {

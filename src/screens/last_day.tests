@@ -2,15 +2,15 @@
 import test_tabs { BrowserTab, css }
 import server/scenarios { TestClient, becomes_true, kill, start, wait }
 import ../codes
-import ../last_days { hydrogen_station, last_day_of }
+import ../last_days { hydrogen_station }
 import ../main { play }
 import ../people { invited }
-import ../proposals { add_code, propose_as }
-import ../remarks { save_as }
-import ../revisions { correct_last_day_as, history, remove_as, reword_as }
 import ../sample_station { empty_station }
-import ../settlements { standing }
-import ./log { column }
+import ../testing/actions {
+  add_code, correct_last_day_as, propose_as, remove_as, reword_as, save_as,
+}
+import ../testing/lookups { history, last_day_of, standing }
+import ../testing/tabs { column }
 
 with scenarios, test_tabs
 

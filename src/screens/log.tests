@@ -2,18 +2,13 @@ import test_tabs { BrowserTab, css }
 import extra/data_table { Query }
 import server/scenarios { wait }
 import ../account { joined }
-import ../logbook { found }
 import ../main { play }
-import ../proposals { propose_as }
-import ../remarks { correct_as, entry }
 import ../sample_station { sample_station }
-import ./desk { tiles }
+import ../testing/actions { correct_as, entry, propose_as }
+import ../testing/lookups { found }
+import ../testing/tabs { column, tiles }
 
 with scenarios, test_tabs
-
-pub fn column(tab: BrowserTab, number: Int) -> List<Text> {
-  tab.texts(css("tbody td:nth-child({number})"))
-}
 
 test "the log lists each remark with its reading, and can be searched" {
   play(() => {

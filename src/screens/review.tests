@@ -4,11 +4,10 @@ import ../account { joined }
 import ../codes
 import ../decisions
 import ../main { play }
-import ../proposals { add_code, propose_as }
-import ../remarks { save_as }
-import ../reviews { stakes }
 import ../sample_station { empty_station, sample_station }
-import ../settlements { log_day, no_signal_station, settle_as, standing, tally }
+import ../settlements { log_day, no_signal_station }
+import ../testing/actions { add_code, propose_as, save_as, settle_as, stakes }
+import ../testing/lookups { standing, tally }
 
 with scenarios, test_tabs
 

@@ -6,10 +6,10 @@ import ../account { joined, signed_in }
 import ../codes
 import ../decisions
 import ../main { play }
-import ../proposals { Idea, propose_as }
-import ../remarks { save_as }
+import ../proposals { Idea }
 import ../state { Note }
-import ./log { column }
+import ../testing/actions { propose_as, save_as }
+import ../testing/tabs { column }
 
 with scenarios, test_tabs
 

@@ -3,11 +3,12 @@ import server/scenarios { TestClient, becomes_true, kill, start, wait }
 import ../account { joined }
 import ../logbook
 import ../main { play }
-import ../remarks { correct_as, entry, save_as }
 import ../sample_station { empty_station }
-import ../settlements { log_day, no_signal_station, settle_as, standing }
+import ../settlements { log_day, no_signal_station }
 import ../state { Note }
-import ./desk { tiles }
+import ../testing/actions { correct_as, entry, save_as, settle_as }
+import ../testing/lookups { standing }
+import ../testing/tabs { tiles }
 
 with scenarios, test_tabs
 

@@ -2,8 +2,8 @@
 import test_tabs { BrowserTab, css }
 import server/scenarios { wait }
 import ../main { play }
-import ../proposals { add_code, propose_as }
 import ../sample_station { Station, sample_station }
+import ../testing/actions { add_code, propose_as }
 
 with scenarios, test_tabs
 
