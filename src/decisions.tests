@@ -2,15 +2,15 @@ import server/scenarios
 import ./codes
 import ./logbook
 import ./main { play }
-import ./settlements { log_day, no_signal_station }
 import ./testing/actions { approve, propose_as, retire_as, save_as, settle_as, stakes }
 import ./testing/lookups { standing, tally }
+import ./testing/stations { log_day, usual_station }
 
 with scenarios
 
 test "keeping readings settles the clear remarks that would be ambiguous, and no others" {
   play(() => {
-    (chief, ann) = no_signal_station(["DRY", "RY"])
+    (chief, ann) = usual_station(["RY"])
     ids = ["RADRY", "RAD", "RADNOSIG", "RADRYNOSIG", "DRYRA", "RADRYNOSIG"].map(
       text => save_as(ann, text, log_day)
     )
@@ -33,7 +33,7 @@ test "keeping readings settles the clear remarks that would be ambiguous, and no
 
 test "bringing back a retired code keeps the readings of the remarks after its last day" {
   play(() => {
-    (chief, ann) = no_signal_station()
+    (chief, ann) = usual_station()
     retire_as(chief, "NOSIG", "2019-12-31")
     ids = ["2019-12-31", log_day].map(day => save_as(ann, "NOSIG", day))
     approve(chief, propose_as(ann, "NOSIG", "no significant change"), keeps_readings: true)
@@ -44,7 +44,7 @@ test "bringing back a retired code keeps the readings of the remarks after its l
 
 test "an approval and its settlements are saved together and once, even if the server crashes" {
   play(() => {
-    (chief, ann) = no_signal_station(["DRY", "RY"])
+    (chief, ann) = usual_station(["RY"])
     ids = ["RADRY", "NORADRY"].map(text => save_as(ann, text, log_day))
     seen = stakes(chief, propose_as(ann, "RAD", "radar"))
     same_call = chief.with_header("idempotency-key", "approval")

@@ -12,24 +12,13 @@ import ./testing/actions {
   insist_on_last_day, open_last_day, remove_as, retire_as, reword_as, save_as, settle_as,
 }
 import ./testing/lookups { history, last_day_of, standing }
+import ./testing/stations { hydrogen_log, usual_station }
 
 with scenarios
 
-// H2 is retired, and one of the two remarks relies on it. Returns the chief and Ann.
-pub fn hydrogen_station() -> (TestClient, TestClient) {
-  (chief, ann) = (signed_in("chief"), joined("Ann"))
-  add_code(chief, "RA", "rain")
-  add_code(chief, "OK", "normal release")
-  add_code(chief, "H2", "filled with hydrogen")
-  retire_as(chief, "H2", "2003-06-30")
-  _ = save_as(ann, "H2OK", "1998-04-02")
-  _ = save_as(ann, "RAOK", "2002-01-01")
-  (chief, ann)
-}
-
 test "a corrected last day outlasts a restart, and nothing else in the book changes" {
   play(() => {
-    (chief, ann) = hydrogen_station()
+    (chief, ann) = usual_station(log: hydrogen_log)
     reword_as(chief, "H2", "filled with hydrogen", :ground)
     (last_day, next_day) = each(("2001-12-31", "2002-01-01"), ("2005-03-31", "2005-04-01"))
     var expected = ann.send(Server.codes.whole_book())
@@ -50,7 +39,7 @@ test "a corrected last day outlasts a restart, and nothing else in the book chan
 
 test "the history tells a correction from a second retirement" {
   play(() => {
-    (chief, _) = hydrogen_station()
+    (chief, _) = usual_station(log: hydrogen_log)
     correct_last_day_as(chief, "H2", "2001-12-31")
     reword_as(chief, "H2", "filled with hydrogen", :ground)
     correct_last_day_as(chief, "H2", "2005-03-31")
@@ -70,7 +59,7 @@ test "the history tells a correction from a second retirement" {
 
 test "only the chief corrects a last day, and only a retired code's" {
   play(() => {
-    (chief, ann) = hydrogen_station()
+    (chief, ann) = usual_station(log: hydrogen_log)
     expect correct_last_day_as(ann, "H2", "2001-12-31") fails e and e.kind is :forbidden
     expect correct_last_day_as(chief, "RA", "2005-03-31") fails e
       and e.message == "RA is in use, so it has no last day to correct."
@@ -80,7 +69,7 @@ test "only the chief corrects a last day, and only a retired code's" {
 
 test "a last day doesn't go back past a remark that relies on the code, however that reads" {
   play(() => {
-    (chief, ann) = hydrogen_station()
+    (chief, ann) = usual_station(log: hydrogen_log)
     add_code(chief, "H2RA", "hydrogen leak")
     (text, is_settled) = each(("OKH2", false), ("H2X", false), ("H2RA", false), ("H2RA", true))
     id = save_as(ann, text, "2002-05-10")
@@ -99,7 +88,7 @@ test "a last day doesn't go back past a remark that relies on the code, however 
 
 test "a last day doesn't go on to a remark that has a split and would gain another" {
   play(() => {
-    (chief, ann) = hydrogen_station()
+    (chief, ann) = usual_station(log: hydrogen_log)
     for letters in ["H2RA", "RAOK"] { add_code(chief, letters, "a longer code") }
     (text, verdict) = each(
       ("H2RA", "clear"),
@@ -130,7 +119,7 @@ test "a last day doesn't go on to a remark that has a split and would gain anoth
 
 test "a last day goes past remarks that have its letters in no split" {
   play(() => {
-    (chief, ann) = hydrogen_station()
+    (chief, ann) = usual_station(log: hydrogen_log)
     add_code(chief, "PH2", "second phase")
     clear = save_as(ann, "PH2OK", "2004-05-10")
     unexplained = save_as(ann, "H2X", "2006-01-01")
@@ -180,7 +169,7 @@ test "a correction is refused if the meaning or the last day has changed, even i
 
 test "a new topic, or a change to another code, doesn't stop a correction and isn't undone by it" {
   play(() => {
-    (chief, _) = hydrogen_station()
+    (chief, _) = usual_station(log: hydrogen_log)
     seen = open_last_day(chief, "H2")
     reword_as(chief, "H2", "filled with hydrogen", :ground)
     add_code(chief, "H22", "twice the hydrogen")
@@ -203,7 +192,7 @@ type Since =
 
 test "confirming is refused if the remarks, or what would become of them, have changed" {
   play(() => {
-    (chief, ann) = hydrogen_station()
+    (chief, ann) = usual_station(log: hydrogen_log)
     id = save_as(ann, "H2XQ", "2004-01-01")
     if each(false, true) { _ = save_as(ann, "H2OK", "2005-01-01") }
     asked = ask_about(chief, "H2", "2005-03-31")
@@ -228,7 +217,7 @@ test "confirming is refused if the remarks, or what would become of them, have c
 
 test "other remarks, other codes and a new topic don't stop the chief from confirming" {
   play(() => {
-    (chief, ann) = hydrogen_station()
+    (chief, ann) = usual_station(log: hydrogen_log)
     id = save_as(ann, "H2RA", "2004-05-10")
     asked = ask_about(chief, "H2", "2005-03-31")
     _ = save_as(ann, "H2OK", "2005-04-01")

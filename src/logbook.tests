@@ -1,7 +1,7 @@
 import server/scenarios { TestClient }
 import ./main { play }
-import ./sample_station { sample_station }
 import ./testing/lookups { found }
+import ./testing/stations { sample_station }
 
 with scenarios
 

@@ -1,7 +1,7 @@
 import server/scenarios
 import ./main { play }
-import ./sample_station { sample_station }
 import ./testing/actions { add_code, save_as }
+import ./testing/stations { sample_station }
 
 with scenarios
 

@@ -8,7 +8,6 @@ import ../share/samples { day }
 import ./account { joined, signed_in }
 import ./codes
 import ./decisions
-import ./last_days { hydrogen_station }
 import ./logbook
 import ./main { play }
 import ./people { invitation, invited }
@@ -17,11 +16,12 @@ import ./remarks
 import ./reset
 import ./reviews
 import ./revisions { Wording }
-import ./settlements { log_day, no_signal_station }
+import ./settlements
 import ./testing/actions {
   add_code, ask_about, choice, entry, look_at, open_last_day, propose_as, save_as, stakes,
 }
 import ./testing/lookups { history, last_day_of, standing, tally }
+import ./testing/stations { hydrogen_log, log_day, usual_station }
 
 with scenarios
 
@@ -91,7 +91,7 @@ test "a code is reworded while a remark is saved, and that remark's meaning neve
 
 test "two chiefs correct a last day at once, and exactly one day is taken" (seed: Seed) {
   play(() => {
-    chiefs = [hydrogen_station().0, invited("bo", :chief).0]
+    chiefs = [usual_station(log: hydrogen_log).0, invited("bo", :chief).0]
     (seen, days) = (open_last_day(chiefs[0], "H2"), [day("2001-12-31"), day("2005-03-31")])
     statuses = race(seed, i => {
       chiefs[i].post_call(Server.revisions.correct_last_day(seen, days[i])).status()
@@ -108,7 +108,7 @@ test "a last day is moved back as a remark is saved, which isn't cut off once it
   seed: Seed,
 ) {
   play(() => {
-    (chief, ann) = hydrogen_station()
+    (chief, ann) = usual_station(log: hydrogen_log)
     seen = open_last_day(chief, "H2")
     outcomes = race(seed, i => {
       if i == 0 {
@@ -127,7 +127,7 @@ test "a later day is confirmed as a remark is saved, which only relies on it if 
   seed: Seed,
 ) {
   play(() => {
-    (chief, ann) = hydrogen_station()
+    (chief, ann) = usual_station(log: hydrogen_log)
     _ = save_as(ann, "H2X", "2004-01-01")
     (seen, asked) = (open_last_day(chief, "H2"), ask_about(chief, "H2", "2005-03-31"))
     outcomes = race(seed, i => {
@@ -168,7 +168,7 @@ test "a proposal is approved as it's withdrawn, and only one of those happens" (
 
 test "Ann and the chief choose different readings at once, and exactly one is taken" (seed: Seed) {
   play(() => {
-    (chief, ann) = no_signal_station()
+    (chief, ann) = usual_station()
     id = save_as(ann, "RANOSIG", log_day)
     (seen, people, choices) = (look_at(ann, id), [copy ann, chief], ["RA NO SIG", "RA NOSIG"])
     statuses = race(seed, i => {
@@ -183,7 +183,7 @@ test "Ann and the chief choose different readings at once, and exactly one is ta
 
 test "a remark is settled as its date is corrected, and only one of those happens" (seed: Seed) {
   play(() => {
-    (chief, ann) = no_signal_station()
+    (chief, ann) = usual_station()
     id = save_as(ann, "RANOSIG", log_day)
     seen = look_at(chief, id)
     change = Edit.of(entry("RANOSIG", log_day), entry("RANOSIG", "2020-01-02"))
@@ -204,7 +204,7 @@ test "a listed remark is settled during an approval, which keeps every reading o
   seed: Seed,
 ) {
   play(() => {
-    (chief, ann) = no_signal_station(["DRY", "RY"])
+    (chief, ann) = usual_station(["RY"])
     (clear, ambiguous) = (save_as(ann, "RADRY", log_day), save_as(ann, "RADRYNOSIG", log_day))
     (review, seen) = (stakes(chief, propose_as(ann, "RAD", "radar")), look_at(ann, ambiguous))
     statuses = race(seed, i => {

@@ -3,13 +3,12 @@ import server/scenarios { TestClient, wait }
 import ./decisions
 import ./logbook
 import ./main { play }
-import ./sample_station { sample_station }
-import ./settlements { log_day, no_signal_station }
 import ./testing/actions {
   add_code, approve, correct_as, delete_as, entry, propose_as, reopen_as, reword_as, save_as,
   settle_as, stakes,
 }
 import ./testing/lookups { spaced, standing }
+import ./testing/stations { log_day, sample_station, usual_station }
 
 with scenarios
 
@@ -128,7 +127,7 @@ test "a remark that the code doesn't touch doesn't stop an approval" {
 
 test "a settled remark that would gain a reading is listed apart, and stays as it was settled" {
   play(() => {
-    (chief, ann) = no_signal_station()
+    (chief, ann) = usual_station()
     remark = save_as(ann, "RANOSIG", log_day)
     settle_as(ann, remark, "RA NO SIG")
     before = ann.send(Server.logbook.one(remark)).settlement
@@ -149,7 +148,7 @@ test "a settled remark that would gain a reading is listed apart, and stays as i
 
 test "the reading that a settled remark would gain is shown, even if it's not the shortest or longest" {
   play(() => {
-    (chief, ann) = no_signal_station(["RANOSIG"])
+    (chief, ann) = usual_station(["RANOSIG"])
     settle_as(ann, save_as(ann, "RANOSIG", log_day), each("RA NO SIG", "RA NOSIG", "RANOSIG"))
     shown = impact_of(chief, propose_as(ann, "RANO", "rain stopped"))
     expect shown.remarks[0].after is :settled(_, gained) and spaced(gained) == "RANO SIG"
@@ -158,7 +157,7 @@ test "the reading that a settled remark would gain is shown, even if it's not th
 
 test "an approval is refused if a listed remark has been settled or reopened, even if that was undone" {
   play(() => {
-    (chief, ann) = no_signal_station()
+    (chief, ann) = usual_station()
     (listed, unlisted) = (save_as(ann, "RANOSIG", "2019-01-01"), save_as(ann, "NOSIG", log_day))
     for _ in 0..15 { _ = save_as(ann, "RANONO", log_day) }
     settle_as(ann, listed, "RA NO SIG")

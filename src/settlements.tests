@@ -1,6 +1,5 @@
 import extra/data_table { Query }
 import server/scenarios { TestClient, kill, start }
-import ../share/book { Meaning }
 import ./account { joined, signed_in }
 import ./codes
 import ./logbook
@@ -11,25 +10,13 @@ import ./testing/actions {
   reword_as, save_as, settle_as,
 }
 import ./testing/lookups { found, spaced, standing, tally }
+import ./testing/stations { log_day, usual_station }
 
 with scenarios
 
-pub const log_day = "2020-01-01"
-
-// An empty log, with RA, NO, SIG, NOSIG and these codes. Returns the chief and Ann.
-pub fn no_signal_station(more_codes: [Text] = []) -> (TestClient, TestClient) {
-  chief = signed_in("chief")
-  add_code(chief, "RA", "rain")
-  add_code(chief, "NO", "no")
-  add_code(chief, "SIG", "signal")
-  add_code(chief, "NOSIG", "no significant change")
-  for letters in more_codes { add_code(chief, letters, Meaning(letters.lower_ascii())) }
-  (chief, joined("Ann"))
-}
-
 test "its author or the chief settles a remark, chooses again and reopens it" {
   play(() => {
-    ((chief, ann), bo) = (no_signal_station(), joined("Bo"))
+    ((chief, ann), bo) = (usual_station(), joined("Bo"))
     id = save_as(ann, "RANOSIG", log_day)
     expect found(ann, Query { search: "change" }) == ["RANOSIG"]
     expect settle_as(bo, id, "RA NO SIG") fails e and e.kind is :forbidden
@@ -60,7 +47,7 @@ test "its author or the chief settles a remark, chooses again and reopens it" {
 
 test "only an ambiguous remark can be settled, and only as one of its readings" {
   play(() => {
-    (chief, ann) = no_signal_station(["RANO"])
+    (chief, ann) = usual_station(["RANO"])
     retire_as(chief, "RANO", "2019-12-31")
     ids = ["RA", "RAX", "RANOSIG"].map(text => save_as(ann, text, log_day))
     expect settle_as(ann, ids[0], "RA") fails e and e.message.contains("isn't ambiguous")
@@ -75,7 +62,7 @@ test "only an ambiguous remark can be settled, and only as one of its readings" 
 
 test "a remark is saved with its chosen reading, or not at all if that isn't one" {
   play(() => {
-    (_, ann) = no_signal_station()
+    (_, ann) = usual_station()
     for (text, codes) in [
       ("RA", "RA"), ("RAX", "RA X"), ("RANOSIG", "NO SIG RA"), ("RANOSIG", ""),
     ] {
@@ -91,7 +78,7 @@ test "a remark is saved with its chosen reading, or not at all if that isn't one
 
 test "correcting its letters or its date ends a settlement for good, but not its note" {
   play(() => {
-    (_, ann) = no_signal_station()
+    (_, ann) = usual_station()
     id = save_as(ann, "RANOSIG", log_day)
     settle_as(ann, id, "RA NO SIG")
     correct_as(ann, id, Entry { ..entry("ra nosig", log_day), note: "Flight 9" })
@@ -108,7 +95,7 @@ type Meanwhile = settled | settled_and_back | redated | redated_and_back | rewri
 
 test "a choice from an older view is refused, even if the remark has changed back" {
   play(() => {
-    (chief, ann) = no_signal_station()
+    (chief, ann) = usual_station()
     id = save_as(ann, "RANOSIG", log_day)
     seen = look_at(chief, id)
     for meanwhile in Meanwhile.all {
@@ -142,7 +129,7 @@ test "a choice from an older view is refused, even if the remark has changed bac
 
 test "a corrected note doesn't put a choice out of date, and settling keeps its corrector" {
   play(() => {
-    (chief, ann) = no_signal_station()
+    (chief, ann) = usual_station()
     id = save_as(ann, "RANOSIG", log_day)
     seen = look_at(chief, id)
     correct_as(ann, id, Entry { ..entry("RANOSIG", log_day), note: "Flight 9" })
@@ -153,7 +140,7 @@ test "a corrected note doesn't put a choice out of date, and settling keeps its 
 
 test "a settled remark still relies on the codes that weren't chosen" {
   play(() => {
-    (chief, ann) = no_signal_station()
+    (chief, ann) = usual_station()
     id = save_as(ann, "RANOSIG", log_day)
     settle_as(ann, id, "RA NO SIG")
     before = ann.send(Server.logbook.one(id)).settlement

@@ -13,11 +13,11 @@ import ./impact { Impact }
 import ./logbook
 import ./main { play }
 import ./reviews
-import ./sample_station { sample_station }
 import ./testing/actions {
   add_code, approve, correct_last_day_as, entry, propose_as, remove_as, retire_as, reword_as,
   save_as, stakes,
 }
+import ./testing/stations { sample_station }
 
 with scenarios
 

@@ -2,8 +2,8 @@ import test_tabs { css }
 import server/scenarios { becomes_true }
 import ../account { joined, signed_in }
 import ../main { play }
-import ../sample_station { sample_station }
 import ../testing/actions { add_code, correct_as, entry, save_as }
+import ../testing/stations { sample_station }
 import ../testing/tabs { column }
 
 with scenarios, test_tabs

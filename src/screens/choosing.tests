@@ -3,10 +3,9 @@ import test_tabs { BrowserTab, css }
 import server/scenarios { TestClient, wait }
 import ../main { play }
 import ../overview
-import ../sample_station { empty_station }
-import ../settlements { log_day, no_signal_station }
 import ../testing/actions { add_code, retire_as }
 import ../testing/lookups { standing }
+import ../testing/stations { log_day, usual_station }
 import ../testing/tabs { tiles }
 
 with scenarios, test_tabs
@@ -24,7 +23,7 @@ fn type_and_choose(tab: BrowserTab, text: Str, codes: Str) {
 
 test "on a phone, Ann chooses one of over a trillion readings, and typed spaces choose nothing" {
   play(() => {
-    (_, ann) = no_signal_station(["A", "AA"])
+    (_, ann) = usual_station(["A", "AA"])
     tab = ann.open_tab("/")
     tab.resize(390, 800)
     tab.type("Log date (UTC)", log_day)
@@ -47,7 +46,7 @@ test "on a phone, Ann chooses one of over a trillion readings, and typed spaces 
 
 test "only an ambiguous remark is offered a choice, which isn't carried over to the next" {
   play(() => {
-    (_, ann) = no_signal_station()
+    (_, ann) = usual_station()
     tab = ann.open_tab("/")
     for text in ["", "RA", "RAX", "RA?"] {
       tab.type("Remark", text)
@@ -72,7 +71,7 @@ test "only an ambiguous remark is offered a choice, which isn't carried over to 
 
 test "a choice is dropped when it's taken back, or no longer fits the letters or the date" {
   play(() => {
-    (chief, ann) = no_signal_station(["RANO"])
+    (chief, ann) = usual_station(["RANO"])
     retire_as(chief, "RANO", "2019-12-31")
     tab = ann.open_tab("/")
     tab.type("Log date (UTC)", "2019-12-31")
@@ -92,7 +91,7 @@ test "a choice is dropped when it's taken back, or no longer fits the letters or
 
 test "a choice and its reason are still there after a reload, or a look at one of its codes" {
   play(() => {
-    (_, ann) = no_signal_station()
+    (_, ann) = usual_station()
     tab = ann.open_tab("/")
     type_and_choose(tab, "RANOSIG", "RA NO SIG")
     tab.type("Reason", "Receiver was down")
@@ -122,7 +121,7 @@ fn steady_desk(ann: TestClient) -> BrowserTab {
 // A date field has no value while its day is 0.
 test "a choice and its reason outlast a date that's unfinished for a moment" {
   play(() => {
-    (_, ann) = empty_station()
+    (_, ann) = usual_station()
     tab = steady_desk(ann)
     tab.type("Log date (UTC)", "")
     wait(2s)
@@ -136,7 +135,7 @@ test "a choice and its reason outlast a date that's unfinished for a moment" {
 
 test "the desk says that it has dropped a choice, and quotes the reason until the remark is saved" {
   play(() => {
-    (_, ann) = empty_station()
+    (_, ann) = usual_station()
     tab = steady_desk(ann)
     tab.type("Log date (UTC)", "2004-04-02")
     expect tab.texts(css(".dropped span")) == [
@@ -162,7 +161,7 @@ table Typing | label: Str       | text: Str {
 test "whatever is typed at the desk, a choice stays while it fits, and is then quoted" {
   set_time_limit(2m)
   play(() => {
-    (chief, ann) = empty_station()
+    (chief, ann) = usual_station()
     add_code(chief, "H2RA", "hydrogen in rain")
     (text, codes) = each(("H2RA", "H2 RA"), ("H2RA", "H2RA"), ("NOSIGRA", "NO SIG RA"))
     reason = each("Steady all day", "x".repeat(201))

@@ -4,20 +4,9 @@ import ../account { joined, signed_in }
 import ../codes
 import ../main { play }
 import ../testing/actions { add_code, propose_as, remove_as, retire_as }
+import ../testing/stations { Station, plain_codes, station_with }
 
 with scenarios, test_tabs
-
-// Returns the chief of a station that has these codes, and an empty log.
-fn with_codes(in_use: [Text], retired: [(Text, Text)]) -> TestClient {
-  chief = signed_in("chief")
-  for letters in in_use { add_code(chief, letters, letters.lower_ascii()) }
-  for (letters, last_day) in retired {
-    add_code(chief, letters, letters.lower_ascii())
-    retire_as(chief, letters, last_day)
-  }
-
-  chief
-}
 
 fn review_of_okra(chief: TestClient) -> Text { "/proposals/{propose_as(chief, "OKRA", "lunch")}" }
 
@@ -28,8 +17,8 @@ fn mild_warning(day: Str) -> Text {
 test "a code that only clashes with a retired one gets a milder warning, and can be approved" {
   play(() => {
     (last_day, shown_day) = each(("2020-06-30", "Jun 30, 2020"), ("2027-03-01", "Mar 1, 2027"))
-    chief = with_codes(["RA"], [("OK", last_day)])
-    preview = joined("ann").open_tab("/propose?letters=ZZ")
+    Station { chief, ann, .. } = station_with(plain_codes(["RA", "OK"]), [("OK", last_day)])
+    preview = ann.open_tab("/propose?letters=ZZ")
     expect preview.has_text(css(".outlook"), "ZZ can't be mistaken")
     preview.type("Code", "OKRA")
     preview.type("Meaning", "lunch")
@@ -48,7 +37,8 @@ test "a code that only clashes with a retired one gets a milder warning, and can
 
 test "the warning is of the latest day with a clash, and is in full once that code is back" {
   play(() => {
-    chief = with_codes(["O", "RA"], [("OK", "2020-06-30"), ("KRA", "2022-03-01")])
+    book = plain_codes(["O", "RA", "OK", "KRA"])
+    chief = station_with(book, [("OK", "2020-06-30"), ("KRA", "2022-03-01")]).chief
     tab = chief.open_tab(review_of_okra(chief))
     expect tab.texts(css(".outlook > p")) == [mild_warning("Mar 1, 2022")]
     expect tab.texts(css(".outlook .words")) == ["o · kra", "lunch"]
@@ -63,7 +53,8 @@ test "the warning is of the latest day with a clash, and is in full once that co
 
 test "a clash that needs two retired codes ends with the earlier of their last days" {
   play(() => {
-    chief = with_codes([], [("OK", "2020-06-30"), ("RA", "2022-03-01")])
+    book = plain_codes(["OK", "RA"])
+    chief = station_with(book, [("OK", "2020-06-30"), ("RA", "2022-03-01")]).chief
     tab = chief.open_tab(review_of_okra(chief))
     expect tab.texts(css(".outlook > p")) == [mild_warning("Jun 30, 2020")]
   })
@@ -71,7 +62,7 @@ test "a clash that needs two retired codes ends with the earlier of their last d
 
 test "an approval is refused if the milder warning has changed since the chief looked" {
   play(() => {
-    chief = with_codes(["RA"], [("OK", "2020-06-30")])
+    chief = station_with(plain_codes(["RA", "OK"]), [("OK", "2020-06-30")]).chief
     tab = chief.open_tab(review_of_okra(chief))
     remove_as(chief, "OK")
     tab.click("Approve")

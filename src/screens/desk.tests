@@ -3,9 +3,9 @@ import server/scenarios { becomes_true, wait }
 import ../account { join_by_form, signed_in }
 import ../main { play }
 import ../overview
-import ../sample_station { sample_station }
 import ../testing/actions { add_code }
 import ../testing/lookups { found }
+import ../testing/stations { sample_station }
 import ../testing/tabs { tiles }
 
 with scenarios, test_tabs
@@ -62,7 +62,7 @@ test "the desk shows the latest remarks, the count of each verdict and the commo
     expect tab.value("Log date (UTC)") == "2027-01-05" and tab.is_focused("Remark")
     expect tab.texts(css(".latest .words"))[..2]
       == ["[GW?] · normal release", "rain at launch · icing on the sonde · burst early"]
-    expect tab.texts(css(".latest small"))[0] == "Jan 5, 2027 · ann · Flight 9"
+    expect tab.texts(css(".latest small"))[0] == "Jan 5, 2027 · Ann · Flight 9"
     expect tab.texts(css(".latest .badge"))[..2] == ["Unexplained", "Clear"]
     expect tab.texts(css(".tally strong")) == ["3", "0", "1", "5"]
     expect tab.attribute(css(".share-bar"), "viewBox") == "0 0 9 1"

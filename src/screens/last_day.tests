@@ -2,14 +2,13 @@
 import test_tabs { BrowserTab, css }
 import server/scenarios { TestClient, becomes_true, kill, start, wait }
 import ../codes
-import ../last_days { hydrogen_station }
 import ../main { play }
 import ../people { invited }
-import ../sample_station { empty_station }
 import ../testing/actions {
   add_code, correct_last_day_as, propose_as, remove_as, reword_as, save_as,
 }
 import ../testing/lookups { history, last_day_of, standing }
+import ../testing/stations { hydrogen_log, usual_station }
 import ../testing/tabs { column }
 
 with scenarios, test_tabs
@@ -34,7 +33,7 @@ fn expect_refused(tab: BrowserTab, last_day: Str, why: Str) {
 
 test "an earlier last day is on the code's screen and in its history, after a restart too" {
   play(() => {
-    (chief, ann) = hydrogen_station()
+    (chief, ann) = usual_station(log: hydrogen_log)
     wait(48h)
     tab = open_form(chief)
     expect tab.value(field) == "2003-06-30"
@@ -63,7 +62,7 @@ test "an earlier last day is on the code's screen and in its history, after a re
 
 test "a later last day leaves the code retired, and a desk that's open goes by it" {
   play(() => {
-    (chief, ann) = hydrogen_station()
+    (chief, ann) = usual_station(log: hydrogen_log)
     desk = ann.open_tab("/")
     desk.type("Remark", "H2RA")
     desk.type("Log date (UTC)", "2005-03-31")
@@ -72,7 +71,7 @@ test "a later last day leaves the code retired, and a desk that's open goes by i
     tab = open_form(chief)
     save(tab, "2005-03-31")
     tab.visit("/codes")
-    expect [1, 4, 5].map(number => column(tab, number)[0]) == ["H2", "Retired", "1"]
+    expect [1, 4, 5].map(number => column(tab, number)[1]) == ["H2", "Retired", "1"]
 
     expect becomes_true(15s, () => desk.texts(css(".finding .badge")) == ["Clear"])
     desk.type("Log date (UTC)", "2005-04-01")
@@ -82,7 +81,7 @@ test "a later last day leaves the code retired, and a desk that's open goes by i
 
 test "only the chief is offered the correction, and only for a retired code" {
   play(() => {
-    (chief, ann) = hydrogen_station()
+    (chief, ann) = usual_station(log: hydrogen_log)
     expect chief.open_tab("/codes/H2").is_visible("Correct last day")
     expect not ann.open_tab("/codes/H2").is_visible("Correct last day")
     expect not chief.open_tab("/codes/RA").is_visible("Correct last day")
@@ -91,7 +90,7 @@ test "only the chief is offered the correction, and only for a retired code" {
 
 test "the same day adds no line, tomorrow is refused, and today leaves the code retired" {
   play(() => {
-    (chief, _) = hydrogen_station()
+    (chief, _) = usual_station(log: hydrogen_log)
     tab = open_form(chief)
     tab.click("Save")
     expect tab.count(css("dialog")) == 0 and tab.count(css(".history li")) == 2
@@ -108,7 +107,7 @@ test "the same day adds no line, tomorrow is refused, and today leaves the code 
 
 test "a day that would change a saved remark is refused, and stays in the form" {
   play(() => {
-    (chief, ann) = hydrogen_station()
+    (chief, ann) = usual_station(log: hydrogen_log)
     add_code(chief, "H2RA", "hydrogen in rain")
     _ = save_as(ann, "H2RA", "2004-05-10")
     tab = open_form(chief)
@@ -121,7 +120,7 @@ test "a day that would change a saved remark is refused, and stays in the form" 
 // The wait lets the other person's change reach the screen behind the form.
 test "of two chiefs with the form open, the second is refused until they open it again" {
   play(() => {
-    ((chief, _), (bo, _)) = (hydrogen_station(), invited("bo", :chief))
+    ((chief, _), (bo, _)) = (usual_station(log: hydrogen_log), invited("bo", :chief))
     (first, second) = (open_form(chief), open_form(bo))
     second.type(field, "2005-03-31")
     save(first, "2001-12-31")
@@ -142,7 +141,7 @@ test "of two chiefs with the form open, the second is refused until they open it
 
 test "a change that was on the screen before the form was opened doesn't stop it" {
   play(() => {
-    (chief, _) = hydrogen_station()
+    (chief, _) = usual_station(log: hydrogen_log)
     tab = chief.open_tab("/codes/H2")
     correct_last_day_as(invited("bo", :chief).0, "H2", "2001-12-31")
     expect becomes_true(15s, () => tab.has_text(css(".standing"), "Dec 31, 2001"))
@@ -155,7 +154,7 @@ test "a change that was on the screen before the form was opened doesn't stop it
 
 test "a code that's brought back while the form is open stays in use" {
   play(() => {
-    (chief, _) = hydrogen_station()
+    (chief, _) = usual_station(log: hydrogen_log)
     tab = open_form(chief)
     add_code(invited("bo", :chief).0, "H2", "filled with hydrogen")
     wait(each(0s, 15s))
@@ -166,7 +165,7 @@ test "a code that's brought back while the form is open stays in use" {
 
 test "a review warns of a clash up to the new day, and an approval from before is refused" {
   play(() => {
-    (chief, ann) = hydrogen_station()
+    (chief, ann) = usual_station(log: hydrogen_log)
     review = chief.open_tab("/proposals/{propose_as(ann, "H2RA", "hydrogen leak")}")
     expect review.has_text(css(".outlook"), "only in a remark dated up to Jun 30, 2003.")
     correct_last_day_as(chief, "H2", "2001-12-31")
@@ -186,7 +185,7 @@ fn cancel_question(tab: BrowserTab) { tab.click(css("{question} button", text: "
 
 test "a later day explains a remark once the chief confirms, and then can't go back past it" {
   play(() => {
-    (chief, ann) = empty_station()
+    (chief, ann) = usual_station()
     add_code(chief, "2R", "second run")
     ids = [save_as(ann, "H2RA", "2004-05-10"), save_as(ann, "H2OK", "2026-05-10")]
     tab = open_form(chief)
@@ -212,7 +211,7 @@ test "a later day explains a remark once the chief confirms, and then can't go b
 
 test "a mistyped day that reaches an unexplained remark is asked about, and can be put right" {
   play(() => {
-    (chief, ann) = empty_station()
+    (chief, ann) = usual_station()
     _ = save_as(ann, "PH2XQ", "2020-05-10")
     tab = open_form(chief)
     save(tab, "2025-03-31")
@@ -228,7 +227,7 @@ test "a mistyped day that reaches an unexplained remark is asked about, and can 
 
 test "confirming is refused if a remark arrives under the question, and Save then asks again" {
   play(() => {
-    (chief, ann) = empty_station()
+    (chief, ann) = usual_station()
     _ = save_as(ann, "PH2XQ", "2020-05-10")
     tab = open_form(chief)
     save(tab, "2025-03-31")
@@ -252,7 +251,7 @@ test "confirming is refused if a remark arrives under the question, and Save the
 
 test "a day that would give a clear remark a new split is refused, with no advice to bring it back" {
   play(() => {
-    (chief, ann) = empty_station()
+    (chief, ann) = usual_station()
     add_code(chief, "H2RA", "hydrogen in rain")
     _ = save_as(ann, "H2RA", "2004-05-10")
     tab = open_form(chief)

@@ -3,9 +3,9 @@ import extra/data_table { Query }
 import server/scenarios { wait }
 import ../account { joined }
 import ../main { play }
-import ../sample_station { sample_station }
 import ../testing/actions { correct_as, entry, propose_as }
 import ../testing/lookups { found }
+import ../testing/stations { sample_station }
 import ../testing/tabs { column, tiles }
 
 with scenarios, test_tabs
@@ -92,7 +92,7 @@ test "the chief corrects a remark, seeing how it would read, and then deletes it
     expect tiles(tab).1 == ["rain at launch", "balloon", "burst early"]
     tab.click("Save the correction")
     expect tab.texts(css("h1")) == ["RABLNBST"]
-    expect tab.is_visible("Saved by ann on Mar 1, 2027. Corrected by Station chief on Mar 1, 2027.")
+    expect tab.is_visible("Saved by Ann on Mar 1, 2027. Corrected by Station chief on Mar 1, 2027.")
 
     tab.click("Delete")
     tab.click("Delete it")

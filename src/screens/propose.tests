@@ -1,7 +1,7 @@
 import test_tabs { css }
 import server/scenarios
 import ../main { play }
-import ../sample_station { sample_station }
+import ../testing/stations { sample_station }
 
 with scenarios, test_tabs
 
@@ -25,7 +25,7 @@ test "an observer goes from a gap to a proposal, and sees its effect as they typ
     tab.type("Why it's needed", "The new receiver hisses.")
     tab.click("Send to the chief")
     expect tab.texts(css(".code-heading code")) == ["NOICE"]
-    expect tab.is_visible("Instruments · Proposed by ann on Mar 1, 2027")
+    expect tab.is_visible("Instruments · Proposed by Ann on Mar 1, 2027")
     expect tab.is_visible("“The new receiver hisses.”") and tab.is_visible("Waiting for the chief")
   })
 }

@@ -4,10 +4,9 @@ import ../account { joined }
 import ../codes
 import ../decisions
 import ../main { play }
-import ../sample_station { empty_station, sample_station }
-import ../settlements { log_day, no_signal_station }
 import ../testing/actions { add_code, propose_as, save_as, settle_as, stakes }
 import ../testing/lookups { standing, tally }
+import ../testing/stations { log_day, sample_station, usual_station }
 
 with scenarios, test_tabs
 
@@ -53,7 +52,7 @@ test "a long list of proposals is in pages, and those that have ended can be sea
 
     tab.type(css("input[type=search]"), "hydrogen")
     wait(2s)
-    expect tab.texts(css("tbody td"))[..4] == ["H2", "filled with hydrogen", "ann", "Approved"]
+    expect tab.texts(css("tbody td"))[..4] == ["H2", "filled with hydrogen", "Ann", "Approved"]
     expect tab.count(css("tbody code")) == 1
 
     tab.visit("/log/{station.ids[3]}")
@@ -145,7 +144,7 @@ test "an observer can't decide, but can withdraw, and sees the chief's reply" {
     tab.visit("/proposals/{second}")
     tab.click("Withdraw my proposal")
     tab.click("Withdraw")
-    expect tab.is_visible("Withdrawn by ann on Mar 1, 2027")
+    expect tab.is_visible("Withdrawn by Ann on Mar 1, 2027")
   })
 }
 
@@ -177,7 +176,7 @@ test "the chief pages through a long review, and then approves it" {
 
 test "a settled remark that would gain a reading has its own count and group on each screen" {
   play(() => {
-    (chief, ann) = no_signal_station()
+    (chief, ann) = usual_station()
     remark = save_as(ann, "RANOSIG", log_day)
     settle_as(ann, remark, "RA NO SIG")
     id = propose_as(joined("Bo"), "RANO", "the new code")
@@ -207,7 +206,7 @@ test "a settled remark that would gain a reading has its own count and group on 
 
 test "in confirming, the chief keeps the clear remarks' readings or leaves them ambiguous" {
   play(() => {
-    (chief, ann) = no_signal_station(["DRY", "RY"])
+    (chief, ann) = usual_station(["RY"])
     ids = ["RADRY", "RAD", "RADNOSIG", "RADRYNOSIG"].map(text => save_as(ann, text, log_day))
     tab = chief.open_tab("/proposals/{propose_as(ann, "RAD", "radar")}")
     tab.click("Approve")
@@ -229,7 +228,7 @@ test "in confirming, the chief keeps the clear remarks' readings or leaves them 
 
 test "keeping readings from a review's first page settles those on every page" {
   play(() => {
-    (chief, ann) = no_signal_station(["DRY", "RY"])
+    (chief, ann) = usual_station(["RY"])
     for number in 0..20 {
       _ = save_as(ann, if number < 17 { "RADRY" } else { "RA" }, log_day)
     }
@@ -245,7 +244,7 @@ test "keeping readings from a review's first page settles those on every page" {
 
 test "keeping readings is stopped once if a listed remark is settled before the chief answers" {
   play(() => {
-    (chief, ann) = no_signal_station(["DRY", "RY"])
+    (chief, ann) = usual_station(["RY"])
     ids = ["RADRY", "RADRYNOSIG"].map(text => save_as(ann, text, log_day))
     tab = chief.open_tab("/proposals/{propose_as(ann, "RAD", "radar")}")
     (is_asked_first, delay) = (each(true, false), each(0s, 20s))
@@ -265,7 +264,7 @@ test "keeping readings is stopped once if a listed remark is settled before the 
 
 test "an unexplained remark that would only rely on the code has its own count and group" {
   play(() => {
-    (chief, ann) = empty_station()
+    (chief, ann) = usual_station()
     ids = ["NOICEX", "RAOK"].map(text => save_as(ann, text, log_day))
     id = propose_as(ann, "NOICE", "noisy telemetry")
     tab = chief.open_tab("/proposals")
@@ -295,7 +294,7 @@ test "an unexplained remark that would only rely on the code has its own count a
 
 test "a remark that would read the same but lock the meaning is listed, and outdates a review" {
   play(() => {
-    (chief, ann) = empty_station()
+    (chief, ann) = usual_station()
     ids = ["RADRYX", "RADRY"].map(text => save_as(ann, text, log_day))
     id = propose_as(ann, "AD", "advection")
     (tab, seen) = (chief.open_tab("/proposals/{id}"), stakes(chief, id))
@@ -315,7 +314,7 @@ test "a remark that would read the same but lock the meaning is listed, and outd
 
 test "a remark that would have three readings is shown with the one that the code adds" {
   play(() => {
-    (chief, ann) = empty_station()
+    (chief, ann) = usual_station()
     _ = save_as(ann, "NOSIGRA", log_day)
     id = propose_as(ann, "SIGRA", "heavy shower")
     tab = chief.open_tab(each("/propose?letters=SIGRA", "/proposals/{id}"))
@@ -327,7 +326,7 @@ test "a remark that would have three readings is shown with the one that the cod
 
 test "so is the remark in a warning of a clash" {
   play(() => {
-    (chief, _) = no_signal_station(["A", "BC", "C", "ABC"])
+    (chief, _) = usual_station(["A", "BC", "C", "ABC"])
     tab = chief.open_tab("/propose?letters=AB")
     expect tab.texts(css(".outlook code")) == ["A", "BC", "AB", "C"]
   })

@@ -3,11 +3,10 @@ import server/scenarios { TestClient, becomes_true, kill, start, wait }
 import ../account { joined }
 import ../logbook
 import ../main { play }
-import ../sample_station { empty_station }
-import ../settlements { log_day, no_signal_station }
 import ../state { Note }
 import ../testing/actions { correct_as, entry, save_as, settle_as }
 import ../testing/lookups { standing }
+import ../testing/stations { log_day, usual_station }
 import ../testing/tabs { tiles }
 
 with scenarios, test_tabs
@@ -16,7 +15,7 @@ fn verdict(tab: BrowserTab) -> List<Text> { tab.texts(css(".finding .badge")) }
 
 test "Ann settles her remark, Bo sees that, the chief chooses again, and Ann reopens it" {
   play(() => {
-    ((chief, ann), bo) = (no_signal_station(), joined("Bo"))
+    ((chief, ann), bo) = (usual_station(), joined("Bo"))
     path = "/log/{save_as(ann, "RANOSIG", log_day)}"
     (tab, bos) = (ann.open_tab(path), bo.open_tab(path, browser: "Bo's"))
     expect verdict(bos) == ["Ambiguous"] and bos.count(css("main button")) == 0
@@ -55,7 +54,7 @@ test "Ann settles her remark, Bo sees that, the chief chooses again, and Ann reo
 
 test "the desk counts a settled remark apart, and lists spell out only its chosen reading" {
   play(() => {
-    (_, ann) = no_signal_station()
+    (_, ann) = usual_station()
     ids = ["RA", "NOSIG", "NOSIG", "RANOSIG"].map(text => save_as(ann, text, log_day))
     settle_as(ann, ids[3], "RA NOSIG")
     tab = ann.open_tab("/")
@@ -72,7 +71,7 @@ test "the desk counts a settled remark apart, and lists spell out only its chose
 
 test "a clear or unexplained remark has no reading to choose" {
   play(() => {
-    (_, ann) = no_signal_station()
+    (_, ann) = usual_station()
     tab = ann.open_tab("/log/{save_as(ann, each("RA", "RAX"), log_day)}")
     expect tab.texts(css("main button")) == ["Correct", "Delete"]
   })
@@ -80,7 +79,7 @@ test "a clear or unexplained remark has no reading to choose" {
 
 test "a reading that isn't one of the two shown is picked code by code" {
   play(() => {
-    (_, ann) = no_signal_station()
+    (_, ann) = usual_station()
     id = save_as(ann, "RANOSIGNOSIGNOSIG", log_day)
     tab = ann.open_tab("/log/{id}")
     tab.click("Choose its reading")
@@ -105,7 +104,7 @@ test "a reading that isn't one of the two shown is picked code by code" {
 
 test "the chief's choice from an older view is refused, whenever the change reaches their page" {
   play(() => {
-    (chief, ann) = no_signal_station()
+    (chief, ann) = usual_station()
     id = save_as(ann, "RANOSIG", log_day)
     tab = chief.open_tab("/log/{id}")
     steps = ["Choose its reading", "Choose RA NOSIG", "Settle it"]
@@ -125,7 +124,7 @@ test "the chief's choice from an older view is refused, whenever the change reac
 
 test "a picked reading goes if the remark's letters are corrected meanwhile" {
   play(() => {
-    (chief, ann) = no_signal_station()
+    (chief, ann) = usual_station()
     id = save_as(ann, "RANOSIG", log_day)
     tab = chief.open_tab("/log/{id}")
     tab.click("Choose its reading")
@@ -138,7 +137,7 @@ test "a picked reading goes if the remark's letters are corrected meanwhile" {
 
 test "the form says beforehand that a new date or new letters end a settlement" {
   play(() => {
-    (_, ann) = no_signal_station()
+    (_, ann) = usual_station()
     id = save_as(ann, "RANOSIG", log_day)
     settle_as(ann, id, "RA NO SIG")
     tab = ann.open_tab("/log/{id}")
@@ -168,7 +167,7 @@ test "the form says beforehand that a new date or new letters end a settlement" 
 
 test "a correction that's overtaken by a settlement doesn't end it without a word" {
   play(() => {
-    (chief, ann) = no_signal_station()
+    (chief, ann) = usual_station()
     id = save_as(ann, "RANOSIG", log_day)
     tab = ann.open_tab("/log/{id}")
     tab.click("Correct")
@@ -188,7 +187,7 @@ test "a correction that's overtaken by a settlement doesn't end it without a wor
 
 test "a reason that hasn't been sent isn't lost without a word" {
   play(() => {
-    (_, ann) = no_signal_station()
+    (_, ann) = usual_station()
     tab = ann.open_tab("/log/{save_as(ann, "RANOSIG", log_day)}")
     tab.click("Choose its reading")
     tab.click("Choose RA NOSIG")
@@ -217,7 +216,7 @@ fn unsent_choice(member: TestClient, id: Str) -> BrowserTab {
 
 test "an unsent choice and its reason outlast a correction that's canceled, or only of the note" {
   play(() => {
-    (_, ann) = empty_station()
+    (_, ann) = usual_station()
     id = save_as(ann, "NOSIGOK", log_day)
     tab = unsent_choice(ann, id)
     tab.click("Correct")
@@ -233,7 +232,7 @@ test "an unsent choice and its reason outlast a correction that's canceled, or o
 
 test "correcting the letters drops an unsent choice, and quotes its reason" {
   play(() => {
-    (_, ann) = empty_station()
+    (_, ann) = usual_station()
     tab = unsent_choice(ann, save_as(ann, "NOSIGOK", log_day))
     tab.click("Correct")
     tab.type("Remark", "RAOK")
@@ -248,7 +247,7 @@ test "correcting the letters drops an unsent choice, and quotes its reason" {
 
 test "a choice that waited behind a correction doesn't replace a settlement made meanwhile" {
   play(() => {
-    (chief, ann) = empty_station()
+    (chief, ann) = usual_station()
     id = save_as(ann, "NOSIGOK", log_day)
     tab = unsent_choice(ann, id)
     tab.click("Correct")
@@ -302,7 +301,7 @@ fn interrupt(tab: BrowserTab, chief: TestClient, id: Str, interruption: Interrup
 
 test "whatever happens, an unsent choice stays until the letters or date change, and is then quoted" {
   play(() => {
-    (chief, ann) = empty_station()
+    (chief, ann) = usual_station()
     id = save_as(ann, "NOSIGOK", log_day)
     tab = unsent_choice(ann, id)
     for interruption in [each(Interruption.all), each(Interruption.all)] {

@@ -2,8 +2,8 @@
 import test_tabs { BrowserTab, css }
 import server/scenarios { wait }
 import ../main { play }
-import ../sample_station { Station, sample_station }
 import ../testing/actions { add_code, propose_as }
+import ../testing/stations { Station, sample_station }
 
 with scenarios, test_tabs
 
