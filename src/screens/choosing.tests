@@ -1,9 +1,9 @@
 // Choosing a reading at the desk, as a remark is saved.
 import test_tabs { BrowserTab, css }
-import server/scenarios { TestClient, wait }
+import server/scenarios { TestClient, becomes_true, wait }
 import ../main { play }
 import ../overview
-import ../testing/actions { add_code, retire_as }
+import ../testing/actions { add_code, correct_last_day_as, retire_as }
 import ../testing/lookups { standing }
 import ../testing/stations { log_day, usual_station }
 import ../testing/tabs { tiles }
@@ -145,6 +145,33 @@ test "the desk says that it has dropped a choice, and quotes the reason until th
 
     tab.click("Save to the log")
     expect saved(ann) == ["unexplained"] and tab.count(css(".dropped")) == 0
+  })
+}
+
+test "a choice is dropped with no key pressed, once a corrected last day takes its code away" {
+  play(() => {
+    (chief, ann) = usual_station()
+    tab = steady_desk(ann)
+    correct_last_day_as(chief, "H2", "1997-12-31")
+    expect becomes_true(15s, () => tab.texts(css(".finding .badge")) == ["Unexplained"])
+    expect tab.has_text(css(".dropped"), "Your earlier choice, NOSIG H2, was dropped")
+    expect tab.has_text(css(".dropped"), "Its reason was “Steady all day”.")
+  })
+}
+
+test "a dropped choice that had no reason quotes none, and doesn't come back with its letters" {
+  play(() => {
+    tab = usual_station().1.open_tab("/")
+    type_and_choose(tab, "NOSIGRA", "NO SIG RA")
+    tab.type("Remark", "NOSIGOK")
+    expect tab.texts(css(".dropped span")) == [
+      "Your earlier choice, NO SIG RA, was dropped because it no longer fitted the letters and the date.",
+    ]
+
+    tab.click("Dismiss")
+    tab.type("Remark", "NOSIGRA")
+    expect tab.texts(css(".finding .badge")) == ["Ambiguous"] and tab.count(css(".dropped")) == 0
+    expect tab.is_visible("Choose its reading")
   })
 }
 

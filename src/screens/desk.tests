@@ -5,7 +5,7 @@ import ../main { play }
 import ../overview
 import ../testing/actions { add_code }
 import ../testing/lookups { found }
-import ../testing/stations { sample_station }
+import ../testing/stations { sample_station, usual_station }
 import ../testing/tabs { tiles }
 
 with scenarios, test_tabs
@@ -47,6 +47,24 @@ test "a retired code is read in a remark from its own time" {
     expect tab.texts(css(".finding .badge")) == ["Unexplained"]
     tab.type("Log date (UTC)", "2003-06-30")
     expect tiles(tab).1 == ["filled with hydrogen", "normal release"] and tab.is_visible("retired")
+  })
+}
+
+test "with no date and no choice, a remark is read as of today, and isn't saved" {
+  play(() => {
+    (_, ann) = usual_station()
+    tab = ann.open_tab("/")
+    tab.type("Remark", "H2RA")
+    tab.type("Log date (UTC)", "1998-04-02")
+    expect tab.texts(css(".finding .badge")) == ["Clear"]
+
+    tab.type("Log date (UTC)", "")
+    expect tab.texts(css(".finding .badge")) == ["Unexplained"]
+    tab.click("Save to the log")
+    expect found(ann) == []
+
+    tab.type("Log date (UTC)", "1998-04-03")
+    expect tab.texts(css(".finding .badge")) == ["Clear"]
   })
 }
 

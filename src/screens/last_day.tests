@@ -1,11 +1,12 @@
 // Correcting a retired code's last day on its screen.
 import test_tabs { BrowserTab, css }
 import server/scenarios { TestClient, becomes_true, kill, start, wait }
+import ../../share/book { Meaning }
 import ../codes
 import ../main { play }
 import ../people { invited }
 import ../testing/actions {
-  add_code, correct_last_day_as, propose_as, remove_as, reword_as, save_as,
+  add_code, correct_last_day_as, delete_as, propose_as, remove_as, reword_as, save_as,
 }
 import ../testing/lookups { history, last_day_of, standing }
 import ../testing/stations { hydrogen_log, usual_station }
@@ -263,5 +264,47 @@ test "a day that would give a clear remark a new split is refused, with no advic
 
     save(tab, "2004-05-09")
     expect tab.count(css("dialog")) == 0 and last_day_of(ann, "H2") == "2004-05-09"
+  })
+}
+
+test "a rewording that was undone doesn't stop a retirement, but does stop a correction" {
+  play(() => {
+    ((chief, _), (bo, _)) = (usual_station(), invited("bo", :chief))
+    retiring = chief.open_tab("/codes/DRY")
+    retiring.click("Retire")
+    for meaning in [Meaning("drizzle"), "dry"] { reword_as(bo, "DRY", meaning) }
+    retiring.click("Retire it")
+    expect retiring.is_visible("Other · Retired") and history(chief, "DRY").size == 4
+
+    correcting = open_form(chief)
+    for meaning in [Meaning("helium"), "filled with hydrogen"] { reword_as(bo, "H2", meaning) }
+    expect_refused(correcting, "2005-03-31", "H2 has changed since you opened this form.")
+  })
+}
+
+test "a last day goes back once the remark that it reached is deleted, but the code stays locked" {
+  play(() => {
+    (chief, ann) = usual_station()
+    id = save_as(ann, "PH2XQ", "2020-05-10")
+    tab = open_form(chief)
+    save(tab, "2025-03-31")
+    tab.click("Confirm")
+    delete_as(ann, id)
+
+    tab.click("Correct last day")
+    save(tab, "2003-06-30")
+    expect tab.count(css("dialog")) == 0 and last_day_of(ann, "H2") == "2003-06-30"
+    expect reword_as(chief, "H2", "helium") fails e and e.message.contains("once relied on H2")
+    expect remove_as(chief, "H2") fails e and e.message.contains("once relied on H2")
+  })
+}
+
+test "the chief isn't asked to confirm a day that hasn't come" {
+  play(() => {
+    (chief, ann) = usual_station()
+    _ = save_as(ann, "H2RA", "2004-05-10")
+    tab = open_form(chief)
+    expect_refused(tab, "2027-03-02", "That day hasn't come yet.")
+    expect tab.count(css(question)) == 0
   })
 }

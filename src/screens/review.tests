@@ -331,3 +331,41 @@ test "so is the remark in a warning of a clash" {
     expect tab.texts(css(".outlook code")) == ["A", "BC", "AB", "C"]
   })
 }
+
+test "a proposal with every effect has a group for each, and its badges are in order" {
+  play(() => {
+    (chief, ann) = usual_station()
+    add_code(chief, "A", "aloft")
+    listed: List<Text> = ["SIGRA", "SIGRNOSIG", "NOSIGRA", "NOSIGRAOK", "SIGR", "SIGRX", "SIGRAX"]
+    ids = (listed + ["RAOK"]).map(text => save_as(ann, text, log_day))
+    settle_as(ann, ids[3], "NOSIG RA OK")
+    _ = propose_as(ann, "SIGR", "signal restored")
+
+    tab = chief.open_tab("/proposals")
+    expect tab.texts(css(".waiting .badge")) == [
+      "Explains 1",
+      "Partly explains 1",
+      "Makes 2 ambiguous",
+      "Adds a reading to 1",
+      "Leaves 1 settled",
+      "Makes 1 rely on it",
+    ]
+    expect tab.texts(css(".waiting .success")) == ["Explains 1"]
+    expect tab.texts(css(".waiting .warning")) == ["Makes 2 ambiguous", "Adds a reading to 1"]
+    expect tab.texts(css(".waiting .primary")) == ["Leaves 1 settled"]
+
+    tab.click("Review SIGR, signal restored")
+    expect tab.texts(css(".impact h3")) == [
+      "Clear now, and would become ambiguous (1)",
+      "Unexplained now, and would become ambiguous (1)",
+      "Ambiguous already, and would gain a reading (1)",
+      "Would gain a reading, and stay settled (1)",
+      "Would be explained (1)",
+      "Would be partly explained (1)",
+      "Would be explained no further, but rely on it (1)",
+    ]
+    expect tab.texts(css(".comparison header a")) == listed
+    expect tab.texts(css(".figures dt")).last() == "Would not affect"
+    expect tab.texts(css(".figures strong")).last() == "1"
+  })
+}
