@@ -1,8 +1,10 @@
 // Correcting a retired code's last day.
-import server/scenarios { TestClient, kill, start }
+import server/scenarios { kill, start }
 import ../share/book { Code }
-import ../share/samples { day }
-import ./account { joined, signed_in }
+import ../share/samples { day, spelled }
+import ../share/shorthand { Letters }
+import ../share/slow_models { relied_on, splits_of }
+import ./account { signed_in }
 import ./codes
 import ./main { play }
 import ./remarks { Entry }
@@ -11,8 +13,9 @@ import ./testing/actions {
   add_code, ask_about, confirm_as, correct_as, correct_last_day_as, delete_as, entry,
   insist_on_last_day, open_last_day, remove_as, retire_as, reword_as, save_as, settle_as,
 }
-import ./testing/lookups { history, last_day_of, standing }
-import ./testing/stations { hydrogen_log, usual_station }
+import ./testing/lookups { history, last_day_of, standing, whole_log }
+import ./testing/stations { hydrogen_log, plain_codes, station_with, usual_station }
+import ./testing/steps { Day, Long, Short, date_of }
 
 with scenarios
 
@@ -228,5 +231,68 @@ test "other remarks, other codes and a new topic don't stop the chief from confi
     expect confirm_as(ann, "H2", "2005-03-31", asked) fails e and e.kind is :forbidden
     confirm_as(chief, "H2", "2005-03-31", asked)
     expect standing(ann, id) == "clear"
+  })
+}
+
+type FewCodes = List<Short> where it.size <= 3
+type ShortLog = List<(Long, Day)> where it.size <= 4
+type FewDays = List<Day> where it.size <= 4
+
+test "a last day is refused just when it harms a remark, and asked about just when it reaches one" (
+  retired: Short,
+  others: FewCodes,
+  log: ShortLog,
+  ending: Short?,
+  days: FewDays,
+) {
+  set_time_limit(2m)
+  play(() => {
+    letters = Letters.of(spelled(retired)) else never
+    book = plain_codes(Set.of(([retired] + others).map(signs => spelled(signs))).keys())
+    chief = station_with(book, [(letters, "{date_of(2)}")]).chief
+    for (signs, number) in log { _ = save_as(chief, spelled(signs), "{date_of(number)}") }
+
+    // So that every run has a later day that meets the code's letters.
+    _ = save_as(chief, letters + (ending.map(it => spelled(it)) else ""), "{date_of(4)}")
+    for number in days.map(it => Int(it)) + [4] {
+      (before, last_day) = (chief.send(Server.codes.whole_book()), date_of(number))
+      var after = copy before
+      after.codes[letters].last_day = last_day
+      saved = whole_log(chief)
+      is_harmless = saved.all(it => {
+        is_cut_off =
+          last_day < it.logged_on and relied_on(before, it.text, it.logged_on).has(letters)
+        had = splits_of(before, it.text, it.logged_on)
+        not is_cut_off and (had.is_empty() or had == splits_of(after, it.text, it.logged_on))
+      })
+
+      reached = saved.filter(it => {
+        relied_on(after, it.text, it.logged_on).has(letters)
+          and not relied_on(before, it.text, it.logged_on).has(letters)
+      })
+
+      if not is_harmless {
+        expect correct_last_day_as(chief, letters, "{last_day}") fails e
+          and e.field == "last_day"
+          and e.code != "unconfirmed"
+      } else if reached.is_empty() {
+        correct_last_day_as(chief, letters, "{last_day}")
+      } else {
+        expect correct_last_day_as(chief, letters, "{last_day}") fails e and e.code == "unconfirmed"
+        expect chief.send(Server.codes.whole_book()) == before
+
+        asked = ask_about(chief, letters, "{last_day}") else panic("it reaches a remark")
+        expect [asked.unexplained, asked.explained, asked.ambiguous] == [0, 1, 2].map(
+          count => reached.count(
+            it => min(2, splits_of(after, it.text, it.logged_on).size) == count
+          )
+        )
+        expect reached.map(it => it.logged_on).max() == asked.latest_day
+        expect reached.any(it => it.text == asked.latest_text and it.logged_on == asked.latest_day)
+        confirm_as(chief, letters, "{last_day}", asked)
+      }
+
+      expect chief.send(Server.codes.whole_book()) == if is_harmless { after } else { before }
+    }
   })
 }

@@ -1,4 +1,4 @@
-import server/scenarios { TestClient }
+import server/scenarios
 import ./main { play }
 import ./testing/lookups { found }
 import ./testing/stations { sample_station }

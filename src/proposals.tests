@@ -1,4 +1,3 @@
-import calls { Seen }
 import server/scenarios { TestClient }
 import ./account { joined, signed_in }
 import ./decisions

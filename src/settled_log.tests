@@ -1,55 +1,32 @@
 // Long runs of anything that people might do, against a slow model of which remarks are settled.
+import time { Date }
 import extra/data_table { Query }
-import server/scenarios { TestClient, kill, start }
+import server/scenarios { TestClient }
 import ../share/book { Book }
 import ../share/reading { Verdict }
-import ../share/samples { Sign, day, spelled }
-import ../share/slow_models { all_splits }
-import ./account { joined, signed_in }
+import ../share/samples { spelled }
+import ../share/slow_models { splits_of }
 import ./codes
 import ./logbook
 import ./main { play }
-import ./remarks { Entry }
-import ./testing/actions {
-  add_code, approve, correct_as, insist_on_last_day, propose_as, remove_as, reopen_as, retire_as,
-  save_as, settle_as,
-}
-import ./testing/lookups { standing, tally }
+import ./testing/lookups { standing, tally, whole_log }
+import ./testing/steps { Crew, Person, Step, crew_with, date_of, reading_to_try }
 
 with scenarios
 
-type Short = List<Sign> where 1 <= it.size <= 3
-type Long = List<Sign> where 2 <= it.size <= 5
-type Day = Int where 1 <= it <= 3
+type Steps = List<Step> where it.size <= 20
 
-table Person | shown_as: Str {
-  ann        | "Ann"
-  bo         | "Bo"
-  chief      | "Station chief"
+fn is_in_the_model(step: Step) -> Bool {
+  step is not :delete(_) | :bring_back(_) | :reword(_) | :correct_last_day(_, _)
 }
 
-// A u8 picks one of the remarks, splits or codes that there are by then.
-type Step =
-  | save(Person, Long, Day)
-  | settle(Person, remark: u8, split: u8)
-  | reopen(Person, remark: u8)
-  | correct(remark: u8, Long?, Day?)
-  | add(Short, keeps_readings: Bool)
-  | retire(code: u8, Day)
-  | correct_last_day(code: u8, Day)
-  | remove(code: u8)
-  | restart
-
-type Steps = List<Step> where it.size <= 14
-
 data Settled { codes: List<Text>, by: Person, reason: Text = "" }
-data Row { id: Text, author: Person, entry: Entry, settled: Settled? = none }
+data Row { id: Text, author: Person, text: Text, logged_on: Date, settled: Settled? = none }
 
-test "the log is settled just as a slow model says, whatever anyone does" (steps: Steps) {
+test "the log is settled just as a slow model says, whatever anyone does" (drawn: Steps) {
   set_time_limit(2m)
   play(() => {
-    people = [joined("Ann"), joined("Bo"), signed_in("chief")]
-    for letters in ["A", "B", "AB"] { add_code(people[2], letters, "first") }
+    crew = crew_with(["A", "B", "AB"])
     opening: List<Step> = [
       :save(:ann, [:a, :b, :a, :b], 2),
       :save(:bo, [:b, :a, :a], 2),
@@ -57,93 +34,59 @@ test "the log is settled just as a slow model says, whatever anyone does" (steps
     ]
 
     var log = List<Row>()
-    for step in opening + steps {
-      take_step(people, edit log, step)
-      compare(people[1], log)
+    for step in opening + drawn.filter(is_in_the_model) {
+      follow(crew, edit log, step)
+      compare(crew.bo, log)
     }
   })
 }
 
-fn splits_of(book: Book, entry: Entry) -> List<List<Text>> {
-  in_use = book.codes.keys()
-    .filter(it => not (book.codes[it].last_day is some(last) and last < entry.logged_on))
-  all_splits(in_use.map(it => Text(it)), entry.text)
-}
-
-fn take_step(people: [TestClient], edit log: List<Row>, step: Step) {
-  chief = people[Int(Person.chief)]
-  book = chief.send(Server.codes.whole_book())
-  codes = book.codes.keys()
+// Takes the step at the station, and then in the model.
+fn follow(crew: Crew, edit log: List<Row>, step: Step) {
+  book = crew.chief.send(Server.codes.whole_book())
+  was_taken = crew.attempt(step)
   match step {
     :save(author, signs, number) => {
-      entry = Entry { text: spelled(signs), logged_on: day("2020-01-0{number}") }
-      id = save_as(people[Int(author)], entry.text, "{entry.logged_on}")
-      log.push(Row { id, author, entry })
+      id = copy whole_log(crew.chief)[log.size].id
+      log.push(Row { id, author, text: spelled(signs), logged_on: date_of(number) })
     }
     :settle(by, which, split) => {
       edit row = log[which % log.size]
-      all = splits_of(book, row.entry)
-      chosen = if all.is_empty() { [copy row.entry.text] } else { all[split % all.size] }
-      if all.size >= 2 and (by == row.author or by is :chief) {
-        settle_as(people[Int(by)], row.id, chosen.join(" "))
-        row.settled = Settled { codes: chosen, by }
-      } else {
-        expect settle_as(people[Int(by)], row.id, chosen.join(" ")) fails e
-          and e.kind is :invalid | :forbidden
+      is_ambiguous = splits_of(book, row.text, row.logged_on).size >= 2
+      expect was_taken == (is_ambiguous and (by == row.author or by is :chief))
+      if was_taken {
+        row.settled = Settled { codes: reading_to_try(book, row.text, row.logged_on, split), by }
       }
     }
     :reopen(by, which) => {
       edit row = log[which % log.size]
-      if row.settled is not none and (by == row.author or by is :chief) {
-        reopen_as(people[Int(by)], row.id)
-        row.settled = none
-      } else {
-        expect reopen_as(people[Int(by)], row.id) fails e and e.kind is :invalid | :forbidden
-      }
+      expect was_taken == (row.settled is not none and (by == row.author or by is :chief))
+      if was_taken { row.settled = none }
     }
     :correct(which, signs, number) => {
       edit row = log[which % log.size]
-      text = signs.map(it => spelled(it)) else row.entry.text
-      logged_on = number.map(it => day("2020-01-0{it}")) else row.entry.logged_on
-      if text != row.entry.text or logged_on != row.entry.logged_on { row.settled = none }
-      row.entry = Entry { text, logged_on, note: "corrected" }
-      correct_as(chief, row.id, row.entry)
-    }
-    :add(signs, keeps_readings) => {
-      letters = spelled(signs)
-      if book.codes.get(letters) is some(code) and code.last_day is none { return }
-      approve(chief, propose_as(chief, letters, "first"), keeps_readings: keeps_readings)
-      if not keeps_readings { return }
-
-      new_book = chief.send(Server.codes.whole_book())
-      for edit row in log {
-        [only] = splits_of(book, row.entry) else continue
-        if splits_of(new_book, row.entry).size == 1 { continue }
-        row.settled = Settled {
-          codes: only,
-          by: :chief,
-          reason: "Kept when {letters} was approved",
-        }
+      text = signs.map(it => spelled(it)) else row.text
+      logged_on = number.map(it => date_of(it)) else row.logged_on
+      if text != row.text or logged_on != row.logged_on {
+        row = Row { ..row, text, logged_on, settled: none }
       }
     }
-    :retire(which, number) => retire_as(
-      chief,
-      codes[which % codes.size],
-      "2020-01-0{number}",
-    ) catch e {
-      expect e.kind is :invalid
+    :add(signs) | :add_keeping_readings(signs) => {
+      is_in_use = book.codes.get(spelled(signs)) is some(code) and code.last_day is none
+      expect was_taken == (not is_in_use)
+      if step is :add_keeping_readings(_) {
+        keep_readings(edit log, spelled(signs), book, crew.chief.send(Server.codes.whole_book()))
+      }
     }
-    :correct_last_day(which, number) => {
-      letters = codes[which % codes.size]
-      insist_on_last_day(chief, letters, "2020-01-0{number}") catch e { expect e.kind is :invalid }
-    }
-    :remove(which) => remove_as(chief, codes[which % codes.size]) catch e {
-      expect e.kind is :invalid
-    }
-    :restart => {
-      kill()
-      start([])
-    }
+    else => {}  // No other change to the book alters a settlement, and nor does a restart.
+  }
+}
+
+fn keep_readings(edit log: List<Row>, letters: Str, before: Book, after: Book) {
+  for edit row in log {
+    [only] = splits_of(before, row.text, row.logged_on) else continue
+    if splits_of(after, row.text, row.logged_on).size == 1 { continue }
+    row.settled = Settled { codes: only, by: :chief, reason: "Kept when {letters} was approved" }
   }
 }
 
@@ -151,7 +94,7 @@ fn compare(member: TestClient, log: [Row]) {
   book = member.send(Server.codes.whole_book())
   var verdicts = Map<Text, Verdict>()
   for row in log {
-    all = splits_of(book, row.entry)
+    all = splits_of(book, row.text, row.logged_on)
     if row.settled is some(it) {
       expect all.size >= 2 and all.has(it.codes)
       expect standing(member, row.id) == "{it.codes.join(" ")} by {it.by.shown_as} ({it.reason})"

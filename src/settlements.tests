@@ -1,13 +1,13 @@
 import extra/data_table { Query }
-import server/scenarios { TestClient, kill, start }
-import ./account { joined, signed_in }
+import server/scenarios { kill, start }
+import ./account { joined }
 import ./codes
 import ./logbook
 import ./main { play }
 import ./remarks { Entry, NewEntry }
 import ./testing/actions {
-  add_code, choice, correct_as, entry, look_at, new_entry, remove_as, reopen_as, retire_as,
-  reword_as, save_as, settle_as,
+  choice, correct_as, entry, look_at, new_entry, remove_as, reopen_as, retire_as, reword_as,
+  save_as, settle_as,
 }
 import ./testing/lookups { found, spaced, standing, tally }
 import ./testing/stations { log_day, usual_station }

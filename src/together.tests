@@ -1,23 +1,19 @@
 // What happens over time: crashes, restarts, and long runs of anything that people might do.
-import calls { Edit, Seen }
 import tasks
-import extra/data_table { Query }
 import server/scenarios { TestClient, kill, start, wait }
 import ../share/reading { Reading }
-import ../share/samples { Sign, day, spelled }
-import ../share/shorthand { Letters }
-import ./account { joined, signed_in }
+import ../share/samples { spelled }
+import ./account { signed_in }
 import ./codes
 import ./decisions
 import ./impact { Impact }
 import ./logbook
 import ./main { play }
 import ./reviews
-import ./testing/actions {
-  add_code, approve, correct_last_day_as, entry, propose_as, remove_as, retire_as, reword_as,
-  save_as, stakes,
-}
+import ./testing/actions { approve, propose_as, retire_as, save_as, stakes }
+import ./testing/lookups { whole_log }
 import ./testing/stations { sample_station }
+import ./testing/steps { Long, Step, crew_with }
 
 with scenarios
 
@@ -55,8 +51,7 @@ test "the log reads the same after a restart, and after a retired code's last da
 
 // Each saved remark's verdict and words, by id.
 fn readings(member: TestClient) -> Map<Text, (Text, Text)> {
-  rows = member.send(Server.logbook.search(Query { page_size: 100 }, none)).rows
-  Map.of(rows, row => (row.id, in_short(row.reading)))
+  Map.of(whole_log(member), row => (row.id, in_short(row.reading)))
 }
 
 fn in_short(read: Reading) -> (Text, Text) {
@@ -68,57 +63,39 @@ fn in_short(read: Reading) -> (Text, Text) {
   (read.verdict().name, words)
 }
 
-// So few codes and days that the steps keep running into each other.
-type Short = List<Sign> where 1 <= it.size <= 2
-type Long = List<Sign> where 1 <= it.size <= 4
-type Day = Int where 1 <= it <= 3
+type Steps = List<Step> where it.size <= 50
 
-type Step =
-  | save(Long, Day)
-  | add(Short)
-  | reword(Short)
-  | retire(Short, Day)
-  | correct_last_day(Short, Day)
-  | remove(Short)
-
-type Steps = List<Step> where it.size <= 20
+// New remarks, and changes to the book that settle no remark and need no day confirmed.
+fn book_steps(drawn: [Step]) -> List<Step> {
+  drawn.map(it => it.shortened()).filter(it => {
+    it is :save(_, _, _)
+      | :add(_)
+      | :reword(_)
+      | :retire(_, _)
+      | :correct_last_day(_, _)
+      | :remove(_)
+  })
+}
 
 test "a saved remark only reads differently after an approval, and as the chief was told" (
-  steps: Steps,
+  drawn: Steps,
 ) {
   set_time_limit(2m)
   play(() => {
-    chief = signed_in("chief")
-    for step in steps {
-      expected = readings(chief)
-      match step {
-        :save(signs, number) => _ = save_as(chief, spelled(signs), "2027-02-0{number}")
-        :add(signs) => {
-          check_approval(chief, spelled(signs))
-          continue
-        }
-        else => revise(chief, step) catch e { expect e.kind is :invalid | :not_found }
+    crew = crew_with([])
+    for step in book_steps(drawn) {
+      if step is :add(signs) {
+        check_approval(crew.chief, spelled(signs))
+        continue
       }
 
-      now = readings(chief)
+      expected = readings(crew.chief)
+      _ = crew.attempt(step)
+      now = readings(crew.chief)
       for id, reading in expected { expect now[id] == reading }
     }
   })
 }
-
-fn revise(chief: TestClient, step: Step) {
-  match step {
-    :reword(signs) => reword_as(chief, letters_of(signs), "something else")
-    :retire(signs, number) => retire_as(chief, letters_of(signs), "2027-02-0{number}")
-    :correct_last_day(signs, number) => {
-      correct_last_day_as(chief, letters_of(signs), "2027-02-0{number}")
-    }
-    :remove(signs) => remove_as(chief, letters_of(signs))
-    else => panic("that isn't a revision")
-  }
-}
-
-fn letters_of(signs: Short) -> Letters { Letters.of(spelled(signs)) else never }
 
 fn check_approval(chief: TestClient, letters: Str) {
   id = propose_as(chief, letters, "about {letters}") catch e {
@@ -127,8 +104,9 @@ fn check_approval(chief: TestClient, letters: Str) {
   }
 
   var expected = readings(chief), gained = Map<Text, Text>()
-  for page in 1..=2 {
-    impact = chief.send(Server.reviews.one(id, page)).impact else panic("it was just accepted")
+  pages = review_pages(chief, id)
+  expect not pages.is_empty()
+  for impact in pages {
     for remark in impact.remarks {
       expected[remark.id] = in_short(remark.after)
       if remark.after is :ambiguous(_, second, true) and second.any(it => it.letters == letters) {
@@ -148,7 +126,7 @@ fn check_approval(chief: TestClient, letters: Str) {
   expect actual == expected
 }
 
-type FewSteps = List<Step> where it.size <= 3
+type FewSteps = List<Step> where it.size <= 7
 
 test "an approval is accepted just when its review still shows what it did" (
   earlier: Steps,
@@ -157,11 +135,12 @@ test "an approval is accepted just when its review still shows what it did" (
 ) {
   set_time_limit(2m)
   play(() => {
-    chief = signed_in("chief")
+    crew = crew_with([])
+    chief = crew.chief
     id = propose_as(chief, spelled(signs), "new")
-    for step in earlier { attempt(chief, step) }
+    for step in book_steps(earlier) { _ = crew.attempt(step) }
     (shown, seen) = (review_pages(chief, id), stakes(chief, id))
-    for step in meanwhile { attempt(chief, step) }
+    for step in book_steps(meanwhile) { _ = crew.attempt(step) }
 
     is_up_to_date = not shown.is_empty() and review_pages(chief, id) == shown
     status = chief.post_call(Server.decisions.approve(seen, "")).status()
@@ -169,18 +148,11 @@ test "an approval is accepted just when its review still shows what it did" (
   })
 }
 
-// Takes a step, unless the station's rules refuse it.
-fn attempt(chief: TestClient, step: Step) {
-  match step {
-    :save(signs, number) => _ = save_as(chief, spelled(signs), "2027-02-0{number}")
-    :add(signs) => add_code(chief, spelled(signs), "first") catch e { expect e.field == "letters" }
-    else => revise(chief, step) catch e { expect e.kind is :invalid | :not_found }
-  }
-}
-
 // All that a review shows, but for the size of the log. It's empty if the code can't be approved.
 fn review_pages(chief: TestClient, id: Str) -> List<Impact> {
-  [1, 2].filter_map(page => {
-    Impact { ..try chief.send(Server.reviews.one(id, page)).impact, log_size: 0 }
+  first = chief.send(Server.reviews.one(id, 1)).impact else return []
+  List.filled_by(first.page_count, i => {
+    page = chief.send(Server.reviews.one(id, i + 1)).impact else panic("its first page had one")
+    Impact { ..page, log_size: 0 }
   })
 }

@@ -1,9 +1,8 @@
 import test_tabs { css }
-import server/scenarios { TestClient, wait }
-import ../account { joined, signed_in }
+import server/scenarios { TestClient }
 import ../codes
 import ../main { play }
-import ../testing/actions { add_code, propose_as, remove_as, retire_as }
+import ../testing/actions { add_code, propose_as, remove_as }
 import ../testing/stations { Station, plain_codes, station_with }
 
 with scenarios, test_tabs

@@ -1,5 +1,5 @@
 // What someone has typed is back in its field, or at least quoted, however they leave the screen.
-import test_tabs { BrowserTab, css }
+import test_tabs
 import server/scenarios { wait }
 import ../main { play }
 import ../testing/actions { add_code, propose_as }

@@ -4,7 +4,7 @@ import server/scenarios { TestClient }
 import ../../share/reading { Piece }
 import ../../share/shorthand { Letters }
 import ../codes
-import ../logbook
+import ../logbook { ShownRemark }
 import ../overview
 
 pub fn spaced(pieces: [Piece]) -> Text { pieces.map(it => it.letters).join(" ") }
@@ -44,4 +44,9 @@ pub fn history(member: TestClient, letters: Str) -> List<Text> {
 pub fn last_day_of(member: TestClient, letters: Letters) -> Text {
   code = member.send(Server.codes.whole_book()).codes[letters]
   if code.last_day is some(last) { "{last}" } else { "in use" }
+}
+
+// In the order that they were saved.
+pub fn whole_log(member: TestClient) -> List<ShownRemark> {
+  member.send(Server.logbook.search(Query { page_size: 100 }, none)).rows.sorted_by(it => it.id[..])
 }
