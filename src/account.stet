@@ -1,10 +1,23 @@
 // Joining, signing in, and a user's own account.
 import calls { Edit }
 import server/backend { Password, Session, Tx, User }
+import server/members
+import server/saved_state
 import ../share/joining { anyone_may_join }
 import ./access
 import ./account_mail
-import ./state { database, State }
+import ./roles { Role }
+import ./state { State, database }
+
+// Users sign in with an email address that they've shown is theirs. Their session is in a cookie.
+pub const store_options: saved_state.Options = saved_state.Options {
+  members: members.Options {
+    token_transport: :cookie,
+    names: :confirmed_emails,
+    // So that a chief who leaves can be removed by another.
+    top_role: Role.chief.rank(),
+  },
+}
 
 pub type UserName = state.UserName
 

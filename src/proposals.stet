@@ -2,14 +2,13 @@
 import calls
 import fields
 import time
-import unicode
 import extra/data_table { Query, ServerPage }
 import extra/text_order
 import server/backend { Tx, User }
 import ../share/book { Meaning, Topic }
-import ../share/shorthand { Letters }
 import ./access
 import ./account
+import ./input
 import ./search { has_words }
 import ./state { Ending, Note, Outcome, Proposal, State }
 
@@ -133,9 +132,8 @@ fn is_match(it: EndedProposal, words: [Text]) -> Bool {
 
 // Returns the new proposal's id.
 export mutation propose(edit db: State, edit tx: Tx, idea: Idea) -> Text {
-  letters = Letters.of(shorthand.tidy(idea.letters))
-    else fail calls.invalid(shorthand.code_hint, field: "letters")
-  meaning = trimmed(idea.meaning)
+  letters = input.letters(idea.letters)
+  meaning = input.meaning(idea.meaning)
   if db.book().obstacle(letters, meaning) is some(why) { fail calls.invalid(why, field: "letters") }
   if waiting(db).any(((_, other)) => other.letters == letters and other.meaning == meaning) {
     fail calls.invalid(
@@ -164,9 +162,4 @@ export mutation withdraw(edit db: State, edit tx: Tx, id: Text) {
 
 pub fn ended_as(saved: Proposal, ending: Ending, reply: Note, tx: Tx) -> Proposal {
   Proposal { ..saved, outcome: Outcome { ending, reply, by_id: tx.user_id, at: tx.now } }
-}
-
-// Meanings are compared, so a stray space mustn't make a different one.
-pub fn trimmed(meaning: Meaning) -> Meaning {
-  Meaning.of(unicode.trim(meaning)) else fail calls.invalid("Say what it means.", field: "meaning")
 }

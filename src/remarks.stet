@@ -2,8 +2,8 @@
 import calls { Edit, Seen }
 import time { Date }
 import server/backend { Tx }
-import ../share/shorthand { RemarkText }
 import ./access
+import ./input
 import ./settlements { Choice }
 import ./state { Correction, Note, Remark, State }
 
@@ -23,14 +23,14 @@ pub data NewEntry { text: Text, logged_on: Date, note: Note = "", choice: Choice
 // Returns the new remark's id.
 export mutation save(edit db: State, edit tx: Tx, entry: NewEntry) -> Text {
   var remark = Remark {
-    text: checked_text(entry.text),
+    text: input.remark_text(entry.text),
     logged_on: entry.logged_on,
     note: entry.note,
     author_id: tx.user_id,
     saved_at: tx.now,
   }
 
-  state.check_has_come(remark.logged_on, tx, field: "logged_on")
+  input.check_has_come(remark.logged_on, tx, field: "logged_on")
   if entry.choice is some(choice) {
     remark.settlement = settlements.checked(remark.line(db.book()), choice, tx)
   }
@@ -52,13 +52,13 @@ export mutation correct(
   typed = change.over(Entry(saved))
   var corrected = Remark {
     ..saved,
-    text: checked_text(typed.text),
+    text: input.remark_text(typed.text),
     logged_on: typed.logged_on,
     note: typed.note,
     last_correction: Correction { by_id: tx.user_id, at: tx.now },
   }
 
-  state.check_has_come(corrected.logged_on, tx, field: "logged_on")
+  input.check_has_come(corrected.logged_on, tx, field: "logged_on")
   if corrected.text != saved.text or corrected.logged_on != saved.logged_on {
     if saved.settlement is not none and not was_warned {
       fail calls.invalid(
@@ -79,8 +79,4 @@ export mutation delete(edit db: State, edit tx: Tx, seen: Seen<SavedEntry>) {
   saved = access.remark_to_change(db, tx, id)
   seen.check_unchanged(SavedEntry { id, entry: Entry(saved) })
   db.set_remark(id, none)
-}
-
-fn checked_text(typed: Str) -> RemarkText {
-  RemarkText.of(shorthand.tidy(typed)) else fail calls.invalid(shorthand.remark_hint, field: "text")
 }

@@ -7,7 +7,7 @@ import server/backend { Staff, Tx }
 import ../share/book { Code, Meaning, Topic }
 import ../share/shorthand { Letters }
 import ./access
-import ./proposals { trimmed }
+import ./input
 import ./reach { Reach, is_reach, only_reaches_unexplained }
 import ./state { State }
 
@@ -45,7 +45,7 @@ export mutation reword(
 ) -> Wording {
   saved = access.code(db, letters)
   typed = wording.over(Wording { meaning: saved.meaning, topic: saved.topic })
-  code = Code { ..saved, meaning: trimmed(typed.meaning), topic: typed.topic }
+  code = Code { ..saved, meaning: input.meaning(typed.meaning), topic: typed.topic }
   if code.meaning != saved.meaning { check_unlocked(db, letters, "given a different meaning") }
   if code != saved { db.set_code(tx, letters, code) }
   Wording { meaning: code.meaning, topic: code.topic }
@@ -142,7 +142,7 @@ fn checked_reach(db: State, letters: Letters, last_day: Date) -> Reach? {
 }
 
 fn check_last_day(db: State, tx: Tx, letters: Letters, last_day: Date) {
-  state.check_has_come(last_day, tx, field: "last_day")
+  input.check_has_come(last_day, tx, field: "last_day")
   if db.last_reliance(letters) is some(needed) and last_day < needed {
     why = "A remark from {needed} relies on {letters}, so its last day can't be before that."
     fail calls.invalid(why, field: "last_day")

@@ -3,9 +3,7 @@
 part lock_proofs
 part settlement_proofs
 
-import calls
 import time { Date }
-import server/members
 import server/saved_state
 import server/store
 import ../share/book { Book, Code, Meaning, Topic }
@@ -257,23 +255,7 @@ fn is_touched(remark: Remark, letters: Letters, was: Code?, now: Code?) -> Bool 
     and remark.text.contains(letters)
 }
 
-pub fn check_has_come(day: Date, tx: saved_state.Tx, field: Str) {
-  if day > time.date(tx.now) {
-    fail calls.invalid("That day hasn't come yet. The log's dates are in UTC.", field: field)
-  }
-}
-
 pub const database = saved_state.Database<State>.new()
-
-// Users sign in with an email address that they've shown is theirs. Their session is in a cookie.
-pub const store_options: saved_state.Options = saved_state.Options {
-  members: members.Options {
-    token_transport: :cookie,
-    names: :confirmed_emails,
-    // So that a chief who leaves can be removed by another.
-    top_role: Role.chief.rank(),
-  },
-}
 
 pub State is saved_state.Stored {
   keeps_members = true
