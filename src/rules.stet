@@ -170,10 +170,10 @@ pub fn last_days_add_no_splits(before: State, after: State) -> Bool {
 }
 
 pub fn past_meanings_are_kept(before: State, after: State) -> Bool {
-  after.once_relied_on.all_old_rows(before.once_relied_on, _ => false)
+  after.saved_locks.all_old_rows(before.saved_locks, _ => false)
     and after.codes.all_changes(before.codes, (letters, old_code, new_code) => {
       was = old_code else return true
-      not before.once_relied_on.has(letters) or new_code?.meaning == was.meaning
+      not before.saved_locks.has(letters) or new_code?.meaning == was.meaning
     })
 }
 

@@ -64,12 +64,11 @@ pub type State {
   pub codes: store.Table<Letters, Code> = store.Table(),
   pub history: store.Table<(Letters, Int), Revision> = store.Table(),  // numbered from 0
   pub proposals: store.Table<Text, Proposal> = store.Table(),          // by id
-  // A code is put here by any change that could end a remark's reliance on it. Until then the log
-  // itself shows that, so ask `reliance_on`.
-  pub once_relied_on: store.Table<Letters, ()> = store.Table(),
+  // A code is also locked while a remark relies on it, so ask `reliance_on` (state/locks.stet).
+  pub saved_locks: store.Table<Letters, ()> = store.Table(),
 }
 
-pub State is store.Tables
+pub State is store.Tables { saved_locks as "once_relied_on" }
 
 pub fn State.book(self) -> Book {
   claim every letters: Letters { result.codes.get(letters) == @codes.row(letters) }

@@ -222,7 +222,7 @@ test "a code that a remark once relied on keeps its meaning for good" {
   expect not may_set_from(before, "BLN", each(some(code("something else")), none))
   expect may_set_from(before, "BLN", Code { ..code("something"), topic: :weather })
   expect may_set_from(before, "BLN", retired("1990-01-01"))
-  expect not is_allowed_from(before, "chief", db => db.once_relied_on.remove("BLN"))
+  expect not is_allowed_from(before, "chief", db => db.saved_locks.remove("BLN"))
 }
 
 // The sample's rows are put straight into their tables, as a release without locks left them.

@@ -3,7 +3,7 @@ part of state
 
 // Corrects or deletes a remark.
 pub fn State.set_remark(edit self, id: Str, remark: Remark?) {
-  if @remarks.get(id) is some(was) { @keep_locks([was]) }
+  if @remarks.get(id) is some(was) { @save_locks([was]) }
   if remark is some(kept) { @remarks.put(id, kept) } else { @remarks.remove(id) }
 }
 
@@ -24,10 +24,10 @@ pub fn State.set_code(edit self, tx: saved_state.Tx, letters: Letters, code: Cod
 }
 
 fn State.replace_code(edit self, letters: Letters, code: Code?) {
-  claim identical(self, State { ..old self, codes: @codes, once_relied_on: @once_relied_on })
+  claim identical(self, State { ..old self, codes: @codes, saved_locks: @saved_locks })
   claim @codes.row(letters) == code and @codes.differs_only_at(old @codes, letters)
   claim every other: Letters {
-    if (old self).is_noted(other) { @is_noted(other) }
+    if (old self).has_saved_lock(other) { @has_saved_lock(other) }
   }
 
   claim every other: Letters {
@@ -35,28 +35,19 @@ fn State.replace_code(edit self, letters: Letters, code: Code?) {
   }
 
   spec cuts_nothing_off = every (_, it) in (old @remarks).entries() {
-    if needs(old @codes, it, letters) { code is some(kept) and kept.is_used_on(it.logged_on) }
+    if relies_by_table(old @codes, it, letters) {
+      code is some(kept) and kept.is_used_on(it.logged_on)
+    }
   }
 
   claim if cuts_nothing_off and (old self).has_sound_settlements() { @has_sound_settlements() }
 
-  // A new code may explain a remark, which then only relies on the codes in its splits.
   spec before = @codes
   was = @codes.get(letters)
-  @keep_locks(@remarks.all().values().filter(it => is_touched(it, letters, was, code)))
+
+  // A new code may explain a remark, which then only relies on the codes in its splits.
+  @save_locks(@remarks.all().values().filter(it => is_touched(it, letters, was, code)))
   if code is some(kept) { @codes.put(letters, kept) } else { @codes.remove(letters) }
-
-  prove every (_, it) in @remarks.entries() {
-    every other: Letters {
-      if needs(before, it, other) { @is_noted(other) or needs(@codes, it, other) }
-    }
-  } by {
-    if not is_touched(it, letters, was, code) { is_undisturbed(before, @codes, letters, it, other) }
-  }
-
-  prove every (_, it) in @remarks.entries() {
-    if cuts_nothing_off and is_sound(before, it) { is_sound(@codes, it) }
-  } by {
-    if cuts_nothing_off { stays_sound(before, @codes, letters, it) }
-  }
+  proof untouched_remarks_rely_as_before(before, @codes, letters)
+  proof remarks_not_cut_off_stay_sound(before, @codes, letters)
 }

@@ -27,17 +27,19 @@ spec fn locks_hold(before: State, after: State) -> Bool {
 }
 
 spec fn State.is_locked(self, letters: Letters) -> Bool {
-  @is_noted(letters) or any id: Text {
-    @remarks.row(id) is some(remark) and needs(@codes, remark, letters)
+  @has_saved_lock(letters) or any id: Text {
+    @remarks.row(id) is some(remark) and relies_by_table(@codes, remark, letters)
   }
 }
 
-spec fn State.is_noted(self, letters: Letters) -> Bool { @once_relied_on.row(letters) is not none }
+spec fn State.has_saved_lock(self, letters: Letters) -> Bool {
+  @saved_locks.row(letters) is not none
+}
 
 // ## Reliance, in terms of the table
 // A rule's proof can't call `State.book`, which panics if the table is too large to copy. So
-// `needs` says what `is_relied_on` does without a Book, and `agrees_with_line` shows that they're
-// the same.
+// `relies_by_table` says what `is_relied_on` does without a Book, and `agrees_with_book` shows that
+// they're the same.
 
 type Codes = store.Table<Letters, Code>
 
@@ -50,20 +52,58 @@ spec fn is_split(table: Codes, remark: Remark, codes: [Text]) -> Bool {
     and every code in codes { is_code(table, code, remark.logged_on) }
 }
 
-spec fn needs(table: Codes, remark: Remark, letters: Letters) -> Bool {
+spec fn relies_by_table(table: Codes, remark: Remark, letters: Letters) -> Bool {
   has_no_split = every codes: List<Text> { not is_split(table, remark, codes) }
   is_there = is_code(table, letters, remark.logged_on) and remark.text.contains(letters)
   (has_no_split and is_there)
     or any codes: List<Text> { is_split(table, remark, codes) and codes.has(letters) }
 }
 
+proof fn agrees_with_book(table: Codes, book: Book) {
+  require every it: Letters { book.codes.get(it) == table.row(it) }
+  claim every remark: Remark {
+    every letters: Letters {
+      relies_by_table(table, remark, letters) == is_relied_on(remark.line(book), letters)
+    }
+  }
+
+  prove every remark: Remark {
+    every letters: Letters {
+      relies_by_table(table, remark, letters) == is_relied_on(remark.line(book), letters)
+    }
+  } by {
+    agrees_with_line(table, remark, remark.line(book), letters)
+  }
+}
+
 proof fn agrees_with_line(table: Codes, remark: Remark, line: Line, letters: Letters) {
   require line.text == remark.text, line.day == remark.logged_on
   require every it: Letters { line.book.codes.get(it) == table.row(it) }
-  claim needs(table, remark, letters) == is_relied_on(line, letters)
+  claim relies_by_table(table, remark, letters) == is_relied_on(line, letters)
 }
 
 // A remark that a change to a code doesn't touch relies on what it did.
+proof fn untouched_remarks_rely_as_before(before: Codes, after: Codes, changed: Letters) {
+  require every other: Letters { other == changed or after.row(other) == before.row(other) }
+  claim every remark: Remark {
+    every letters: Letters {
+      is_touched(remark, changed, before.row(changed), after.row(changed))
+        or relies_by_table(before, remark, letters) == relies_by_table(after, remark, letters)
+    }
+  }
+
+  prove every remark: Remark {
+    every letters: Letters {
+      is_touched(remark, changed, before.row(changed), after.row(changed))
+        or relies_by_table(before, remark, letters) == relies_by_table(after, remark, letters)
+    }
+  } by {
+    if not is_touched(remark, changed, before.row(changed), after.row(changed)) {
+      is_undisturbed(before, after, changed, remark, letters)
+    }
+  }
+}
+
 proof fn is_undisturbed(
   before: Codes,
   after: Codes,
@@ -74,7 +114,7 @@ proof fn is_undisturbed(
   require every other: Letters { other == changed or after.row(other) == before.row(other) }
 
   require not is_touched(remark, changed, before.row(changed), after.row(changed))
-  claim needs(before, remark, letters) == needs(after, remark, letters)
+  claim relies_by_table(before, remark, letters) == relies_by_table(after, remark, letters)
 
   prove every codes: List<Text> {
     is_split(before, remark, codes) == is_split(after, remark, codes)

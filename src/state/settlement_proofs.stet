@@ -14,7 +14,7 @@ pub proof fn is_sound_at_first(db: State) {
   claim db.has_sound_settlements()
 }
 
-// It's in terms of the table, for the same reason as `needs`. This says what it comes to.
+// It's in terms of the table, for the same reason as `relies_by_table`. This says what it comes to.
 pub proof fn sound_means_one_of_several(db: State, id: Text, remark: Remark) {
   require db.has_sound_settlements(), db.remarks.row(id) == remark
   claim if remark.settlement is some(it) { remark.line(db.book()).is_one_of_several(it.codes) }
@@ -41,12 +41,19 @@ pub proof fn fits_as_line(table: Codes, remark: Remark, line: Line, codes: [Text
 }
 
 // A remark loses no split by a change to a code, unless it relies on that and is cut off from it.
-proof fn stays_sound(before: Codes, after: Codes, changed: Letters, remark: Remark) {
+proof fn remarks_not_cut_off_stay_sound(before: Codes, after: Codes, changed: Letters) {
   require every other: Letters { other == changed or after.row(other) == before.row(other) }
-  require not needs(before, remark, changed) or is_code(after, changed, remark.logged_on)
-  claim if is_sound(before, remark) { is_sound(after, remark) }
+  claim every remark: Remark {
+    if not relies_by_table(before, remark, changed) or is_code(after, changed, remark.logged_on) {
+      not is_sound(before, remark) or is_sound(after, remark)
+    }
+  }
 
-  prove every codes: List<Text> {
-    if is_split(before, remark, codes) { is_split(after, remark, codes) }
+  prove every remark: Remark {
+    every codes: List<Text> {
+      if not relies_by_table(before, remark, changed) or is_code(after, changed, remark.logged_on) {
+        not is_split(before, remark, codes) or is_split(after, remark, codes)
+      }
+    }
   }
 }

@@ -20,115 +20,115 @@ pub State is saved_state.Stored {
       codes: _,
       history: _,
       proposals: _,
-      once_relied_on: _,
+      saved_locks: _,
     } = after
 
-    kept_names = tx.keeps_rule(
+    names_are_own = tx.keeps_rule(
       "only the chief can set someone else's name",
       rules.names_are_own(before, after, tx),
     )
-    proved require kept_names
+    proved require names_are_own
 
-    kept_authors = tx.keeps_rule(
+    authors_are_true = tx.keeps_rule(
       "nobody saves a remark or proposes a code in someone else's name",
       rules.authors_are_true(before, after, tx),
     )
-    proved require kept_authors
+    proved require authors_are_true
 
-    kept_remarks = tx.keeps_rule(
+    corrections_are_allowed = tx.keeps_rule(
       "only its author or the chief corrects, settles, reopens or deletes a remark",
       rules.corrections_are_allowed(before, after, tx),
     )
-    proved require kept_remarks
+    proved require corrections_are_allowed
 
-    kept_corrections = tx.keeps_rule(
+    corrections_are_signed = tx.keeps_rule(
       "a corrected remark says who last corrected it, and when",
       rules.corrections_are_signed(before, after, tx),
     )
-    proved require kept_corrections
+    proved require corrections_are_signed
 
-    kept_dates = tx.keeps_rule(
+    dates_have_come = tx.keeps_rule(
       "no remark's date or code's last day is after today",
       rules.dates_have_come(before, after, tx),
     )
-    proved require kept_dates
+    proved require dates_have_come
 
-    kept_settlers = tx.keeps_rule(
+    settlements_are_signed = tx.keeps_rule(
       "a settlement says who made it, and when",
       rules.settlements_are_signed(before, after, tx),
     )
-    proved require kept_settlers
+    proved require settlements_are_signed
 
-    kept_rewrites = tx.keeps_rule(
+    rewrites_end_settlements = tx.keeps_rule(
       "correcting a remark's letters or date ends its settlement",
       rules.rewrites_end_settlements(before, after),
     )
-    proved require kept_rewrites
+    proved require rewrites_end_settlements
 
-    kept_settlements = tx.keeps_rule(
+    book_leaves_settlements = tx.keeps_rule(
       "no change to the code book alters or ends a settlement",
       rules.book_leaves_settlements(before, after),
     )
-    proved require kept_settlements
+    proved require book_leaves_settlements
 
     tx.guard_rule(
       "a settled remark has at least two splits, and its chosen reading is one of them",
       rules.settlements_fit(before, after),
     )
 
-    kept_endings = tx.keeps_rule(
+    endings_are_allowed = tx.keeps_rule(
       "only the chief decides on a proposal, and only its author withdraws it",
       rules.endings_are_allowed(before, after, tx),
     )
-    proved require kept_endings
+    proved require endings_are_allowed
 
-    kept_proposals = tx.keeps_rule(
+    proposals_only_end = tx.keeps_rule(
       "nobody changes what a proposal says, and a decision is final",
       rules.proposals_only_end(before, after),
     )
-    proved require kept_proposals
+    proved require proposals_only_end
 
-    kept_book = tx.keeps_rule(
+    only_chief_changes_codes = tx.keeps_rule(
       "only the chief changes the code book",
       rules.only_chief_changes_codes(before, after, tx),
     )
-    proved require kept_book
+    proved require only_chief_changes_codes
 
-    kept_approvals = tx.keeps_rule(
+    new_codes_are_approved = tx.keeps_rule(
       "a code only gets into the book as it was proposed and approved",
       rules.new_codes_are_approved(before, after),
     )
-    proved require kept_approvals
+    proved require new_codes_are_approved
 
-    kept_additions = tx.keeps_rule(
+    approvals_add_codes = tx.keeps_rule(
       "an approval puts its code in the book",
       rules.approvals_add_codes(before, after),
     )
-    proved require kept_additions
+    proved require approvals_add_codes
 
-    kept_rivals = tx.keeps_rule(
+    approvals_replace_nothing = tx.keeps_rule(
       "an approval never replaces a code that's in use, or changes what a retired one means",
       rules.approvals_replace_nothing(before, after),
     )
-    proved require kept_rivals
+    proved require approvals_replace_nothing
 
-    kept_meanings = tx.keeps_rule(
+    meanings_are_kept = tx.keeps_rule(
       "a code goes on meaning the same to every saved remark that relies on it",
       rules.meanings_are_kept(before, after),
     )
-    proved require kept_meanings
+    proved require meanings_are_kept
 
-    kept_splits = tx.keeps_rule(
+    last_days_add_no_splits = tx.keeps_rule(
       "a corrected last day gives no new split to a saved remark that had any",
       rules.last_days_add_no_splits(before, after),
     )
-    proved require kept_splits
+    proved require last_days_add_no_splits
 
-    kept_locks = tx.keeps_rule(
+    past_meanings_are_kept = tx.keeps_rule(
       "a code that a remark once relied on keeps its meaning for good",
       rules.past_meanings_are_kept(before, after),
     )
-    proved require kept_locks
+    proved require past_meanings_are_kept
 
     // These are only proved, since testing them would take the whole log on every write.
     if not tx.skips_proof {
@@ -136,10 +136,10 @@ pub State is saved_state.Stored {
       proved require if before.has_sound_settlements() { after.has_sound_settlements() }
     }
 
-    kept_history = tx.keeps_rule(
+    history_is_true = tx.keeps_rule(
       "a code's history has each change to it and nothing else, and nobody can rewrite it",
       rules.history_is_true(before, after, tx),
     )
-    proved require kept_history
+    proved require history_is_true
   }
 }
