@@ -7,9 +7,11 @@ import server/backend { User }
 import ../share/book { Book }
 import ../share/reading { Verdict, is_verdict }
 import ../share/shorthand { Letters }
-import ./impact { Stake, at_stake }
+import ./impact
 import ./impact_spec { are_affected, has_effect, is_left_alone, is_page }
+import ./stakes { Stake, at_stake }
 import ./state { Remark }
+import ./reviews
 
 // The chief looks at a review, anything at all happens to the station, and they then approve.
 pub fn does_as_shown(
@@ -72,7 +74,7 @@ spec fn has_come_true(shown: [Affected], db: State, old_book: Book, new_book: Bo
 
 // Nobody knows of two inputs with the same SHA-256, but no proof can rule them out.
 fn is_collision(earlier: Trial, shown: [Affected], trial: Trial, actual: [Affected]) -> Bool {
-  claim if not result and impact.fingerprint(earlier, shown) == impact.fingerprint(trial, actual) {
+  claim if not result and stakes.of_remarks(earlier, shown) == stakes.of_remarks(trial, actual) {
     at_stake(earlier, shown) == at_stake(trial, actual)
   }
 

@@ -7,7 +7,7 @@ import ./access
 import ./effect { Trial }
 import ./impact { Affected }
 import ./proposals { ended_as }
-import ./reviews { Stakes }
+import ./stakes { Stakes }
 import ./state { Note, Settlement, State }
 
 // A remark may have been saved since the chief looked, or another code changed. If that changes
@@ -27,9 +27,8 @@ export mutation approve(
 
   trial = impact.trial_of(db, saved)
   affected = impact.affected(db, trial)
-  fingerprint = impact.fingerprint(trial, affected)
   seen.check_unchanged(
-    Stakes { proposal_id: id, fingerprint, clash_fingerprint: impact.clash_fingerprint(trial) },
+    Stakes(id, trial, affected),
     message: "What this code would do has changed since you looked. Look again, and then decide.",
   )
 

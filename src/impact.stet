@@ -1,17 +1,10 @@
-// What approving a code would do to the whole log.
-import codec
-import json { Json }
-import sha256
-import time { Date }
+// What approving a code would do to the whole log: which remarks it affects, and a page of them.
 import ../share/book { Code }
-import ../share/reading { Piece, Reading, is_reading }
-import ../share/splits { Line }
-import ./clash { shortest_clash }
+import ./clash { Clash, future_clash }
+import ./comparison { Comparison, compare }
 import ./effect { Effect, Trial }
-import ./impact_spec {
-  are_affected, are_counts, is_comparison, is_listed, is_page, is_trial, shows_new_code,
-}
-import ./reliance { split_with }
+import ./impact_spec { are_affected, are_counts, is_listed, is_page, is_trial, shows_new_code }
+import ./paging { Page }
 import ./state { Proposal, Remark, State }
 
 pub fn code_of(proposal: Proposal) -> Code {
@@ -76,46 +69,6 @@ pub fn counts(all: [Affected]) -> List<EffectCount> {
     .filter(it => it.count > 0)
 }
 
-// What the chief's decision depends on, for one remark. Its comparison is hashed, since a whole
-// log's readings would take a lot of memory. The count shows a settlement that has been undone too.
-pub data Stake is Json {
-  id: Text,
-  text: Text,
-  effect: Effect,
-  settling_count: Int,
-  comparison_hash: Text,
-}
-
-pub fn at_stake(trial: Trial, all: [Affected]) -> List<Stake> {
-  all.map(it => Stake {
-    id: it.id,
-    text: it.remark.text,
-    effect: it.effect,
-    settling_count: it.remark.settling_count,
-    comparison_hash: hash(json.encode(compare(trial, it))),
-  })
-}
-
-// Stands for the whole list, so that an approval can say what the chief was shown.
-pub fn fingerprint(trial: Trial, all: [Affected]) -> Text {
-  hash(json.encode(at_stake(trial, all)))
-}
-
-// The same for the warning of a clash, or the lack of one.
-pub fn clash_fingerprint(trial: Trial) -> Text { hash(json.encode(future_clash(trial))) }
-
-pub fn hash(text: Str) -> Text { codec.hex(sha256.sha256(text)) }
-
-pub data Comparison is Json {
-  key id: Text,
-  text: Text,
-  logged_on: Date,
-  note: Text,
-  effect: Effect,
-  before: Reading,
-  after: Reading,
-}
-
 // The counts are of the whole log, and `remarks` is one page of it. `clash` is how a remark that
 // could yet be typed in would read, if the code would let one of any date be read in two ways.
 pub data Impact {
@@ -136,90 +89,14 @@ pub fn Impact.new(db: State, trial: Trial, all: [Affected], wanted_page: Int) ->
   claim result.letters == trial.letters and is_page(result, all, trial, wanted_page)
   claim if result.clash is some(it) { shows_new_code(it.reading, trial) }
 
-  page_count = max(1, all.size.ceil_div(page_size))
-  page = wanted_page.clamp(1, page_count)
-  on_page = all[(page - 1) * page_size..min(page * page_size, all.size)]
-
+  page = Page(all.size, page_size, wanted_page)
   Impact {
     letters: trial.letters,
     log_size: db.remarks.size(),
     counts: counts(all),
-    remarks: on_page.map(it => compare(trial, it)),
-    page,
-    page_count,
+    remarks: all[page.start..page.end].map(it => compare(trial, it)),
+    page: page.number,
+    page_count: page.count,
     clash: future_clash(trial),
   }
-}
-
-fn compare(trial: Trial, affected: Affected) -> Comparison {
-  claim is_comparison(result, affected, trial)
-
-  Affected { id, remark, effect } = affected
-  Comparison {
-    id,
-    text: remark.text,
-    logged_on: remark.logged_on,
-    note: remark.note,
-    effect,
-    before: remark.read(trial.before),
-    after: read_after(trial, remark),
-  }
-}
-
-fn read_after(trial: Trial, remark: Remark) -> Reading {
-  claim remark.reads_as(trial.after, result) and shows_new_code(result, trial)
-
-  with_new_code(trial, remark.line(trial.after), remark.read(trial.after))
-}
-
-// The usual two readings may both leave out the proposed code. The second then makes way for one
-// that has it.
-fn with_new_code(trial: Trial, line: Line, usual: Reading) -> Reading {
-  proved require is_reading(line, usual)
-  claim is_reading(line, result) and shows_new_code(result, trial)
-  claim result.verdict() == usual.verdict()
-  claim if usual is :settled(chosen, _) { result is :settled(kept, _) and kept == chosen }
-
-  match usual {
-    :settled(chosen, _) => :settled(chosen, gained_reading(trial, line, chosen))
-    :ambiguous(first, second, _) if not (first + second).any(it => it.letters == trial.letters) =>
-      :ambiguous(first, gained_reading(trial, line, first), true)
-    else => usual
-  }
-}
-
-fn gained_reading(trial: Trial, line: Line, other: [Piece]) -> List<Piece> {
-  codes = split_with(line, trial.letters) else panic("the code is in a new split")
-  gained = reading.spell_out(line, codes)
-  if gained == other { panic("the other reading doesn't have the code") }
-  gained
-}
-
-// `last_day` is the latest log date on which it could happen, if it takes a retired code.
-pub data Clash is Json { reading: Reading, last_day: Date? }
-
-fn future_clash(trial: Trial) -> Clash? {
-  if clash_on(trial, none) is some(reading) { return Clash { reading, last_day: none } }
-
-  // An earlier day has every code that a later one has, so the days with a clash come first.
-  days = Set.of(trial.after.codes.values().filter_map(code => code.last_day)).keys().sorted()
-  count = days.partition_point(day => clash_on(trial, day) is not none)
-  last_day = try days[..count].last()
-  Clash { reading: clash_on(trial, last_day) else panic("that day has one"), last_day }
-}
-
-// The shortest clash in a remark of this day, or with none, among the codes that aren't retired.
-fn clash_on(trial: Trial, day: Date?) -> Reading? {
-  var book = copy trial.after
-  book.codes.retain((_, code) => if day is some(it) {
-    code.is_used_on(it)
-  } else {
-    code.last_day is none
-  })
-
-  text = try shortest_clash(book.codes.keys().map(letters => Text(letters)), trial.letters)
-
-  // If no code that's left is retired, any day will do.
-  line = Line { book, day: day else time.date(Moment.epoch()), text }
-  with_new_code(trial, line, reading.read(line))
 }

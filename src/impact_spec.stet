@@ -3,8 +3,9 @@
 import ../share/book { Book, Code }
 import ../share/reading { Piece, Reading, is_verdict }
 import ../share/shorthand { Letters }
+import ./comparison { Comparison }
 import ./effect { Effect, Trial }
-import ./impact { Affected, Comparison, EffectCount, Impact, page_size }
+import ./impact { Affected, EffectCount, Impact, page_size }
 import ./reliance { is_relied_on }
 import ./state { Remark, State }
 

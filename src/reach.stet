@@ -4,7 +4,7 @@ import time { Date }
 import ../share/book { Book }
 import ../share/reading { Verdict, is_verdict, verdict_of }
 import ../share/shorthand { Letters }
-import ./impact
+import ./fingerprint
 import ./reliance { has_no_split, is_relied_on, relies_on }
 import ./state { Remark, State }
 
@@ -74,7 +74,7 @@ pub fn summary(db: State, letters: Letters, last_day: Date, all: [Reached]) -> R
     unexplained: all.count(it => it.after is :unexplained),
     latest_text: latest.remark.text,
     latest_day: latest.remark.logged_on,
-    fingerprint: fingerprint(db.book().with_last_day(letters, last_day), all),
+    fingerprint: fingerprint_of(db.book().with_last_day(letters, last_day), all),
   }
 }
 
@@ -82,15 +82,17 @@ pub fn summary(db: State, letters: Letters, last_day: Date, all: [Reached]) -> R
 // or its date, even one that has been undone. Its reading is in words, which leave out the topics.
 data Stake is Json { id: Text, rewrite_count: Int, note: Text, reading_hash: Text }
 
-fn fingerprint(after: Book, all: [Reached]) -> Text {
+fn fingerprint_of(after: Book, all: [Reached]) -> Text {
   stakes = all.map(it => Stake {
     id: it.id,
     rewrite_count: it.remark.rewrite_count,
     note: it.remark.note,
-    reading_hash: impact.hash(it.after.name + reading.read(it.remark.line(after)).in_words()),
+    reading_hash: fingerprint.of_text(
+      it.after.name + reading.read(it.remark.line(after)).in_words()
+    ),
   })
 
-  impact.hash(json.encode(stakes))
+  fingerprint.of(stakes)
 }
 
 // ## What it means for those to be right

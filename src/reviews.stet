@@ -8,7 +8,9 @@ import ./access
 import ./effect { Trial }
 import ./impact { EffectCount, Impact }
 import ./impact_spec { are_counts, is_impact }
+import ./paging { Page }
 import ./proposals { ShownProposal, is_as_saved }
+import ./stakes { Stakes }
 import ./state { State }
 
 // `obstacle` says why it can't be approved, as when a rival has taken its letters.
@@ -24,22 +26,16 @@ export query waiting(_user: User, db: State, page: Int) -> WaitingPage {
   claim succeeds and every it in result.items { is_as_saved(it.proposal, db) }
 
   all = proposals.waiting(db)
-  page_count = max(1, all.size.ceil_div(waiting_page_size))
-  number = page.clamp(1, page_count)
-  on_page = all[(number - 1) * waiting_page_size..min(number * waiting_page_size, all.size)]
-
+  shown = Page(all.size, waiting_page_size, page)
   (book, log) = (db.book(), db.remarks.all().to_list())
-  items = on_page.map(((id, saved)) => Waiting {
+  items = all[shown.start..shown.end].map(((id, saved)) => Waiting {
     proposal: proposals.shown(db, id, saved),
     counts: impact.counts(impact.affected_among(log, impact.trial_of(db, saved))),
     obstacle: book.obstacle(saved.letters, saved.meaning),
   })
 
-  WaitingPage { items, page: number, page_count }
+  WaitingPage { items, page: shown.number, page_count: shown.count }
 }
-
-// What the chief was shown when they pressed Approve.
-pub data Stakes { proposal_id: Text, fingerprint: Text, clash_fingerprint: Text }
 
 // `impact` is none if the proposal has ended, or has an obstacle.
 pub data Review {
@@ -63,8 +59,8 @@ export query one(user: User, db: State, id: Text, page: Int) -> Review {
       tried = impact.trial_of(db, proposal)
       result.impact is some(shown)
         and is_impact(shown, db, tried, page)
-        and result.stakes.fingerprint == impact.fingerprint(tried, impact.affected(db, tried))
-        and result.stakes.clash_fingerprint == impact.clash_fingerprint(tried)
+        and result.stakes.fingerprint == stakes.of_remarks(tried, impact.affected(db, tried))
+        and result.stakes.clash_fingerprint == stakes.of_clash(tried)
     } else {
       result.impact is none and result.stakes.fingerprint == ""
     }
@@ -85,8 +81,7 @@ export query one(user: User, db: State, id: Text, page: Int) -> Review {
 
   trial = impact.trial_of(db, saved)
   affected = impact.affected(db, trial)
-  review.stakes.fingerprint = impact.fingerprint(trial, affected)
-  review.stakes.clash_fingerprint = impact.clash_fingerprint(trial)
+  review.stakes = Stakes(id, trial, affected)
   review.impact = Impact(db, trial, affected, page)
   review
 }

@@ -2,8 +2,10 @@
 import icons { Icon }
 import locale
 import extra/data_table/pagination { Pagination }
+import ../../src/clash { Clash }
+import ../../src/comparison { Comparison }
 import ../../src/effect { Effect }
-import ../../src/impact { Clash, Comparison, EffectCount, Impact }
+import ../../src/impact { EffectCount, Impact }
 import ./readings { BriefReading, NotChosen, VerdictBadge }
 
 table heading(effect: Effect) -> Str {

@@ -10,9 +10,10 @@ import ../logbook
 import ../proposals { Idea }
 import ../reach { Reach }
 import ../remarks { Entry, NewEntry, SavedEntry }
-import ../reviews { Stakes }
+import ../reviews
 import ../revisions { SeenCode, SeenRetirement, Wording }
 import ../settlements { Choice, SeenRemark }
+import ../stakes { Stakes }
 import ../state { Note }
 
 // ## Remarks
