@@ -51,7 +51,7 @@ pub fn does_as_shown(
         is_kept(
           before.remarks.row(it),
           db.remarks.row(it),
-          keeps_readings and is_confused(shown, it),
+          keeps_readings and loses_clarity(shown, it),
           trial,
           tx,
         )
@@ -205,7 +205,7 @@ proof fn comes_true(
   require are_affected(actual, db.remarks.entries(), trial)
   require has_same_codes(trial.before, old_book), has_same_codes(trial.after, new_book)
   claim has_come_true(shown, db, old_book, new_book)
-  claim every id: Text { is_confused(shown, id) == is_confused(actual, id) }
+  claim every id: Text { loses_clarity(shown, id) == loses_clarity(actual, id) }
 
   prove every i, it in shown {
     it.id == actual[i].id
@@ -241,7 +241,7 @@ proof fn stays_spelled(
   codes: List<Text>,
 ) {
   require are_affected(all, db.remarks.entries(), trial), db.remarks.row(id) == was
-  require is_kept(was, now, is_confused(all, id), trial, tx)
+  require is_kept(was, now, loses_clarity(all, id), trial, tx)
   claim if is_spelled_as(was, trial.before, codes) { is_spelled_as(now, trial.after, codes) }
 }
 
@@ -258,13 +258,13 @@ proof fn same_verdict(remark: Remark, one: Book, other: Book, verdict: Verdict) 
   same_splits(remark, one, other)
 }
 
-spec fn is_confused(all: [Affected], id: Text) -> Bool {
-  any it in all { it.id == id and it.effect is :confuses }
+spec fn loses_clarity(all: [Affected], id: Text) -> Bool {
+  any it in all { it.id == id and it.effect is :makes_clear_ambiguous }
 }
 
 spec fn are_kept(before: State, after: State, all: [Affected], trial: Trial, tx: Tx) -> Bool {
   identical(after, State { ..before, remarks: after.remarks }) and every id: Text {
-    is_kept(before.remarks.row(id), after.remarks.row(id), is_confused(all, id), trial, tx)
+    is_kept(before.remarks.row(id), after.remarks.row(id), loses_clarity(all, id), trial, tx)
   }
 }
 

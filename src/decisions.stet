@@ -49,7 +49,7 @@ fn keep_readings(edit db: State, tx: Tx, trial: Trial, affected: [Affected]) {
     invariant if before.has_sound_settlements() { db.has_sound_settlements() }
     invariant are_kept(before, db, affected[..done], trial, tx)
 
-    if it.effect is not :confuses { continue }
+    if it.effect is not :makes_clear_ambiguous { continue }
     :one(codes) = it.remark.line(trial.before).splits() else panic("it was clear")
     proof state.fits_as_line(db.codes, it.remark, it.remark.line(trial.after), codes)
     db.set_settlement(it.id, Settlement { codes, reason, by_id: tx.user_id, at: tx.now })

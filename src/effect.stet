@@ -8,18 +8,25 @@ import ../share/splits { Line }
 import ./reliance { is_relied_on, split_with }
 import ./state { Remark }
 
-// The chief sees them in this order, with the harm first.
-pub table Effect | before: Verdict | after: Verdict {
-  confuses       | :clear          | :ambiguous
-  muddles        | :unexplained    | :ambiguous
-  adds_reading   | :ambiguous      | :ambiguous
-  stays_settled  | :settled        | :settled
-  explains       | :unexplained    | :clear
-  helps          | :unexplained    | :unexplained
-  locks          | :unexplained    | :unexplained  // It's explained no further, but relies on it.
+// The chief sees them in this order, with the harm first. With the last, a remark is explained no
+// further, but comes to rely on the code.
+pub table Effect              | before: Verdict | after: Verdict {
+  makes_clear_ambiguous       | :clear          | :ambiguous
+  makes_unexplained_ambiguous | :unexplained    | :ambiguous
+  adds_reading                | :ambiguous      | :ambiguous
+  stays_settled               | :settled        | :settled
+  explains                    | :unexplained    | :clear
+  partly_explains             | :unexplained    | :unexplained
+  only_locks_meaning          | :unexplained    | :unexplained
 }
 
-pub Effect is Json
+// These are the names in replies, which a page that was opened before a release still expects.
+pub Effect is Json {
+  makes_clear_ambiguous as "confuses"
+  makes_unexplained_ambiguous as "muddles"
+  partly_explains as "helps"
+  only_locks_meaning as "locks"
+}
 
 // The book as it is, and as it would be with one more code.
 pub type Trial {
@@ -75,7 +82,7 @@ pub fn Trial.effect(self, day: Date, text: RemarkText) -> Effect? {
     == (is_relied_on(will_be, @letters) and not is_relied_on(was, @letters))
 
   // Nor are they warned of a reading that it wouldn't gain.
-  claim if result is some(effect) and effect is not :helps | :locks {
+  claim if result is some(effect) and effect is not :partly_explains | :only_locks_meaning {
     any codes: List<Text> { will_be.is_split(codes) and not was.is_split(codes) }
   }
 
@@ -84,14 +91,14 @@ pub fn Trial.effect(self, day: Date, text: RemarkText) -> Effect? {
   (before, after) = (Line { book: @before, day, text }, Line { book: @after, day, text })
   new_split = split_with(after, @letters) else {
     if not text.contains(@letters) or verdict_of(before) is not :unexplained { return none }
-    return if gap_size(after) < gap_size(before) { :helps } else { :locks }
+    return if gap_size(after) < gap_size(before) { :partly_explains } else { :only_locks_meaning }
   }
 
   match before.splits() {
-    :no_split => if verdict_of(after) is :clear { :explains } else { :muddles }
+    :no_split => if verdict_of(after) is :clear { :explains } else { :makes_unexplained_ambiguous }
     :one(old_split) => {
       proof is_ambiguous(after, old_split, new_split)
-      :confuses
+      :makes_clear_ambiguous
     }
     :several(first, second) => {
       proof is_ambiguous(after, first, second)

@@ -11,17 +11,17 @@ fn effect_of(codes: [Text], letters: Str, text: Str) -> Effect? {
 }
 
 test "each effect is told from the others" {
-  expect effect_of(["NO", "ICE"], "NOICE", "NOICE") == :confuses
-  expect effect_of(["NO", "ICE", "NOICE"], "OK", "NOICEOK") == :muddles
+  expect effect_of(["NO", "ICE"], "NOICE", "NOICE") == :makes_clear_ambiguous
+  expect effect_of(["NO", "ICE", "NOICE"], "OK", "NOICEOK") == :makes_unexplained_ambiguous
   expect effect_of(["NO", "ICE", "NOICE", "N"], "OICE", "NOICE") == :adds_reading
   expect effect_of(["NO"], "ICE", "NOICE") == :explains
-  expect effect_of(["NO"], "ICE", "NOICEOK") == :helps
-  expect effect_of(["NO", "ICE"], "NOICE", "NOICEX") == :locks
+  expect effect_of(["NO"], "ICE", "NOICEOK") == :partly_explains
+  expect effect_of(["NO", "ICE"], "NOICE", "NOICEX") == :only_locks_meaning
 }
 
 test "a code's letters alone only make a difference to a remark that's unexplained" {
   expect effect_of(["RA", "DRY"], "RAD", each("RADRY", "OK")) is none
-  expect effect_of(["RA", "DRY"], "RAD", "RADRYX") == :locks
+  expect effect_of(["RA", "DRY"], "RAD", "RADRYX") == :only_locks_meaning
 }
 
 test "bringing back a code only affects remarks from after its last day" {
@@ -39,12 +39,12 @@ test "it agrees with counting every split" (words: List<Word>, word: Word, sente
     (0, 0) if codes.has(letters) or not text.contains(letters) => expect effect is none
     (0, 0) => {
       is_helped = fewest_unexplained(codes + [letters], text) < fewest_unexplained(codes, text)
-      expect effect == if is_helped { :helps } else { :locks }
+      expect effect == if is_helped { :partly_explains } else { :only_locks_meaning }
     }
     (0, 1) => expect effect == :explains
-    (0, _) => expect effect == :muddles
+    (0, _) => expect effect == :makes_unexplained_ambiguous
     _ if before == after => expect effect is none
-    (1, _) => expect effect == :confuses
+    (1, _) => expect effect == :makes_clear_ambiguous
     _ => expect effect == :adds_reading
   }
 }

@@ -22,13 +22,16 @@ test "a review lists the remarks that a code would make ambiguous, and those it 
   play(() => {
     station = sample_station()
     gusts = propose_as(station.ann, "GW", "gusty wind")
-    expect effects(impact_of(station.chief, gusts))
-      == ["muddles RAGWNOSIG", "explains GWBLNBST", "helps GWXQSIGLOST"]
+    expect effects(impact_of(station.chief, gusts)) == [
+      "makes_unexplained_ambiguous RAGWNOSIG",
+      "explains GWBLNBST",
+      "partly_explains GWXQSIGLOST",
+    ]
 
     no_ice = propose_as(station.ann, "NOICE", "noisy signal")
-    expect effects(impact_of(station.ann, no_ice)) == ["confuses BLNOKNOICE"]
+    expect effects(impact_of(station.ann, no_ice)) == ["makes_clear_ambiguous BLNOKNOICE"]
     expect effects(station.ann.send(Server.reviews.preview("NOICE", "noisy", 1)))
-      == ["confuses BLNOKNOICE"]
+      == ["makes_clear_ambiguous BLNOKNOICE"]
 
     hydrogen = propose_as(station.ann, "H2", "filled with hydrogen")
     expect effects(impact_of(station.chief, hydrogen)) == ["explains H2OK"]
@@ -105,7 +108,7 @@ test "an approval is refused if a reading that the chief was shown now means som
     add_code(station.chief, "CE", "clear evening")
     id = propose_as(station.ann, "NOI", "noise")
     seen = stakes(station.chief, id)
-    expect effects(impact_of(station.chief, id)) == ["confuses BLNOKNOICE"]
+    expect effects(impact_of(station.chief, id)) == ["makes_clear_ambiguous BLNOKNOICE"]
 
     // No remark relies on CE until NOI is approved.
     reword_as(station.chief, "CE", "cable error")

@@ -9,60 +9,60 @@ import ../../src/impact { EffectCount, Impact }
 import ./readings { BriefReading, NotChosen, VerdictBadge }
 
 table heading(effect: Effect) -> Str {
-  :confuses      => "Clear now, and would become ambiguous"
-  :muddles       => "Unexplained now, and would become ambiguous"
-  :adds_reading  => "Ambiguous already, and would gain a reading"
-  :stays_settled => "Would gain a reading, and stay settled"
-  :explains      => "Would be explained"
-  :helps         => "Would be partly explained"
-  :locks         => "Would be explained no further, but rely on it"
+  :makes_clear_ambiguous       => "Clear now, and would become ambiguous"
+  :makes_unexplained_ambiguous => "Unexplained now, and would become ambiguous"
+  :adds_reading                => "Ambiguous already, and would gain a reading"
+  :stays_settled               => "Would gain a reading, and stay settled"
+  :explains                    => "Would be explained"
+  :partly_explains             => "Would be partly explained"
+  :only_locks_meaning          => "Would be explained no further, but rely on it"
 }
 
 pub fn count_of(counts: [EffectCount], effects: [Effect]) -> Int {
   counts.filter(it => effects.has(it.effect)).sum(it => it.count)
 }
 
-pub fn made_ambiguous(counts: [EffectCount]) -> Int { count_of(counts, [:confuses, :muddles]) }
+const to_ambiguous: [Effect] = [:makes_clear_ambiguous, :makes_unexplained_ambiguous]
+
+pub fn made_ambiguous(counts: [EffectCount]) -> Int { count_of(counts, to_ambiguous) }
+
+// In the order that they're drawn. Each badge's count goes between `before` and `after`.
+table Badge        | effects: [Effect]     | before: Str          | after: Str    | tone: Literal {
+  explained        | [:explains]           | "Explains "          | ""            | "success"
+  partly_explained | [:partly_explains]    | "Partly explains "   | ""            | ""
+  ambiguous        | to_ambiguous          | "Makes "             | " ambiguous"  | "warning"
+  more_readings    | [:adds_reading]       | "Adds a reading to " | ""            | "warning"
+  settled          | [:stays_settled]      | "Leaves "            | " settled"    | "primary"
+  relying          | [:only_locks_meaning] | "Makes "             | " rely on it" | ""
+}
 
 // The counts on one line, for a list of proposals.
 pub view ImpactBadges(counts: [EffectCount]) {
   <span class="badges">
-    if count_of(counts, [:explains]) > 0 {
-      <span class="badge success">"Explains {count_of(counts, [:explains])}"</span>
-    }
-    if count_of(counts, [:helps]) > 0 {
-      <span class="badge">"Partly explains {count_of(counts, [:helps])}"</span>
-    }
-    if made_ambiguous(counts) > 0 {
-      <span class="badge warning">"Makes {made_ambiguous(counts)} ambiguous"</span>
-    }
-    if count_of(counts, [:adds_reading]) > 0 {
-      <span class="badge warning">"Adds a reading to {count_of(counts, [:adds_reading])}"</span>
-    }
-    if count_of(counts, [:stays_settled]) > 0 {
-      <span class="badge primary">"Leaves {count_of(counts, [:stays_settled])} settled"</span>
-    }
-    if count_of(counts, [:locks]) > 0 {
-      <span class="badge">"Makes {count_of(counts, [:locks])} rely on it"</span>
+    for badge in Badge.all {
+      count = count_of(counts, badge.effects)
+      if count > 0 {
+        <span class="badge {badge.tone}">"{badge.before}{count}{badge.after}"</span>
+      }
     }
     if counts.is_empty() { <span class="badge">"Changes no remark"</span> }
   </span>
 }
 
 pub view ImpactView(impact: Impact, on.page: Int) {
-  live helped = count_of(impact.counts, [:helps])
-  live worsened = count_of(impact.counts, [:adds_reading])
+  live partly_explained = count_of(impact.counts, [:partly_explains])
+  live given_a_reading = count_of(impact.counts, [:adds_reading])
   live settled = count_of(impact.counts, [:stays_settled])
-  live locking = count_of(impact.counts, [:locks])
+  live locking = count_of(impact.counts, [:only_locks_meaning])
   live unchanged = impact.log_size - impact.counts.sum(it => it.count)
 
   <div class="impact">
     <dl class="figures">
       <Figure label="Would explain" count={count_of(impact.counts, [:explains])} tone="good">
-        if @helped > 0 { "and part of {@helped.with_commas()}" }
+        if @partly_explained > 0 { "and part of {@partly_explained.with_commas()}" }
       </Figure>
       <Figure label="Would make ambiguous" count={made_ambiguous(impact.counts)} tone="bad">
-        if @worsened > 0 { "and add a reading to {@worsened.with_commas()}" }
+        if @given_a_reading > 0 { "and add a reading to {@given_a_reading.with_commas()}" }
       </Figure>
       if @settled > 0 {
         <Figure label="Would stay settled" count={@settled} tone="settled">
@@ -85,7 +85,7 @@ pub view ImpactView(impact: Impact, on.page: Int) {
       if remarks.is_empty() { continue }
       <div class="group">
         <h3>"{heading(group.effect)} ({group.count.with_commas()})"</h3>
-        if group.effect is :locks {
+        if group.effect is :only_locks_meaning {
           <p class="muted">
             "Approving locks the meaning of {impact.letters} for good, since an unexplained remark relies on every code whose letters it has."
           </p>

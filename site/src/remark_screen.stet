@@ -127,12 +127,12 @@ view CorrectionForm(saved: SavedEntry, shown: Reading, on.close) {
 }
 
 table consequence(effect: Effect) -> Str {
-  :confuses or :muddles => "would make it ambiguous"
-  :adds_reading         => "would give it another reading"
-  :stays_settled        => "would give it another reading, and it would stay settled"
-  :explains             => "would explain it"
-  :helps                => "would explain part of it"
-  :locks                => "would explain no more of it, but it would rely on that code"
+  :makes_clear_ambiguous or :makes_unexplained_ambiguous => "would make it ambiguous"
+  :adds_reading       => "would give it another reading"
+  :stays_settled      => "would give it another reading, and it would stay settled"
+  :explains           => "would explain it"
+  :partly_explains    => "would explain part of it"
+  :only_locks_meaning => "would explain no more of it, but it would rely on that code"
 }
 
 view Prospects(prospects: [Prospect], count: Int) {

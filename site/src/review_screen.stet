@@ -71,7 +71,7 @@ view DecisionForm(review: Review) {
   var is_asking = false
 
   fn confirm_and_approve() {
-    if count_of(@counts, [:confuses]) > 0 {
+    if count_of(@counts, [:makes_clear_ambiguous]) > 0 {
       @is_asking = true
       return
     }
@@ -115,8 +115,8 @@ view DecisionForm(review: Review) {
 
 // Its answer is whether to keep the readings.
 view KeepOrLeave(letters: Str, counts: [EffectCount], on.answer: Bool, on.close) {
-  live clear = count_of(counts, [:confuses])
-  live muddled = count_of(counts, [:muddles])
+  live clear = count_of(counts, [:makes_clear_ambiguous])
+  live unexplained = count_of(counts, [:makes_unexplained_ambiguous])
 
   <Dialog aria-label="Approve {letters}" on.close={on.close()}>
     <div class="stack">
@@ -125,9 +125,9 @@ view KeepOrLeave(letters: Str, counts: [EffectCount], on.answer: Bool, on.close)
         "If you keep their readings, each is settled in your name as it reads now. "
         "Either way they'll rely on {letters}, so retiring it won't make them clear."
       </p>
-      if @muddled > 0 {
+      if @unexplained > 0 {
         <p>
-          "It makes {@muddled.with_noun("unexplained remark", "unexplained remarks")} ambiguous too, whichever you choose."
+          "It makes {@unexplained.with_noun("unexplained remark", "unexplained remarks")} ambiguous too, whichever you choose."
         </p>
       }
       <button class="primary" on.click={await on.answer(true)}>
