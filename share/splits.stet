@@ -87,14 +87,14 @@ pub fn Line.cuts(self) -> List<Bool> {
     invariant is_cut.size == end and @has_every_cut(is_cut)
 
     can_go_on = end == @text.size or choices[end] is not none
-    is_cut.push(can_go_on and @is_reached(is_cut, end))
+    is_cut.push(can_go_on and @follows_a_cut(is_cut, end))
   }
 
   is_cut
 }
 
 // Whether a code leads to `end` from an earlier cut.
-fn Line.is_reached(self, is_cut: [Bool], end: Size) -> Bool {
+fn Line.follows_a_cut(self, is_cut: [Bool], end: Size) -> Bool {
   proved require is_cut.size == end <= @text.size
   claim result == any at in 0..end { is_cut[at] and @book.has(@text[at..end], @day) }
 

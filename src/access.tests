@@ -10,7 +10,7 @@ import ./account { joined, signed_in }
 import ./main { play }
 import ./people { invitation, invited }
 import ./remarks { NewEntry }
-import ./revisions { SeenRetirement }
+import ./revisions { CodeVersion }
 import ./testing/actions {
   add_code, choice, correct_as, correct_last_day_as, delete_as, entry, new_entry, propose_as,
   reopen_as, retire_as, reword_as, save_as, settle_as,
@@ -38,7 +38,7 @@ test "only the chief can tell what a member's email address is" with scenarios {
     )
 
     // The test can't make up this call's arguments by itself.
-    seen = Seen.of(SeenRetirement { letters: "H2", change_count: 0 })
+    seen = Seen.of(CodeVersion { letters: "H2", change_count: 0 })
     for outsider in [bo, anonymous()] {
       _ = outsider.post_call(Server.revisions.correct_last_day(seen, day("2005-03-31"), none))
     }

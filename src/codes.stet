@@ -7,7 +7,7 @@ import ../share/shorthand { Letters }
 import ./access
 import ./account
 import ./reliance { codes_relied_on }
-import ./revisions { SeenRetirement }
+import ./revisions { CodeVersion }
 import ./state { Reliance, State }
 
 // The page reads a remark with this while it's being typed.
@@ -51,7 +51,7 @@ pub data CodePage {
   code: Code?,
   reliance: Reliance,
   history: List<HistoryLine>,
-  seen: SeenRetirement,
+  seen: CodeVersion,
   may_change: Bool,
 }
 
@@ -66,7 +66,7 @@ export query one(user: User, db: State, typed: Text) -> CodePage {
     code: db.codes.get(letters),
     reliance: db.reliance_on(letters),
     history,
-    seen: SeenRetirement(db, letters),
+    seen: CodeVersion(db, letters),
     may_change: access.is_chief(user),
   }
 }

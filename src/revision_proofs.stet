@@ -1,9 +1,10 @@
-// Why rewording, retiring or removing a code changes no saved remark. None of this runs.
+// Why rewording, retiring or removing a code changes no saved remark, and correcting its last day
+// changes none that had a split. None of this runs.
 part of revisions
 
 import ../share/book { Book }
 import ./impact_spec { has_same_splits }
-import ./reach { comes_to_rely }
+import ./last_day_spec { comes_to_rely }
 import ./reliance { has_no_split, is_relied_on, relies_on }
 import ./state { Remark }
 
@@ -85,9 +86,9 @@ pub fn correction_does_no_harm(
   chief: Staff,
   edit db: State,
   edit tx: Tx,
-  seen: Seen<SeenRetirement>,
+  seen: Seen<CodeVersion>,
   last_day: Date,
-  confirmed: Reach?,
+  confirmed: Confirmation?,
   id: Text,
 ) -> ProofOnly<Bool> {
   claim if succeeds { result }

@@ -161,11 +161,12 @@ pub fn meanings_are_kept(before: State, after: State) -> Bool {
   })
 }
 
-// That takes an approval, whose review shows it first.
-pub fn last_days_add_no_splits(before: State, after: State) -> Bool {
+// A later last day may give an unexplained remark its first splits. Any other remark only gains a
+// split by an approval.
+pub fn last_days_only_reach_unexplained(before: State, after: State) -> Bool {
   after.codes.all_changes(before.codes, (letters, old_code, new_code) => {
     (some(was), some(now)) = (old_code?.last_day, new_code?.last_day) else return true
-    now <= was or reach.reached(before, letters, now).all(it => it.before is :unexplained)
+    now <= was or reach.reached_remarks(before, letters, now).all(it => it.before is :unexplained)
   })
 }
 

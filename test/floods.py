@@ -14,6 +14,11 @@ SOURCE = pathlib.Path(__file__).resolve().parent.parent / "src"
 FIRST_PAGE = {"search": "", "filter": "", "sort": "", "page": 1, "page_size": 25}
 
 
+def module_of(file):
+    part_of = re.search(r"^part of (\w+)", file.read_text(), re.MULTILINE)
+    return part_of[1] if part_of else file.stem
+
+
 def every_query(chief, proposal_id):
     remark_id = chief.call("logbook/search", query=FIRST_PAGE)["rows"][0]["id"]
     queries = {
@@ -33,8 +38,8 @@ def every_query(chief, proposal_id):
         "revisions/reach_of": {"letters": "A", "last_day": "2020-01-01"},
     }
     exported = {
-        f"{file.stem}/{name}"
-        for file in SOURCE.glob("*.stet")
+        f"{module_of(file)}/{name}"
+        for file in SOURCE.rglob("*.stet")
         for name in re.findall(r"^export query (\w+)", file.read_text(), re.MULTILINE)
     }
     assert exported == set(queries), f"list each query above: {exported ^ set(queries)}"

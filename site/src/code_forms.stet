@@ -7,16 +7,15 @@ import time { Date }
 import widgets/dialog { Dialog }
 import ../../share/book { Code, Topic }
 import ../../share/shorthand { Letters }
-import ../../src/reach { Reach }
-import ../../src/revisions { SeenCode, SeenRetirement, Wording }
+import ../../src/revisions { CodeVersion, Confirmation, SeenCode, Wording }
 import ../../src/state { Reliance }
 import ./layout { Field }
 import ./today
 
 // A correction goes by the code as it was when its form was opened, whatever has come since.
-type Task = editing | retiring | correcting(SeenRetirement, last_day: Date)
+type Task = editing | retiring | correcting(CodeVersion, last_day: Date)
 
-pub view ChiefsButtons(letters: Letters, code: Code, reliance: Reliance, seen: SeenRetirement) {
+pub view ChiefsButtons(letters: Letters, code: Code, reliance: Reliance, seen: CodeVersion) {
   live decision =
     calls.deciding_on(SeenCode { letters, meaning: code.meaning, last_day: code.last_day })
   var open: Task? = none
@@ -116,16 +115,16 @@ view RetireForm(seen: Seen<SeenCode>, reliance: Reliance, on.close) {
   </form>
 }
 
-view LastDayForm(seen: SeenRetirement, present: Date, reliance: Reliance, on.close) {
+view LastDayForm(seen: CodeVersion, present: Date, reliance: Reliance, on.close) {
   // The day is sent first, so that the chief isn't asked about one that would be refused anyway.
   fn save(last_day: Date) {
     // allow(unchecked-edit): `seen` is from when the form was opened, and no refresh changes it.
     opened = Seen.of(seen)
     await Server.revisions.correct_last_day(opened, last_day) catch e {
       if e.code != "unconfirmed" { fail e }
-      reach = await Server.revisions.reach_of(seen.letters, last_day)
-      if reach is some(it) and not await confirm_reach(it) { return }
-      await Server.revisions.correct_last_day(opened, last_day, reach)
+      asked = await Server.revisions.reach_of(seen.letters, last_day)
+      if asked is some(it) and not await ask_to_confirm(it) { return }
+      await Server.revisions.correct_last_day(opened, last_day, asked)
     }
 
     await on.close()
@@ -143,15 +142,15 @@ view LastDayForm(seen: SeenRetirement, present: Date, reliance: Reliance, on.clo
   </form>
 }
 
-fn confirm_reach(reach: Reach) -> Bool {
-  count = reach.explained + reach.ambiguous + reach.unexplained
-  latest_day = locale.date(reach.latest_day)
+fn ask_to_confirm(asked: Confirmation) -> Bool {
+  count = asked.explained + asked.ambiguous + asked.unexplained
+  latest_day = locale.date(asked.latest_day)
   await dialog.confirm(
-    "Make {remarks(count)} rely on {reach.letters}, with {locale.date(reach.last_day)} as its last day?",
-    detail: "{remarks(reach.explained)} would be explained. "
-      + "{remarks(reach.ambiguous)} would become ambiguous. "
-      + "{remarks(reach.unexplained)} would stay unexplained. "
-      + "The latest is {reach.latest_text}, from {latest_day}, "
+    "Make {remarks(count)} rely on {asked.letters}, with {locale.date(asked.last_day)} as its last day?",
+    detail: "{remarks(asked.explained)} would be explained. "
+      + "{remarks(asked.ambiguous)} would become ambiguous. "
+      + "{remarks(asked.unexplained)} would stay unexplained. "
+      + "The latest is {asked.latest_text}, from {latest_day}, "
       + "so the last day couldn't then go back before {latest_day}.",
     accept: "Confirm",
   )

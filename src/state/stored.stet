@@ -118,11 +118,11 @@ pub State is saved_state.Stored {
     )
     proved require meanings_are_kept
 
-    last_days_add_no_splits = tx.keeps_rule(
+    last_days_only_reach_unexplained = tx.keeps_rule(
       "a corrected last day gives no new split to a saved remark that had any",
-      rules.last_days_add_no_splits(before, after),
+      rules.last_days_only_reach_unexplained(before, after),
     )
-    proved require last_days_add_no_splits
+    proved require last_days_only_reach_unexplained
 
     past_meanings_are_kept = tx.keeps_rule(
       "a code that a remark once relied on keeps its meaning for good",

@@ -8,10 +8,9 @@ import ../codes
 import ../decisions
 import ../logbook
 import ../proposals { Idea }
-import ../reach { Reach }
 import ../remarks { Entry, NewEntry, SavedEntry }
 import ../reviews
-import ../revisions { SeenCode, SeenRetirement, Wording }
+import ../revisions { CodeVersion, Confirmation, SeenCode, Wording }
 import ../settlements { Choice, SeenRemark }
 import ../stakes { Stakes }
 import ../state { Note }
@@ -108,7 +107,7 @@ pub fn retire_as(member: TestClient, letters: Letters, last_day: Str) {
 }
 
 // What the form for correcting a last day goes by, once it has been opened.
-pub fn open_last_day(member: TestClient, letters: Letters) -> Seen<SeenRetirement> {
+pub fn open_last_day(member: TestClient, letters: Letters) -> Seen<CodeVersion> {
   Seen.of(member.send(Server.codes.one(letters)).seen)
 }
 
@@ -117,11 +116,11 @@ pub fn correct_last_day_as(member: TestClient, letters: Letters, last_day: Str) 
 }
 
 // What the chief would be asked about a last day.
-pub fn ask_about(member: TestClient, letters: Letters, last_day: Str) -> Reach? {
+pub fn ask_about(member: TestClient, letters: Letters, last_day: Str) -> Confirmation? {
   member.send(Server.revisions.reach_of(letters, day(last_day)))
 }
 
-pub fn confirm_as(member: TestClient, letters: Letters, last_day: Str, asked: Reach?) {
+pub fn confirm_as(member: TestClient, letters: Letters, last_day: Str, asked: Confirmation?) {
   seen = open_last_day(member, letters)
   member.send(Server.revisions.correct_last_day(seen, day(last_day), asked))
 }
