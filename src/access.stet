@@ -15,13 +15,14 @@ pub fn remark(db: State, id: Str) -> Remark {
     else fail calls.not_found("That remark isn't in the log. It may have been deleted.")
 }
 
-pub fn may_correct(user_id: Str, rank: Int, saved: Remark) -> Bool {
+// That covers correcting, deleting, settling and reopening it.
+pub fn may_change_remark(user_id: Str, rank: Int, saved: Remark) -> Bool {
   saved.author_id == user_id or rank >= Role.chief.rank()
 }
 
 pub fn remark_to_change(db: State, tx: Tx, id: Str) -> Remark {
   saved = remark(db, id)
-  if not may_correct(tx.user_id, tx.role, saved) {
+  if not may_change_remark(tx.user_id, tx.role, saved) {
     fail calls.forbidden("Only whoever saved a remark, or the chief, can change it.")
   }
 

@@ -1,5 +1,6 @@
 // Reading the log. Each remark is read with the code book as it is now.
 import fields
+import json { Json }
 import time { Date }
 import extra/data_table { Query, ServerPage }
 import server/backend { User }
@@ -46,7 +47,6 @@ pub data Prospect { proposal: ShownProposal, effect: Effect }
 
 pub data ShownSettlement { reason: Text, by: Text, at: Moment }
 
-// Whoever may correct it may also settle or reopen it.
 pub data RemarkPage {
   saved: SavedEntry,
   seen: SeenRemark,
@@ -57,8 +57,11 @@ pub data RemarkPage {
   last_correction: (Text, Moment)?,  // who made it, and when
   prospects: List<Prospect>,         // the oldest few
   prospect_count: Int,
-  may_correct: Bool,
+  may_change: Bool,  // whether they may correct, delete, settle or reopen it
 }
+
+// This is the name in replies, which a page that was opened before a release still expects.
+pub RemarkPage is Json { may_change as "may_correct" }
 
 const max_prospects = 12
 
@@ -87,7 +90,7 @@ export query one(user: User, db: State, id: Text) -> RemarkPage {
     last_correction: remark.last_correction.map(it => (account.name_of(db, it.by_id), it.at)),
     prospects: all[..min(all.size, max_prospects)],
     prospect_count: all.size,
-    may_correct: access.may_correct(user.id, user.role, remark),
+    may_change: access.may_change_remark(user.id, user.role, remark),
   }
 }
 

@@ -39,12 +39,12 @@ test "only its author or the chief corrects or deletes a remark, and only they a
   play(() => {
     (ann, bo, chief) = (joined("ann"), joined("bo"), signed_in("chief"))
     id = save_as(ann, "BLN")
-    expect not bo.send(Server.logbook.one(id)).may_correct
+    expect not bo.send(Server.logbook.one(id)).may_change
     expect correct_as(bo, id, entry("OK")) fails e and e.kind is :forbidden
     expect delete_as(bo, id) fails e and e.kind is :forbidden
 
     member = if each(true, false) { ann } else { chief }
-    expect member.send(Server.logbook.one(id)).may_correct
+    expect member.send(Server.logbook.one(id)).may_change
     correct_as(member, id, entry("o k"))
     expect found(bo) == ["OK"] and bo.send(Server.logbook.one(id)).author == "ann"
     delete_as(member, id)

@@ -29,7 +29,7 @@ view CodeScreen(letters: Text) at "/codes/{letters}" in Station {
         />
       }
     </header>
-    <Standing page={@page} code={code}/>
+    <LastDayAndLock page={@page} code={code}/>
     if @page.reliance is :current(_) { <RelyingRemarks letters={@page.letters}/> }
   } else {
     <h1>"{@page.letters} has been removed from the book"</h1>
@@ -40,7 +40,7 @@ view CodeScreen(letters: Text) at "/codes/{letters}" in Station {
   <History lines={@page.history}/>
 }
 
-view Standing(page: CodePage, code: Code) {
+view LastDayAndLock(page: CodePage, code: Code) {
   <ul class="standing">
     if code.last_day is some(day) {
       <li>

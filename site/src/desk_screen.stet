@@ -25,7 +25,7 @@ view Desk() at "/" in Station {
   <div class="below">
     <LatestRemarks remarks={@overview.latest}/>
     <aside>
-      <Standing counts={@overview.counts}/>
+      <VerdictTally counts={@overview.counts}/>
       if not @overview.gaps.is_empty() { <Gaps gaps={@overview.gaps}/> }
     </aside>
   </div>
@@ -55,7 +55,7 @@ view LatestRemarks(remarks: [ShownRemark]) {
   </div>
 }
 
-view Standing(counts: [VerdictCount]) {
+view VerdictTally(counts: [VerdictCount]) {
   <div class="stack">
     <h2>"The whole log"</h2>
     <ShareBar counts={counts}/>

@@ -12,10 +12,9 @@ view LogScreen(
   edit page: Int = 1,
   edit page_size: Int = 25,
 ) at "/log" in Station {
-  live found = await Server.logbook.search(
-    Query { search: @search, filter: @filter, sort: @sort, page: @page, page_size: @page_size },
-    none,
-  )
+  // An awaited query can only use the screen's parameters, and so can't share a live value.
+  live found =
+    await Server.logbook.search(query_of(@search, @filter, @sort, @page, @page_size), none)
 
   <title>"Log"</title>
   <header>
@@ -27,14 +26,12 @@ view LogScreen(
   </header>
   <LogTable
     found={@found}
-    query={Query {
-      search: @search,
-      filter: @filter,
-      sort: @sort,
-      page: @page,
-      page_size: @page_size,
-    }}
+    query={query_of(@search, @filter, @sort, @page, @page_size)}
     empty="No remarks have been saved yet."
     on.query={(@search, @filter, @sort, @page, @page_size) = value.parts()}
   />
+}
+
+fn query_of(search: Str, filter: Str, sort: Str, page: Int, page_size: Int) -> Query {
+  Query { search, filter, sort, page, page_size }
 }

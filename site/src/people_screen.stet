@@ -31,7 +31,7 @@ view PeopleScreen() at "/people" in Station {
               {person.name}<small class="muted">{person.email}</small>
             </div>
             "role" => "{role_label(person.role)}"
-            "standing" => <Standing person={person}/>
+            "standing" => <AccountStatus person={person}/>
             else => if person.may_change { <PersonMenu person={person}/> }
           }
         }
@@ -46,7 +46,7 @@ table role_label(role: Role) -> Str {
   :chief    => "Chief"
 }
 
-view Standing(person: Person) {
+view AccountStatus(person: Person) {
   if person.is_disabled {
     <span class="status danger">"Disabled"</span>
   } else if person.is_invited {

@@ -30,7 +30,7 @@ view RemarkScreen(id: Text) at "/log/{id}" in Station {
         if not @entry.note.is_blank() { " · {@entry.note}" }
       </p>
     </hgroup>
-    if @remark.may_correct and not @is_correcting {
+    if @remark.may_change and not @is_correcting {
       <button on.click={@is_correcting = true}><Icon name={icons.pencil}/>"Correct"</button>
       <DeleteButton saved={@remark.saved}/>
     }

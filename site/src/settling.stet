@@ -25,7 +25,7 @@ pub view ReadingCard(remark: RemarkPage, is_correcting: Bool) {
         </p>
       }
     }
-    if remark.may_correct and remark.reading.verdict() is :ambiguous | :settled {
+    if remark.may_change and remark.reading.verdict() is :ambiguous | :settled {
       // New letters or a new date drop a choice. Stet quotes the reason as its form goes.
       <Settling key={remark.seen.rewrite_count} remark={remark} is_correcting={is_correcting}/>
     }
