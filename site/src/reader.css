@@ -4,13 +4,8 @@
 .sky h1 { margin: 0; color: inherit }
 .sky input { width: 100%; height: auto; padding: .6rem .9rem; background: var(--card); color: var(--foreground); font-size: clamp(1.2rem, 4vw, 1.7rem) }
 .sky :global(.field-error) { color: white }
-.reader .live-reading { display: grid; align-content: center; min-height: 9.5rem; padding: 1.2rem 1.5rem }
-.reader > :global(.form-error), .dropped { margin: 0 1.5rem 1rem }
-
-.choosing { display: flex; flex-wrap: wrap; align-items: end; gap: .8rem; padding: 0 1.5rem 1.2rem }
-.choosing > :global(div) { flex: 1 1 14rem }
-.dropped { align-items: center; max-width: none }
-.dropped span { flex: 1; overflow-wrap: anywhere }
+.reader :global(.live-reading) { display: grid; align-content: center; min-height: 9.5rem; padding: 1.2rem 1.5rem }
+.reader > :global(.form-error) { margin: 0 1.5rem 1rem }
 
 .details { display: grid; grid-template-columns: 11rem 1fr auto; align-items: start; gap: .8rem; padding: 1rem 1.5rem 1.2rem; border-top: 1px solid var(--border) }
 .details button { margin-top: 1.65rem }
@@ -18,7 +13,7 @@
 .kept :global(button) { margin: 0 .5rem 1rem 0 }
 
 @media (width < 40rem) {
-  .sky, .choosing, .details, .kept, .reader .live-reading { padding-inline: 1rem }
+  .sky, .details, .kept, .reader :global(.live-reading) { padding-inline: 1rem }
   .drifting { top: .6rem; right: 1.2rem; height: 3.3rem }
   .details { grid-template-columns: 1fr 1fr }
   .details button { grid-column: 1 / -1; margin-top: 0 }

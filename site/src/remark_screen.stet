@@ -13,7 +13,7 @@ import ../../src/effect { Effect }
 import ../../src/logbook { Prospect, RemarkPage }
 import ../../src/remarks { SavedEntry }
 import ./layout { CodeChip, Field, Station }
-import ./reader { LiveReading }
+import ./live_reading { LiveReading }
 import ./settling { ReadingCard }
 
 view RemarkScreen(id: Text) at "/log/{id}" in Station {
