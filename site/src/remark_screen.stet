@@ -14,7 +14,7 @@ import ../../src/logbook { Prospect, RemarkPage }
 import ../../src/remarks { SavedEntry }
 import ./layout { CodeChip, Field, Station }
 import ./live_reading { LiveReading }
-import ./settling { ReadingCard }
+import ./settling { SavedReading, SettlingCard }
 
 view RemarkScreen(id: Text) at "/log/{id}" in Station {
   live remark = await Server.logbook.one(id)
@@ -42,7 +42,12 @@ view RemarkScreen(id: Text) at "/log/{id}" in Station {
       on.close={@is_correcting = false}
     />
   }
-  <ReadingCard remark={@remark} is_correcting={@is_correcting}/>
+  if @remark.may_change and @remark.reading.verdict() is :ambiguous | :settled {
+    // New letters or a new date drop a choice. Stet quotes the reason as its form goes.
+    <SettlingCard key={@remark.seen.rewrite_count} remark={@remark} is_correcting={@is_correcting}/>
+  } else if not @is_correcting {
+    <div class="card stack"><SavedReading remark={@remark}/></div>
+  }
   <p class="muted provenance">
     "Saved by {@remark.author} on {locale.moment_date(@remark.saved_at)}."
     if @remark.last_correction is some((by, at)) {
