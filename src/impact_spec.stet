@@ -1,5 +1,5 @@
-// What it means for a review to be right. The claims in impact.stet and reviews.stet use these
-// terms, and none of this runs.
+// What it means for a review to be right. The claims in impact.stet, comparison.stet and
+// reviews.stet use these terms, and none of this runs.
 import ../share/book { Book, Code }
 import ../share/reading { Piece, Reading, is_verdict }
 import ../share/shorthand { Letters }

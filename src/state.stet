@@ -68,6 +68,7 @@ pub type State {
   pub saved_locks: store.Table<Letters, ()> = store.Table(),
 }
 
+// The table of locks is stored under the name that it had when it was first saved.
 pub State is store.Tables { saved_locks as "once_relied_on" }
 
 pub fn State.book(self) -> Book {
